@@ -1,0 +1,86 @@
+// The times are in 1970, so that they're small numbers of seconds.
+const sample: [u8] = embed "../test/data/small.json"
+
+fn read_with(before: Str, after: Str) -> Mission {
+  require sample.contains(before)
+
+  read_mission(sample.replace(before, after))
+}
+
+fn refusal(before: Str, after: Str) -> Text {
+  _ = read_with(before, after) catch e { return e.message }
+  "accepted"
+}
+
+fn flow(start: Int, end: Int, rate: ByteCount) -> Flow { Flow { span: Span { start, end }, rate } }
+
+test "reads every part of the format" {
+  lab = read_mission(sample)
+  expect lab.period == Span { start: 60, end: 3600 }
+  expect lab.antennas == [
+    Antenna { name: "roof", turn_seconds: 30, can_command: true },
+    Antenna { name: "dish", turn_seconds: 45, can_command: false },
+  ]
+  expect lab.satellites[0].batches.map(batch => batch.flow)
+    == [flow(59, 60, 400), flow(60, 3600, 1), flow(300, 301, 2000)]
+  expect lab.passes[1] == Pass {
+    antenna: AntennaId(0),
+    satellite: SatelliteId(0),
+    span: Span { start: 600, end: 720 },
+    link: [flow(600, 660, 10), flow(660, 720, 20)],
+  }
+
+  expect lab.commands == [
+    Command {
+      name: "reset",
+      satellite: SatelliteId(0),
+      seconds: 20,
+      window: Span { start: 60, end: 1800 },
+    },
+  ]
+}
+
+test "passes are sorted, and cut to the period" {
+  expect read_mission(sample).passes[0].link == [flow(60, 120, 7)]
+  expect read_with("00:02:00Z", "00:01:00Z").passes.size == 1
+}
+
+test "a time may have an offset" {
+  expect read_with("01:00:00Z", "03:00:00+02:00") == read_mission(sample)
+}
+
+test refusal {
+  "01:00:00Z", "00:01:00Z"                        => `"end": must be after the start`
+  "00:10:00Z", "00:10:00.5Z"                      => `"passes[0].start": must be a time in whole seconds, such as 2027-01-08T06:30:00Z`
+  "00:12:00Z", "00:10:00Z"                        => `"passes[0]": must end after it starts`
+  `"name": "dish"`, `"name": "roof"`              => `"antennas[1].name": "roof" is used twice`
+  `"name": "dish"`, `"name": "\u001b"`            => `"antennas[1].name": can't be blank or have control characters`
+  `"antenna": "dish"`, `"antenna": "yard"`        => `"passes[1].antenna": "yard" isn't one of the antennas`
+  `"stored_bytes": 400`, `"stored_bytes": 2501`   => `"satellites[0].stored_bytes": is more than the recorder holds`
+  "00:05:00Z", "01:00:00Z"                        => `"satellites[0].data[1]": must be gathered within the plan's period`
+  `"after_seconds": 0`, `"after_seconds": 1`      => `"passes[0].rates": must begin with a rate at 0 seconds`
+  `"bytes": 2000`, `"bytes": 1000000000000000000` => `"satellites": come to more than 10^18 bytes`
+  `second": 20`, `second": 9223372036854775807`   => `"passes": come to more than 10^18 bytes`
+}
+
+test "other mistakes are refused where they are" {
+  expect refusal(`"bytes": 2000`, `"bytes_per_second": 2`)
+    .starts_with(`"satellites[0].data[1]": needs either`)
+  expect refusal(`"after_seconds": 60`, each(`"after_seconds": 0`, `"after_seconds": 120`))
+    .starts_with(`"passes[0].rates[1].after_seconds": must be after`)
+  expect refusal(`"seconds": 20`, `"seconds": 0`).starts_with(`"commands[0].seconds"`)
+  expect refusal(`"turn_seconds": 30`, `"turn_seconds": -1`)
+    .starts_with(`"antennas[0].turn_seconds"`)
+}
+
+test "a misspelled field can't hide the required commands" {
+  expect refusal("commands", "comands").contains("comands")
+}
+
+test "a pass that's listed twice is refused" {
+  pass = read_mission(sample).passes[1]
+  expect check_no_repeats([pass, Pass { ..pass, span: Span.lasting(pass.span.end, 5) }]) succeeds
+  expect check_no_repeats([pass, pass]) fails InvalidInput {
+    message: `"passes[1]": overlaps passes[0], of the same satellite and antenna`,
+  }
+}

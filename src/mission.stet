@@ -1,0 +1,44 @@
+// What the lab supplies, once it has been checked.
+import ./recorder { ByteCount }
+import ./span { Span }
+
+pub type AntennaId = index of Mission.antennas
+pub type SatelliteId = index of Mission.satellites
+pub type PassId = index of Mission.passes
+pub type CommandId = index of Mission.commands
+
+pub data Mission {
+  period: Span,
+  antennas: List<Antenna>,
+  satellites: List<Satellite>,
+  passes: List<Pass>,       // cut to the period, and in order of their starts
+  commands: List<Command>,  // the most important first
+}
+
+pub type TurnSeconds = Int where 0 <= it <= max_seconds
+pub type CommandSeconds = Int where 1 <= it <= max_seconds
+
+// This is longer than the time between any two dates, so it only keeps sums from overflowing.
+const max_seconds = 1_000_000_000_000
+
+pub data Antenna { name: Text, turn_seconds: TurnSeconds, can_command: Bool }
+pub data Satellite { name: Text, capacity: ByteCount, batches: List<Batch> }
+
+// Bytes that move at a steady rate for a while.
+pub data Flow { span: Span, rate: ByteCount }
+
+pub fn Flow.bytes(self) -> Int { @span.seconds() * @rate }
+
+pub fn Flow.during(self, span: Span) -> Flow? {
+  Flow { span: try @span.intersection(span), rate: @rate }
+}
+
+// A named lot of data. One that's gathered at once, such as a picture, is a flow of one second.
+// What's on the recorder at the start is one too, in the second before the period.
+pub data Batch { name: Text, flow: Flow }
+
+// The flows in `link` are in order, and cover the span.
+pub data Pass { antenna: AntennaId, satellite: SatelliteId, span: Span, link: List<Flow> }
+
+// A required contact, which needs `seconds` without a break, somewhere in its window.
+pub data Command { name: Text, satellite: SatelliteId, seconds: CommandSeconds, window: Span }

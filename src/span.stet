@@ -1,0 +1,30 @@
+// Stretches of time, in whole seconds since 1970.
+
+// A span includes its start and not its end, so two that meet don't overlap.
+pub data Span { start: Int, end: Int } where start < end
+
+// Returns none if there's no time between the two.
+pub fn Span.between(start: Int, end: Int) -> Span? {
+  if start < end { Span { start, end } } else { none }
+}
+
+pub fn Span.lasting(start: Int, seconds: Int) -> Span { Span { start, end: start + seconds } }
+
+pub fn Span.seconds(self) -> Int { @end - @start }
+
+pub fn Span.contains(self, other: Span) -> Bool { @start <= other.start and other.end <= @end }
+
+pub fn Span.overlaps(self, other: Span) -> Bool { @start < other.end and other.start < @end }
+
+pub fn Span.intersection(self, other: Span) -> Span? {
+  Span.between(max(@start, other.start), min(@end, other.end))
+}
+
+test "spans that only meet don't overlap" {
+  first = Span.lasting(0, 10)
+  expect not first.overlaps(Span.lasting(10, 5))
+  expect first.intersection(Span.lasting(10, 5)) is none
+  expect first.overlaps(Span.lasting(9, 5))
+  expect first.intersection(Span.lasting(9, 5)) == Span.lasting(9, 1)
+  expect first.contains(first) and not first.contains(Span.lasting(1, 10))
+}
