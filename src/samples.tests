@@ -1,0 +1,104 @@
+// Short ways for tests to write missions and contacts.
+import random
+import ./mission {
+  Antenna, AntennaId, Batch, Command, CommandId, Flow, Mission, Pass, PassId, Satellite,
+  SatelliteId,
+}
+import ./schedule { Contact }
+import ./span { Span }
+
+pub fn flow(start: Int, end: Int, rate: Int) -> Flow { Flow { span: Span { start, end }, rate } }
+
+pub fn burst(at: Int, bytes: Int) -> Flow { flow(at, at + 1, bytes) }
+
+pub fn satellite(capacity: Int, flows: [Flow]) -> Satellite {
+  batches = List.filled_by(flows.size, at => Batch { name: "batch{at}", flow: flows[at] })
+  Satellite { name: "satellite", capacity, batches }
+}
+
+pub fn pass_of(owner: Int, antenna: Int, link: [Flow]) -> Pass {
+  span = Span { start: link[0].span.start, end: link[link.size - 1].span.end }
+  Pass { antenna: AntennaId(antenna), satellite: SatelliteId(owner), span, link }
+}
+
+pub fn command_for(owner: Int, seconds: Int, start: Int = 0, end: Int = 10_000) -> Command {
+  Command { name: "command", satellite: SatelliteId(owner), seconds, window: Span { start, end } }
+}
+
+// There's an antenna for each turning time. The passes have to be in order.
+pub fn mission_of(
+  turns: [Int],
+  satellites: [Satellite],
+  passes: [Pass],
+  commands: [Command] = [],
+) -> Mission {
+  antennas = turns.map(turn => Antenna { name: "antenna", turn_seconds: turn, can_command: true })
+  Mission { period: Span { start: 0, end: 10_000 }, antennas, satellites, passes, commands }
+}
+
+pub fn download(pass: Int, start: Int, end: Int) -> Contact {
+  Contact { pass: PassId(pass), span: Span { start, end }, purpose: :download }
+}
+
+pub fn uplink(pass: Int, start: Int, end: Int, command: Int) -> Contact {
+  Contact { ..download(pass, start, end), purpose: :command(CommandId(command)) }
+}
+
+pub data Shape { seconds: Int = 60, antennas: Int = 2, satellites: Int = 3, commands: Int = 0 }
+
+// A short and crowded mission, with small numbers so that ties are common.
+pub fn random_mission(seed: u64, shape: Shape) -> Mission {
+  var rng = random.new(seed)
+  period = Span { start: 0, end: shape.seconds }
+  antennas = List.filled_by(shape.antennas, at => Antenna {
+    name: "antenna",
+    turn_seconds: rng.below(4),
+    can_command: at == 0 or rng.chance(0.7),
+  })
+
+  satellites = List.filled_by(shape.satellites, _ => random_satellite(edit rng, shape.seconds))
+
+  var passes = List<Pass>()
+  for owner in 0..shape.satellites {
+    for antenna in 0..shape.antennas {
+      for link in random_links(edit rng, shape.seconds) {
+        passes.push(pass_of(owner, antenna, link))
+      }
+    }
+  }
+
+  passes.sort_by(pass => pass.span.start)
+  commands = List.filled_by(shape.commands, _ => {
+    start = rng.below(shape.seconds / 3)
+    command_for(
+      rng.below(shape.satellites),
+      rng.between(1, 4),
+      start,
+      start + rng.between(8, shape.seconds),
+    )
+  })
+
+  Mission { period, antennas, satellites, passes, commands }
+}
+
+fn random_satellite(edit rng: random.Rng, seconds: Int) -> Satellite {
+  capacity = rng.below(25)
+  start = rng.below(seconds)
+  satellite(capacity, [
+    burst(-1, rng.between(0, capacity)),
+    flow(0, seconds, rng.below(2)),
+    burst(rng.below(seconds), rng.below(20)),
+    flow(start, rng.between(start + 1, seconds), rng.below(3)),
+  ])
+}
+
+fn random_links(edit rng: random.Rng, seconds: Int) -> List<List<Flow>> {
+  var links = List<List<Flow>>(), start = rng.below(8)
+  loop {
+    middle = start + rng.between(1, 5)
+    end = middle + rng.between(1, 5)
+    if end > seconds { return links }
+    links.push([flow(start, middle, rng.below(6)), flow(middle, end, rng.below(6))])
+    start = end + rng.below(12)
+  }
+}

@@ -1,0 +1,128 @@
+// Contacts, and the rules that a schedule of them has to keep. The search proposes a schedule, and
+// `is_valid` decides. They share no code, so that a slip in one can't hide in the other.
+import ./mission { CommandId, Mission, Pass, PassId }
+import ./span { Span }
+
+pub type Purpose = download | command(CommandId)
+pub data Contact { pass: PassId, span: Span, purpose: Purpose }
+
+pub fn Contact.is_download(self) -> Bool { @purpose is :download }
+
+// The contact names a pass and an antenna that exist.
+pub spec fn is_known(lab: Mission, contact: Contact) -> Bool {
+  Int(contact.pass) < lab.passes.size and Int(lab.passes[contact.pass].antenna) < lab.antennas.size
+}
+
+// The satellite is overhead throughout. A command has all of its time, inside its window, with its
+// own satellite and an antenna that can send.
+pub spec fn is_possible(lab: Mission, contact: Contact) -> Bool {
+  if not is_known(lab, contact) { return false }
+  pass = lab.passes[contact.pass]
+  span = contact.span
+  if span.start < pass.span.start or span.end > pass.span.end { return false }
+  :command(id) = contact.purpose else return true
+  if Int(id) >= lab.commands.size { return false }
+  command = lab.commands[id]
+  command.satellite == pass.satellite
+    and lab.antennas[pass.antenna].can_command
+    and span.end - span.start == command.seconds
+    and command.window.start <= span.start
+    and span.end <= command.window.end
+}
+
+// Contacts that share an antenna or a satellite don't overlap, and an antenna has its turning time
+// between different passes.
+pub spec fn are_compatible(lab: Mission, a: Contact, b: Contact) -> Bool {
+  if not is_known(lab, a) or not is_known(lab, b) { return false }
+  first = lab.passes[a.pass]
+  second = lab.passes[b.pass]
+  gap = max(b.span.start - a.span.end, a.span.start - b.span.end)
+  if first.antenna == second.antenna and a.pass != b.pass {
+    gap >= lab.antennas[first.antenna].turn_seconds
+  } else {
+    gap >= 0 or (first.antenna != second.antenna and first.satellite != second.satellite)
+  }
+}
+
+pub spec fn keeps_the_rules(lab: Mission, contacts: [Contact]) -> Bool {
+  (every contact in contacts { is_possible(lab, contact) }) and every i in 0..contacts.size {
+    every j in i + 1..contacts.size { are_compatible(lab, contacts[i], contacts[j]) }
+  }
+}
+
+pub spec fn is_in_order(contacts: [Contact]) -> Bool {
+  every i in 0..contacts.size {
+    every j in i + 1..contacts.size { contacts[i].span.start <= contacts[j].span.start }
+  }
+}
+
+pub fn is_valid(lab: Mission, contacts: [Contact]) -> Bool {
+  claim result == (is_in_order(contacts) and keeps_the_rules(lab, contacts))
+
+  if not starts_never_fall(contacts) { return false }
+  for at, contact in contacts {
+    invariant every i in 0..at { is_possible(lab, contacts[i]) }
+
+    if not fits_its_pass(lab, contact) { return false }
+  }
+
+  for at in 0..contacts.size {
+    invariant every i in 0..at {
+      every j in i + 1..contacts.size { are_compatible(lab, contacts[i], contacts[j]) }
+    }
+
+    if not suits_later_contacts(lab, contacts, at) { return false }
+  }
+
+  true
+}
+
+fn starts_never_fall(contacts: [Contact]) -> Bool {
+  claim result == is_in_order(contacts)
+
+  for at in 1..contacts.size {
+    invariant every i in 0..at {
+      every j in i + 1..at { contacts[i].span.start <= contacts[j].span.start }
+    }
+
+    if contacts[at].span.start < contacts[at - 1].span.start { return false }
+  }
+
+  true
+}
+
+fn fits_its_pass(lab: Mission, contact: Contact) -> Bool {
+  claim result == is_possible(lab, contact)
+
+  pass = lab.passes[contact.pass]
+  antenna = lab.antennas[pass.antenna]
+  if not pass.span.contains(contact.span) { return false }
+  :command(id) = contact.purpose else return true
+  command = lab.commands[id]
+  antenna.can_command
+    and command.satellite == pass.satellite
+    and command.seconds == contact.span.seconds()
+    and command.window.contains(contact.span)
+}
+
+fn suits_later_contacts(lab: Mission, contacts: [Contact], at: Size) -> Bool {
+  proved require at < contacts.size, is_in_order(contacts)
+  proved require every contact in contacts { is_known(lab, contact) }
+  claim result
+    == every j in at + 1..contacts.size { are_compatible(lab, contacts[at], contacts[j]) }
+
+  contact = contacts[at]
+  pass = lab.passes[contact.pass]
+  turned_by = contact.span.end + lab.antennas[pass.antenna].turn_seconds
+  for next in at + 1..contacts.size {
+    invariant every j in at + 1..next { are_compatible(lab, contact, contacts[j]) }
+
+    later = contacts[next]
+    if later.span.start >= turned_by { return true }  // The rest start later still.
+    other = lab.passes[later.pass]
+    if other.antenna == pass.antenna and later.pass != contact.pass { return false }
+    if other.satellite == pass.satellite and later.span.start < contact.span.end { return false }
+  }
+
+  true
+}
