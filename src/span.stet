@@ -20,6 +20,11 @@ pub fn Span.intersection(self, other: Span) -> Span? {
   Span.between(max(@start, other.start), min(@end, other.end))
 }
 
+// The shortest span that contains both.
+pub fn Span.hull(self, other: Span) -> Span {
+  Span { start: min(@start, other.start), end: max(@end, other.end) }
+}
+
 test "spans that only meet don't overlap" {
   first = Span.lasting(0, 10)
   expect not first.overlaps(Span.lasting(10, 5))

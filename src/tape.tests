@@ -1,0 +1,18 @@
+import ./samples { burst, flow, satellite }
+
+fn parcel(batch: Int, bytes: Int, start: Int, end: Int) -> Parcel {
+  Parcel { batch, bytes, gathered: Span { start, end } }
+}
+
+test "a picture waits its turn among a stream's bytes" {
+  stretches =
+    stretches_of(satellite(0, [flow(0, 10, 2), burst(4, 100)]).batches, Span.lasting(0, 20))
+  expect stretches.map(stretch => stretch.flow)
+    == [flow(-1, 0, 0), flow(0, 4, 2), flow(4, 5, 102), flow(5, 10, 2), flow(10, 20, 0)]
+
+  var tape = Tape(stretches)
+  expect tape.remove_oldest(0).is_empty()
+  expect tape.remove_oldest(7) == [parcel(0, 7, 0, 4)]
+  expect tape.remove_oldest(13) == [parcel(0, 1, 3, 4), parcel(0, 2, 4, 5), parcel(1, 10, 4, 5)]
+  expect tape.remove_oldest(100) == [parcel(1, 90, 4, 5), parcel(0, 10, 5, 10)]
+}
