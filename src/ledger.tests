@@ -1,0 +1,73 @@
+import random
+import ./model { Byte }
+import ./samples { Shape, burst, download, flow, mission_of, pass_of, random_mission }
+
+fn entry(batch: Int, bytes: Int, gathered: (Int, Int), during: (Int, Int)) -> Entry {
+  parcel = Parcel { batch, bytes, gathered: Span { start: gathered.0, end: gathered.1 } }
+  Entry { parcel, during: Span { start: during.0, end: during.1 } }
+}
+
+test "the oldest data is overwritten first, and the oldest that's left is sent first" {
+  craft = samples.satellite(100, [burst(5, 60), flow(10, 80, 1)])
+  lab = mission_of([0], [craft], [pass_of(0, 0, [flow(100, 102, 10), flow(102, 110, 20)])])
+  contact = download(0, 100, 105)
+  ledger = Ledger.of(lab, craft, [contact])
+  expect ledger.losses == [entry(0, 30, (5, 6), (50, 80))]
+  expect ledger.deliveries == [entry(0, 30, (5, 6), (100, 103)), entry(1, 50, (10, 60), (102, 105))]
+  expect ledger.receipts.get(contact) == Receipt { bytes: 80, busy: contact.span, stored_after: 20 }
+  expect ledger.fates(2) == [Fate { received: 30, lost: 30 }, Fate { received: 50, stored: 20 }]
+  expect Ledger.of(lab, craft, [download(0, 100, 110)]).fates(2)[1].delivered_at == 106
+}
+
+fn describes(entry: Entry, byte: Byte) -> Bool {
+  byte.batch == entry.parcel.batch
+    and entry.during.start <= byte.left_in < entry.during.end
+    and entry.parcel.gathered.start <= byte.gathered_in < entry.parcel.gathered.end
+}
+
+test "agrees with a recorder that moves one byte at a time" (seed: u64) {
+  lab = random_mission(seed, Shape { antennas: 1, satellites: 1 })
+  var rng = random.new(seed)
+  downloads = List.filled_by(lab.passes.size, at => {
+    span = lab.passes[at].span
+    start = rng.between(span.start, span.end - 1)
+    download(at, start, rng.between(start + 1, span.end))
+  })
+
+  ledger = Ledger.of(lab, lab.satellites[0], downloads)
+  expected = model.history(lab, 0, downloads)
+  expect ledger.peak == expected.peak
+
+  for batch, fate in ledger.fates(lab.satellites[0].batches.size) {
+    bytes = expected.bytes.filter(byte => byte.batch == batch)
+    is_whole = bytes.all(byte => byte.place == :received)
+    expect fate == Fate {
+      received: bytes.count(byte => byte.place == :received),
+      stored: bytes.count(byte => byte.place == :stored),
+      lost: bytes.count(byte => byte.place == :lost),
+      delivered_at: if is_whole { bytes.map(byte => byte.left_in + 1).max() } else { none },
+    }
+  }
+
+  for each in ledger.deliveries {
+    expect each.parcel.bytes
+      == expected.bytes.count(byte => byte.place == :received and describes(each, byte))
+  }
+
+  for each in ledger.losses {
+    expect each.parcel.bytes
+      == expected.bytes.count(byte => byte.place == :lost and describes(each, byte))
+  }
+
+  for contact in downloads {
+    Span { start, end } = contact.span
+    sent = expected.bytes.filter(byte => byte.place == :received and start <= byte.left_in < end)
+    expect ledger.receipts.get(contact) == Receipt {
+      bytes: sent.size,
+      busy: sent.last().map(last => Span { start: sent[0].left_in, end: last.left_in + 1 }),
+      stored_after: expected.bytes.count(
+        byte => byte.gathered_in < end and (byte.place == :stored or byte.left_in >= end)
+      ),
+    }
+  }
+}
