@@ -20,6 +20,10 @@ pub fn Span.intersection(self, other: Span) -> Span? {
   Span.between(max(@start, other.start), min(@end, other.end))
 }
 
+pub fn Span.widened(self, margin: Int) -> Span {
+  Span { start: @start - margin, end: @end + margin }
+}
+
 // The shortest span that contains both.
 pub fn Span.hull(self, other: Span) -> Span {
   Span { start: min(@start, other.start), end: max(@end, other.end) }
