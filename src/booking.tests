@@ -1,0 +1,58 @@
+import ./model
+import ./samples {
+  Shape, command_for, flow, mission_of, pass_of, random_mission, satellite, uplink,
+}
+
+fn shared_pass(commands: [mission.Command]) -> Mission {
+  link = [flow(0, 100, 1)]
+  mission_of(
+    [10],
+    [satellite(0, []), satellite(0, [])],
+    [pass_of(0, 0, link), pass_of(1, 0, link)],
+    commands,
+  )
+}
+
+test "an earlier command moves over for one with a tighter window" {
+  lab = shared_pass([command_for(0, 50), command_for(1, 40, end: 40)])
+  expect book(lab, 1000)
+    == Bookings { contacts: [uplink(1, 0, 40, 1), uplink(0, 50, 100, 0)], missed: [] }
+}
+
+test "the command that's listed first wins, and the others say why they're missed" {
+  lab = shared_pass([command_for(0, 50), command_for(1, 41), command_for(1, 101)])
+  expect book(lab, 1000) == Bookings {
+    contacts: [uplink(0, 0, 50, 0)],
+    missed: [
+      Miss { command: CommandId(1), reason: :crowded_out([CommandId(0)]) },
+      Miss { command: CommandId(2), reason: :no_pass },
+    ],
+  }
+}
+
+test "a search that's cut short says so, and keeps the earlier commands" {
+  lab = shared_pass([command_for(0, 50), command_for(1, 41)])
+  expect book(lab, 1) == Bookings {
+    contacts: [uplink(0, 0, 50, 0)],
+    missed: [Miss { command: CommandId(1), reason: :undecided }],
+  }
+}
+
+test "a command is missed only if it can't fit with those booked before it" (seed: u64) {
+  lab = random_mission(seed, Shape { seconds: 18, commands: 6 })
+  bookings = book(lab, 1_000_000)
+  expect schedule.is_valid(lab, bookings.contacts)
+
+  var booked = List<CommandId>()
+  for id: CommandId, _ in lab.commands {
+    fits = model.can_all_fit(lab, [id] + booked)
+    if fits { booked.push(id) }
+    expect bookings.contacts.count(contact => contact.purpose == :command(id)) == Int(fits)
+    expect bookings.missed.count(miss => miss.command == id) == Int(not fits)
+  }
+
+  for miss in bookings.missed {
+    rivals = if miss.reason is :crowded_out(others) { others } else { List<CommandId>() }
+    expect not model.can_all_fit(lab, [miss.command] + rivals)
+  }
+}
