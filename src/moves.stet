@@ -1,0 +1,78 @@
+// The changes that the search makes to a draft. Each keeps it legal, and none drops a command.
+import ./mission { Mission, PassId }
+import ./schedule { Contact }
+import ./span { Span }
+import ./timetable { Timetable }
+
+// Gives a span to a pass's download, and cuts other downloads short to make room. It goes around
+// any command that's in the way.
+pub fn seize(edit draft: Timetable, pass: PassId, span: Span) {
+  cut_downloads(edit draft, pass, span)
+  for free in draft.free_spans(pass, span) { add_download(edit draft, pass, free) }
+}
+
+// Replaces a command's contact, unless another command is in the way of the new one.
+pub fn move_command(edit draft: Timetable, from: Contact, to: Contact) -> Bool {
+  require from.purpose == to.purpose
+
+  if draft.clashes(to.pass, to.span).any(other => other != from and not other.is_download()) {
+    return false
+  }
+
+  draft.remove(from)
+  cut_downloads(edit draft, to.pass, to.span)
+  draft.add(to)
+  true
+}
+
+// Lets a pass download in its free time. Unless `may_split` is set, a satellite that already has a
+// download in this visit can only make it longer.
+pub fn fill(lab: Mission, edit draft: Timetable, pass: PassId, may_split: Bool) {
+  var spans = draft.free_spans(pass, pass.span)
+  spans.sort_by(span => -span.seconds())
+  for free in spans {
+    if may_split
+        or draft.on_pass[pass].any(contact => adjoins(contact, free))
+        or not is_served(lab, draft, pass) {
+      add_download(edit draft, pass, free)
+    }
+  }
+}
+
+fn is_served(lab: Mission, draft: Timetable, pass: PassId) -> Bool {
+  draft.rivals[pass].any(
+    rival => rival.pass.satellite == pass.satellite
+      and draft.on_pass[rival.pass].any(contact => contact.is_download())
+  )
+}
+
+fn adjoins(contact: Contact, span: Span) -> Bool {
+  contact.is_download() and (contact.span.end == span.start or contact.span.start == span.end)
+}
+
+fn add_download(edit draft: Timetable, pass: PassId, take span: Span) {
+  for neighbor in draft.on_pass[pass].filter(contact => adjoins(contact, span)) {
+    draft.remove(neighbor)
+    span = span.hull(neighbor.span)
+  }
+
+  draft.add(Contact { pass, span, purpose: :download })
+}
+
+fn cut_downloads(edit draft: Timetable, pass: PassId, span: Span) {
+  for at in 0..draft.rivals[pass].size {
+    rival = draft.rivals[pass][at]
+    needed = span.widened(rival.gap)
+    for contact in draft.on_pass[rival.pass].filter(
+      each => each.is_download() and each.span.overlaps(needed)
+    ) {
+      draft.remove(contact)
+      for side in [
+        Span.between(contact.span.start, needed.start),
+        Span.between(needed.end, contact.span.end),
+      ] {
+        if side is some(left) { draft.add(Contact { ..contact, span: left }) }
+      }
+    }
+  }
+}
