@@ -66,7 +66,7 @@ fn Effect.stored_after(self, stored: Int) -> Int {
 pub type Forecast {
   capacity: Int,
   inflow: List<Flow>,
-  split_delay: i128,
+  pub readonly bytes_per_visit: Int,  // what's gathered in an average leg
   legs: List<Leg>,
   effects: List<Effect> = [],
   costs: List<Cost>,
@@ -79,7 +79,7 @@ pub fn Forecast.new(lab: Mission, draft: Timetable, satellite: SatelliteId) -> F
   var forecast = Forecast {
     capacity: satellite.capacity,
     inflow,
-    split_delay: i128(inflow.sum(flow => flow.bytes()) / legs.size + 1) * split_seconds,
+    bytes_per_visit: inflow.sum(flow => flow.bytes()).ceil_div(legs.size),
     legs,
     costs: List.filled(legs.size, Cost {}),
     stored: List.filled(legs.size + 1, 0),
@@ -133,10 +133,11 @@ fn Forecast.settle(edit self, at: Int) -> Cost {
   stored = @stored[at]
   left = effect.stored_after(stored)
   wait = if at + 1 < @legs.size { @legs[at + 1].span.seconds() } else { 0 }
+  splits = max(effect.downloads - 1, 0)
   cost = Cost {
     lost: effect.lost(stored),
     undelivered: effect.empty.gathered - effect.received(stored),
-    delay: i128(left) * wait + @split_delay * max(effect.downloads - 1, 0),
+    delay: i128(left) * wait + i128(@bytes_per_visit) * split_seconds * splits,
   }
 
   @stored[at + 1] = left

@@ -77,3 +77,69 @@ pub fn clash(lab: Mission, a: Contact, b: Contact) -> Bool {
   is_close = a.span.start < b.span.end + turn and b.span.start < a.span.end + turn
   is_close and (same_antenna or a.pass.satellite == b.pass.satellite)
 }
+
+// The bytes that are lost, and then those that are left on board. Less is better.
+pub fn score(lab: Mission, contacts: [Contact]) -> (Int, Int) {
+  histories = List.filled_by(lab.satellites.size, at => history(lab, at, contacts))
+  (histories.sum(each => each.count(:lost)), histories.sum(each => each.count(:stored)))
+}
+
+// What's on each recorder, and the antenna's latest second of work if it's still turning from it.
+data State { stored: List<Int>, latest: Contact? }
+
+// The best score of any schedule for one antenna and no commands, found by trying each pass, and
+// none, in every second.
+pub fn best_score(lab: Mission) -> (Int, Int) {
+  require lab.antennas.size == 1, lab.commands.is_empty()
+
+  var least_lost = Map.of_pairs([(State { stored: lab.satellites.map(_ => 0), latest: none }, 0)])
+  for second in lab.period.start - 1..lab.period.end {
+    var choices: List<Contact?> = [none], next = Map<State, Int>()
+    for at: PassId, pass in lab.passes {
+      if pass.span.start <= second < pass.span.end {
+        choices.push(Contact {
+          pass: at,
+          span: Span { start: second, end: second + 1 },
+          purpose: :download,
+        })
+      }
+    }
+
+    for state, lost_before in least_lost {
+      for choice in choices {
+        if choice is some(a) and state.latest is some(b) and clash(lab, a, b) { continue }
+        (after, lost) = one_second(lab, state, choice, second)
+        edit least = next.get_or_insert(after, lost_before + lost)
+        least = min(least, lost_before + lost)
+      }
+    }
+
+    least_lost = next
+  }
+
+  least_lost.map((state, lost) => (lost, state.stored.sum())).min() else panic("idling is allowed")
+}
+
+fn one_second(lab: Mission, take state: State, choice: Contact?, second: Int) -> (State, Int) {
+  var lost = 0
+  for at, satellite in lab.satellites {
+    inflow = satellite.batches.sum(
+      batch => if batch.flow.span.start <= second < batch.flow.span.end {
+        batch.flow.rate
+      } else {
+        0
+      }
+    )
+    rate = if choice is some(contact) { link_rate(lab, at, [contact], second) } else { 0 }
+    left = max(state.stored[at] + inflow - rate, 0)
+    state.stored[at] = min(left, satellite.capacity)
+    lost += left - state.stored[at]
+  }
+
+  state.latest = choice else state.latest
+  if state.latest is some(latest) and latest.span.start + lab.antennas[0].turn_seconds <= second {
+    state.latest = none
+  }
+
+  (state, lost)
+}

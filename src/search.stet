@@ -1,0 +1,201 @@
+// Chooses the downloads by simulated annealing. It tries one small change after another, and keeps
+// those that help. Early on it also keeps some that hurt a little, to get out of dead ends.
+import random
+import ./forecast { Cost, Forecast }
+import ./mission { Mission, PassId, SatelliteId }
+import ./moves
+import ./packing { Opening }
+import ./schedule { Contact }
+import ./span { Span }
+import ./timetable { Timetable }
+
+// While it explores, the search counts a lost byte as this many that are only left on board.
+const loss_weight = 16.0
+
+// The share of the rounds that explore. The rest only keep what lowers the cost, or leaves it.
+const exploring_share = 0.7
+
+// The temperature falls between these, as shares of the bytes that are at stake in a pass.
+const first_heat = 1.0
+const last_heat = 0.002
+
+// A round tries this many changes for each pass, and for each command.
+const tries_per_round = 4
+
+pub data Settings { rounds: Int, may_move_commands: Bool = true }
+
+data Booking { contact: Contact, openings: List<Opening> }
+
+type Search { draft: Timetable, forecasts: SideTable<SatelliteId, Forecast>, rng: random.Rng }
+
+// Returns the commands, perhaps at other times, with downloads around them.
+pub fn add_downloads(lab: Mission, commands: [Contact], settings: Settings) -> List<Contact> {
+  var search = Search(lab, commands), bookings = List<Booking>()
+  if settings.may_move_commands { bookings = commands.map(contact => Booking(lab, contact)) }
+  stakes = SideTable<PassId, F64>.filled_by(
+    lab.passes,
+    pass => F64(
+      min(pass.link.sum(flow => flow.bytes()), search.forecasts[pass.satellite].bytes_per_visit)
+    ),
+  )
+
+  for round in 0..settings.rounds {
+    heat = heat_at(F64(round) / F64(settings.rounds))
+    for pass: PassId, _ in lab.passes {
+      for _ in 0..tries_per_round { search.try_download(lab, pass, heat * stakes[pass]) }
+    }
+
+    for edit booking in bookings {
+      for _ in 0..tries_per_round {
+        search.try_command(lab, edit booking, heat * stakes[booking.contact.pass])
+      }
+    }
+  }
+
+  search.draft.contacts()
+}
+
+fn heat_at(progress: F64) -> F64 {
+  if progress >= exploring_share { return 0.0 }
+  first_heat * (last_heat / first_heat).pow(progress / exploring_share)
+}
+
+fn Booking.new(lab: Mission, contact: Contact) -> Booking {
+  :command(command) = contact.purpose else panic("only commands are booked")
+  Booking { contact, openings: packing.openings_for(lab, command) }
+}
+
+// Starts from first come, first served. The seed is fixed, so that a mission always gets one plan.
+fn Search.new(lab: Mission, commands: [Contact]) -> Search {
+  var draft = Timetable(lab)
+  for contact in commands { draft.add(contact) }
+  for pass: PassId, _ in lab.passes { moves.fill(lab, edit draft, pass, may_split: true) }
+  draft.commit()
+
+  var forecasts = SideTable<SatelliteId, Forecast>()
+  for satellite: SatelliteId, _ in lab.satellites {
+    forecasts.push(Forecast(lab, draft, satellite))
+  }
+
+  Search { draft, forecasts, rng: random.new(1) }
+}
+
+fn Search.try_download(edit self, lab: Mission, pass: PassId, temperature: F64) {
+  current = @rng.choice(@draft.on_pass[pass])
+  if current is some(contact) and contact.is_download() and @rng.chance(0.6) {
+    @adjust(lab, contact)
+  } else {
+    (a, b) = (@pick_time(lab, pass), @pick_time(lab, pass))
+    moves.seize(edit @draft, pass, Span.between(min(a, b), max(a, b)) else pass.span)
+  }
+
+  _ = @conclude(lab, pass, temperature)
+}
+
+type Adjustment = move_start | move_end | slide | give_up
+
+fn Search.adjust(edit self, lab: Mission, contact: Contact) {
+  pass = contact.pass
+  Span { start, end } = contact.span
+  wanted = match Adjustment.all[@rng.below(Adjustment.all.size)] {
+    :move_start => Span.between(@pick_time_near(lab, pass, start), end)
+    :move_end => Span.between(start, @pick_time_near(lab, pass, end))
+    :slide => some(Span.lasting(start + @pick_shift(pass.span), end - start))
+    :give_up => none
+  }
+
+  @draft.remove(contact)
+  if wanted?.intersection(pass.span) is some(span) { moves.seize(edit @draft, pass, span) }
+}
+
+fn Search.try_command(edit self, lab: Mission, edit booking: Booking, temperature: F64) {
+  current = booking.contact
+  stays = @rng.chance(0.4)
+  chosen = if stays {
+    booking.openings.first_where(each => each.pass == current.pass)
+  } else {
+    @rng.choice(booking.openings)
+  }
+
+  opening = chosen else panic("a booked command is in one of its openings")
+  wanted = if stays and @rng.chance(0.5) {
+    current.span.start + @pick_shift(opening.span)
+  } else {
+    @pick_time(lab, opening.pass) - @rng.below(2) * opening.seconds
+  }
+
+  moved = opening.contact_at(wanted.clamp(opening.span.start, opening.span.end - opening.seconds))
+  if moves.move_command(edit @draft, current, moved) and @conclude(lab, moved.pass, temperature) {
+    booking.contact = moved
+  }
+}
+
+// Picks a time in a pass, and favors its ends and the moments when its rate changes.
+fn Search.pick_time(edit self, lab: Mission, pass: PassId) -> Int {
+  match @rng.below(4) {
+    0 => pass.span.start
+    1 => pass.span.end
+    2 => pass.link[@rng.below(pass.link.size)].span.start
+    else => @rng.between(pass.span.start, pass.span.end)
+  }
+}
+
+fn Search.pick_time_near(edit self, lab: Mission, pass: PassId, time: Int) -> Int {
+  if @rng.chance(0.7) { time + @pick_shift(pass.span) } else { @pick_time(lab, pass) }
+}
+
+// Picks a distance either way, with each order of magnitude up to the span's length as likely.
+fn Search.pick_shift(edit self, span: Span) -> Int {
+  distance =
+    F64(span.seconds()).pow(@rng.float()).to_int() else panic("it's at most the span's length")
+  if @rng.chance(0.5) { distance } else { -distance }
+}
+
+// Hands out the time that a change freed, and then keeps or undoes it all. Returns true if it's
+// kept.
+fn Search.conclude(edit self, lab: Mission, target: PassId, temperature: F64) -> Bool {
+  var neighbors = List<PassId>()
+  for pass in @changed_passes() {
+    for rival in @draft.rivals[pass] { neighbors.push(rival.pass) }
+  }
+
+  neighbors.sort()
+  neighbors.dedup()
+  @rng.shuffle(edit neighbors)
+
+  // The target goes last, or it would just take back what it gave up.
+  neighbors.sort_by(pass => pass == target)
+  may_split = @rng.chance(0.3)
+  for pass in neighbors { moves.fill(lab, edit @draft, pass, may_split) }
+
+  changed = @changed_passes()
+  if @accepts(@update_forecasts(lab, changed), temperature) {
+    @draft.commit()
+    return true
+  }
+
+  @draft.undo()
+  _ = @update_forecasts(lab, changed)
+  false
+}
+
+fn Search.changed_passes(self) -> List<PassId> {
+  var passes = List<PassId>()
+  for change in @draft.changes { passes.push_unique(change.contact.pass) }
+  passes
+}
+
+fn Search.update_forecasts(edit self, lab: Mission, changed: [PassId]) -> Cost {
+  var rise = Cost {}
+  for pass in changed {
+    rise = rise.plus(@forecasts[pass.satellite].update(lab, @draft, pass))
+  }
+
+  rise
+}
+
+fn Search.accepts(edit self, rise: Cost, temperature: F64) -> Bool {
+  if rise <= Cost {} { return true }
+  harm = (loss_weight - 1.0) * F64(rise.lost) + F64(rise.undelivered)
+  temperature > 0.0 and @rng.float() < (-harm / temperature).exp()
+}

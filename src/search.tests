@@ -1,0 +1,87 @@
+import ./model
+import ./samples {
+  Shape, burst, command_for, download, flow, mission_of, pass_of, random_mission, satellite, uplink,
+}
+
+fn searched(lab: Mission, commands: [Contact] = []) -> List<Contact> {
+  add_downloads(lab, commands, Settings { rounds: 100 })
+}
+
+test "a slow link that saves data beats a fast one that doesn't" {
+  lab = mission_of(
+    [30],
+    [
+      satellite(1_000_000, [burst(0, 1_000_000)]),
+      satellite(600, [burst(0, 600), burst(5000, 600)]),
+    ],
+    [pass_of(0, 0, [flow(100, 700, 1000)]), pass_of(1, 0, [flow(100, 700, 1)])],
+  )
+  expect searched(lab) == [download(1, 100, 700)]
+}
+
+test "two passes are shared to the second if that saves everything" {
+  lab = mission_of(
+    [60],
+    [
+      satellite(9000, [burst(0, 9000), burst(5000, 3170)]),
+      satellite(9000, [burst(0, 9000), burst(5000, 3230)]),
+    ],
+    [pass_of(0, 0, [flow(100, 700, 10)]), pass_of(1, 0, [flow(200, 800, 10)])],
+  )
+  expect searched(lab) == [download(0, 100, 417), download(1, 477, 800)]
+}
+
+test "an antenna leaves a long pass for the fast part of another, and comes back" {
+  full = satellite(1_000_000, [burst(0, 1_000_000)])
+  lab = mission_of(
+    [20],
+    [full, full],
+    [
+      pass_of(0, 0, [flow(100, 900, 10)]),
+      pass_of(1, 0, [flow(300, 400, 1), flow(400, 500, 90), flow(500, 600, 1)]),
+    ],
+  )
+  expect searched(lab) == [download(0, 100, 380), download(1, 400, 500), download(0, 520, 900)]
+}
+
+test "each satellite in a chain takes its later pass, so that the last one gets its only pass" {
+  craft = satellite(600, [burst(0, 600), burst(9000, 600)])
+  var passes = List<mission.Pass>()
+  for at in 0..4 {
+    link = [flow(1000 * at + 100, 1000 * at + 700, 1)]
+    if at < 3 { passes.push(pass_of(at + 1, 0, link)) }
+    passes.push(pass_of(at, 0, link))
+  }
+
+  lab = mission_of([30], List.filled(4, craft), passes)
+  expect model.score(lab, searched(lab)).0 == 0
+}
+
+test "a command moves to a slow pass, to leave the fast one for data" {
+  lab = mission_of(
+    [30],
+    [satellite(90_000, [burst(0, 90_000)])],
+    [pass_of(0, 0, [flow(100, 200, 100)]), pass_of(0, 0, [flow(900, 950, 5), flow(950, 990, 1)])],
+    [command_for(0, 40)],
+  )
+  expect searched(lab, [uplink(0, 100, 140, 0)])
+    == [download(0, 100, 200), download(1, 900, 950), uplink(1, 950, 990, 0)]
+}
+
+// The search promises no optimum, so this measures how often it finds one.
+test "nearly always finds the best schedule of a small mission" {
+  set_time_limit(120s)
+  var best_found = 0, extra_lost = 0, lost = 0
+  for seed in 0..100 {
+    lab = random_mission(u64(seed), Shape { seconds: 30, antennas: 1 })
+    best = model.best_score(lab)
+    found = model.score(lab, searched(lab))
+    expect found >= best
+    best_found += Int(found == best)
+    extra_lost += found.0 - best.0
+    lost += best.0
+  }
+
+  expect best_found >= 90
+  expect extra_lost * 200 <= lost
+}
