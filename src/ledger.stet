@@ -16,7 +16,7 @@ pub type Ledger {
   pub readonly deliveries: List<Entry>,
   pub readonly losses: List<Entry>,
   pub readonly kept: List<Parcel>,  // what's still stored when the period ends
-  pub readonly receipts: Map<Contact, Receipt>,
+  receipts: Map<Contact, Receipt>,
   pub readonly peak: Int,  // the most that's ever stored
 }
   // Every byte that the recorder counted is in one of the three lists.
@@ -49,6 +49,10 @@ pub fn Ledger.of(lab: Mission, satellite: Satellite, downloads: [Contact]) -> Le
   }
 
   replay.finish(receipts)
+}
+
+pub fn Ledger.receipt(self, download: Contact) -> Receipt {
+  @receipts.get(download) else panic("the ledger was made from this download")
 }
 
 // A list of entries in which each batch appears once for each episode.

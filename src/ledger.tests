@@ -14,7 +14,7 @@ test "the oldest data is overwritten first, and the oldest that's left is sent f
   ledger = Ledger.of(lab, craft, [contact])
   expect ledger.losses == [entry(0, 30, (5, 6), (50, 80))]
   expect ledger.deliveries == [entry(0, 30, (5, 6), (100, 103)), entry(1, 50, (10, 60), (102, 105))]
-  expect ledger.receipts.get(contact) == Receipt { bytes: 80, busy: contact.span, stored_after: 20 }
+  expect ledger.receipt(contact) == Receipt { bytes: 80, busy: contact.span, stored_after: 20 }
   expect ledger.fates(2) == [Fate { received: 30, lost: 30 }, Fate { received: 50, stored: 20 }]
   expect Ledger.of(lab, craft, [download(0, 100, 110)]).fates(2)[1].delivered_at == 106
 }
@@ -62,7 +62,7 @@ test "agrees with a recorder that moves one byte at a time" (seed: u64) {
   for contact in downloads {
     Span { start, end } = contact.span
     sent = expected.bytes.filter(byte => byte.place == :received and start <= byte.left_in < end)
-    expect ledger.receipts.get(contact) == Receipt {
+    expect ledger.receipt(contact) == Receipt {
       bytes: sent.size,
       busy: sent.last().map(last => Span { start: sent[0].left_in, end: last.left_in + 1 }),
       stored_after: expected.bytes.count(

@@ -1,0 +1,124 @@
+// Makes a whole plan: commands first, then downloads around them, and then the checks.
+import ./booking { Miss }
+import ./ledger { Ledger }
+import ./mission { CommandId, Mission, SatelliteId }
+import ./schedule { Contact, keeps_the_rules }
+import ./search
+
+// Both searches take time in proportion to this.
+pub type Effort = u32 where it >= 1
+
+pub const default_effort: Effort = 100
+
+const booking_budget_per_effort = 20_000
+
+pub type Plan {
+  pub readonly contacts: List<Contact>,  // in order of their starts
+  pub readonly missed: List<Miss>,
+  pub readonly ledgers: SideTable<SatelliteId, Ledger>,
+}
+
+spec fn has_all_purposes(contacts: [Contact], booked: [Contact]) -> Bool {
+  every each in booked {
+    any contact in contacts { contact.purpose == each.purpose }
+  }
+}
+
+spec fn is_sent(contacts: [Contact], command: Int) -> Bool {
+  any contact in contacts { contact.purpose is :command(id) and Int(id) == command }
+}
+
+spec fn is_reported(missed: [Miss], command: Int) -> Bool {
+  any miss in missed { Int(miss.command) == command }
+}
+
+pub fn Plan.of(lab: Mission, effort: Effort = default_effort) -> Plan {
+  claim keeps_the_rules(lab, result.contacts)
+
+  // Every command that's booked when there are no downloads is still in the plan.
+  claim has_all_purposes(result.contacts, book(lab, effort).contacts)
+
+  // Each command is either sent or reported as missed.
+  claim every at in 0..lab.commands.size {
+    is_sent(result.contacts, at) != is_reported(result.missed, at)
+  }
+
+  // For each satellite, bytes gathered equal bytes received, still stored or reported lost.
+  claim result.ledgers.items.size == lab.satellites.size
+  claim every at, ledger in result.ledgers.items {
+    lab.satellites[at].batches.sum(batch => batch.flow.bytes())
+      == ledger.deliveries.sum(entry => entry.parcel.bytes)
+        + ledger.kept.sum(parcel => parcel.bytes)
+        + ledger.losses.sum(entry => entry.parcel.bytes)
+  }
+
+  bookings = book(lab, effort)
+
+  // Moving commands could open a gap that an undecided one would fit, and give it to a download.
+  may_move_commands = not bookings.missed.any(miss => miss.reason is :undecided)
+  proposed = search.add_downloads(lab, bookings.contacts, search.Settings {
+    rounds: effort,
+    may_move_commands,
+  })
+
+  contacts = without_idle_time(lab, proposed)
+
+  if not schedule.is_valid(lab, contacts) {
+    panic("the search proposed a schedule that breaks a rule")
+  }
+
+  if not keeps_commands(bookings.contacts, contacts) { panic("the search dropped a command") }
+  if not accounts_for_commands(lab, contacts, bookings.missed) {
+    panic("a command has to be either sent or reported")
+  }
+
+  Plan { contacts, missed: bookings.missed, ledgers: ledgers_for(lab, contacts) }
+}
+
+fn book(lab: Mission, effort: Effort) -> booking.Bookings {
+  booking.book(lab, Int(effort) * booking_budget_per_effort)
+}
+
+fn keeps_commands(booked: [Contact], contacts: [Contact]) -> Bool {
+  claim if result { has_all_purposes(contacts, booked) }
+
+  commands = contacts.filter(contact => not contact.is_download())
+  booked.all(each => commands.any(contact => contact.purpose == each.purpose))
+}
+
+fn accounts_for_commands(lab: Mission, contacts: [Contact], missed: [Miss]) -> Bool {
+  claim if result {
+    every at in 0..lab.commands.size { is_sent(contacts, at) != is_reported(missed, at) }
+  }
+
+  for id: CommandId, _ in lab.commands {
+    invariant every at in 0..Int(id) { is_sent(contacts, at) != is_reported(missed, at) }
+
+    has_contact = contacts.any(contact => contact.purpose == :command(id))
+    if has_contact == missed.any(miss => miss.command == id) { return false }
+  }
+
+  true
+}
+
+fn ledgers_for(lab: Mission, contacts: [Contact]) -> SideTable<SatelliteId, Ledger> {
+  var ledgers = SideTable<SatelliteId, Ledger>()
+  for id: SatelliteId, satellite in lab.satellites {
+    downloads = contacts.filter(contact => contact.is_download() and contact.pass.satellite == id)
+    ledgers.push(Ledger.of(lab, satellite, downloads))
+  }
+
+  ledgers
+}
+
+// The search hands out all the time that it can. This gives back what comes before a download's
+// first byte or after its last, so that the antenna is free for other work.
+fn without_idle_time(lab: Mission, contacts: [Contact]) -> List<Contact> {
+  ledgers = ledgers_for(lab, contacts)
+  trimmed = contacts.filter_map(contact => {
+    if not contact.is_download() { return some(contact) }
+    some(Contact { ..contact, span: try ledgers[contact.pass.satellite].receipt(contact).busy })
+  })
+
+  trimmed.sorted_by(contact => contact.span.start)
+}

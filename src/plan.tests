@@ -1,0 +1,64 @@
+import ./model
+import ./samples {
+  Shape, burst, command_for, download, flow, mission_of, pass_of, random_mission, satellite, uplink,
+}
+
+test "a command is kept even though it costs a full recorder" {
+  link = [flow(100, 200, 10_000)]
+  lab = mission_of(
+    [30],
+    [satellite(1_000_000, [burst(0, 1_000_000), burst(500, 1_000_000)]), satellite(0, [])],
+    [pass_of(0, 0, link), pass_of(1, 0, link)],
+    [command_for(1, 100)],
+  )
+  plan = Plan.of(lab)
+  expect plan.contacts == [uplink(1, 100, 200, 0)]
+  expect plan.ledgers[SatelliteId(0)].totals.lost == 1_000_000
+}
+
+test "data comes down in the first pass that can take it, and no antenna time is wasted" {
+  lab = mission_of(
+    [30],
+    [satellite(1000, [burst(150, 95)])],
+    [pass_of(0, 0, [flow(100, 200, 10)]), pass_of(0, 0, [flow(900, 1000, 50)])],
+  )
+  expect Plan.of(lab).contacts == [download(0, 150, 160)]
+}
+
+test "a mission may have nothing in it, or no passes" {
+  expect Plan.of(mission_of([], [], [])).contacts.is_empty()
+
+  plan = Plan.of(mission_of([], [satellite(10, [burst(9999, 25)])], [], [command_for(0, 1)]))
+  expect plan.ledgers[SatelliteId(0)].totals.lost == 15
+  expect plan.missed == [Miss { command: CommandId(0), reason: :no_pass }]
+}
+
+test "a plan keeps the rules, as the model sees them" (seed: u64) {
+  lab = random_mission(seed, Shape { commands: 6 })
+  plan = Plan.of(lab, 5)
+  for at, contact in plan.contacts {
+    expect not plan.contacts[..at].any(other => model.clash(lab, contact, other))
+  }
+
+  expect plan.contacts.count(contact => not contact.is_download()) + plan.missed.size == 6
+  for at, ledger in plan.ledgers.items {
+    expected = model.history(lab, at, plan.contacts)
+    expect (ledger.totals.received, ledger.totals.stored, ledger.totals.lost)
+      == (expected.count(:received), expected.count(:stored), expected.count(:lost))
+  }
+}
+
+test "the same commands are sent when there's no data to download" (seed: u64) {
+  lab = random_mission(seed, Shape { seconds: 25, commands: 8 })
+  idle = Mission { ..lab, satellites: lab.satellites.map(_ => satellite(0, [])) }
+  expect Plan.of(lab, 2).missed == Plan.of(idle, 2).missed
+}
+
+test "giving back idle time changes nothing for any byte" (seed: u64) {
+  lab = random_mission(seed, Shape {})
+  proposed = search.add_downloads(lab, [], search.Settings { rounds: 1 })
+  trimmed = without_idle_time(lab, proposed)
+  for at in 0..lab.satellites.size {
+    expect model.history(lab, at, trimmed) == model.history(lab, at, proposed)
+  }
+}
