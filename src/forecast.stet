@@ -76,10 +76,12 @@ pub type Forecast {
 pub fn Forecast.new(lab: Mission, draft: Timetable, satellite: SatelliteId) -> Forecast {
   inflow = tape.stretches_of(satellite.batches, lab.period).map(stretch => stretch.flow)
   legs = legs_of(lab, satellite, inflow[0].span.start)
+  gathered = inflow.sum(flow => flow.bytes())
   var forecast = Forecast {
-    capacity: satellite.capacity,
+    // Room that can never fill changes nothing, but an Effect would fill it and could overflow.
+    capacity: min(satellite.capacity, gathered),
     inflow,
-    bytes_per_visit: inflow.sum(flow => flow.bytes()).ceil_div(legs.size),
+    bytes_per_visit: gathered.ceil_div(legs.size),
     legs,
     costs: List.filled(legs.size, Cost {}),
     stored: List.filled(legs.size + 1, 0),

@@ -3,6 +3,7 @@ import cli
 import io
 import system
 import ./input
+import ./json_report
 import ./plan { Effort, Plan }
 import ./report
 
@@ -10,6 +11,7 @@ import ./report
 // Reads a mission in JSON from FILE, or from standard input.
 data Options {
   file: cli.FileOrDash?,
+  json: Bool,  // print the plan as JSON
   // how long to search: twice the number takes twice the time
   effort: Effort = plan.default_effort,
 }
@@ -34,7 +36,8 @@ fn main() -> u8 {
 
   lab = input.read_mission(source) catch e { return Failure.bad_input.report(e.message) }
   chosen = Plan.of(lab, options.effort)
-  io.with_stdout(add => add(report.as_text(lab, chosen))) catch e {
+  output = if options.json { json_report.as_json(lab, chosen) } else { report.as_text(lab, chosen) }
+  io.with_stdout(add => add(output)) catch e {
     return Failure.output_lost.report("the output is incomplete: {e}")
   }
 

@@ -1,4 +1,5 @@
 // These tests run the real main on a simulated machine.
+import json
 import server/scenarios { CommandResult, run_command, start_command }
 
 const morning: Str = embed "../examples/morning.json"
@@ -33,6 +34,33 @@ test "a command that's crowded out names its rival" with scenarios {
     outcome = run_command("", input: small.replace(`"commands": [`, rival))
     expect outcome.exit_code == 1
     expect outcome.stdout.contains("it can't fit together with patch (ada)")
+  })
+}
+
+test "--json prints the same plan for other programs" with scenarios {
+  with_tool(() => {
+    output = json.parse(run_command("morning.json --json").stdout)
+    first = output.at("contacts").item(0)
+    expect first.at("end").text() == "2027-01-08T02:06:53Z" and first.at("bytes").int() == 2_704_800
+    expect output.at("contacts").item(2).at("command").text() == "arm survey"
+
+    loss = output.at("satellites").item(1).at("overwritten").item(0)
+    expect loss.at("bytes").int() == 386_400 and loss.at("gathered_start").opt_text() is none
+    photo = output.at("satellites").item(2).at("data").item(0)
+    expect photo.at("delivered_by").text() == "2027-01-08T03:35:57Z"
+  })
+}
+
+test "the most extreme dates, sizes and turning times are planned exactly" with scenarios {
+  extreme = small
+    .replace("1970-01-01T00:01:00Z", "0000-01-01T00:00:00Z")
+    .replace("1970-01-01T01:00:00Z", "9999-12-31T23:59:59Z")
+    .replace(`"turn_seconds": 30`, `"turn_seconds": 1000000000000`)
+    .replace("2500", "9223372036854775807")
+    .replace(`"bytes": 2000`, `"bytes": 999000000000000000`)
+  with_tool(() => {
+    expect run_command("", input: extreme).stdout.contains("999,000,315,569,520,399")
+    expect run_command("--json", input: extreme).stdout.contains(`"gathered": 999000315569520399`)
   })
 }
 
