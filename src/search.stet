@@ -125,7 +125,7 @@ fn Search.try_command(edit self, lab: Mission, edit booking: Booking, temperatur
   }
 
   moved = opening.contact_at(wanted.clamp(opening.span.start, opening.span.end - opening.seconds))
-  if moves.move_command(edit @draft, current, moved) and @conclude(lab, moved.pass, temperature) {
+  if moves.move_command(edit @draft, current, moved) and @conclude(lab, none, temperature) {
     booking.contact = moved
   }
 }
@@ -153,18 +153,12 @@ fn Search.pick_shift(edit self, span: Span) -> Int {
 
 // Hands out the time that a change freed, and then keeps or undoes it all. Returns true if it's
 // kept.
-fn Search.conclude(edit self, lab: Mission, target: PassId, temperature: F64) -> Bool {
-  var neighbors = List<PassId>()
-  for pass in @changed_passes() {
-    for rival in @draft.rivals[pass] { neighbors.push(rival.pass) }
-  }
-
-  neighbors.sort()
-  neighbors.dedup()
+fn Search.conclude(edit self, lab: Mission, yielding: PassId?, temperature: F64) -> Bool {
+  var neighbors = @passes_near_freed_time(lab)
   @rng.shuffle(edit neighbors)
 
-  // The target goes last, or it would just take back what it gave up.
-  neighbors.sort_by(pass => pass == target)
+  // A download that has given up time goes last, or it would just take it back.
+  neighbors.sort_by(pass => pass == yielding)
   may_split = @rng.chance(0.3)
   for pass in neighbors { moves.fill(lab, edit @draft, pass, may_split) }
 
@@ -177,6 +171,22 @@ fn Search.conclude(edit self, lab: Mission, target: PassId, temperature: F64) ->
   @draft.undo()
   _ = @update_forecasts(lab, changed)
   false
+}
+
+fn Search.passes_near_freed_time(self, lab: Mission) -> List<PassId> {
+  var passes = List<PassId>()
+  for change in @draft.changes {
+    if change.was_added { continue }
+    for rival in @draft.rivals[change.contact.pass] {
+      if change.contact.span.widened(rival.gap).overlaps(rival.pass.span) {
+        passes.push(rival.pass)
+      }
+    }
+  }
+
+  passes.sort()
+  passes.dedup()
+  passes
 }
 
 fn Search.changed_passes(self) -> List<PassId> {

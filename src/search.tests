@@ -68,6 +68,20 @@ test "a command moves to a slow pass, to leave the fast one for data" {
     == [download(0, 100, 200), download(1, 900, 950), uplink(1, 950, 990, 0)]
 }
 
+test "a command trades places with its own download, though a rival could take the time" {
+  lab = mission_of(
+    [10],
+    [
+      satellite(9000, [burst(0, 9000), burst(5000, 5000)]),
+      satellite(9000, [burst(0, 9000), burst(5000, 9000)]),
+    ],
+    [pass_of(0, 0, [flow(100, 400, 50)]), pass_of(1, 0, [flow(200, 400, 4), flow(400, 460, 2)])],
+    [command_for(1, 60)],
+  )
+  expect add_downloads(lab, [uplink(1, 210, 270, 0)], Settings { rounds: each(90..110) })
+    == [download(0, 100, 200), download(1, 210, 400), uplink(1, 400, 460, 0)]
+}
+
 // The search promises no optimum, so this measures how often it finds one.
 test "nearly always finds the best schedule of a small mission" {
   set_time_limit(120s)
