@@ -1,0 +1,94 @@
+#!/usr/bin/env python3
+"""Plans a busy week with the built program, and audits what it prints against the input alone."""
+import json
+import os
+import subprocess
+import sys
+from datetime import datetime
+
+sys.dont_write_bytecode = True
+import constellation
+
+
+def seconds(text):
+    return int(datetime.strptime(text, "%Y-%m-%dT%H:%M:%S%z").timestamp())
+
+
+def with_times(record):
+    """Turns the times in a JSON object into numbers."""
+    return {key: seconds(value) if key in ("start", "end", "at") else value
+            for key, value in record.items()}
+
+
+def matching(records, **fields):
+    return [each for each in records if all(each.get(key) == fields[key] for key in fields)]
+
+
+def find_passes(lab, contacts):
+    for satellite in lab["satellites"]:
+        passes = matching(lab["passes"], satellite=satellite["name"])
+        for contact in matching(contacts, satellite=satellite["name"]):
+            [contact["pass"]] = [
+                each for each in matching(passes, antenna=contact["antenna"])
+                if each["start"] <= contact["start"] < contact["end"] <= each["end"]]
+
+
+def audit_antenna(antenna, contacts):
+    assert antenna["can_command"] or not any("command" in contact for contact in contacts)
+    for first, second in zip(contacts, contacts[1:]):
+        turn = 0 if first["pass"] is second["pass"] else antenna["turn_seconds"]
+        assert first["end"] + turn <= second["start"], (first, second)
+
+
+def audit_command(command, contacts):
+    [contact] = matching(contacts, command=command["name"], satellite=command["satellite"])
+    assert contact["end"] - contact["start"] == command["seconds"], contact
+    assert command["start"] <= contact["start"] and contact["end"] <= command["end"], contact
+
+
+def audit_satellite(lab, satellite, contacts, printed):
+    assert all(first["end"] <= second["start"] for first, second in zip(contacts, contacts[1:]))
+    link, photos = {}, {}
+    for contact in matching(contacts, command=None):
+        for rate in contact["pass"]["rates"]:
+            begins = max(contact["start"], contact["pass"]["start"] + rate["after_seconds"])
+            link.update(dict.fromkeys(range(begins, contact["end"]), rate["bytes_per_second"]))
+    for photo in satellite["data"][1:]:
+        photos[photo["at"]] = photos.get(photo["at"], 0) + photo["bytes"]
+
+    health, size = satellite["data"][0]["bytes_per_second"], satellite["recorder_bytes"]
+    stored, received, lost = satellite["stored_bytes"], 0, 0
+    for second in range(lab["start"], lab["end"]):
+        stored += health + photos.get(second, 0)
+        if second in link:
+            sent = min(stored, link[second])
+            stored, received = stored - sent, received + sent
+        if stored > size:
+            stored, lost = size, lost + stored - size
+
+    totals = dict(gathered=received + stored + lost, received=received, stored=stored, lost=lost)
+    for name, total in totals.items():
+        assert printed[name] == sum(batch[name] for batch in printed["data"]) == total, name
+    assert sum(contact.get("bytes", 0) for contact in contacts) == received
+    assert sum(entry["bytes"] for entry in printed["deliveries"]) == received
+    assert sum(entry["bytes"] for entry in printed["overwritten"]) == lost
+
+
+def main():
+    source = json.dumps(constellation.mission(satellites=30, antennas=2, days=7))
+    output = subprocess.check_output([os.environ["PROGRAM"], "--json"], input=source.encode())
+    lab, plan = (json.loads(text, object_hook=with_times) for text in (source, output))
+    contacts = plan["contacts"]
+    find_passes(lab, contacts)
+    for antenna in lab["antennas"]:
+        audit_antenna(antenna, matching(contacts, antenna=antenna["name"]))
+    for command in lab["commands"]:
+        audit_command(command, contacts)
+    for satellite, printed in zip(lab["satellites"], plan["satellites"], strict=True):
+        audit_satellite(lab, satellite, matching(contacts, satellite=satellite["name"]), printed)
+
+    # With almost no search, this week loses 14 MB of its 1,390.
+    assert sum(printed["lost"] for printed in plan["satellites"]) < 9_000_000
+
+
+main()
