@@ -30,10 +30,15 @@ test "a missed command is explained, and the rest is still planned" with scenari
 
 test "a command that's crowded out names its rival" with scenarios {
   rival = `"commands": [{"name": "patch", "satellite": "ada", "seconds": 101},`
+  crowded = small.replace(`"commands": [`, rival)
   with_tool(() => {
-    outcome = run_command("", input: small.replace(`"commands": [`, rival))
+    outcome = run_command("", input: crowded)
     expect outcome.exit_code == 1
     expect outcome.stdout.contains("it can't fit together with patch (ada)")
+
+    output = json.parse(run_command("--json", input: crowded).stdout)
+    expect output.at("missed_commands").item(0).at("name").text() == "reset"
+    expect output.at("missed_commands").item(0).at("reason").text() == "crowded_out"
   })
 }
 

@@ -39,6 +39,18 @@ pub fn fill(lab: Mission, edit draft: Timetable, pass: PassId, may_split: Bool) 
   }
 }
 
+// Returns the contacts with each download stretched into the free time beside it. Later ones go
+// first, so that a gap between two goes to the one that it would bring forward.
+pub fn stretched(lab: Mission, contacts: [Contact]) -> List<Contact> {
+  var draft = Timetable(lab)
+  for contact in contacts { draft.add(contact) }
+  for contact in reverse contacts {
+    if contact.is_download() { fill(lab, edit draft, contact.pass, may_split: false) }
+  }
+
+  draft.contacts()
+}
+
 fn is_served(lab: Mission, draft: Timetable, pass: PassId) -> Bool {
   draft.rivals[pass].any(
     rival => rival.pass.satellite == pass.satellite

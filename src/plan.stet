@@ -2,6 +2,7 @@
 import ./booking { Miss }
 import ./ledger { Ledger }
 import ./mission { CommandId, Mission, SatelliteId }
+import ./moves
 import ./schedule { Contact, keeps_the_rules }
 import ./search
 
@@ -11,6 +12,7 @@ pub type Effort = u32 where it >= 1
 pub const default_effort: Effort = 100
 
 const booking_budget_per_effort = 20_000
+const tightening_rounds = 3
 
 pub type Plan {
   pub readonly contacts: List<Contact>,  // in order of their starts
@@ -61,7 +63,7 @@ pub fn Plan.of(lab: Mission, effort: Effort = default_effort) -> Plan {
     may_move_commands,
   })
 
-  contacts = without_idle_time(lab, proposed)
+  contacts = tightened(lab, proposed)
 
   if not schedule.is_valid(lab, contacts) {
     panic("the search proposed a schedule that breaks a rule")
@@ -109,6 +111,16 @@ fn ledgers_for(lab: Mission, contacts: [Contact]) -> SideTable<SatelliteId, Ledg
   }
 
   ledgers
+}
+
+// Time that one download leaves idle may let another start sooner, which frees time for a third.
+fn tightened(lab: Mission, proposed: [Contact]) -> List<Contact> {
+  var contacts = without_idle_time(lab, proposed)
+  for _ in 0..tightening_rounds {
+    contacts = without_idle_time(lab, moves.stretched(lab, contacts))
+  }
+
+  contacts
 }
 
 // The search hands out all the time that it can. This gives back what comes before a download's

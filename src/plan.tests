@@ -25,6 +25,16 @@ test "data comes down in the first pass that can take it, and no antenna time is
   expect Plan.of(lab).contacts == [download(0, 150, 160)]
 }
 
+test "a satellite with nothing to send doesn't hold up another" {
+  link = [flow(100, 700, 10)]
+  lab = mission_of(
+    [30],
+    [satellite(0, []), satellite(1000, [burst(0, 100)])],
+    [pass_of(0, 0, link), pass_of(1, 0, link)],
+  )
+  expect Plan.of(lab, Effort(each(95..105))).contacts == [download(1, 100, 110)]
+}
+
 test "a mission may have nothing in it, or no passes" {
   expect Plan.of(mission_of([], [], [])).contacts.is_empty()
 
