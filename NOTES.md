@@ -14,3 +14,20 @@ SPEC.md is a short brief. These are the answers that the program assumes.
 4. Bytes gathered equal bytes received, still stored or reported lost.
 5. A recorder never holds more than its size, and loses nothing unless it's full.
 6. A required command contact is never given up for extra download time.
+
+## Other rules
+- A span of time includes its start and not its end.
+- In each second, a satellite gathers, then sends, and then overwrites what doesn't fit. So a picture that's larger than the recorder loses its first bytes.
+- Data that's gathered in the same second is recorded in the order that it's listed.
+- What's stored at the start counts as gathered, under the name "(already stored)".
+- An antenna is ready for its first contact, and turns while it isn't in one, even before the pass begins.
+- A satellite can switch from one antenna to another with no pause.
+- A pass is cut to the plan's period, and is "whole" if all that's left of it is used. Data that's gathered outside the period is refused.
+- Every listed command is required within the period, even if its window runs past it.
+- A download runs from its first byte to its last, and has no least length. One that would carry nothing is left out.
+- A second download during one flyover is avoided unless it brings more data down, or brings it down a good deal sooner.
+- While a command is undecided, the others stay where they were first booked.
+- An overwritten row gives the part of the overflow in which its bytes go, and not the second for each byte.
+- The file is refused if it has an unknown field, two antennas or two satellites with one name, or overlapping passes of one satellite over one antenna.
+- So that nothing overflows, all the data may come to 10^18 bytes, and so may all that the passes could carry. A turn or a command may take 10^12 seconds.
+- The same file and effort always give the same plan.
