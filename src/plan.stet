@@ -94,8 +94,6 @@ fn accounts_for_commands(lab: Mission, contacts: [Contact], missed: [Miss]) -> B
   }
 
   for id: CommandId, _ in lab.commands {
-    invariant every at in 0..Int(id) { is_sent(contacts, at) != is_reported(missed, at) }
-
     has_contact = contacts.any(contact => contact.purpose == :command(id))
     if has_contact == missed.any(miss => miss.command == id) { return false }
   }

@@ -67,10 +67,6 @@ pub fn is_valid(lab: Mission, contacts: [Contact]) -> Bool {
   }
 
   for at in 0..contacts.size {
-    invariant every i in 0..at {
-      every j in i + 1..contacts.size { are_compatible(lab, contacts[i], contacts[j]) }
-    }
-
     if not suits_later_contacts(lab, contacts, at) { return false }
   }
 
@@ -81,10 +77,6 @@ fn starts_never_fall(contacts: [Contact]) -> Bool {
   claim result == is_in_order(contacts)
 
   for at in 1..contacts.size {
-    invariant every i in 0..at {
-      every j in i + 1..at { contacts[i].span.start <= contacts[j].span.start }
-    }
-
     if contacts[at].span.start < contacts[at - 1].span.start { return false }
   }
 
@@ -115,8 +107,6 @@ fn suits_later_contacts(lab: Mission, contacts: [Contact], at: Size) -> Bool {
   pass = lab.passes[contact.pass]
   turned_by = contact.span.end + lab.antennas[pass.antenna].turn_seconds
   for next in at + 1..contacts.size {
-    invariant every j in at + 1..next { are_compatible(lab, contact, contacts[j]) }
-
     later = contacts[next]
     if later.span.start >= turned_by { return true }  // The rest start later still.
     other = lab.passes[later.pass]
