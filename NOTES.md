@@ -1,14 +1,10 @@
 # Notes
 
 ## Open questions
-SPEC.md is a short brief. These are the answers that the program assumes.
-- **What if the required commands can't all fit?** Those listed first win. The plan is still printed, names each command that's left out and why, and the exit code is 1.
-- **Does a turn depend on where the antenna points?** No. Each antenna has one turning time, which it needs between any two different passes, so give the worst case, with the time to lock on.
-- **Can a satellite download while it takes commands, or talk to two antennas at once?** No to both.
-- **Is some data worth more?** No. Every byte counts the same, and a recorder both sends and overwrites its oldest bytes first.
+None.
 
 ## Rules that must always hold
-1. An antenna serves one satellite at a time, and a satellite talks to one antenna at a time.
+1. An antenna serves one satellite at a time, and a satellite has one contact at a time. It can't download while it takes commands, or talk to two antennas at once.
 2. An antenna always has time to turn.
 3. A contact is only planned while its satellite is passing over its antenna.
 4. Bytes gathered equal bytes received, still stored or reported lost.
@@ -16,6 +12,9 @@ SPEC.md is a short brief. These are the answers that the program assumes.
 6. A required command contact is never given up for extra download time.
 
 ## Other rules
+- If the required commands can't all fit, those listed first win. The plan is still printed, names each command that's left out and why, and the exit code is 1.
+- Each antenna has one turning time, wherever it points. It needs that between any two different passes, so give the worst case, with the time to lock on.
+- All bytes count the same, and a recorder both sends and overwrites its oldest bytes first.
 - A span of time includes its start and not its end.
 - In each second, a satellite gathers, then sends, and then overwrites what doesn't fit. So a picture that's larger than the recorder loses its first bytes.
 - Data that's gathered in the same second is recorded in the order that it's listed.
