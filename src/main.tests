@@ -91,3 +91,107 @@ test "a reader that goes away ends the tool with 141" with scenarios {
     expect process.wait_for_exit(1m) == 141
   })
 }
+
+const set_clock = `{"name": "set clock", "satellite": "aurora", "seconds": 60}`
+
+// An hour in which one satellite, with a recorder of 10,000 bytes, passes over one antenna.
+fn aurora(stored: Int, passes: [Text], commands: Str, gathers: Str = "") -> Text {
+  """
+    \{"start": "2027-01-08T00:00:00Z", "end": "2027-01-08T01:00:00Z",
+     "antennas": [\{"name": "roof", "turn_seconds": 30}],
+     "satellites": [
+       \{"name": "aurora", "recorder_bytes": 10000, "stored_bytes": {stored}, "data": [{gathers}]}],
+     "passes": [{passes.join(", ")}],
+     "commands": [{commands}]}
+    """
+}
+
+// The times are a day in January 2027 and a time of day. Each rate comes after its `after_seconds`.
+fn pass(start: Str, end: Str, rates: [(Int, Int)]) -> Text {
+  entries =
+    rates.map(((after, rate)) => "\{\"after_seconds\": {after}, \"bytes_per_second\": {rate}}")
+  """
+    \{"satellite": "aurora", "antenna": "roof", "start": "2027-01-{start}Z", "end": "2027-01-{end}Z",
+     "rates": [{entries.join(", ")}]}
+    """
+}
+
+// Runs the tool, and returns a line for each contact and then for each missed command.
+fn outline(mission: Str, exit_code: Int = 0) -> List<Text> {
+  outcome = run_command("--json", input: mission)
+  expect outcome.exit_code == exit_code
+
+  output = json.parse(outcome.stdout)
+  var lines = List<Text>()
+  for contact in output.at("contacts").items() {
+    what = contact.at("command").opt_text() else "{contact.at("bytes").int()} bytes"
+    lines.push("{contact.at("start").text()[11..19]} to {contact.at("end").text()[11..19]} {what}")
+  }
+
+  for miss in output.at("missed_commands").items() {
+    lines.push("{miss.at("name").text()}: {miss.at("reason").text()}")
+  }
+
+  lines
+}
+
+test "a command gets the only minute with a link, and the download gets none" with scenarios {
+  rising = pass("08T00:10:00", "08T00:12:00", [(0, 0), (60, 100)])
+  with_tool(() => {
+    expect outline(aurora(10_000, [rising], set_clock)) == ["00:11:00 to 00:12:00 set clock"]
+  })
+}
+
+test "one second with no link is enough to miss a command" with scenarios {
+  broken = pass("08T00:10:00", "08T00:11:21", [(0, 100), (40, 0), (41, 100)])
+  mission = aurora(1000, [broken], set_clock.replace("60", "41"))
+  with_tool(() => {
+    expect outline(mission, exit_code: 1)
+      == ["00:10:00 to 00:10:10 1000 bytes", "set clock: no_pass"]
+    expect run_command("", input: mission).stdout.contains(
+      "  no pass in its window has a link for long enough, on an antenna that can command\n"
+    )
+  })
+}
+
+test "any rate above 0 carries a command, even if it changes" with scenarios {
+  uneven = pass("08T00:10:00", "08T00:12:00", [(0, 0), (30, 1), (60, 500), (90, 0)])
+  with_tool(() => {
+    expect outline(aurora(10_000, [uneven], set_clock)) == ["00:10:30 to 00:11:30 set clock"]
+  })
+}
+
+test "commands compete for the time that has a link" with scenarios {
+  brief = pass("08T00:10:00", "08T00:13:00", [(0, 0), (60, 100), (120, 0)])
+  aim_camera = `{"name": "aim camera", "satellite": "aurora", "seconds": 30}`
+  with_tool(() => {
+    expect outline(aurora(0, [brief], "{set_clock}, {aim_camera}"), exit_code: 1)
+      == ["00:11:00 to 00:12:00 set clock", "aim camera: crowded_out"]
+  })
+}
+
+test "a command isn't moved to a pass with no link, even to save data" with scenarios {
+  dead = pass("08T00:10:00", "08T00:15:00", [(0, 0)])
+  live = pass("08T00:30:00", "08T00:31:00", [(0, 100)])
+  photo = `{"name": "photo", "at": "2027-01-08T00:40:00Z", "bytes": 6000}`
+  with_tool(() => {
+    expect outline(aurora(10_000, [dead, live], set_clock, gathers: photo))
+      == ["00:30:00 to 00:31:00 set clock"]
+  })
+}
+
+test "a command finds the link in a pass that's cut by the period and by its window"
+    with scenarios {
+  early = pass("07T23:59:30", "08T00:02:30", [(0, 0), (50, 100), (90, 0), (120, 100)])
+  command = set_clock.replace("60", `40, "end": "2027-01-08T00:02:09Z"`)
+  with_tool(() => {
+    expect outline(aurora(0, [early], command)) == ["00:00:20 to 00:01:00 set clock"]
+  })
+}
+
+test "a download runs across a stretch with no link" with scenarios {
+  broken = pass("08T00:10:00", "08T00:11:30", [(0, 100), (40, 0), (50, 100)])
+  with_tool(() => {
+    expect outline(aurora(10_000, [broken], "")) == ["00:10:00 to 00:11:30 8000 bytes"]
+  })
+}
