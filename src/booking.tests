@@ -38,8 +38,11 @@ test "a search that's cut short says so, and keeps the earlier commands" {
   }
 }
 
-test "a command is missed only if it can't fit with those booked before it" (seed: u64) {
-  lab = random_mission(seed, Shape { seconds: 18, commands: 6 })
+test "a command is missed only if it can't fit with those booked before it" (
+  seed: u64,
+  has_dropouts: Bool,
+) {
+  lab = random_mission(seed, Shape { seconds: 18, commands: 6, has_dropouts })
   bookings = book(lab, 1_000_000)
   expect schedule.is_valid(lab, bookings.contacts)
 
@@ -54,5 +57,6 @@ test "a command is missed only if it can't fit with those booked before it" (see
   for miss in bookings.missed {
     rivals = if miss.reason is :crowded_out(others) { others } else { List<CommandId>() }
     expect not model.can_all_fit(lab, [miss.command] + rivals)
+    expect (miss.reason is :no_pass) == not model.can_all_fit(lab, [miss.command])
   }
 }

@@ -1,5 +1,5 @@
 // Slow and obvious versions of the rules, which call none of the planner's code.
-import ./mission { CommandId, Mission, PassId }
+import ./mission { CommandId, Mission, Pass, PassId }
 import ./schedule { Contact }
 import ./span { Span }
 
@@ -13,13 +13,26 @@ pub fn link_rate(lab: Mission, satellite: Int, contacts: [Contact], second: Int)
   for contact in contacts {
     pass = lab.passes[contact.pass]
     if contact.purpose != :download or Int(pass.satellite) != satellite { continue }
-    if not contact.span.start <= second < contact.span.end { continue }
-    for flow in pass.link {
-      if flow.span.start <= second < flow.span.end { return flow.rate }
-    }
+    if contact.span.start <= second < contact.span.end { return rate_at(pass, second) }
   }
 
   0
+}
+
+fn rate_at(pass: Pass, second: Int) -> Int {
+  for flow in pass.link {
+    if flow.span.start <= second < flow.span.end { return flow.rate }
+  }
+
+  0
+}
+
+pub fn always_has_link(lab: Mission, contact: Contact) -> Bool {
+  for second in contact.span.start..contact.span.end {
+    if rate_at(lab.passes[contact.pass], second) == 0 { return false }
+  }
+
+  true
 }
 
 // Runs a recorder one byte at a time.
@@ -63,6 +76,7 @@ pub fn can_all_fit(lab: Mission, commands: [CommandId], placed: [Contact] = []) 
         purpose: :command(id),
       }
 
+      if not always_has_link(lab, contact) { continue }
       if placed.any(other => clash(lab, contact, other)) { continue }
       if can_all_fit(lab, commands[1..], placed + [contact]) { return true }
     }

@@ -7,8 +7,8 @@ fn all_commands(lab: Mission) -> List<CommandId> {
 
 fn pack_all(lab: Mission, take budget: Int) -> Outcome { pack(lab, all_commands(lab), edit budget) }
 
-test "finds a packing whenever trying every second does" (seed: u64) {
-  lab = random_mission(seed, Shape { seconds: 18, commands: 5 })
+test "finds a packing whenever trying every second does" (seed: u64, has_dropouts: Bool) {
+  lab = random_mission(seed, Shape { seconds: 18, commands: 5, has_dropouts })
   outcome = pack_all(lab, 1_000_000)
   if model.can_all_fit(lab, all_commands(lab)) {
     expect outcome is :packed(contacts)

@@ -43,11 +43,12 @@ test "a mission may have nothing in it, or no passes" {
   expect plan.missed == [Miss { command: CommandId(0), reason: :no_pass }]
 }
 
-test "a plan keeps the rules, as the model sees them" (seed: u64) {
-  lab = random_mission(seed, Shape { commands: 6 })
+test "a plan keeps the rules, as the model sees them" (seed: u64, has_dropouts: Bool) {
+  lab = random_mission(seed, Shape { commands: 6, has_dropouts })
   plan = Plan.of(lab, 5)
   for at, contact in plan.contacts {
     expect not plan.contacts[..at].any(other => model.clash(lab, contact, other))
+    expect contact.is_download() or model.always_has_link(lab, contact)
   }
 
   expect plan.contacts.count(contact => not contact.is_download()) + plan.missed.size == 6
@@ -58,8 +59,8 @@ test "a plan keeps the rules, as the model sees them" (seed: u64) {
   }
 }
 
-test "the same commands are sent when there's no data to download" (seed: u64) {
-  lab = random_mission(seed, Shape { seconds: 25, commands: 8 })
+test "the same commands are sent when there's no data to download" (seed: u64, has_dropouts: Bool) {
+  lab = random_mission(seed, Shape { seconds: 25, commands: 8, has_dropouts })
   idle = Mission { ..lab, satellites: lab.satellites.map(_ => satellite(0, [])) }
   expect Plan.of(lab, 2).missed == Plan.of(idle, 2).missed
 }

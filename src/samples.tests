@@ -44,7 +44,13 @@ pub fn uplink(pass: Int, start: Int, end: Int, command: Int) -> Contact {
   Contact { ..download(pass, start, end), purpose: :command(CommandId(command)) }
 }
 
-pub data Shape { seconds: Int = 60, antennas: Int = 2, satellites: Int = 3, commands: Int = 0 }
+pub data Shape {
+  seconds: Int = 60,
+  antennas: Int = 2,
+  satellites: Int = 3,
+  commands: Int = 0,
+  has_dropouts: Bool = false,
+}
 
 // A short and crowded mission, with small numbers so that ties are common.
 pub fn random_mission(seed: u64, shape: Shape) -> Mission {
@@ -62,7 +68,13 @@ pub fn random_mission(seed: u64, shape: Shape) -> Mission {
   for owner in 0..shape.satellites {
     for antenna in 0..shape.antennas {
       for link in random_links(edit rng, shape.seconds) {
-        passes.push(pass_of(owner, antenna, link))
+        passes.push(
+          pass_of(
+            owner,
+            antenna,
+            if shape.has_dropouts { with_dropouts(edit rng, link) } else { link },
+          )
+        )
       }
     }
   }
@@ -101,4 +113,16 @@ fn random_links(edit rng: random.Rng, seconds: Int) -> List<List<Flow>> {
     links.push([flow(start, middle, rng.below(6)), flow(middle, end, rng.below(6))])
     start = end + rng.below(12)
   }
+}
+
+// Takes away single seconds, so that a pass may lose its link and get it back several times.
+fn with_dropouts(edit rng: random.Rng, link: [Flow]) -> List<Flow> {
+  var broken = List<Flow>()
+  for whole in link {
+    for second in whole.span.start..whole.span.end {
+      broken.push(flow(second, second + 1, if rng.chance(0.15) { 0 } else { whole.rate }))
+    }
+  }
+
+  broken
 }

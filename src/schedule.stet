@@ -13,8 +13,12 @@ pub spec fn is_known(lab: Mission, contact: Contact) -> Bool {
   Int(contact.pass) < lab.passes.size and Int(lab.passes[contact.pass].antenna) < lab.antennas.size
 }
 
+spec fn has_link_at(pass: Pass, second: Int) -> Bool {
+  any flow in pass.link { flow.span.start <= second < flow.span.end and flow.rate > 0 }
+}
+
 // The satellite is overhead throughout. A command has all of its time, inside its window, with its
-// own satellite and an antenna that can send.
+// own satellite, an antenna that can send, and a link in every second.
 pub spec fn is_possible(lab: Mission, contact: Contact) -> Bool {
   if not is_known(lab, contact) { return false }
   pass = lab.passes[contact.pass]
@@ -28,6 +32,7 @@ pub spec fn is_possible(lab: Mission, contact: Contact) -> Bool {
     and span.end - span.start == command.seconds
     and command.window.start <= span.start
     and span.end <= command.window.end
+    and every second in span.start..span.end { has_link_at(pass, second) }
 }
 
 // Contacts that share an antenna or a satellite don't overlap, and an antenna has its turning time
@@ -95,6 +100,36 @@ fn fits_its_pass(lab: Mission, contact: Contact) -> Bool {
     and command.satellite == pass.satellite
     and command.seconds == contact.span.seconds()
     and command.window.contains(contact.span)
+    and has_link_throughout(pass, contact.span)
+}
+
+// One sweep finds a whole link if the flows are in order. Repeating it spares the claim from
+// assuming that they are.
+fn has_link_throughout(pass: Pass, span: Span) -> Bool {
+  claim result == every second in span.start..span.end { has_link_at(pass, second) }
+
+  var reached = span.start
+  while reached < span.end {
+    invariant every second in span.start..reached { has_link_at(pass, second) }
+
+    before = reached
+    for at, flow in pass.link {
+      invariant reached >= before
+      invariant every second in span.start..reached { has_link_at(pass, second) }
+      invariant reached > before or every i in 0..at {
+        not (pass.link[i].span.start <= before < pass.link[i].span.end and pass.link[i].rate > 0)
+      }
+
+      if flow.rate > 0 and flow.span.start <= reached < flow.span.end { reached = flow.span.end }
+    }
+
+    if reached == before {
+      prove not has_link_at(pass, before)
+      return false
+    }
+  }
+
+  true
 }
 
 fn suits_later_contacts(lab: Mission, contacts: [Contact], at: Size) -> Bool {

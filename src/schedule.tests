@@ -35,3 +35,26 @@ test "a command needs its time, its window, its satellite and an antenna that ca
     each(uplink(0, 30, 49, 0), uplink(0, 31, 51, 0), uplink(1, 30, 50, 0), uplink(2, 30, 50, 0)),
   ])
 }
+
+test "a command needs a link in every second, but a break stops no download and needs no turn" {
+  link = [
+    flow(0, 10, 0),
+    flow(10, 15, 1),
+    flow(15, 20, 9),
+    flow(20, 21, 0),
+    flow(21, 31, 1),
+    flow(31, 40, 0),
+  ]
+  lab = mission_of(
+    [30],
+    [satellite(0, [])],
+    [pass_of(0, 0, link)],
+    List.filled(2, command_for(0, 10)),
+  )
+  for start in 0..=30 {
+    expect is_valid(lab, [uplink(0, start, start + 10, 0)]) == (start is 10 | 21)
+  }
+
+  expect is_valid(lab, [uplink(0, 10, 20, 0), uplink(0, 21, 31, 1)])
+  expect is_valid(lab, [download(0, 0, 40)])
+}

@@ -25,6 +25,15 @@ def make_pass(rng, satellite, antenna, time, length, top_rate):
             "end": stamp(start + length), "rates": rates}
 
 
+def obstructed(lab):
+    """Takes each pass's link away while it's low, and for 20 seconds behind a building."""
+    for each in lab["passes"]:
+        rates = each["rates"]
+        rates[0]["bytes_per_second"] = rates[-1]["bytes_per_second"] = 0
+        rates.insert(3, {"after_seconds": rates[3]["after_seconds"] - 20, "bytes_per_second": 0})
+    return lab
+
+
 def mission(satellites, antennas, days, seed=1):
     rng = random.Random(seed)
     lab = {"start": stamp(0), "end": stamp(days * DAY), "satellites": [], "passes": [],

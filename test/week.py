@@ -1,5 +1,5 @@
 #!/usr/bin/env python3
-"""Plans a busy week with the built program, and audits what it prints against the input alone."""
+"""Plans whole weeks with the built program, and audits what it prints against the input alone."""
 import json
 import os
 import subprocess
@@ -44,6 +44,10 @@ def audit_command(command, contacts):
     [contact] = matching(contacts, command=command["name"], satellite=command["satellite"])
     assert contact["end"] - contact["start"] == command["seconds"], contact
     assert command["start"] <= contact["start"] and contact["end"] <= command["end"], contact
+    for second in range(contact["start"], contact["end"]):
+        begun = [rate for rate in contact["pass"]["rates"]
+                 if contact["pass"]["start"] + rate["after_seconds"] <= second]
+        assert begun[-1]["bytes_per_second"] > 0, contact
 
 
 def audit_satellite(lab, satellite, contacts, printed):
@@ -74,8 +78,8 @@ def audit_satellite(lab, satellite, contacts, printed):
     assert sum(entry["bytes"] for entry in printed["overwritten"]) == lost
 
 
-def main():
-    source = json.dumps(constellation.mission(satellites=30, antennas=2, days=7))
+def audited_plan(mission):
+    source = json.dumps(mission)
     output = subprocess.check_output([os.environ["PROGRAM"], "--json"], input=source.encode())
     lab, plan = (json.loads(text, object_hook=with_times) for text in (source, output))
     contacts = plan["contacts"]
@@ -86,6 +90,12 @@ def main():
         audit_command(command, contacts)
     for satellite, printed in zip(lab["satellites"], plan["satellites"], strict=True):
         audit_satellite(lab, satellite, matching(contacts, satellite=satellite["name"]), printed)
+    return plan
+
+
+def main():
+    audited_plan(constellation.obstructed(constellation.mission(satellites=6, antennas=2, days=7)))
+    plan = audited_plan(constellation.mission(satellites=30, antennas=2, days=7))
 
     # With almost no search, this week loses 14 MB of its 1,390.
     assert sum(printed["lost"] for printed in plan["satellites"]) < 9_000_000
