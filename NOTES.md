@@ -10,6 +10,7 @@ None.
 4. Bytes gathered equal bytes received, still stored or reported lost.
 5. A recorder never holds more than its size, and loses nothing unless it's full.
 6. A required command contact is never given up for extra download time.
+7. A command contact has a link, which is a rate above 0, in every one of its seconds.
 
 ## Other rules
 - If the required commands can't all fit, those listed first win. The plan is still printed, names each command that's left out and why, and the exit code is 1.

@@ -39,13 +39,15 @@ plan that misses a command. Bad input or options give 2, and output that can't b
 - **An antenna** needs `turn_seconds` between different passes. Add `"can_command": false` if it can only receive.
 - **A satellite** begins with `stored_bytes` on its recorder, or none. Its `data` is gathered either at once, or at a steady rate between an optional `start` and `end`.
 - **A pass** has one or more link `rates`. Each holds from `after_seconds` into the pass until the next.
-- **A command** needs `seconds` of unbroken contact, between an optional `start` and `end`. List the most important first.
+- **A rate of 0** means no link in either direction, as when the satellite is too low or behind a building. So it can't stand for a link that only sends commands. A download may run across a stretch at 0, and an antenna needs no turn within one pass, even across such a stretch.
+- **A command** needs `seconds` of unbroken contact, between an optional `start` and `end`. Each of those seconds needs a rate above 0. Any such rate will do, and it may change during the command. List the most important first.
 
 ## How it chooses
 
-Commands are booked first, without a look at the data. One is missed only if it has no usable pass,
-or can't fit together with the booked ones that are listed before it. On a badly overbooked mission
-the search may stop before it knows, and the plan then says so.
+Commands are booked first, without a look at the data. One is missed only if no pass in its window
+has a link for long enough, on an antenna that can command (`no_pass`), or if it can't fit together
+with the booked ones that are listed before it (`crowded_out`). On a badly overbooked mission the
+search may stop before it knows, and the plan then says so (`undecided`).
 
 Downloads go around the commands, which may move but are never dropped. The planner tries to lose
 the fewest bytes, then to leave the fewest on board at the end, and then to deliver early. That
@@ -64,7 +66,7 @@ Proved:
 Checked on every run, before anything is printed. The checks are proved to let no breach through, and
 a plan that failed one would stop the program:
 - An antenna serves one satellite at a time and always has time to turn, and a satellite talks to one antenna at a time.
-- Each contact is inside its pass. A command contact has its full length, inside its window, on an antenna that can send.
+- Each contact is inside its pass. A command contact has its full length, inside its window, on an antenna that can send, with a link in every one of its seconds.
 - Each command that was booked before downloads were considered is still in the plan, and each command is either in the plan or reported as missed.
 - Each recorder gathers exactly as many bytes as the mission gives it.
 
@@ -72,7 +74,7 @@ Only tested:
 - That a command is missed only if it can't fit, against a search of every second.
 - How many bytes each download carries, which data they belong to and when it arrives or is overwritten, against a recorder that moves one byte at a time.
 - How good the downloads are.
-- Reading the file and printing the plan. test/week.py audits a printed week against its input.
+- Reading the file and printing the plan. test/week.py audits two printed weeks against their input, one with rates of 0.
 
 ## The code
 

@@ -1,12 +1,12 @@
 // Books the required commands. This comes before any download is planned, and never looks at the
-// data or the link rates, so download time has no say in which commands are sent.
+// data or at how fast a link is, so download time has no say in which commands are sent.
 import ./mission { CommandId, Mission }
 import ./packing { openings_for }
 import ./schedule { Contact }
 import ./timetable { Timetable }
 
 pub type Reason =
-  | no_pass  // no pass in its window is long enough, on an antenna that can send
+  | no_pass  // no pass in its window has a link for long enough, on an antenna that can send
   | crowded_out(List<CommandId>)  // it can't fit together with these, which are listed before it
   | undecided  // the search ran out of budget
 

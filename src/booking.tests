@@ -30,6 +30,17 @@ test "the command that's listed first wins, and the others say why they're misse
   }
 }
 
+test "an earlier command moves past a break in the link, with no turn" {
+  lab = mission_of(
+    [30],
+    [satellite(0, [])],
+    [pass_of(0, 0, [flow(0, 50, 1), flow(50, 51, 0), flow(51, 91, 1)])],
+    [command_for(0, 40), command_for(0, 50)],
+  )
+  expect book(lab, 1000)
+    == Bookings { contacts: [uplink(0, 0, 50, 1), uplink(0, 51, 91, 0)], missed: [] }
+}
+
 test "a search that's cut short says so, and keeps the earlier commands" {
   lab = shared_pass([command_for(0, 50), command_for(1, 41)])
   expect book(lab, 1) == Bookings {

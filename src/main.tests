@@ -23,7 +23,7 @@ test "a missed command is explained, and the rest is still planned" with scenari
     expect outcome.exit_code == 1
     expect outcome.stderr == "contact-planner: 1 required command couldn't be booked\n"
     expect outcome.stdout.contains("Required commands booked: 0 of 1")
-    expect outcome.stdout.contains("no pass in its window is long enough")
+    expect outcome.stdout.contains("no pass in its window has a link for long enough")
     expect outcome.stdout.contains("00:10:00 to 00:12:00  ada        download, whole pass  1,800")
   })
 }

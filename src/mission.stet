@@ -37,8 +37,14 @@ pub fn Flow.during(self, span: Span) -> Flow? {
 // What's on the recorder at the start is one too, in the second before the period.
 pub data Batch { name: Text, flow: Flow }
 
-// The flows in `link` are in order, and cover the span.
+// The flows in `link` are in order, and cover the span. A rate of 0 is no link in either direction.
 pub data Pass { antenna: AntennaId, satellite: SatelliteId, span: Span, link: List<Flow> }
+
+// Returns each unbroken stretch of the pass that has a link, in order.
+pub fn Pass.linked_spans(self) -> List<Span> {
+  runs = @link.split_where(flow => flow.rate == 0).filter(run => not run.is_empty())
+  runs.map(run => run[0].span.hull(run[run.size - 1].span))
+}
 
 // A required contact, which needs `seconds` without a break, somewhere in its window.
 pub data Command { name: Text, satellite: SatelliteId, seconds: CommandSeconds, window: Span }

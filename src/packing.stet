@@ -4,7 +4,8 @@ import ./schedule { Contact }
 import ./span { Span }
 import ./timetable { gap_between }
 
-// A part of a pass that a command may use, and that's long enough for it.
+// A part of a pass that a command may use, and that's long enough for it. It has a link throughout,
+// so a pass whose link breaks may have several.
 pub data Opening { command: CommandId, pass: PassId, span: Span, seconds: Int }
 
 // Returns none if the command wouldn't fit between the two times.
@@ -23,9 +24,12 @@ pub fn openings_for(lab: Mission, command: CommandId) -> List<Opening> {
   var openings = List<Opening>()
   for id: PassId, pass in lab.passes {
     if pass.satellite != command.satellite or not pass.antenna.can_command { continue }
-    whole = Opening { command, pass: id, span: pass.span, seconds: command.seconds }
-    if whole.narrowed(command.window.start, command.window.end) is some(opening) {
-      openings.push(opening)
+    if not pass.span.overlaps(command.window) { continue }
+    for span in pass.linked_spans() {
+      whole = Opening { command, pass: id, span, seconds: command.seconds }
+      if whole.narrowed(command.window.start, command.window.end) is some(opening) {
+        openings.push(opening)
+      }
     }
   }
 
@@ -91,7 +95,8 @@ fn candidates(lab: Mission, by_command: [[Opening]]) -> List<Opening> {
       .min()
     else panic("a command is left")
 
-  // Commands that differ only in name can swap places, so one stands for them all.
+  // Commands that differ only in name can swap places, so one stands for them all. The one that
+  // goes first only needs its earliest opening in each pass.
   var tried = Set<(PassId, Int, Span)>()
   openings.filter(
     opening => opening.span.start < limit

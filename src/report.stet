@@ -48,7 +48,7 @@ fn missed_commands(lab: Mission, plan: Plan) -> Text {
 
 fn explain(lab: Mission, reason: Reason) -> Text {
   match reason {
-    :no_pass => "no pass in its window is long enough, on an antenna that can command"
+    :no_pass => "no pass in its window has a link for long enough, on an antenna that can command"
     :crowded_out(others) => {
       names = others.map(other => "{other.name} ({other.satellite.name})")
       "it can't fit together with {names.join(", ")}"

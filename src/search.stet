@@ -112,7 +112,9 @@ fn Search.try_command(edit self, lab: Mission, edit booking: Booking, temperatur
   current = booking.contact
   stays = @rng.chance(0.4)
   chosen = if stays {
-    booking.openings.first_where(each => each.pass == current.pass)
+    booking.openings.first_where(
+      each => each.pass == current.pass and each.span.contains(current.span)
+    )
   } else {
     @rng.choice(booking.openings)
   }

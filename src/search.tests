@@ -68,6 +68,16 @@ test "a command moves to a slow pass, to leave the fast one for data" {
     == [download(0, 100, 200), download(1, 900, 950), uplink(1, 950, 990, 0)]
 }
 
+test "a command moves to the slow side of a break in the link, and not into the break" {
+  lab = mission_of(
+    [30],
+    [satellite(90_000, [burst(0, 90_000)])],
+    [pass_of(0, 0, [flow(100, 200, 100), flow(200, 300, 0), flow(300, 350, 5), flow(350, 390, 1)])],
+    [command_for(0, 40)],
+  )
+  expect searched(lab, [uplink(0, 100, 140, 0)]) == [download(0, 100, 350), uplink(0, 350, 390, 0)]
+}
+
 test "a command trades places with its own download, though a rival could take the time" {
   lab = mission_of(
     [10],
