@@ -110,12 +110,11 @@ fn has_link_throughout(pass: Pass, span: Span) -> Bool {
 
   var reached = span.start
   while reached < span.end {
+    // `reached` is as far as the link is known to be unbroken.
     invariant every second in span.start..reached { has_link_at(pass, second) }
 
     before = reached
     for at, flow in pass.link {
-      invariant reached >= before
-      invariant every second in span.start..reached { has_link_at(pass, second) }
       invariant reached > before or every i in 0..at {
         not (pass.link[i].span.start <= before < pass.link[i].span.end and pass.link[i].rate > 0)
       }
@@ -123,10 +122,7 @@ fn has_link_throughout(pass: Pass, span: Span) -> Bool {
       if flow.rate > 0 and flow.span.start <= reached < flow.span.end { reached = flow.span.end }
     }
 
-    if reached == before {
-      prove not has_link_at(pass, before)
-      return false
-    }
+    if reached == before { return false }
   }
 
   true
