@@ -1,5 +1,5 @@
 import random
-import ./model { Byte }
+import ./model { Byte, Row }
 import ./samples { Shape, burst, download, flow, mission_of, pass_of, random_mission }
 
 fn entry(batch: Int, bytes: Int, gathered: (Int, Int), during: (Int, Int)) -> Entry {
@@ -19,6 +19,21 @@ test "the oldest data is overwritten first, and the oldest that's left is sent f
   expect Ledger.of(lab, craft, [download(0, 100, 110)]).fates(2)[1].delivered_at == 106
 }
 
+test "each overflow has its own row, and lasts until the recorder has room again" {
+  craft = samples.satellite(100, [flow(0, 300, 2)])
+  lab = mission_of([0], [craft], [pass_of(0, 0, [flow(100, 110, 2), flow(110, 120, 4)])])
+  expect Ledger.of(lab, craft, [download(0, 110, 120)]).losses
+    == [entry(0, 120, (0, 60), (50, 110)), entry(0, 340, (80, 250), (130, 300))]
+
+  // This download only keeps pace with what's gathered.
+  expect Ledger.of(lab, craft, [download(0, 100, 110)]).losses
+    == [entry(0, 480, (0, 250), (50, 300))]
+}
+
+fn Entry.row(self) -> Row {
+  Row { batch: @parcel.batch, bytes: @parcel.bytes, gathered: @parcel.gathered, during: @during }
+}
+
 fn describes(entry: Entry, byte: Byte) -> Bool {
   byte.batch == entry.parcel.batch
     and entry.during.start <= byte.left_in < entry.during.end
@@ -36,7 +51,7 @@ test "agrees with a recorder that moves one byte at a time" (seed: u64) {
 
   ledger = Ledger.of(lab, lab.satellites[0], downloads)
   expected = model.history(lab, 0, downloads)
-  expect ledger.peak == expected.peak
+  expect ledger.peak == expected.peak()
 
   for batch, fate in ledger.fates(lab.satellites[0].batches.size) {
     bytes = expected.bytes.filter(byte => byte.batch == batch)
@@ -49,6 +64,8 @@ test "agrees with a recorder that moves one byte at a time" (seed: u64) {
     }
   }
 
+  expect model.in_order(ledger.deliveries.map(each => each.row())) == expected.deliveries(downloads)
+  expect expected.is_overwritten_as(ledger.losses.map(each => each.row()))
   for each in ledger.deliveries {
     expect each.parcel.bytes
       == expected.bytes.count(byte => byte.place == :received and describes(each, byte))

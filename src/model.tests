@@ -5,9 +5,61 @@ import ./span { Span }
 
 pub type Place = stored | received | lost
 pub data Byte { batch: Int, gathered_in: Int, place: Place = :stored, left_in: Int = 0 }
-pub data History { bytes: List<Byte>, peak: Int }
+
+// `stored_by` has what's on the recorder each time that a second ends.
+pub data History { bytes: List<Byte>, capacity: Int, stored_by: Map<Int, Int> }
 
 pub fn History.count(self, place: Place) -> Int { @bytes.count(byte => byte.place == place) }
+
+pub fn History.peak(self) -> Int { @stored_by.values().max() else panic("time has passed") }
+
+pub fn History.sent_in(self, span: Span) -> List<Byte> {
+  @bytes.filter(byte => byte.place == :received and span.start <= byte.left_in < span.end)
+}
+
+// The bytes of one batch that leave in one download, or in one overflow.
+pub data Row { batch: Int, bytes: Int, gathered: Span, during: Span }
+
+// Returns the rows of all the downloads, in order of time and then of their batches.
+pub fn History.deliveries(self, downloads: [Contact]) -> List<Row> {
+  in_order(downloads.flat_map(contact => rows_of(@sent_in(contact.span))))
+}
+
+// Tests for one row for each batch in each overflow, which lasts until the recorder has room again.
+// A row's time has to cover its own bytes, and may take in more of its overflow.
+pub fn History.is_overwritten_as(self, rows: [Row]) -> Bool {
+  overflows = @bytes
+    .filter(byte => byte.place == :lost)
+    .chunks_by(
+      byte => @stored_by.count((time, stored) => time <= byte.left_in and stored < @capacity)
+    )
+  rows.size == overflows.sum(lost => rows_of(lost).size) and overflows.all(lost => {
+    whole = seconds_of(lost, byte => byte.left_in)
+    rows_of(lost).all(
+      exact => rows.any(
+        row => Row { ..row, during: exact.during } == exact
+          and whole.start <= row.during.start <= exact.during.start
+          and exact.during.end <= row.during.end <= whole.end
+      )
+    )
+  })
+}
+
+pub fn in_order(rows: [Row]) -> List<Row> { rows.sorted_by(row => (row.during.start, row.batch)) }
+
+fn rows_of(bytes: [Byte]) -> List<Row> {
+  bytes.group_by(byte => byte.batch).map((batch, own) => Row {
+    batch,
+    bytes: own.size,
+    gathered: seconds_of(own, byte => byte.gathered_in),
+    during: seconds_of(own, byte => byte.left_in),
+  })
+}
+
+// The bytes are in order, so this runs from the first one's second through the last one's.
+fn seconds_of(bytes: [Byte], second: fn(Byte) -> Int) -> Span {
+  Span { start: second(bytes[0]), end: second(bytes[bytes.size - 1]) + 1 }
+}
 
 pub fn link_rate(lab: Mission, satellite: Int, contacts: [Contact], second: Int) -> Int {
   for contact in contacts {
@@ -37,7 +89,7 @@ pub fn always_has_link(lab: Mission, contact: Contact) -> Bool {
 
 // Runs a recorder one byte at a time.
 pub fn history(lab: Mission, satellite: Int, contacts: [Contact]) -> History {
-  var bytes = List<Byte>(), oldest = 0, peak = 0
+  var bytes = List<Byte>(), oldest = 0, stored_by = Map<Int, Int>()
   for second in lab.period.start - 1..lab.period.end {
     for at, batch in lab.satellites[satellite].batches {
       if batch.flow.span.start <= second < batch.flow.span.end {
@@ -53,10 +105,10 @@ pub fn history(lab: Mission, satellite: Int, contacts: [Contact]) -> History {
       sendable -= 1
     }
 
-    peak = max(peak, bytes.size - oldest)
+    stored_by[second + 1] = bytes.size - oldest
   }
 
-  History { bytes, peak }
+  History { bytes, capacity: lab.satellites[satellite].capacity, stored_by }
 }
 
 // Tries each command at every second of every pass.
