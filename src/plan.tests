@@ -75,14 +75,7 @@ test "giving back idle time changes nothing for any byte" (seed: u64) {
 }
 
 test "while a command is undecided, no other is moved to make room for a download" {
-  // The lengths are even and the passes' are odd, so the last command only seems to have room.
-  lengths = List.filled_by(15, at => 40 + 2 * at) + [92]
-  lab = mission_of(
-    [30],
-    [satellite(90_000, [burst(0, 90_000)])],
-    [1000, 2000, 3000].map(start => pass_of(0, 0, [flow(start, start + 301, 90_000 / start)])),
-    lengths.map(seconds => command_for(0, seconds)),
-  )
+  lab = samples.undecidable_mission()
   plan = Plan.of(lab, 1)
   expect plan.missed == [Miss { command: CommandId(15), reason: :undecided }]
   expect plan.contacts.filter(contact => not contact.is_download()) == book(lab, 1).contacts

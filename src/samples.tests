@@ -44,6 +44,20 @@ pub fn uplink(pass: Int, start: Int, end: Int, command: Int) -> Contact {
   Contact { ..download(pass, start, end), purpose: :command(CommandId(command)) }
 }
 
+// With an effort of 1, the last of its 16 commands is undecided. The lengths are even and the
+// passes' are odd, so that one only seems to have room.
+pub fn undecidable_mission() -> Mission {
+  lengths = List.filled_by(15, at => 40 + 2 * at) + [92]
+  with_own_names(
+    mission_of(
+      [30],
+      [satellite(90_000, [burst(0, 90_000)])],
+      [1000, 2000, 3000].map(start => pass_of(0, 0, [flow(start, start + 301, 90_000 / start)])),
+      lengths.map(seconds => command_for(0, seconds)),
+    )
+  )
+}
+
 pub data Shape {
   seconds: Int = 60,
   antennas: Int = 2,
@@ -90,7 +104,15 @@ pub fn random_mission(seed: u64, shape: Shape) -> Mission {
     )
   })
 
-  Mission { period, antennas, satellites, passes, commands }
+  with_own_names(Mission { period, antennas, satellites, passes, commands })
+}
+
+// Numbers the names, so that a report can't give one in place of another unnoticed.
+fn with_own_names(take lab: Mission) -> Mission {
+  for at, edit antenna in lab.antennas { antenna.name = "antenna{at}" }
+  for at, edit craft in lab.satellites { craft.name = "satellite{at}" }
+  for at, edit command in lab.commands { command.name = "command{at}" }
+  lab
 }
 
 fn random_satellite(edit rng: random.Rng, seconds: Int) -> Satellite {

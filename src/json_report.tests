@@ -1,0 +1,125 @@
+// These read each field by the name that another program would use.
+import json { Node }
+import ./model { Byte, History, Row }
+import ./samples { Shape, random_mission }
+import ./span { Span }
+
+fn seconds(time: Node) -> Int { Timestamp.parse(time.text()).to_parts().0 }
+
+fn span_of(record: Node, prefix: Str = "") -> Span {
+  Span { start: seconds(record.at("{prefix}start")), end: seconds(record.at("{prefix}end")) }
+}
+
+test "each contact is printed with what it does to its recorder" (seed: u64, has_dropouts: Bool) {
+  lab = random_mission(seed, Shape { commands: 4, has_dropouts })
+  chosen = Plan.of(lab, 1)
+  output = json.parse(as_json(lab, chosen))
+  histories = List.filled_by(lab.satellites.size, at => model.history(lab, at, chosen.contacts))
+  expect output.at("contacts").items().count() == chosen.contacts.size
+
+  for at, contact in chosen.contacts {
+    printed = output.at("contacts").item(at)
+    expect printed.at("antenna").text() == "antenna{Int(lab.passes[contact.pass].antenna)}"
+    expect printed.at("satellite").text() == "satellite{Int(lab.passes[contact.pass].satellite)}"
+    expect span_of(printed) == contact.span
+
+    history = histories[Int(lab.passes[contact.pass].satellite)]
+    amounts = (printed.at("bytes").opt_int(), printed.at("stored_after").opt_int())
+    if contact.purpose is :command(id) {
+      expect printed.at("command").text() == "command{Int(id)}" and amounts == (none, none)
+    } else {
+      expect not printed.at("command").has_value()
+      expect amounts.0 == history.sent_in(contact.span).size
+      expect amounts.1 == history.stored_by.get(contact.span.end)
+    }
+  }
+}
+
+fn expect_totals(printed: Node, bytes: [Byte]) {
+  expect printed.at("gathered").int() == bytes.size
+  for place in model.Place.all {
+    expect printed.at(place.name).int() == bytes.count(byte => byte.place == place)
+  }
+}
+
+fn row_of(satellite: Satellite, printed: Node) -> Row {
+  name = printed.at("data").text()
+  batch = satellite.batches.find_where(each => each.name == name) else panic("it names a batch")
+
+  // What was already stored has no times of gathering. The model gathers it just before the start.
+  flow = satellite.batches[batch].flow
+  was_stored = flow.span.start < 0
+  for field in ["gathered_start", "gathered_end"] {
+    expect printed.at(field).has_value() != was_stored
+  }
+
+  gathered = if was_stored { flow.span } else { span_of(printed, "gathered_") }
+  Row { batch, bytes: printed.at("bytes").int(), gathered, during: span_of(printed) }
+}
+
+fn expect_satellite(printed: Node, satellite: Satellite, history: History, downloads: [Contact]) {
+  expect printed.at("name").text() == satellite.name
+  expect printed.at("peak").int() == history.peak()
+  expect_totals(printed, history.bytes)
+
+  expect printed.at("data").items().count() == satellite.batches.size
+  for at, batch in satellite.batches {
+    fate = printed.at("data").item(at)
+    bytes = history.bytes.filter(byte => byte.batch == at)
+    expect fate.at("name").text() == batch.name
+    expect_totals(fate, bytes)
+    if bytes.last() is some(last) and bytes.all(byte => byte.place == :received) {
+      expect seconds(fate.at("delivered_by")) == last.left_in + 1
+    } else {
+      expect not fate.at("delivered_by").has_value()
+    }
+  }
+
+  deliveries = printed.at("deliveries").items().map(each => row_of(satellite, each))
+  expect model.in_order(deliveries) == history.deliveries(downloads)
+  expect history.is_overwritten_as(
+    printed.at("overwritten").items().map(each => row_of(satellite, each))
+  )
+}
+
+test "each satellite is printed as a recorder that moves one byte at a time would have it" (
+  seed: u64,
+  has_dropouts: Bool,
+) {
+  lab = random_mission(seed, Shape { commands: 4, has_dropouts })
+  chosen = Plan.of(lab, 1)
+  output = json.parse(as_json(lab, chosen))
+  expect output.at("satellites").items().count() == lab.satellites.size
+
+  for at, satellite in lab.satellites {
+    own = chosen.contacts.filter(contact => Int(lab.passes[contact.pass].satellite) == at)
+    history = model.history(lab, at, own)
+    expect_satellite(output.at("satellites").item(at), satellite, history, own)
+  }
+}
+
+fn printed_misses(lab: Mission, effort: plan.Effort) -> List<Text> {
+  output = json.parse(as_json(lab, Plan.of(lab, effort)))
+  output.at("missed_commands")
+    .items()
+    .map(miss => ["name", "satellite", "reason"].map(field => miss.at(field).text()).join(" "))
+}
+
+test "each command that can't fit is printed, with why" (seed: u64, has_dropouts: Bool) {
+  lab = random_mission(seed, Shape { seconds: 18, commands: 6, has_dropouts })
+  var booked = List<mission.CommandId>(), expected = List<Text>()
+  for id: mission.CommandId, command in lab.commands {
+    if model.can_all_fit(lab, [id] + booked) {
+      booked.push(id)
+    } else {
+      reason = if model.can_all_fit(lab, [id]) { "crowded_out" } else { "no_pass" }
+      expected.push("command{Int(id)} satellite{Int(command.satellite)} {reason}")
+    }
+  }
+
+  expect printed_misses(lab, 10) == expected
+}
+
+test "an undecided command isn't printed as one that can't fit" {
+  expect printed_misses(samples.undecidable_mission(), 1) == ["command15 satellite0 undecided"]
+}
