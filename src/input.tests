@@ -1,3 +1,7 @@
+import ./model
+import ./sample_files { as_filed, file_of }
+import ./samples { Shape, random_mission }
+
 // The times are in 1970, so that they're small numbers of seconds.
 const sample: [u8] = embed "../test/data/small.json"
 
@@ -43,6 +47,33 @@ test "reads every part of the format" {
 test "passes are sorted, and cut to the period" {
   expect read_mission(sample).passes[0].link == [flow(60, 120, 7)]
   expect read_with("00:02:00Z", "00:01:00Z").passes.size == 1
+}
+
+test "a mission reads back from its file" (seed: u64, has_dropouts: Bool) {
+  lab = random_mission(seed, Shape { commands: 4, has_dropouts })
+  expect read_mission(file_of(lab)) == as_filed(lab)
+}
+
+type Second = Int where 0 <= it < 60
+
+// Returns the satellite, the antenna and the rate of each pass that's under way.
+fn links_at(lab: Mission, second: Int) -> List<(SatelliteId, AntennaId, Int)> {
+  overhead = lab.passes.filter(pass => pass.span.start <= second < pass.span.end)
+  overhead.map(pass => (pass.satellite, pass.antenna, model.rate_at(pass, second))).sorted()
+}
+
+test "a pass keeps its rates in each second of the period, and has no others" (
+  seed: u64,
+  a: Second,
+  b: Second,
+) {
+  var whole = random_mission(seed, Shape { has_dropouts: true })
+  for edit satellite in whole.satellites { satellite.batches = [] }
+  period = Span { start: min(a, b), end: max(a, b) + 1 }
+  cut = read_mission(file_of(Mission { ..whole, period }))
+  expect cut.passes.map(pass => pass.span.start).is_sorted()
+  expect cut.passes.all(pass => period.start <= pass.span.start and pass.span.end <= period.end)
+  for second in period.start..period.end { expect links_at(cut, second) == links_at(whole, second) }
 }
 
 test "a time may have an offset" {

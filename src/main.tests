@@ -1,6 +1,8 @@
 // These tests run the real main on a simulated machine.
 import json
 import server/scenarios { CommandResult, run_command, start_command }
+import ./sample_files { as_filed, file_of }
+import ./samples { Shape, random_mission }
 
 const morning: Str = embed "../examples/morning.json"
 const morning_plan: Str = embed "../examples/morning.txt"
@@ -53,6 +55,34 @@ test "--json prints the same plan for other programs" with scenarios {
     expect loss.at("bytes").int() == 386_400 and loss.at("gathered_start").opt_text() is none
     photo = output.at("satellites").item(2).at("data").item(0)
     expect photo.at("delivered_by").text() == "2027-01-08T03:35:57Z"
+  })
+}
+
+test "prints a drawn mission's plan, and exits with 1 only if it misses a command" (seed: u64)
+    with scenarios {
+  lab = as_filed(random_mission(seed, Shape { seconds: 25, commands: 4 }))
+  chosen = Plan.of(lab, 2)
+  unsent = lab.commands.size - chosen.contacts.count(contact => not contact.is_download())
+  count = unsent.with_noun("required command", "required commands")
+  ending = if unsent == 0 {
+    CommandResult {}
+  } else {
+    CommandResult { exit_code: 1, stderr: "contact-planner: {count} couldn't be booked\n" }
+  }
+
+  with_tool(() => {
+    expect run_command("--effort 2", input: file_of(lab))
+      == CommandResult { ..ending, stdout: report.as_text(lab, chosen) }
+    expect run_command("--effort 2 --json", input: file_of(lab))
+      == CommandResult { ..ending, stdout: json_report.as_json(lab, chosen) }
+  })
+}
+
+test "an undecided command is missed too, and a higher effort decides it" with scenarios {
+  mission = file_of(samples.undecidable_mission())
+  with_tool(() => {
+    expect outline(mission, exit_code: 1, effort: 1).last() == "command15: undecided"
+    expect outline(mission, exit_code: 1, effort: 300).last() == "command15: crowded_out"
   })
 }
 
@@ -117,8 +147,9 @@ fn pass(start: Str, end: Str, rates: [(Int, Int)]) -> Text {
 }
 
 // Runs the tool, and returns a line for each contact and then for each missed command.
-fn outline(mission: Str, exit_code: Int = 0) -> List<Text> {
-  outcome = run_command("--json", input: mission)
+fn outline(mission: Str, exit_code: Int = 0, effort: Effort? = none) -> List<Text> {
+  option = effort.map(chosen => " --effort {chosen}") else ""
+  outcome = run_command("--json{option}", input: mission)
   expect outcome.exit_code == exit_code
 
   output = json.parse(outcome.stdout)

@@ -71,7 +71,7 @@ pub fn link_rate(lab: Mission, satellite: Int, contacts: [Contact], second: Int)
   0
 }
 
-fn rate_at(pass: Pass, second: Int) -> Int {
+pub fn rate_at(pass: Pass, second: Int) -> Int {
   for flow in pass.link {
     if flow.span.start <= second < flow.span.end { return flow.rate }
   }
