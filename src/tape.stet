@@ -1,32 +1,60 @@
 // The order in which a satellite's bytes are recorded, which is also the order in which they're
 // sent or overwritten. Within one second, batches are recorded in the order that they're listed.
+part proofs/tape
+
 import ./mission { Batch, Flow }
 import ./recorder { ByteCount }
+import ./recording { gathered_in }
 import ./span { Span }
 
 // A time in which the same batches are being gathered. Its flow is the sum of theirs.
 pub data Stretch { flow: Flow, sources: List<Source> }
 pub data Source { batch: Int, rate: ByteCount }
 
+// The stretches follow one another with no gap, and each has the rate of every one of its seconds.
+pub spec fn are_stretches_of(stretches: [Stretch], batches: [Batch]) -> Bool {
+  (every at in 1..stretches.size {
+    stretches[at].flow.span.start == stretches[at - 1].flow.span.end
+  }) and every stretch in stretches { has_true_rate(stretch.flow, batches) }
+}
+
+pub spec fn has_true_rate(flow: Flow, batches: [Batch]) -> Bool {
+  every second in flow.span.start..flow.span.end { flow.rate == gathered_in(batches, second) }
+}
+
 // Returns stretches that are in order, and cover the period and the second before it.
 pub fn stretches_of(batches: [Batch], period: Span) -> List<Stretch> {
-  var edges: List<Int> = [period.start - 1, period.end], starting = Map<Int, List<Source>>()
-  for at, batch in batches {
-    Flow { span, rate } = batch.flow
-    if rate == 0 { continue }
-    edges.extend([span.start, span.end])
-    starting.get_or_insert(span.start, []).push(Source { batch: at, rate })
+  require every batch in batches {
+    period.start - 1 <= batch.flow.span.start and batch.flow.span.end <= period.end
   }
 
-  edges.sort()
-  edges.dedup()
+  claim result.size > 0 and result[0].flow.span.start == period.start - 1
+  claim are_stretches_of(result, batches)
 
+  edges = edges_of(batches, period)
+  starting = sources_by_start(batches)
   var stretches = List<Stretch>(), sources = List<Source>()
   for at in 1..edges.size {
+    invariant stretches.size == at - 1
+    invariant every i in 0..stretches.size {
+      stretches[i].flow.span.start == edges[i] and stretches[i].flow.span.end == edges[i + 1]
+    }
+
+    invariant are_under_way(sources, batches, period.start - 1, edges[at - 1])
+
     span = Span { start: edges[at - 1], end: edges[at] }
+    spec before = sources
     sources.retain(source => batches[source.batch].flow.span.end > span.start)
     if starting.get(span.start) is some(begun) { sources.extend(begun) }
     sources.sort_by(source => source.batch)
+    proof next_stretch(
+      batches,
+      period.start - 1,
+      span,
+      before,
+      starting.get(span.start) else [],
+      sources,
+    )
     stretches.push(Stretch {
       flow: Flow { span, rate: sources.sum(source => source.rate) },
       sources,
@@ -34,6 +62,55 @@ pub fn stretches_of(batches: [Batch], period: Span) -> List<Stretch> {
   }
 
   stretches
+}
+
+// Returns the times at which the rate may change, in order.
+fn edges_of(batches: [Batch], period: Span) -> List<Int> {
+  claim every i in 0..result.size {
+    every j in i + 1..result.size { result[i] < result[j] }
+  }
+
+  claim result.has(period.start - 1) and result.has(period.end)
+  claim every batch in batches {
+    batch.flow.rate == 0 or (result.has(batch.flow.span.start) and result.has(batch.flow.span.end))
+  }
+
+  claim if every batch in batches { period.start - 1 <= batch.flow.span.start } {
+    every edge in result { edge >= period.start - 1 }
+  }
+
+  var edges: List<Int> = [period.start - 1, period.end]
+  for batch in batches {
+    if batch.flow.rate > 0 { edges.extend([batch.flow.span.start, batch.flow.span.end]) }
+  }
+
+  edges.sort()
+  edges.dedup()
+  edges
+}
+
+fn sources_by_start(batches: [Batch]) -> Map<Int, List<Source>> {
+  claim every start: Int { are_begun_at(result.get(start) else [], batches, start) }
+  claim every start, sources in result {
+    every source in sources { is_left(source, batches, start) }
+  }
+
+  var starting = Map<Int, List<Source>>()
+  for at, batch in batches {
+    invariant every start: Int {
+      every time: Int {
+        rate_left(starting.get(start) else [], batches, time)
+          == rate_begun(batches[..at], start, start + 1, time)
+      }
+    }
+
+    Flow { span, rate } = batch.flow
+    if rate > 0 {
+      starting.get_or_insert(span.start, []).push(Source { batch: at, rate })
+    }
+  }
+
+  starting
 }
 
 // Some of one batch's bytes, and when they were gathered.
