@@ -110,7 +110,8 @@ test "a misspelled field can't hide the required commands" {
 
 test "a pass that's listed twice is refused" {
   pass = read_mission(sample).passes[1]
-  expect check_no_repeats([pass, Pass { ..pass, span: Span.lasting(pass.span.end, 5) }]) succeeds
+  next = samples.pass_of(0, 0, [flow(pass.span.end, pass.span.end + 5, 1)])
+  expect check_no_repeats([pass, next]) succeeds
   expect check_no_repeats([pass, pass]) fails InvalidInput {
     message: `"passes[1]": overlaps passes[0], of the same satellite and antenna`,
   }

@@ -1,9 +1,15 @@
 // Plays a satellite's downloads against what it gathers, and says where every byte ends up.
-import ./mission { Flow, Mission, Satellite }
-import ./recorder { Recorder }
+part proofs/ledger
+
+import ./mission { Flow, Mission, Pass, SatelliteId, flows_are_in_order }
+import ./recorder { ByteCount, Recorder }
+import ./recording {
+  Course, Reading, carried_in, gathered_in, gathers_everything, is_download_from, rate_in,
+  total_gathered,
+}
 import ./schedule { Contact }
 import ./span { Span }
-import ./tape { Parcel, Stretch, Tape, stretches_of }
+import ./tape { Parcel, Stretch, Tape, are_stretches_of, stretches_of }
 
 // The bytes of one batch that leave the recorder in one download, or in one overflow.
 pub data Entry { parcel: Parcel, during: Span }
@@ -24,31 +30,93 @@ pub type Ledger {
   claim @losses.sum(entry => entry.parcel.bytes) == @totals.lost
   claim @kept.sum(parcel => parcel.bytes) == @totals.stored
 
-// The downloads have to be this satellite's, in order.
-pub fn Ledger.of(lab: Mission, satellite: Satellite, downloads: [Contact]) -> Ledger {
-  // The three lists add up to the data that the lab said would be gathered.
-  claim result.totals.gathered == satellite.batches.sum(batch => batch.flow.bytes())
+// The ledger's numbers are those of the satellite's own recorder, as it goes through the schedule.
+pub spec fn Ledger.is_true_to(self, course: Course) -> Bool {
+  @totals.capacity == course.satellite.capacity
+    and shows(@totals, @peak, course.reading_at(course.lab.period.end))
+    and every contact in course.contacts {
+      if is_download_from(course.lab, course.id, contact) {
+        @receipts.get(contact) is some(receipt) and receipt.is_true_to(course, contact.span)
+      }
+    }
+}
 
+spec fn shows(totals: Recorder, peak: Int, reading: Reading) -> Bool {
+  reading == Reading {
+    gathered: totals.gathered,
+    received: totals.received,
+    stored: totals.stored,
+    lost: totals.lost,
+    peak,
+  }
+}
+
+spec fn Receipt.is_true_to(self, course: Course, span: Span) -> Bool {
+  @bytes == course.reading_at(span.end).received - course.reading_at(span.start).received
+    and @stored_after == course.reading_at(span.end).stored
+}
+
+// The satellite's downloads have to be in order, and inside their passes.
+pub fn Ledger.of(lab: Mission, id: SatelliteId, contacts: [Contact]) -> Ledger {
+  claim Int(id) < lab.satellites.size
+  claim result.is_true_to(Course { lab, id: Int(id), satellite: lab.satellites[id], contacts })
+
+  // The three lists add up to the data that the lab said would be gathered.
+  claim result.totals.gathered == total_gathered(lab.satellites[id])
+
+  satellite = lab.satellites[id]
+  spec course = Course { lab, id: Int(id), satellite, contacts }
   stretches = stretches_of(satellite.batches, lab.period)
   var replay = Replay {
+    course: proof_only(course),
     stretches,
     tape: Tape(stretches),
-    now: stretches[0].flow.span.start,
+    now: lab.period.start - 1,
     totals: Recorder(satellite.capacity),
   }
 
+  downloads = downloads_from(lab, id, contacts)
   var receipts = Map<Contact, Receipt>()
-  for contact in downloads {
+  for at, contact in downloads {
+    invariant identical(replay.course, course)
+    invariant at == 0 or replay.now == downloads[at - 1].span.end
+    invariant every i in 0..at {
+      receipts.get(downloads[i]) is some(receipt) and receipt.is_true_to(course, downloads[i].span)
+    }
+
+    prove every second in replay.now..contact.span.end {
+      course.link_in(second) == carried_in(lab, Int(id), contact, second)
+    } by {
+      link_around(course, downloads, at, second)
+    }
+
     replay.wait_until(contact.span.start)
-    receipts[contact] = replay.download(lab.passes[contact.pass].link, contact.span)
+    receipts[contact] = replay.download(lab.passes[contact.pass], contact.span)
+  }
+
+  prove every second in replay.now..lab.period.end { course.link_in(second) == 0 } by {
+    link_around(course, downloads, downloads.size, second)
   }
 
   replay.wait_until(lab.period.end)
-  if replay.totals.gathered != satellite.batches.sum(batch => batch.flow.bytes()) {
-    panic("the replay missed some of the gathered data")
+  proof gathers_everything(course)
+  replay.finish(receipts)
+}
+
+fn downloads_from(lab: Mission, id: SatelliteId, contacts: [Contact]) -> List<Contact> {
+  claim result == contacts.filter(contact => is_download_from(lab, Int(id), contact))
+  claim every i in 0..result.size {
+    every j in i + 1..result.size { result[i].span.end <= result[j].span.start }
   }
 
-  replay.finish(receipts)
+  downloads = contacts.filter(contact => contact.is_download() and contact.pass.satellite == id)
+  for at in 1..downloads.size {
+    if downloads[at].span.start < downloads[at - 1].span.end {
+      panic("a satellite's downloads follow one another")
+    }
+  }
+
+  downloads
 }
 
 pub fn Ledger.receipt(self, download: Contact) -> Receipt {
@@ -79,6 +147,7 @@ fn Journal.add(edit self, parcels: [Parcel], during: Span) {
 fn Journal.end_episode(edit self) { @episode.clear() }
 
 type Replay {
+  course: ProofOnly<Course>,
   stretches: [Stretch],
   current: Int = 0,  // the stretch that `now` is in
   now: Int,
@@ -91,36 +160,75 @@ type Replay {
   claim @deliveries.entries.sum(entry => entry.parcel.bytes) == @totals.received
   claim @losses.entries.sum(entry => entry.parcel.bytes) == @totals.lost
 
+  // So far, the replay agrees with a recorder that goes a second at a time.
+  claim @totals.capacity == @course.satellite.capacity and @now >= @course.lab.period.start - 1
+  claim shows(@totals, @peak, @course.reading_at(@now))
+  claim are_stretches_of(@stretches, @course.satellite.batches)
+  claim if 0 <= @current < @stretches.size {
+    @stretches[@current].flow.span.start <= @now < @stretches[@current].flow.span.end
+  }
+
 fn Replay.wait_until(edit self, time: Int) {
   require @now <= time
+  proved require every second in @now..time { @course.link_in(second) == 0 }
+  claim @now == time and identical(@course, old @course)
 
-  while @now < time { @step(min(time, @stretches[@current].flow.span.end), 0) }
+  while @now < time { @step(time, 0) }
 }
 
-fn Replay.download(edit self, link: [Flow], span: Span) -> Receipt {
+fn Replay.download(edit self, pass: Pass, span: Span) -> Receipt {
+  require pass.span.contains(span)
+  proved require @now == span.start
+  proved require every second in span.start..span.end {
+    @course.link_in(second) == pass.link.sum(flow => rate_in(flow, second))
+  }
+
+  claim @now == span.end and identical(@course, old @course)
+  claim result.is_true_to(@course, span)
+
   first_entry = @deliveries.entries.size
-  for flow in link.filter_map(each => each.during(span)) {
+  received_before = @totals.received
+  for at, whole in pass.link {
+    invariant identical(@course, old @course)
+    invariant @now
+      == if at == 0 {
+        span.start
+      } else {
+        min(max(pass.link[at - 1].span.end, span.start), span.end)
+      }
+
+    flow = whole.during(span) else continue
+
     // A full recorder may send and overwrite by turns, so this goes a second at a time.
-    while @now < flow.span.end { @step(@now + 1, flow.rate) }
+    while @now < flow.span.end {
+      invariant identical(@course, old @course) and flow.span.start <= @now <= flow.span.end
+
+      proof rate_of_flow(pass, at, @now)
+      @step(@now + 1, flow.rate)
+    }
   }
 
   @deliveries.end_episode()
 
-  var receipt = Receipt { bytes: 0, busy: none, stored_after: @totals.stored }
+  var busy: Span? = none
   for entry in @deliveries.entries[first_entry..] {
-    receipt.bytes += entry.parcel.bytes
-    receipt.busy = entry.during.hull(receipt.busy else entry.during)
+    busy = entry.during.hull(busy else entry.during)
   }
 
-  receipt
+  Receipt { bytes: @totals.received - received_before, busy, stored_after: @totals.stored }
 }
 
-// Moves on to a time in the current stretch, while the link can carry `link_bytes` in all.
-fn Replay.step(edit self, until: Int, link_bytes: Int) {
+// Moves on to a time, or to the end of the current stretch if that comes first.
+fn Replay.step(edit self, time: Int, link_rate: ByteCount) {
+  proved require every second in @now..time { @course.link_in(second) == link_rate }
+  claim old @now < @now <= time and identical(@course, old @course)
+
   inflow = @stretches[@current].flow
+  until = min(time, inflow.span.end)
   span = Span { start: @now, end: until }
   before = @totals
-  @totals.run(inflow.rate * span.seconds(), link_bytes)
+  proof steady_seconds(@course, @now, until, inflow.rate, link_rate)
+  @totals.run(inflow.rate * span.seconds(), link_rate * span.seconds())
   @deliveries.add(@tape.remove_oldest(@totals.received - before.received), span)
 
   lost = @totals.lost - before.lost
@@ -136,7 +244,8 @@ fn Replay.step(edit self, until: Int, link_bytes: Int) {
 }
 
 fn Replay.finish(take self, take receipts: Map<Contact, Receipt>) -> Ledger {
-  claim result.totals == old @totals
+  claim result.totals == old @totals and result.peak == old @peak
+  claim identical(result.receipts, old receipts)
 
   kept = @tape.remove_oldest(@totals.stored)
   Ledger {

@@ -11,22 +11,22 @@ test "the oldest data is overwritten first, and the oldest that's left is sent f
   craft = samples.satellite(100, [burst(5, 60), flow(10, 80, 1)])
   lab = mission_of([0], [craft], [pass_of(0, 0, [flow(100, 102, 10), flow(102, 110, 20)])])
   contact = download(0, 100, 105)
-  ledger = Ledger.of(lab, craft, [contact])
+  ledger = Ledger.of(lab, SatelliteId(0), [contact])
   expect ledger.losses == [entry(0, 30, (5, 6), (50, 80))]
   expect ledger.deliveries == [entry(0, 30, (5, 6), (100, 103)), entry(1, 50, (10, 60), (102, 105))]
   expect ledger.receipt(contact) == Receipt { bytes: 80, busy: contact.span, stored_after: 20 }
   expect ledger.fates(2) == [Fate { received: 30, lost: 30 }, Fate { received: 50, stored: 20 }]
-  expect Ledger.of(lab, craft, [download(0, 100, 110)]).fates(2)[1].delivered_at == 106
+  expect Ledger.of(lab, SatelliteId(0), [download(0, 100, 110)]).fates(2)[1].delivered_at == 106
 }
 
 test "each overflow has its own row, and lasts until the recorder has room again" {
   craft = samples.satellite(100, [flow(0, 300, 2)])
   lab = mission_of([0], [craft], [pass_of(0, 0, [flow(100, 110, 2), flow(110, 120, 4)])])
-  expect Ledger.of(lab, craft, [download(0, 110, 120)]).losses
+  expect Ledger.of(lab, SatelliteId(0), [download(0, 110, 120)]).losses
     == [entry(0, 120, (0, 60), (50, 110)), entry(0, 340, (80, 250), (130, 300))]
 
   // This download only keeps pace with what's gathered.
-  expect Ledger.of(lab, craft, [download(0, 100, 110)]).losses
+  expect Ledger.of(lab, SatelliteId(0), [download(0, 100, 110)]).losses
     == [entry(0, 480, (0, 250), (50, 300))]
 }
 
@@ -49,7 +49,7 @@ test "agrees with a recorder that moves one byte at a time" (seed: u64) {
     download(at, start, rng.between(start + 1, span.end))
   })
 
-  ledger = Ledger.of(lab, lab.satellites[0], downloads)
+  ledger = Ledger.of(lab, SatelliteId(0), downloads)
   expected = model.history(lab, 0, downloads)
   expect ledger.peak == expected.peak()
 

@@ -37,8 +37,23 @@ pub fn Flow.during(self, span: Span) -> Flow? {
 // What's on the recorder at the start is one too, in the second before the period.
 pub data Batch { name: Text, flow: Flow }
 
-// The flows in `link` are in order, and cover the span. A rate of 0 is no link in either direction.
+// A rate of 0 is no link in either direction.
 pub data Pass { antenna: AntennaId, satellite: SatelliteId, span: Span, link: List<Flow> }
+  where covers(link, span)
+
+// The flows are in order, and each second of the span is in exactly one of them.
+fn covers(flows: [Flow], span: Span) -> Bool {
+  flows.size > 0
+    and flows[0].span.start == span.start
+    and flows[flows.size - 1].span.end == span.end
+    and every at in 1..flows.size { flows[at].span.start == flows[at - 1].span.end }
+}
+
+pub proof fn flows_are_in_order(pass: Pass) {
+  claim every i in 0..pass.link.size {
+    every j in i + 1..pass.link.size { pass.link[i].span.end <= pass.link[j].span.start }
+  }
+}
 
 // Returns each unbroken stretch of the pass that has a link, in order.
 pub fn Pass.linked_spans(self) -> List<Span> {

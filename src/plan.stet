@@ -3,6 +3,7 @@ import ./booking { Miss }
 import ./ledger { Ledger }
 import ./mission { CommandId, Mission, SatelliteId }
 import ./moves
+import ./recording { Course, carried_by, receives_only_by_contacts, total_gathered }
 import ./schedule { Contact, keeps_the_rules }
 import ./search
 
@@ -48,10 +49,28 @@ pub fn Plan.of(lab: Mission, effort: Effort = default_effort) -> Plan {
   // For each satellite, bytes gathered equal bytes received, still stored or reported lost.
   claim result.ledgers.items.size == lab.satellites.size
   claim every at, ledger in result.ledgers.items {
-    lab.satellites[at].batches.sum(batch => batch.flow.bytes())
+    total_gathered(lab.satellites[at])
       == ledger.deliveries.sum(entry => entry.parcel.bytes)
         + ledger.kept.sum(parcel => parcel.bytes)
         + ledger.losses.sum(entry => entry.parcel.bytes)
+  }
+
+  // Those bytes are what the satellite's own recorder does, given the plan's contacts and their
+  // passes' rates.
+  claim every id, ledger in result.ledgers.items {
+    ledger.is_true_to(Course { lab, id, satellite: lab.satellites[id], contacts: result.contacts })
+  }
+
+  // The lab is never promised more than its downloads can carry, or than a recorder can hold.
+  claim every id, ledger in result.ledgers.items {
+    ledger.totals.received
+        <= result.contacts.sum(contact => carried_by(lab, id, contact, lab.period.end))
+      and ledger.totals.stored <= ledger.peak <= lab.satellites[id].capacity
+  } by {
+    receives_only_by_contacts(
+      Course { lab, id, satellite: lab.satellites[id], contacts: result.contacts },
+      lab.period.end,
+    )
   }
 
   bookings = book(lab, effort)
@@ -103,11 +122,7 @@ fn accounts_for_commands(lab: Mission, contacts: [Contact], missed: [Miss]) -> B
 
 fn ledgers_for(lab: Mission, contacts: [Contact]) -> SideTable<SatelliteId, Ledger> {
   var ledgers = SideTable<SatelliteId, Ledger>()
-  for id: SatelliteId, satellite in lab.satellites {
-    downloads = contacts.filter(contact => contact.is_download() and contact.pass.satellite == id)
-    ledgers.push(Ledger.of(lab, satellite, downloads))
-  }
-
+  for id: SatelliteId, _ in lab.satellites { ledgers.push(Ledger.of(lab, id, contacts)) }
   ledgers
 }
 
