@@ -1,5 +1,5 @@
-// Books the required commands. This comes before any download is planned, and never looks at the
-// data or at how fast a link is, so download time has no say in which commands are sent.
+// Books the required commands. This comes before any download is planned, and isn't shown the data
+// or how fast a link is, so download time has no say in which commands are sent.
 import ./mission { CommandId, Mission }
 import ./packing { openings_for }
 import ./schedule { Contact }
@@ -13,9 +13,22 @@ pub type Reason =
 pub data Miss { command: CommandId, reason: Reason }
 pub data Bookings { contacts: List<Contact>, missed: List<Miss> }
 
+pub fn book(lab: Mission, budget: Int) -> Bookings { book_in_order(lab.without_data(), budget) }
+
+pub proof fn booking_ignores_data(lab: Mission, other: Mission, budget: Int) {
+  require lab.has_same_sky(other)
+  claim if book(lab, budget) returns first and book(other, budget) returns second {
+    first == second
+  }
+
+  if lab.without_data() returns a and other.without_data() returns b {
+    mission.sky_is_all_that_is_left(a, b)
+  }
+}
+
 // Takes the commands in order. Earlier ones may move to make room, but are never dropped. Each
 // command gets the whole budget.
-pub fn book(lab: Mission, budget: Int) -> Bookings {
+fn book_in_order(lab: Mission, budget: Int) -> Bookings {
   var draft = Timetable(lab), missed = List<Miss>()
   for command: CommandId, _ in lab.commands {
     if not book_in_free_time(lab, edit draft, command)

@@ -15,6 +15,42 @@ pub data Mission {
   commands: List<Command>,  // the most important first
 }
 
+// Returns the mission with no recorders or data, and with a rate of 1 wherever there's a link.
+pub fn Mission.without_data(self) -> Mission {
+  claim result.has_same_sky(self) and result.has_no_data()
+
+  satellites = List.filled(@satellites.size, Satellite { name: "", capacity: 0, batches: [] })
+  Mission { ..self, satellites, passes: @passes.map(pass => pass.without_rates()) }
+}
+
+pub spec fn Mission.has_no_data(self) -> Bool {
+  (every satellite in @satellites {
+    satellite.name == "" and satellite.capacity == 0 and satellite.batches.size == 0
+  })
+    and every pass in @passes {
+      every flow in pass.link { flow.rate <= 1 }
+    }
+}
+
+pub proof fn sky_is_all_that_is_left(a: Mission, b: Mission) {
+  require a.has_same_sky(b), a.has_no_data(), b.has_no_data()
+  claim identical(a, b)
+
+  prove every at in 0..a.passes.size { a.passes[at].link == b.passes[at].link }
+  prove a.passes == b.passes
+  prove a.satellites == b.satellites
+}
+
+// The recorders, the data and the speed of each link may all differ.
+pub spec fn Mission.has_same_sky(self, other: Mission) -> Bool {
+  @period == other.period
+    and @antennas == other.antennas
+    and @commands == other.commands
+    and @satellites.size == other.satellites.size
+    and @passes.size == other.passes.size
+    and every at in 0..@passes.size { @passes[at].has_same_link(other.passes[at]) }
+}
+
 pub type TurnSeconds = Int where 0 <= it <= max_seconds
 pub type CommandSeconds = Int where 1 <= it <= max_seconds
 
@@ -53,6 +89,20 @@ pub proof fn flows_are_in_order(pass: Pass) {
   claim every i in 0..pass.link.size {
     every j in i + 1..pass.link.size { pass.link[i].span.end <= pass.link[j].span.start }
   }
+}
+
+fn Pass.without_rates(self) -> Pass {
+  claim result.has_same_link(self) and every flow in result.link { flow.rate <= 1 }
+
+  Pass { ..self, link: @link.map(flow => Flow { ..flow, rate: min(flow.rate, 1) }) }
+}
+
+pub spec fn Pass.has_same_link(self, other: Pass) -> Bool {
+  (@antenna, @satellite, @span, @link.size)
+      == (other.antenna, other.satellite, other.span, other.link.size)
+    and every at in 0..@link.size {
+      @link[at].span == other.link[at].span and (@link[at].rate > 0) == (other.link[at].rate > 0)
+    }
 }
 
 // Returns each unbroken stretch of the pass that has a link, in order.

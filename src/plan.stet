@@ -40,6 +40,7 @@ pub fn Plan.of(lab: Mission, effort: Effort = default_effort) -> Plan {
 
   // Every command that's booked when there are no downloads is still in the plan.
   claim has_all_purposes(result.contacts, book(lab, effort).contacts)
+  claim result.missed == book(lab, effort).missed
 
   // Each command is either sent or reported as missed.
   claim every at in 0..lab.commands.size {
@@ -94,6 +95,19 @@ pub fn Plan.of(lab: Mission, effort: Effort = default_effort) -> Plan {
   }
 
   Plan { contacts, missed: bookings.missed, ledgers: ledgers_for(lab, contacts) }
+}
+
+// No command is given up for download time: the same ones are sent whatever there is to download,
+// even if that's nothing.
+pub proof fn commands_ignore_data(lab: Mission, other: Mission, effort: Effort) {
+  require lab.has_same_sky(other)
+  claim if Plan.of(lab, effort) returns first and Plan.of(other, effort) returns second {
+    first.missed == second.missed and every at in 0..lab.commands.size {
+      is_sent(first.contacts, at) == is_sent(second.contacts, at)
+    }
+  }
+
+  booking.booking_ignores_data(lab, other, Int(effort) * booking_budget_per_effort)
 }
 
 fn book(lab: Mission, effort: Effort) -> booking.Bookings {
