@@ -1,6 +1,6 @@
 // What the lab supplies, once it has been checked.
 import ./recorder { ByteCount }
-import ./span { Span }
+import ./span { Span, are_separate, includes }
 
 pub type AntennaId = index of Mission.antennas
 pub type SatelliteId = index of Mission.satellites
@@ -105,10 +105,44 @@ pub spec fn Pass.has_same_link(self, other: Pass) -> Bool {
     }
 }
 
+pub spec fn Pass.has_link_at(self, second: Int) -> Bool { has_link_in(@link, second) }
+
+spec fn has_link_in(flows: [Flow], second: Int) -> Bool {
+  any flow in flows { flow.span.start <= second < flow.span.end and flow.rate > 0 }
+}
+
 // Returns each unbroken stretch of the pass that has a link, in order.
 pub fn Pass.linked_spans(self) -> List<Span> {
-  runs = @link.split_where(flow => flow.rate == 0).filter(run => not run.is_empty())
-  runs.map(run => run[0].span.hull(run[run.size - 1].span))
+  claim are_separate(result) and every span in result { @span.contains(span) }
+  claim every second: Int { @has_link_at(second) == includes(result, second) }
+
+  proof flows_are_in_order(self)
+  var spans = List<Span>()
+  for at, flow in @link {
+    invariant are_separate(spans)
+    invariant every span in spans {
+      at > 0 and @span.start <= span.start and span.end <= @link[at - 1].span.end
+    }
+
+    invariant every second: Int { has_link_in(@link[..at], second) == includes(spans, second) }
+
+    if flow.rate == 0 { continue }
+    spec before = spans
+    if spans.last() is some(last) and last.end == flow.span.start {
+      spans[spans.size - 1] = last.hull(flow.span)
+    } else {
+      spans.push(flow.span)
+    }
+
+    prove every i in 0..before.size { spans[i].contains(before[i]) }
+    prove spans[spans.size - 1].contains(flow.span)
+    prove every second: Int {
+      includes(spans, second)
+        == (includes(before, second) or flow.span.start <= second < flow.span.end)
+    }
+  }
+
+  spans
 }
 
 // A required contact, which needs `seconds` without a break, somewhere in its window.

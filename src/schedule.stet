@@ -13,10 +13,6 @@ pub spec fn is_known(lab: Mission, contact: Contact) -> Bool {
   Int(contact.pass) < lab.passes.size and Int(lab.passes[contact.pass].antenna) < lab.antennas.size
 }
 
-spec fn has_link_at(pass: Pass, second: Int) -> Bool {
-  any flow in pass.link { flow.span.start <= second < flow.span.end and flow.rate > 0 }
-}
-
 // The satellite is overhead throughout. A command has all of its time, inside its window, with its
 // own satellite, an antenna that can send, and a link in every second.
 pub spec fn is_possible(lab: Mission, contact: Contact) -> Bool {
@@ -32,7 +28,7 @@ pub spec fn is_possible(lab: Mission, contact: Contact) -> Bool {
     and span.end - span.start == command.seconds
     and command.window.start <= span.start
     and span.end <= command.window.end
-    and every second in span.start..span.end { has_link_at(pass, second) }
+    and every second in span.start..span.end { pass.has_link_at(second) }
 }
 
 // Contacts that share an antenna or a satellite don't overlap, and an antenna has its turning time
@@ -106,12 +102,12 @@ fn fits_its_pass(lab: Mission, contact: Contact) -> Bool {
 // One sweep finds a whole link if the flows are in order. Repeating it spares the claim from
 // assuming that they are.
 fn has_link_throughout(pass: Pass, span: Span) -> Bool {
-  claim result == every second in span.start..span.end { has_link_at(pass, second) }
+  claim result == every second in span.start..span.end { pass.has_link_at(second) }
 
   var reached = span.start
   while reached < span.end {
     // `reached` is as far as the link is known to be unbroken.
-    invariant every second in span.start..reached { has_link_at(pass, second) }
+    invariant every second in span.start..reached { pass.has_link_at(second) }
 
     before = reached
     for at, flow in pass.link {

@@ -29,6 +29,28 @@ pub fn Span.hull(self, other: Span) -> Span {
   Span { start: min(@start, other.start), end: max(@end, other.end) }
 }
 
+pub spec fn includes(spans: [Span], second: Int) -> Bool {
+  any span in spans { span.start <= second < span.end }
+}
+
+// The spans are in order, with time between them.
+pub spec fn are_separate(spans: [Span]) -> Bool {
+  every i in 0..spans.size {
+    every j in i + 1..spans.size { spans[i].end < spans[j].start }
+  }
+}
+
+pub proof fn unbroken_time_is_in_one(spans: [Span], time: Span) {
+  require are_separate(spans), every second in time.start..time.end { includes(spans, second) }
+  claim any span in spans { span.contains(time) }
+
+  prove includes(spans, time.start)
+
+  if spans.first_where(span => span.start <= time.start < span.end) is some(span) {
+    prove not includes(spans, span.end)
+  }
+}
+
 test "spans that only meet don't overlap" {
   first = Span.lasting(0, 10)
   expect not first.overlaps(Span.lasting(10, 5))
