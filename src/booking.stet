@@ -1,7 +1,8 @@
 // Books the required commands. This comes before any download is planned, and isn't shown the data
 // or how fast a link is, so download time has no say in which commands are sent.
 import ./mission { CommandId, Mission }
-import ./packing { openings_for }
+import ./opening { openings_for }
+import ./packing
 import ./schedule { Contact }
 import ./timetable { Timetable }
 

@@ -4,7 +4,7 @@ import random
 import ./forecast { Cost, Forecast }
 import ./mission { Mission, PassId, SatelliteId }
 import ./moves
-import ./packing { Opening }
+import ./opening { Opening, openings_for }
 import ./schedule { Contact }
 import ./span { Span }
 import ./timetable { Timetable }
@@ -62,7 +62,7 @@ fn heat_at(progress: F64) -> F64 {
 
 fn Booking.new(lab: Mission, contact: Contact) -> Booking {
   :command(command) = contact.purpose else panic("only commands are booked")
-  Booking { contact, openings: packing.openings_for(lab, command) }
+  Booking { contact, openings: openings_for(lab, command) }
 }
 
 // Starts from first come, first served. The seed is fixed, so that a mission always gets one plan.
