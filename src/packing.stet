@@ -1,4 +1,5 @@
 // An exact search for a way to fit a group of commands together.
+import ./coverage { Slot, seconds_covered }
 import ./mission { CommandId, Mission, PassId }
 import ./opening { Opening, openings_for }
 import ./schedule { Contact }
@@ -84,24 +85,15 @@ fn left_after(lab: Mission, first: Opening, opening: Opening) -> Opening? {
 // this, the search would try every order of the commands in a pass that's simply too short.
 fn is_overbooked(lab: Mission, openings: [Opening]) -> Bool {
   needed = openings.chunks_by(opening => opening.command).sum(own => own[0].seconds)
-  needed > seconds_covered(openings.map(opening => (Int(opening.pass.antenna), opening.span)))
+  needed > seconds_covered(openings.map(opening => antenna_slot(lab, opening.pass, opening.span)))
     or needed
-      > seconds_covered(openings.map(opening => (Int(opening.pass.satellite), opening.span)))
+      > seconds_covered(openings.map(opening => satellite_slot(lab, opening.pass, opening.span)))
 }
 
-// Adds up the time that each owner's spans cover.
-fn seconds_covered(take spans: List<(Int, Span)>) -> Int {
-  spans.sort_by(((owner, span)) => (owner, span.start))
+fn antenna_slot(lab: Mission, pass: PassId, span: Span) -> Slot {
+  Slot { owner: Int(pass.antenna), span }
+}
 
-  var total = 0
-  for own in spans.chunks_by(((owner, _)) => owner) {
-    var reached = own[0].1.start
-    for (_, span) in own {
-      if span.end <= reached { continue }
-      total += span.end - max(reached, span.start)
-      reached = span.end
-    }
-  }
-
-  total
+fn satellite_slot(lab: Mission, pass: PassId, span: Span) -> Slot {
+  Slot { owner: Int(pass.satellite), span }
 }
