@@ -51,6 +51,19 @@ pub spec fn keeps_the_rules(lab: Mission, contacts: [Contact]) -> Bool {
   }
 }
 
+// Any contacts at all, whether or not the planner would think of them.
+pub spec data Schedule { contacts: List<Contact> }
+
+pub spec fn Schedule.sends_all(self, lab: Mission, commands: [CommandId]) -> Bool {
+  keeps_the_rules(lab, @contacts) and every command in commands {
+    any contact in @contacts { contact.purpose == :command(command) }
+  }
+}
+
+pub spec fn can_all_be_sent(lab: Mission, commands: [CommandId]) -> Bool {
+  any schedule: Schedule { schedule.sends_all(lab, commands) }
+}
+
 pub spec fn is_in_order(contacts: [Contact]) -> Bool {
   every i in 0..contacts.size {
     every j in i + 1..contacts.size { contacts[i].span.start <= contacts[j].span.start }
