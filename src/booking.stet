@@ -3,7 +3,7 @@
 import ./mission { CommandId, Mission }
 import ./opening { openings_for }
 import ./packing
-import ./schedule { Contact }
+import ./schedule { Contact, can_all_be_sent, same_sky_same_choices }
 import ./timetable { Timetable }
 
 pub type Reason =
@@ -14,7 +14,34 @@ pub type Reason =
 pub data Miss { command: CommandId, reason: Reason }
 pub data Bookings { contacts: List<Contact>, missed: List<Miss> }
 
-pub fn book(lab: Mission, budget: Int) -> Bookings { book_in_order(lab.without_data(), budget) }
+// No schedule at all could send the command, or send it together with the ones that it names.
+pub spec fn Miss.has_true_reason(self, lab: Mission) -> Bool {
+  match @reason {
+    :no_pass => not can_all_be_sent(lab, [@command])
+    :crowded_out(others) => not can_all_be_sent(lab, [@command] + others)
+    :undecided => true
+  }
+}
+
+// It only gives way to commands that are listed before it, and that aren't missed themselves.
+pub spec fn Miss.is_outranked(self, missed: [Miss]) -> Bool {
+  :crowded_out(others) = @reason else return true
+  every other in others {
+    Int(other) < Int(@command) and every miss in missed { miss.command != other }
+  }
+}
+
+pub fn book(lab: Mission, budget: Int) -> Bookings {
+  claim every miss in result.missed {
+    miss.has_true_reason(lab) and miss.is_outranked(result.missed)
+  }
+
+  claim every miss in result.missed { Int(miss.command) < lab.commands.size }
+
+  bare = lab.without_data()
+  proof same_sky_same_choices(bare, lab)
+  book_in_order(bare, budget)
+}
 
 pub proof fn booking_ignores_data(lab: Mission, other: Mission, budget: Int) {
   require lab.has_same_sky(other)
@@ -30,10 +57,25 @@ pub proof fn booking_ignores_data(lab: Mission, other: Mission, budget: Int) {
 // Takes the commands in order. Earlier ones may move to make room, but are never dropped. Each
 // command gets the whole budget.
 fn book_in_order(lab: Mission, budget: Int) -> Bookings {
+  claim every miss in result.missed {
+    miss.has_true_reason(lab) and miss.is_outranked(result.missed)
+  }
+
   var draft = Timetable(lab), missed = List<Miss>()
   for command: CommandId, _ in lab.commands {
+    invariant every miss in missed {
+      Int(miss.command) < command and miss.has_true_reason(lab) and miss.is_outranked(missed)
+    }
+
     if not book_in_free_time(lab, edit draft, command)
         and rearrange(lab, edit draft, command, budget) is some(reason) {
+      if reason is :crowded_out(others)
+          and not others.all(
+            other => other < command and not missed.any(miss => miss.command == other)
+          ) {
+        panic("a command only gives way to those that were booked before it")
+      }
+
       missed.push(Miss { command, reason })
     }
 
@@ -59,8 +101,12 @@ fn book_in_free_time(lab: Mission, edit draft: Timetable, command: CommandId) ->
 // Makes room for a command, or returns why it can't. The exact search only gets a small group,
 // which grows by the commands that it pushes out and that find no other place.
 fn rearrange(lab: Mission, edit draft: Timetable, command: CommandId, take budget: Int) -> Reason? {
+  claim if result is some(reason) { Miss { command, reason }.has_true_reason(lab) }
+
   var group: List<CommandId> = [command]
   loop {
+    invariant group.size > 0 and group[0] == command
+
     packed = match packing.pack(lab, group, edit budget) {
       :packed(contacts) => contacts
       :impossible if group.size == 1 => return :no_pass

@@ -4,7 +4,7 @@ import ./ledger { Ledger }
 import ./mission { CommandId, Mission, SatelliteId }
 import ./moves
 import ./recording { Course, carried_by, receives_only_by_contacts, total_gathered }
-import ./schedule { Contact, keeps_the_rules }
+import ./schedule { Contact, Schedule, keeps_the_rules }
 import ./search
 
 // Both searches take time in proportion to this.
@@ -35,6 +35,31 @@ spec fn is_reported(missed: [Miss], command: Int) -> Bool {
   any miss in missed { Int(miss.command) == command }
 }
 
+spec fn has_room_for_all(lab: Mission) -> Bool {
+  any schedule: Schedule {
+    keeps_the_rules(lab, schedule.contacts)
+      and every at in 0..lab.commands.size { is_sent(schedule.contacts, at) }
+  }
+}
+
+proof fn a_true_reason_shows_no_room(lab: Mission, miss: Miss, missed: [Miss]) {
+  require Int(miss.command) < lab.commands.size,
+    miss.has_true_reason(lab),
+    miss.is_outranked(missed)
+  claim miss.reason is :undecided or not has_room_for_all(lab)
+
+  group = if miss.reason is :crowded_out(others) { [miss.command] + others } else { [miss.command] }
+  prove every command in group { Int(command) < lab.commands.size }
+  prove every schedule: Schedule {
+    if keeps_the_rules(lab, schedule.contacts)
+        and every at in 0..lab.commands.size { is_sent(schedule.contacts, at) } {
+      schedule.sends_all(lab, group)
+    }
+  } by {
+    prove every command in group { is_sent(schedule.contacts, Int(command)) }
+  }
+}
+
 pub fn Plan.of(lab: Mission, effort: Effort = default_effort) -> Plan {
   claim keeps_the_rules(lab, result.contacts)
 
@@ -45,6 +70,16 @@ pub fn Plan.of(lab: Mission, effort: Effort = default_effort) -> Plan {
   // Each command is either sent or reported as missed.
   claim every at in 0..lab.commands.size {
     is_sent(result.contacts, at) != is_reported(result.missed, at)
+  }
+
+  // A command is missed only if it can't fit, or if the plan says that it's undecided.
+  claim every miss in result.missed {
+    miss.has_true_reason(lab) and miss.is_outranked(result.missed)
+  }
+
+  // So if there's any way to send them all, the lab is never told that one can't be sent.
+  claim every miss in result.missed { miss.reason is :undecided or not has_room_for_all(lab) } by {
+    a_true_reason_shows_no_room(lab, miss, result.missed)
   }
 
   // For each satellite, bytes gathered equal bytes received, still stored or reported lost.

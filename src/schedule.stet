@@ -64,6 +64,21 @@ pub spec fn can_all_be_sent(lab: Mission, commands: [CommandId]) -> Bool {
   any schedule: Schedule { schedule.sends_all(lab, commands) }
 }
 
+pub proof fn same_sky_same_choices(a: Mission, b: Mission) {
+  require a.has_same_sky(b)
+  claim every schedule: Schedule {
+    keeps_the_rules(a, schedule.contacts) == keeps_the_rules(b, schedule.contacts)
+  }
+
+  prove every at in 0..a.passes.size {
+    every second: Int {
+      a.passes[at].has_link_at(second) == b.passes[at].has_link_at(second)
+    }
+  }
+
+  prove every contact: Contact { is_possible(a, contact) == is_possible(b, contact) }
+}
+
 pub spec fn is_in_order(contacts: [Contact]) -> Bool {
   every i in 0..contacts.size {
     every j in i + 1..contacts.size { contacts[i].span.start <= contacts[j].span.start }
