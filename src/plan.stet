@@ -4,7 +4,7 @@ import ./ledger { Ledger }
 import ./mission { CommandId, Mission, SatelliteId }
 import ./moves
 import ./recording { Course, carried_by, receives_only_by_contacts, total_gathered }
-import ./schedule { Contact, Schedule, keeps_the_rules }
+import ./schedule { Contact, Schedule, is_in_order, keeps_the_rules }
 import ./search
 
 // Both searches take time in proportion to this.
@@ -35,6 +35,12 @@ spec fn is_reported(missed: [Miss], command: Int) -> Bool {
   any miss in missed { Int(miss.command) == command }
 }
 
+spec fn is_listed_once(contacts: [Contact], missed: [Miss], command: Int) -> Bool {
+  contacts.count(contact => contact.purpose is :command(id) and Int(id) == command)
+      + missed.count(miss => Int(miss.command) == command)
+    == 1
+}
+
 spec fn has_room_for_all(lab: Mission) -> Bool {
   any schedule: Schedule {
     keeps_the_rules(lab, schedule.contacts)
@@ -61,15 +67,16 @@ proof fn a_true_reason_shows_no_room(lab: Mission, miss: Miss, missed: [Miss]) {
 }
 
 pub fn Plan.of(lab: Mission, effort: Effort = default_effort) -> Plan {
-  claim keeps_the_rules(lab, result.contacts)
+  claim keeps_the_rules(lab, result.contacts) and is_in_order(result.contacts)
 
   // Every command that's booked when there are no downloads is still in the plan.
   claim has_all_purposes(result.contacts, book(lab, effort).contacts)
   claim result.missed == book(lab, effort).missed
 
-  // Each command is either sent or reported as missed.
+  // Each command is either sent or reported as missed, and only once.
   claim every at in 0..lab.commands.size {
     is_sent(result.contacts, at) != is_reported(result.missed, at)
+      and is_listed_once(result.contacts, result.missed, at)
   }
 
   // A command is missed only if it can't fit, or if the plan says that it's undecided.
@@ -126,7 +133,7 @@ pub fn Plan.of(lab: Mission, effort: Effort = default_effort) -> Plan {
 
   if not keeps_commands(bookings.contacts, contacts) { panic("the search dropped a command") }
   if not accounts_for_commands(lab, contacts, bookings.missed) {
-    panic("a command has to be either sent or reported")
+    panic("a command has to be either sent or reported, and only once")
   }
 
   Plan { contacts, missed: bookings.missed, ledgers: ledgers_for(lab, contacts) }
@@ -158,12 +165,14 @@ fn keeps_commands(booked: [Contact], contacts: [Contact]) -> Bool {
 
 fn accounts_for_commands(lab: Mission, contacts: [Contact], missed: [Miss]) -> Bool {
   claim if result {
-    every at in 0..lab.commands.size { is_sent(contacts, at) != is_reported(missed, at) }
+    every at in 0..lab.commands.size {
+      is_sent(contacts, at) != is_reported(missed, at) and is_listed_once(contacts, missed, at)
+    }
   }
 
   for id: CommandId, _ in lab.commands {
-    has_contact = contacts.any(contact => contact.purpose == :command(id))
-    if has_contact == missed.any(miss => miss.command == id) { return false }
+    sent = contacts.count(contact => contact.purpose == :command(id))
+    if sent + missed.count(miss => miss.command == id) != 1 { return false }
   }
 
   true

@@ -59,6 +59,29 @@ test "a plan keeps the rules, as the model sees them" (seed: u64, has_dropouts: 
   }
 }
 
+test "a download runs from its first byte to its last" (seed: u64, has_dropouts: Bool) {
+  lab = random_mission(seed, Shape { commands: 6, has_dropouts })
+  contacts = Plan.of(lab, 2).contacts
+  histories = List.filled_by(lab.satellites.size, at => model.history(lab, at, contacts))
+  for contact in contacts.filter(each => each.is_download()) {
+    sent = histories[Int(lab.passes[contact.pass].satellite)].sent_in(contact.span)
+    expect sent.first()?.left_in == contact.span.start
+    expect sent.last()?.left_in == contact.span.end - 1
+  }
+}
+
+test "the checks refuse a command that's dropped, repeated, or both sent and missed" {
+  lab = mission_of([0], [satellite(0, [])], [pass_of(0, 0, [flow(0, 9, 1)])], [command_for(0, 1)])
+  (sent, moved) = (uplink(0, 0, 1, 0), uplink(0, 5, 6, 0))
+  miss = Miss { command: CommandId(0), reason: :undecided }
+  expect keeps_commands([sent], [moved]) and not keeps_commands([sent], [download(0, 0, 9)])
+  expect accounts_for_commands(lab, [sent], []) and accounts_for_commands(lab, [], [miss])
+  expect not accounts_for_commands(lab, [], [])
+  expect not accounts_for_commands(lab, [sent, moved], [])
+  expect not accounts_for_commands(lab, [], [miss, miss])
+  expect not accounts_for_commands(lab, [sent], [miss])
+}
+
 test "the same commands are sent when there's no data to download" (seed: u64, has_dropouts: Bool) {
   lab = random_mission(seed, Shape { seconds: 25, commands: 8, has_dropouts })
   idle = Mission { ..lab, satellites: lab.satellites.map(_ => satellite(0, [])) }
