@@ -104,6 +104,38 @@ test "other mistakes are refused where they are" {
     .starts_with(`"antennas[0].turn_seconds"`)
 }
 
+test "a name can't be blank, break a line or belong to two satellites" {
+  expect refusal(`"photo"`, each(`""`, `"  "`, `"a\nb"`, `"a\tb"`))
+    == `"satellites[0].data[1].name": can't be blank or have control characters`
+  expect refusal(`"name": "bee"`, `"name": "ada"`) == `"satellites[1].name": "ada" is used twice`
+}
+
+test "data is refused if even one second of it is outside the period" {
+  outside = `"satellites[0].data[0]": must be gathered within the plan's period`
+  health = `"name": "health"`
+  expect refusal(health, health + `, "start": "1970-01-01T00:00:59Z"`) == outside
+  expect refusal(health, health + `, "end": "1970-01-01T01:00:01Z"`) == outside
+  expect refusal("00:05:00Z", "00:00:59Z") == outside.replace("data[0]", "data[1]")
+  expect refusal("00:05:00Z", each("00:01:00Z", "00:59:59Z")) == "accepted"
+}
+
+test "data that's gathered at once can't have a start or an end too" {
+  field = each("start", "end")
+  expect refusal(`"bytes": 2000`, "\"bytes\": 2000, \"{field}\": \"1970-01-01T00:06:00Z\"")
+    .starts_with(`"satellites[0].data[1]": needs either`)
+}
+
+test "each limit is accepted, and one more is refused" {
+  // The sample's other data comes to 4,010 bytes.
+  expect refusal(`"bytes": 2000`, `"bytes": 999999999999995990`) == "accepted"
+  expect refusal(`"bytes": 2000`, `"bytes": 999999999999995991`)
+    == `"satellites": come to more than 10^18 bytes`
+
+  (field, value) = each((`"seconds": `, "20"), (`"turn_seconds": `, "30"))
+  expect refusal(field + value, field + "1000000000000") == "accepted"
+  expect refusal(field + value, field + "1000000000001") != "accepted"
+}
+
 test "a misspelled field can't hide the required commands" {
   expect refusal("commands", "comands").contains("comands")
 }
@@ -114,5 +146,14 @@ test "a pass that's listed twice is refused" {
   expect check_no_repeats([pass, next]) succeeds
   expect check_no_repeats([pass, pass]) fails InvalidInput {
     message: `"passes[1]": overlaps passes[0], of the same satellite and antenna`,
+  }
+}
+
+test "a file's overlapping passes are found in any order" {
+  passes =
+    [flow(0, 10, 1), flow(20, 30, 1), flow(9, 12, 1)].map(link => samples.pass_of(0, 0, [link]))
+  lab = samples.mission_of([0], [samples.satellite(0, [])], passes)
+  expect read_mission(file_of(lab)) fails InvalidInput {
+    message: `"passes[2]": overlaps passes[0], of the same satellite and antenna`,
   }
 }
