@@ -1,3 +1,4 @@
+import ./mission { PassId }
 import ./model
 import ./samples {
   Shape, burst, command_for, download, flow, mission_of, pass_of, random_mission, satellite, uplink,
@@ -33,6 +34,30 @@ test "a satellite with nothing to send doesn't hold up another" {
     [pass_of(0, 0, link), pass_of(1, 0, link)],
   )
   expect Plan.of(lab, Effort(each(95..105))).contacts == [download(1, 100, 110)]
+}
+
+// A command cuts the first pass in two, and the next pass has room for all of the data.
+fn downloads_in_first_pass(next_pass: Int) -> Int {
+  lab = mission_of(
+    [30],
+    [satellite(1000, [burst(0, 1000)])],
+    [pass_of(0, 0, [flow(100, 200, 10)]), pass_of(0, 0, [flow(next_pass, next_pass + 100, 10)])],
+    [command_for(0, 20, start: 140, end: 160)],
+  )
+  Plan.of(lab).contacts.count(contact => contact.is_download() and contact.pass == PassId(0))
+}
+
+test "a flyover gets a second download only if that delivers a good deal sooner" {
+  expect downloads_in_first_pass(next_pass: 300) == 1
+  expect downloads_in_first_pass(next_pass: 9000) == 2
+}
+
+test "a higher effort saves more data" {
+  labs = List.filled_by(10, seed => random_mission(u64(seed), Shape { satellites: 4 }))
+  lost = [1, 50].map(
+    effort => labs.sum(lab => model.score(lab, Plan.of(lab, Effort(effort)).contacts).0)
+  )
+  expect lost[1] < lost[0]
 }
 
 test "a mission may have nothing in it, or no passes" {
