@@ -48,10 +48,6 @@ pub proof fn booking_ignores_data(lab: Mission, other: Mission, budget: Int) {
   claim if book(lab, budget) returns first and book(other, budget) returns second {
     first == second
   }
-
-  if lab.without_data() returns a and other.without_data() returns b {
-    mission.sky_is_all_that_is_left(a, b)
-  }
 }
 
 // Takes the commands in order. Earlier ones may move to make room, but are never dropped. Each

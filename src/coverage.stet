@@ -32,14 +32,11 @@ pub fn seconds_covered(take slots: List<Slot>) -> Int {
   }
 
   slots.sort_by(slot => (slot.owner, slot.span.start))
-  prove every demand: Demand {
-    if demand.fits(old slots) { demand.fits(slots) }
-  }
-
   first = slots.first() else return 0
 
   var total = 0, owner = first.owner, reached = first.span.start
   for at, slot in slots {
+    // The sweep has passed every earlier slot.
     invariant every i in 0..at { is_behind(slots[i], owner, reached) }
     invariant every i in at..slots.size { owner <= slots[i].owner }
     invariant every demand: Demand {
@@ -59,12 +56,6 @@ pub fn seconds_covered(take slots: List<Slot>) -> Int {
     total += end - start
     owner = slot.owner
     reached = end
-  }
-
-  prove every demand: Demand {
-    if demand.fits(slots) { demand.seconds() == demand.seconds_before(owner, reached) }
-  } by {
-    prove every slot in demand.slots { is_behind(slot, owner, reached) }
   }
 
   total

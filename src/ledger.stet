@@ -4,8 +4,7 @@ part proofs/ledger
 import ./mission { Flow, Mission, Pass, SatelliteId, flows_are_in_order }
 import ./recorder { ByteCount, Recorder }
 import ./recording {
-  Course, Reading, carried_in, gathered_in, gathers_everything, is_download_from, rate_in,
-  total_gathered,
+  Course, Reading, gathered_in, gathers_everything, is_download_from, rate_in, total_gathered,
 }
 import ./schedule { Contact }
 import ./span { Span }
@@ -78,24 +77,13 @@ pub fn Ledger.of(lab: Mission, id: SatelliteId, contacts: [Contact]) -> Ledger {
   downloads = downloads_from(lab, id, contacts)
   var receipts = Map<Contact, Receipt>()
   for at, contact in downloads {
-    invariant identical(replay.course, course)
     invariant at == 0 or replay.now == downloads[at - 1].span.end
     invariant every i in 0..at {
       receipts.get(downloads[i]) is some(receipt) and receipt.is_true_to(course, downloads[i].span)
     }
 
-    prove every second in replay.now..contact.span.end {
-      course.link_in(second) == carried_in(lab, Int(id), contact, second)
-    } by {
-      link_around(course, downloads, at, second)
-    }
-
     replay.wait_until(contact.span.start)
     receipts[contact] = replay.download(lab.passes[contact.pass], contact.span)
-  }
-
-  prove every second in replay.now..lab.period.end { course.link_in(second) == 0 } by {
-    link_around(course, downloads, downloads.size, second)
   }
 
   replay.wait_until(lab.period.end)
@@ -189,7 +177,6 @@ fn Replay.download(edit self, pass: Pass, span: Span) -> Receipt {
   first_entry = @deliveries.entries.size
   received_before = @totals.received
   for at, whole in pass.link {
-    invariant identical(@course, old @course)
     invariant @now
       == if at == 0 {
         span.start
@@ -201,8 +188,6 @@ fn Replay.download(edit self, pass: Pass, span: Span) -> Receipt {
 
     // A full recorder may send and overwrite by turns, so this goes a second at a time.
     while @now < flow.span.end {
-      invariant identical(@course, old @course) and flow.span.start <= @now <= flow.span.end
-
       proof rate_of_flow(pass, at, @now)
       @step(@now + 1, flow.rate)
     }

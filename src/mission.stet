@@ -32,15 +32,6 @@ pub spec fn Mission.has_no_data(self) -> Bool {
     }
 }
 
-pub proof fn sky_is_all_that_is_left(a: Mission, b: Mission) {
-  require a.has_same_sky(b), a.has_no_data(), b.has_no_data()
-  claim identical(a, b)
-
-  prove every at in 0..a.passes.size { a.passes[at].link == b.passes[at].link }
-  prove a.passes == b.passes
-  prove a.satellites == b.satellites
-}
-
 // The recorders, the data and the speed of each link may all differ.
 pub spec fn Mission.has_same_sky(self, other: Mission) -> Bool {
   @period == other.period
@@ -116,29 +107,17 @@ pub fn Pass.linked_spans(self) -> List<Span> {
   claim are_separate(result) and every span in result { @span.contains(span) }
   claim every second: Int { @has_link_at(second) == includes(result, second) }
 
-  proof flows_are_in_order(self)
   var spans = List<Span>()
   for at, flow in @link {
-    invariant are_separate(spans)
     invariant every span in spans {
       at > 0 and @span.start <= span.start and span.end <= @link[at - 1].span.end
     }
 
-    invariant every second: Int { has_link_in(@link[..at], second) == includes(spans, second) }
-
     if flow.rate == 0 { continue }
-    spec before = spans
     if spans.last() is some(last) and last.end == flow.span.start {
       spans[spans.size - 1] = last.hull(flow.span)
     } else {
       spans.push(flow.span)
-    }
-
-    prove every i in 0..before.size { spans[i].contains(before[i]) }
-    prove spans[spans.size - 1].contains(flow.span)
-    prove every second: Int {
-      includes(spans, second)
-        == (includes(before, second) or flow.span.start <= second < flow.span.end)
     }
   }
 

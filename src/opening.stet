@@ -1,7 +1,7 @@
 // The times at which a command could be sent, if it were the only one.
 import ./mission { CommandId, Mission, PassId }
 import ./schedule { Contact, is_possible }
-import ./span { Span, includes, unbroken_time_is_in_one }
+import ./span { Span, unbroken_time_is_in_one }
 
 // A part of a pass that a command may use, and that's long enough for it. It has a link throughout,
 // so a pass whose link breaks may have several.
@@ -66,16 +66,9 @@ pub fn openings_for(lab: Mission, command: CommandId) -> List<Opening> {
 
   var openings = List<Opening>()
   for id: PassId, pass in lab.passes {
-    invariant every contact: Contact {
-      allows(openings, command, contact)
-        == (Int(contact.pass) < id and would_do(lab, command, contact))
-    }
-
     invariant every opening in openings {
       Int(opening.pass) < id and opening.command == command and opening.is_sound(lab)
     }
-
-    invariant are_in_order(openings)
 
     if pass.satellite != command.satellite or not pass.antenna.can_command { continue }
     if not pass.span.overlaps(command.window) { continue }
@@ -113,10 +106,6 @@ fn openings_in(lab: Mission, command: CommandId, pass: PassId) -> List<Opening> 
 
   prove every opening in openings {
     any span in spans { span.contains(opening.span) }
-  }
-
-  prove every opening in openings {
-    every second in opening.span.start..opening.span.end { includes(spans, second) }
   }
 
   openings

@@ -4,7 +4,7 @@ part proofs/packing
 import ./coverage { Demand, Slot, seconds_covered }
 import ./mission { CommandId, Mission, PassId }
 import ./opening { Opening, allows, are_in_order, openings_for, would_do }
-import ./schedule { Contact, Schedule, are_compatible, can_all_be_sent, keeps_the_rules }
+import ./schedule { Contact, Schedule, are_compatible, can_all_be_sent }
 import ./span { Span }
 import ./timetable { gap_between }
 
@@ -153,8 +153,7 @@ fn openings_after(lab: Mission, first: Opening, openings: [Opening]) -> List<Ope
   claim are_searchable(lab, result) and is_left_after(lab, first, openings, result)
 
   rest = openings.filter_map(opening => left_after(lab, first, opening))
-  prove is_left_after(lab, first, openings, rest)
-  proof rest_is_searchable(lab, first, openings, rest)
+  proof twins_stay_alike(lab, first, openings, rest)
   rest
 }
 
@@ -184,7 +183,6 @@ fn Resource.is_overbooked(
     Slot { owner, span: opening.span }
   })
 
-  prove needed == by_command.sum(own => seconds_of(own))
   prove every packing: Packing {
     if packing.solves(lab, openings) {
       any demand: Demand { demand.fits(offered) and demand.seconds() == needed }

@@ -55,7 +55,6 @@ proof fn a_true_reason_shows_no_room(lab: Mission, miss: Miss, missed: [Miss]) {
   claim miss.reason is :undecided or not has_room_for_all(lab)
 
   group = if miss.reason is :crowded_out(others) { [miss.command] + others } else { [miss.command] }
-  prove every command in group { Int(command) < lab.commands.size }
   prove every schedule: Schedule {
     if keeps_the_rules(lab, schedule.contacts)
         and every at in 0..lab.commands.size { is_sent(schedule.contacts, at) } {

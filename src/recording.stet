@@ -129,11 +129,4 @@ pub proof fn receives_only_by_contacts(course: Course, time: Int) {
 proof fn one_more_second(lab: Mission, satellite: Int, contact: Contact, time: Int) {
   claim carried_by(lab, satellite, contact, time)
     == carried_by(lab, satellite, contact, time - 1) + carried_in(lab, satellite, contact, time - 1)
-
-  if is_download_from(lab, satellite, contact) and contact.span.start < time <= contact.span.end {
-    prove every flow in lab.passes[contact.pass].link {
-      bytes_between(flow, contact.span.start, time)
-        == bytes_between(flow, contact.span.start, time - 1) + rate_in(flow, time - 1)
-    }
-  }
 }

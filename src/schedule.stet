@@ -69,14 +69,6 @@ pub proof fn same_sky_same_choices(a: Mission, b: Mission) {
   claim every schedule: Schedule {
     keeps_the_rules(a, schedule.contacts) == keeps_the_rules(b, schedule.contacts)
   }
-
-  prove every at in 0..a.passes.size {
-    every second: Int {
-      a.passes[at].has_link_at(second) == b.passes[at].has_link_at(second)
-    }
-  }
-
-  prove every contact: Contact { is_possible(a, contact) == is_possible(b, contact) }
 }
 
 pub spec fn is_in_order(contacts: [Contact]) -> Bool {

@@ -44,8 +44,6 @@ pub proof fn unbroken_time_is_in_one(spans: [Span], time: Span) {
   require are_separate(spans), every second in time.start..time.end { includes(spans, second) }
   claim any span in spans { span.contains(time) }
 
-  prove includes(spans, time.start)
-
   if spans.first_where(span => span.start <= time.start < span.end) is some(span) {
     prove not includes(spans, span.end)
   }

@@ -35,12 +35,6 @@ proof fn sweep_one_slot(
   claim demand.seconds_before(slots[at].owner, end)
     <= demand.seconds_before(owner, reached) + end - start
 
-  prove every slot in demand.slots {
-    swept(slot, slots[at].owner, start) <= swept(slot, owner, reached)
-  }
-
-  prove demand.seconds_before(slots[at].owner, start) <= demand.seconds_before(owner, reached)
-
   sweep_seconds(demand, slots[at].owner, start, end)
 }
 
@@ -49,19 +43,5 @@ proof fn sweep_seconds(demand: Demand, owner: Int, start: Int, end: Int) {
   decreases end - start
   claim demand.seconds_before(owner, end) <= demand.seconds_before(owner, start) + end - start
 
-  if start < end {
-    sweep_seconds(demand, owner, start, end - 1)
-    if demand.slots.find_where(
-      slot => slot.owner == owner and slot.span.start < end <= slot.span.end
-    ) is some(at) {
-      sum_differs_at(
-        demand.slots,
-        at,
-        slot => swept(slot, owner, end),
-        slot => swept(slot, owner, end - 1),
-      )
-    } else {
-      sum_same(demand.slots, slot => swept(slot, owner, end), slot => swept(slot, owner, end - 1))
-    }
-  }
+  if start < end { sweep_seconds(demand, owner, start, end - 1) }
 }

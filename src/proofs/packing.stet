@@ -143,15 +143,9 @@ spec fn is_left_after(lab: Mission, first: Opening, openings: [Opening], rest: [
     }
 }
 
-proof fn rest_is_searchable(lab: Mission, first: Opening, openings: [Opening], rest: [Opening]) {
+proof fn twins_stay_alike(lab: Mission, first: Opening, openings: [Opening], rest: [Opening]) {
   require treat_twins_alike(lab, openings), is_left_after(lab, first, openings, rest)
   claim treat_twins_alike(lab, rest)
-
-  prove every a in rest {
-    every contact: Contact {
-      if a.holds(contact) { allows(rest, a.command, contact) }
-    }
-  }
 }
 
 proof fn rest_has_a_packing(
@@ -175,11 +169,7 @@ proof fn rest_has_a_packing(
   before = openings.chunks_by(opening => opening.command).map(own => command_of(own))
   after = rest.chunks_by(opening => opening.command).map(own => command_of(own))
   prove every opening in rest { after.has(Int(opening.command)) }
-  prove every command in before {
-    any opening in openings { Int(opening.command) == command }
-  }
 
-  prove every command in before { command == Int(first.command) or after.has(command) }
   pigeonhole(before, command => command, after + [Int(first.command)])
 }
 
@@ -227,17 +217,14 @@ proof fn an_early_opening_can_go_first(
     contact.span.start <= packing.contacts[Int(opening.command)].span.start
   }
 
-  prove every opening in openings {
-    Int(packing.contacts[Int(opening.command)].pass) < lab.passes.size
-  }
-
+  // The packing's own first opening can go first. If that starts late, there's time for the
+  // quickest before every contact.
   if openings.first_where(opening => opening.command == command and opening.holds(contact))
       is some(first) {
-    if first.span.start < turned_by(lab, quickest) {
-      prove packing.can_begin_with(lab, openings, first)
-    } else {
-      prove packing.can_begin_with(lab, openings, quickest)
-    }
+    is_late = first.span.start >= turned_by(lab, quickest)
+
+    // This is the opening that the claim asks for.
+    prove packing.can_begin_with(lab, openings, if is_late { quickest } else { first })
   }
 }
 
@@ -275,9 +262,7 @@ proof fn twins_can_swap(
     purpose: :download,
   }
 
-  prove first.holds(soonest)
   prove allows(openings, twin.command, soonest)
-  prove twin.span.start <= first.span.start and twin.seconds == first.seconds
 
   a = Int(first.command)
   b = Int(twin.command)
@@ -288,9 +273,7 @@ proof fn twins_can_swap(
   }
 
   prove allows(openings, twin.command, packing.contacts[a])
-  prove allows(openings, first.command, packing.contacts[b])
   prove swapped.solves(lab, openings)
-  prove swapped.can_begin_with(lab, openings, twin)
 }
 
 // Every opening that starts before the limit has a candidate that stands for it.
@@ -416,12 +399,6 @@ spec fn are_openings_of(lab: Mission, commands: [CommandId], openings: [Opening]
 proof fn twins_have_the_same_openings(lab: Mission, commands: [CommandId], openings: [Opening]) {
   require are_openings_of(lab, commands, openings)
   claim treat_twins_alike(lab, openings)
-
-  prove every opening in openings {
-    every contact: Contact {
-      if opening.holds(contact) { would_do(lab, opening.command, contact) }
-    }
-  }
 }
 
 spec fn contact_for(schedule: Schedule, command: Int) -> Contact {
@@ -444,11 +421,6 @@ proof fn a_schedule_is_a_packing(
   }
 
   prove every command in commands {
-    schedule.contacts.has(contact_for(schedule, Int(command)))
-      and contact_for(schedule, Int(command)).purpose == :command(command)
-  }
-
-  prove every command in commands {
     Int(command) < lab.commands.size and would_do(lab, command, packing.contacts[Int(command)])
   }
 
@@ -460,7 +432,6 @@ proof fn a_schedule_is_a_packing(
 
   chunks_are_by_command(openings)
   found = openings.chunks_by(opening => opening.command).map(own => command_of(own))
-  prove every command in commands { has_command(openings, command) }
   prove every opening in openings { found.has(Int(opening.command)) }
   pigeonhole(commands, command => Int(command), found)
 }

@@ -69,19 +69,10 @@ proof fn next_stretch(
   }
 
   prove every time: Int {
-    rate_left(after, batches, time)
-      == rate_left(kept, batches, time) + rate_left(begun, batches, time)
-  }
-
-  prove every time: Int {
     rate_begun(batches, first, span.end, time)
       == rate_begun(batches, first, span.start, time)
         + rate_begun(batches, span.start, span.start + 1, time)
   }
 
-  prove every source in after { is_left(source, batches, span.start) }
   prove after.sum(source => source.rate) == rate_left(after, batches, span.start)
-  prove every second in span.start..span.end {
-    gathered_in(batches, second) == rate_begun(batches, first, span.end, span.start)
-  }
 }
