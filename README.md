@@ -59,25 +59,33 @@ satellites and 5 antennas (36,000 passes) take about 80 seconds and 50 MB.
 
 ## What's proved, checked and tested
 
+The proofs run from the mission, once it has been read, to the plan, before it's printed. They
+cover every plan that's made, and don't show that the planner always finishes without a panic.
+
 Proved:
-- A recorder never holds more than its size, and loses nothing unless it's full.
-- The bytes that a recorder gathers equal the bytes that the plan lists as delivered, still stored or overwritten.
+- No command is given up for download time. Two missions that differ only in their recorders, their data and how fast their links are send and miss the same commands, at the same effort.
+- A command is missed as `no_pass` only if no schedule at all could send it, and as `crowded_out` only if none could send it together with the commands that it names. Nothing is proved of one that's `undecided`, but that the data has no say in it.
+- Each satellite's totals and peak, and each download's bytes and what it leaves stored, are those of a recorder of that satellite's size which gathers, sends and overwrites a second at a time. It sends only in the plan's own downloads, at their passes' rates.
+- So no more is received than those downloads can carry, and a recorder never holds more than its size, and loses nothing unless it's full.
+- The bytes that the mission gives a satellite equal the bytes that the plan lists as delivered, still stored or overwritten.
 
 Checked on every run, before anything is printed. The checks are proved to let no breach through, and
 a plan that failed one would stop the program:
 - An antenna serves one satellite at a time and always has time to turn, and a satellite talks to one antenna at a time.
 - Each contact is inside its pass. A command contact has its full length, inside its window, on an antenna that can send, with a link in every one of its seconds.
-- Each command that was booked before downloads were considered is still in the plan, and each command is either in the plan or reported as missed.
-- Each recorder gathers exactly as many bytes as the mission gives it.
+- Each command that was booked before downloads were considered is still in the plan, and each command is either in the plan or reported as missed, just once.
+- A command is only crowded out by commands that are listed before it, and that are sent.
 
 Only tested:
-- That a command is missed only if it can't fit, against a search of every second.
-- How many bytes each download carries, which data they belong to and when it arrives or is overwritten, against a recorder that moves one byte at a time.
+- That the search decides each command of a small mission, and gives `no_pass` for one that can't fit even alone, against a search of every second.
+- Which data the bytes belong to, when they arrive or are overwritten, and how they're split into rows, against a recorder that moves one byte at a time. So is that a download runs from its first byte to its last.
 - How good the downloads are.
-- Reading the file and printing the plan. test/week.py audits two printed weeks against their input, one with rates of 0.
+- Reading the file: drawn missions read back from their files, and examples cover what's refused.
+- Printing the plan, and the exit code. On drawn missions, each field of the JSON plan is compared with those two models, and each cell of the text plan with the JSON plan. test/week.py audits two printed weeks against their input, one with rates of 0.
 
 ## The code
 
-src/plan.stet is the place to start. It calls `booking` and `packing` for commands, `search` with
-`moves` and `forecast` for downloads, `schedule` for the rules, and `ledger` with `recorder` and
-`tape` for the bytes.
+src/plan.stet is the place to start, and the claims on `Plan.of` are the ones above. It calls
+`booking` with `opening`, `packing` and `coverage` for commands, `search` with `moves` and `forecast`
+for downloads, `schedule` for the rules, and `ledger` with `recorder` and `tape` for the bytes.
+`recording` is the recorder that the claims compare with, and src/proofs/ has the longer proofs.
