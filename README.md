@@ -63,7 +63,7 @@ The proofs run from the mission, once it has been read, to the plan, before it's
 cover every plan that's made, and don't show that the planner always finishes without a panic.
 
 Proved:
-- No command is given up for download time. Two missions that differ only in their recorders, their data and how fast their links are send and miss the same commands, at the same effort.
+- No command is given up for download time. At a given effort, the same commands are sent and missed whatever the recorders, the data and the rates above 0 are.
 - A command is missed as `no_pass` only if no schedule at all could send it, and as `crowded_out` only if none could send it together with the commands that it names. Nothing is proved of one that's `undecided`, but that the data has no say in it.
 - Each satellite's totals and peak, and each download's bytes and what it leaves stored, are those of a recorder of that satellite's size which gathers, sends and overwrites a second at a time. It sends only in the plan's own downloads, at their passes' rates.
 - So no more is received than those downloads can carry, and a recorder never holds more than its size, and loses nothing unless it's full.
@@ -81,7 +81,7 @@ Only tested:
 - Which data the bytes belong to, when they arrive or are overwritten, and how they're split into rows, against a recorder that moves one byte at a time. So is that a download runs from its first byte to its last.
 - How good the downloads are.
 - Reading the file: drawn missions read back from their files, and examples cover what's refused.
-- Printing the plan, and the exit code. On drawn missions, each field of the JSON plan is compared with those two models, and each cell of the text plan with the JSON plan. test/week.py audits two printed weeks against their input, one with rates of 0.
+- Printing the plan, and the exit code. On drawn missions, each field of the JSON plan is compared with that search or that recorder, and each cell of the text plan with the JSON plan. test/week.py audits two printed weeks against their input, one with rates of 0.
 
 ## The code
 
