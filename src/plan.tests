@@ -128,3 +128,56 @@ test "while a command is undecided, no other is moved to make room for a downloa
   expect plan.missed == [Miss { command: CommandId(15), reason: :undecided }]
   expect plan.contacts.filter(contact => not contact.is_download()) == book(lab, 1).contacts
 }
+
+// Each pass is a satellite, a start and an end, over one antenna.
+fn with_backlogs(passes: [(Int, Int, Int)], commands: [mission.Command]) -> Mission {
+  mission_of(
+    [30],
+    List.filled(2, satellite(90_000, [burst(-1, 90_000)])),
+    passes.map(((owner, start, end)) => pass_of(owner, 0, [flow(start, end, 10)])),
+    commands,
+  )
+}
+
+test "a download doesn't get the room that a later command opens for an undecided one" {
+  passes = [
+    (0, 0, 280),
+    (0, 2000, 2329),
+    (0, 3000, 3394),
+    (1, 3000, 3459),
+    (0, 4000, 4277),
+    (1, 4000, 4462),
+  ]
+  commands = [110, 144, 162, 186].map(seconds => command_for(0, seconds))
+    + [command_for(0, 74, end: 2000)]
+    + [(0, 122), (0, 194), (1, 135), (1, 61), (0, 96), (0, 86), (0, 37), (1, 35)].map(
+      ((owner, seconds)) => command_for(owner, seconds)
+    )
+  expect Plan.of(with_backlogs(passes, commands), 1).missed == []
+}
+
+test "an undecided command doesn't lose its place to a longer one that's listed after it" {
+  passes = [(0, 0, 200), (0, 1000, 1350), (0, 2000, 2400), (0, 3000, 3360), (0, 4000, 4290)]
+
+  // Each has its seconds, and the first and the last pass that it may use.
+  commands = [
+    (160, 0, 4),
+    (60, 0, 4),
+    (110, 0, 2),
+    (90, 0, 4),
+    (40, 4, 4),
+    (70, 0, 4),
+    (150, 0, 1),
+    (80, 0, 4),
+    (170, 1, 2),
+    (50, 3, 3),
+    (80, 0, 4),
+    (140, 1, 4),
+    (140, 0, 4),
+    (60, 4, 4),
+    (150, 0, 4),
+    (180, 0, 4),
+  ].map(((seconds, first, last)) => command_for(0, seconds, 1000 * first, 1000 * last + 1000))
+  missed = Plan.of(with_backlogs(passes, commands), 1).missed
+  expect missed.map(miss => miss.command) == [CommandId(15)]
+}
