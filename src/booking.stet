@@ -3,6 +3,7 @@
 import ./mission { CommandId, Mission }
 import ./opening { openings_for }
 import ./packing
+import ./room { has_no_room }
 import ./schedule { Contact, can_all_be_sent, same_sky_same_choices }
 import ./timetable { Timetable }
 
@@ -37,6 +38,7 @@ pub fn book(lab: Mission, budget: Int) -> Bookings {
   }
 
   claim every miss in result.missed { Int(miss.command) < lab.commands.size }
+  claim every miss in result.missed { has_no_room(lab, miss.command, result.contacts) }
 
   bare = lab.without_data()
   proof same_sky_same_choices(bare, lab)

@@ -71,3 +71,19 @@ test "a command is missed only if it can't fit with those booked before it" (
     expect (miss.reason is :no_pass) == not model.can_all_fit(lab, [miss.command])
   }
 }
+
+test "however soon the search stops, no missed command fits around those listed before it" (
+  seed: u64,
+) {
+  lab = samples.tight_mission(seed)
+  for budget in 50..1000 by 50 {
+    bookings = book(lab, budget)
+    expect schedule.is_valid(lab, bookings.contacts)
+    expect bookings.contacts.size + bookings.missed.size == lab.commands.size
+    for miss in bookings.missed {
+      earlier =
+        bookings.contacts.filter(contact => contact.purpose is :command(id) and id < miss.command)
+      expect not model.can_all_fit(lab, [miss.command], placed: earlier)
+    }
+  }
+}

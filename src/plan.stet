@@ -4,6 +4,7 @@ import ./ledger { Ledger }
 import ./mission { CommandId, Mission, SatelliteId }
 import ./moves
 import ./recording { Course, carried_by, receives_only_by_contacts, total_gathered }
+import ./room { has_no_room }
 import ./schedule { Contact, Schedule, is_in_order, keeps_the_rules }
 import ./search
 
@@ -87,6 +88,9 @@ pub fn Plan.of(lab: Mission, effort: Effort = default_effort) -> Plan {
   claim every miss in result.missed { miss.reason is :undecided or not has_room_for_all(lab) } by {
     a_true_reason_shows_no_room(lab, miss, result.missed)
   }
+
+  // Even one that's undecided is never kept out by a download, or by a command listed after it.
+  claim every miss in result.missed { has_no_room(lab, miss.command, result.contacts) }
 
   // For each satellite, bytes gathered equal bytes received, still stored or reported lost.
   claim result.ledgers.items.size == lab.satellites.size

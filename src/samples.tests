@@ -107,6 +107,32 @@ pub fn random_mission(seed: u64, shape: Shape) -> Mission {
   with_own_names(Mission { period, antennas, satellites, passes, commands })
 }
 
+// A few flyovers of two satellites, and commands that come to a little more than those can hold.
+pub fn tight_mission(seed: u64) -> Mission {
+  var rng = random.new(seed), passes = List<Pass>(), spare = 0
+  flyovers = rng.between(3, 5)
+  for at in 0..flyovers {
+    seconds = rng.between(20, 50)
+    spare += seconds
+    for owner in 0..2 {
+      start = 100 * at + owner * rng.below(5)
+      passes.push(pass_of(owner, 0, [flow(start, start + seconds, 1)]))
+    }
+  }
+
+  var commands = List<Command>()
+  while spare >= 0 {
+    first = if rng.chance(0.6) { 0 } else { rng.below(flyovers) }
+    last = if rng.chance(0.6) { flyovers - 1 } else { rng.between(first, flyovers - 1) }
+    seconds = rng.between(3, 16)
+    commands.push(command_for(rng.below(2), seconds, 100 * first, 100 * last + 100))
+    spare -= seconds
+  }
+
+  backlog = satellite(99, [burst(-1, 99)])
+  mission_of([rng.below(4)], [backlog, backlog], passes, commands)
+}
+
 // Numbers the names, so that a report can't give one in place of another unnoticed.
 fn with_own_names(take lab: Mission) -> Mission {
   for at, edit antenna in lab.antennas { antenna.name = "antenna{at}" }
