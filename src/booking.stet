@@ -3,7 +3,7 @@
 import ./mission { CommandId, Mission }
 import ./opening { openings_for }
 import ./packing
-import ./room { has_no_room }
+import ./room { find_room, has_no_room }
 import ./schedule { Contact, can_all_be_sent, same_sky_same_choices }
 import ./timetable { Timetable }
 
@@ -42,7 +42,7 @@ pub fn book(lab: Mission, budget: Int) -> Bookings {
 
   bare = lab.without_data()
   proof same_sky_same_choices(bare, lab)
-  book_in_order(bare, budget)
+  book_all(bare, budget)
 }
 
 pub proof fn booking_ignores_data(lab: Mission, other: Mission, budget: Int) {
@@ -52,19 +52,73 @@ pub proof fn booking_ignores_data(lab: Mission, other: Mission, budget: Int) {
   }
 }
 
-// Takes the commands in order. Earlier ones may move to make room, but are never dropped. Each
-// command gets the whole budget.
-fn book_in_order(lab: Mission, budget: Int) -> Bookings {
+// Moving commands to book a later one may open room for one that's undecided. That one then gets
+// the room, and those after it are booked afresh. This ends, because each round sends a command
+// that was missed, and keeps all those before it.
+fn book_all(lab: Mission, budget: Int) -> Bookings {
   claim every miss in result.missed {
     miss.has_true_reason(lab) and miss.is_outranked(result.missed)
   }
 
-  var draft = Timetable(lab), missed = List<Miss>()
-  for command: CommandId, _ in lab.commands {
-    invariant every miss in missed {
-      Int(miss.command) < command and miss.has_true_reason(lab) and miss.is_outranked(missed)
+  claim every miss in result.missed { has_no_room(lab, miss.command, result.contacts) }
+
+  var bookings = book_in_order(lab, 0, Bookings { contacts: [], missed: [] }, budget)
+  loop {
+    invariant every miss in bookings.missed {
+      Int(miss.command) < lab.commands.size
+        and miss.has_true_reason(lab)
+        and miss.is_outranked(bookings.missed)
     }
 
+    (command, contact) = first_with_room(lab, bookings) else return bookings
+    earlier = bookings.contacts.filter(other => other.purpose is :command(id) and id < command)
+    settled = Bookings {
+      contacts: earlier + [contact],
+      missed: bookings.missed.filter(miss => miss.command < command),
+    }
+
+    bookings = book_in_order(lab, Int(command) + 1, settled, budget)
+  }
+}
+
+fn first_with_room(lab: Mission, bookings: Bookings) -> (CommandId, Contact)? {
+  claim if result is none {
+    every miss in bookings.missed { has_no_room(lab, miss.command, bookings.contacts) }
+  }
+
+  for miss in bookings.missed {
+    if find_room(lab, miss.command, bookings.contacts) is some(contact) {
+      return (miss.command, contact)
+    }
+  }
+
+  none
+}
+
+// Takes the commands in order, from `first` on. Earlier ones may move to make room, but are never
+// dropped. Each command gets the whole budget.
+fn book_in_order(lab: Mission, first: Size, settled: Bookings, budget: Int) -> Bookings {
+  proved require first <= lab.commands.size
+  proved require every miss in settled.missed {
+    Int(miss.command) < first and miss.has_true_reason(lab) and miss.is_outranked(settled.missed)
+  }
+
+  claim every miss in result.missed {
+    Int(miss.command) < lab.commands.size
+      and miss.has_true_reason(lab)
+      and miss.is_outranked(result.missed)
+  }
+
+  var draft = Timetable(lab), missed = settled.missed
+  for contact in settled.contacts { draft.add(contact) }
+  draft.commit()
+
+  for at in first..lab.commands.size {
+    invariant every miss in missed {
+      Int(miss.command) < at and miss.has_true_reason(lab) and miss.is_outranked(missed)
+    }
+
+    command = CommandId(at)
     if not book_in_free_time(lab, edit draft, command)
         and rearrange(lab, edit draft, command, budget) is some(reason) {
       if reason is :crowded_out(others)

@@ -4,7 +4,7 @@ import ./ledger { Ledger }
 import ./mission { CommandId, Mission, SatelliteId }
 import ./moves
 import ./recording { Course, carried_by, receives_only_by_contacts, total_gathered }
-import ./room { has_no_room }
+import ./room { find_room, has_no_room }
 import ./schedule { Contact, Schedule, is_in_order, keeps_the_rules }
 import ./search
 
@@ -137,6 +137,10 @@ pub fn Plan.of(lab: Mission, effort: Effort = default_effort) -> Plan {
   if not keeps_commands(bookings.contacts, contacts) { panic("the search dropped a command") }
   if not accounts_for_commands(lab, contacts, bookings.missed) {
     panic("a command has to be either sent or reported, and only once")
+  }
+
+  if bookings.missed.any(miss => find_room(lab, miss.command, contacts) is not none) {
+    panic("the plan has room for a command that it misses")
   }
 
   Plan { contacts, missed: bookings.missed, ledgers: ledgers_for(lab, contacts) }
