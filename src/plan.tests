@@ -156,28 +156,67 @@ test "a download doesn't get the room that a later command opens for an undecide
   expect Plan.of(with_backlogs(passes, commands), 1).missed == []
 }
 
-test "an undecided command doesn't lose its place to a longer one that's listed after it" {
-  passes = [(0, 0, 200), (0, 1000, 1350), (0, 2000, 2400), (0, 3000, 3360), (0, 4000, 4290)]
+// The passes begin 1,000 seconds apart. Each command has its seconds, and the first and the last
+// pass that it may use.
+fn one_satellite(lengths: [Int], commands: [(Int, Int, Int)]) -> Mission {
+  with_backlogs(
+    List.filled_by(lengths.size, at => (0, 1000 * at, 1000 * at + lengths[at])),
+    commands.map(
+      ((seconds, first, last)) => command_for(0, seconds, 1000 * first, 1000 * last + 1000)
+    ),
+  )
+}
 
-  // Each has its seconds, and the first and the last pass that it may use.
-  commands = [
-    (160, 0, 4),
-    (60, 0, 4),
-    (110, 0, 2),
-    (90, 0, 4),
-    (40, 4, 4),
-    (70, 0, 4),
-    (150, 0, 1),
-    (80, 0, 4),
-    (170, 1, 2),
-    (50, 3, 3),
-    (80, 0, 4),
-    (140, 1, 4),
-    (140, 0, 4),
-    (60, 4, 4),
-    (150, 0, 4),
-    (180, 0, 4),
-  ].map(((seconds, first, last)) => command_for(0, seconds, 1000 * first, 1000 * last + 1000))
-  missed = Plan.of(with_backlogs(passes, commands), 1).missed
-  expect missed.map(miss => miss.command) == [CommandId(15)]
+test "an undecided command doesn't lose its place to a longer one that's listed after it" {
+  lab = one_satellite(
+    [200, 350, 400, 360, 290],
+    [
+      (160, 0, 4),
+      (60, 0, 4),
+      (110, 0, 2),
+      (90, 0, 4),
+      (40, 4, 4),
+      (70, 0, 4),
+      (150, 0, 1),
+      (80, 0, 4),
+      (170, 1, 2),
+      (50, 3, 3),
+      (80, 0, 4),
+      (140, 1, 4),
+      (140, 0, 4),
+      (60, 4, 4),
+      (150, 0, 4),
+      (180, 0, 4),
+    ],
+  )
+  expect Plan.of(lab, 1).missed.map(miss => miss.command) == [CommandId(15)]
+}
+
+test "twenty commands that fit into six passes are all sent" {
+  lab = one_satellite(
+    [360, 300, 570, 320, 310, 510],
+    [
+      (155, 0, 5),
+      (165, 0, 5),
+      (177, 1, 3),
+      (101, 2, 4),
+      (92, 3, 3),
+      (35, 5, 5),
+      (173, 1, 5),
+      (149, 0, 5),
+      (103, 0, 5),
+      (84, 0, 5),
+      (129, 4, 4),
+      (112, 5, 5),
+      (170, 0, 5),
+      (53, 0, 5),
+      (30, 0, 5),
+      (103, 0, 5),
+      (145, 0, 5),
+      (109, 4, 4),
+      (101, 2, 3),
+      (125, 0, 5),
+    ],
+  )
+  expect Plan.of(lab).missed == []
 }
