@@ -87,3 +87,18 @@ test "however soon the search stops, no missed command fits around those listed 
     }
   }
 }
+
+// No search of a bounded length can always find a way, so this measures how often booking does.
+test "nearly always sends every command of a mission whose commands only just fit" {
+  set_time_limit(120s)
+  var all_sent = 0
+  for seed in 0..100 {
+    lab = samples.solvable_mission(u64(seed))
+    bookings = book(lab, 200_000)
+    expect schedule.is_valid(lab, bookings.contacts)
+    expect bookings.missed.all(miss => miss.reason is :undecided)
+    all_sent += Int(bookings.contacts.size == lab.commands.size)
+  }
+
+  expect all_sent >= 95
+}

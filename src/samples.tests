@@ -133,6 +133,30 @@ pub fn tight_mission(seed: u64) -> Mission {
   mission_of([rng.below(4)], [backlog, backlog], passes, commands)
 }
 
+// The commands are read off a schedule that nearly fills six flyovers, so they can all be sent.
+pub fn solvable_mission(seed: u64) -> Mission {
+  var rng = random.new(seed), passes = List<Pass>(), commands = List<Command>()
+  turn = rng.below(30)
+  for at in 0..6 {
+    var end = 1000 * at
+    for owner in 0..2 {
+      for _ in 0..rng.between(1, 3) {
+        first = if rng.chance(0.7) { 0 } else { rng.between(0, at) }
+        last = if rng.chance(0.7) { 5 } else { rng.between(at, 5) }
+        seconds = rng.between(30, 150)
+        commands.push(command_for(owner, seconds, 1000 * first, 1000 * last + 1000))
+        end += seconds
+      }
+    }
+
+    link = [flow(1000 * at, end + turn + rng.below(10), 1)]
+    passes.extend([pass_of(0, 0, link), pass_of(1, 0, link)])
+  }
+
+  rng.shuffle(edit commands)
+  mission_of([turn], List.filled(2, satellite(0, [])), passes, commands)
+}
+
 // Numbers the names, so that a report can't give one in place of another unnoticed.
 fn with_own_names(take lab: Mission) -> Mission {
   for at, edit antenna in lab.antennas { antenna.name = "antenna{at}" }
