@@ -3,6 +3,7 @@
 import ./mission { CommandId, Mission }
 import ./opening { openings_for }
 import ./packing
+import ./refill
 import ./room { find_room, has_no_room }
 import ./schedule { Contact, can_all_be_sent, same_sky_same_choices }
 import ./timetable { Timetable }
@@ -10,7 +11,7 @@ import ./timetable { Timetable }
 pub type Reason =
   | no_pass  // no pass in its window has a link for long enough, on an antenna that can send
   | crowded_out(List<CommandId>)  // it can't fit together with these, which are listed before it
-  | undecided  // the search ran out of budget
+  | undecided  // both searches ran out of budget
 
 pub data Miss { command: CommandId, reason: Reason }
 pub data Bookings { contacts: List<Contact>, missed: List<Miss> }
@@ -96,7 +97,7 @@ fn first_with_room(lab: Mission, bookings: Bookings) -> (CommandId, Contact)? {
 }
 
 // Takes the commands in order, from `first` on. Earlier ones may move to make room, but are never
-// dropped. Each command gets the whole budget.
+// dropped. Each command gets the whole budget, for each of two searches.
 fn book_in_order(lab: Mission, first: Size, settled: Bookings, budget: Int) -> Bookings {
   proved require first <= lab.commands.size
   proved require every miss in settled.missed {
@@ -119,8 +120,7 @@ fn book_in_order(lab: Mission, first: Size, settled: Bookings, budget: Int) -> B
     }
 
     command = CommandId(at)
-    if not book_in_free_time(lab, edit draft, command)
-        and rearrange(lab, edit draft, command, budget) is some(reason) {
+    if book_one(lab, edit draft, command, budget) is some(reason) {
       if reason is :crowded_out(others)
           and not others.all(
             other => other < command and not missed.any(miss => miss.command == other)
@@ -137,17 +137,15 @@ fn book_in_order(lab: Mission, first: Size, settled: Bookings, budget: Int) -> B
   Bookings { contacts: draft.contacts(), missed }
 }
 
-fn book_in_free_time(lab: Mission, edit draft: Timetable, command: CommandId) -> Bool {
-  for opening in openings_for(lab, command) {
-    for free in draft.free_spans(opening.pass, opening.span) {
-      if free.seconds() >= opening.seconds {
-        draft.add(opening.contact_at(free.start))
-        return true
-      }
-    }
-  }
+// Books a command, moving others if it has to, or returns why it can't.
+fn book_one(lab: Mission, edit draft: Timetable, command: CommandId, budget: Int) -> Reason? {
+  claim if result is some(reason) { Miss { command, reason }.has_true_reason(lab) }
 
-  false
+  if draft.book_in_free_time(openings_for(lab, command)) { return none }
+  reason = try rearrange(lab, edit draft, command, budget)
+  if reason is not :undecided { return reason }
+  draft = refill.with_command(lab, copy draft, command, budget) else return reason
+  none
 }
 
 // Makes room for a command, or returns why it can't. The exact search only gets a small group,
@@ -193,7 +191,7 @@ fn install(lab: Mission, edit draft: Timetable, packed: [Contact]) -> List<Comma
   var stranded = List<CommandId>()
   for contact in displaced {
     :command(command) = contact.purpose else panic("no download has been planned yet")
-    if not book_in_free_time(lab, edit draft, command) { stranded.push(command) }
+    if not draft.book_in_free_time(openings_for(lab, command)) { stranded.push(command) }
   }
 
   stranded

@@ -1,5 +1,6 @@
 // A draft schedule, which is quick to ask about free time and can take back its latest changes.
 import ./mission { Mission, PassId }
+import ./opening { Opening }
 import ./schedule { Contact }
 import ./span { Span }
 
@@ -73,6 +74,20 @@ fn Timetable.each_clash(self, pass: PassId, span: Span, handle: fn(Contact, Span
       if blocked.overlaps(span) { handle(contact, blocked) }
     }
   }
+}
+
+// Books a command at the first free time in its openings. Returns false if there's none.
+pub fn Timetable.book_in_free_time(edit self, openings: [Opening]) -> Bool {
+  for opening in openings {
+    for free in @free_spans(opening.pass, opening.span) {
+      if free.seconds() >= opening.seconds {
+        @add(opening.contact_at(free.start))
+        return true
+      }
+    }
+  }
+
+  false
 }
 
 // The caller has to find or make room first.
