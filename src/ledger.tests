@@ -30,6 +30,15 @@ test "each overflow has its own row, and lasts until the recorder has room again
     == [entry(0, 480, (0, 250), (50, 300))]
 }
 
+test "photos that one overflow takes in turn each get their own times" {
+  craft = samples.satellite(100, [burst(1, 30), burst(2, 30), burst(3, 40), flow(10, 110, 1)])
+  expect Ledger.of(mission_of([], [craft], []), SatelliteId(0), []).losses == [
+    entry(0, 30, (1, 2), (10, 40)),
+    entry(1, 30, (2, 3), (40, 70)),
+    entry(2, 40, (3, 4), (70, 110)),
+  ]
+}
+
 fn Entry.row(self) -> Row {
   Row { batch: @parcel.batch, bytes: @parcel.bytes, gathered: @parcel.gathered, during: @during }
 }
