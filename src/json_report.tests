@@ -77,9 +77,8 @@ fn expect_satellite(printed: Node, satellite: Satellite, history: History, downl
 
   deliveries = printed.at("deliveries").items().map(each => row_of(satellite, each))
   expect model.in_order(deliveries) == history.deliveries(downloads)
-  expect history.is_overwritten_as(
-    printed.at("overwritten").items().map(each => row_of(satellite, each))
-  )
+  losses = printed.at("overwritten").items().map(each => row_of(satellite, each))
+  expect model.in_order(losses) == history.losses()
 }
 
 test "each satellite is printed as a recorder that moves one byte at a time would have it" (

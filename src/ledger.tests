@@ -74,7 +74,7 @@ test "agrees with a recorder that moves one byte at a time" (seed: u64) {
   }
 
   expect model.in_order(ledger.deliveries.map(each => each.row())) == expected.deliveries(downloads)
-  expect expected.is_overwritten_as(ledger.losses.map(each => each.row()))
+  expect model.in_order(ledger.losses.map(each => each.row())) == expected.losses()
   for each in ledger.deliveries {
     expect each.parcel.bytes
       == expected.bytes.count(byte => byte.place == :received and describes(each, byte))

@@ -25,24 +25,14 @@ pub fn History.deliveries(self, downloads: [Contact]) -> List<Row> {
   in_order(downloads.flat_map(contact => rows_of(@sent_in(contact.span))))
 }
 
-// Tests for one row for each batch in each overflow, which lasts until the recorder has room again.
-// A row's time has to cover its own bytes, and may take in more of its overflow.
-pub fn History.is_overwritten_as(self, rows: [Row]) -> Bool {
+// Returns the rows of all the overflows, each of which lasts until the recorder has room again.
+pub fn History.losses(self) -> List<Row> {
   overflows = @bytes
     .filter(byte => byte.place == :lost)
     .chunks_by(
       byte => @stored_by.count((time, stored) => time <= byte.left_in and stored < @capacity)
     )
-  rows.size == overflows.sum(lost => rows_of(lost).size) and overflows.all(lost => {
-    whole = seconds_of(lost, byte => byte.left_in)
-    rows_of(lost).all(
-      exact => rows.any(
-        row => Row { ..row, during: exact.during } == exact
-          and whole.start <= row.during.start <= exact.during.start
-          and exact.during.end <= row.during.end <= whole.end
-      )
-    )
-  })
+  in_order(overflows.flat_map(lost => rows_of(lost)))
 }
 
 pub fn in_order(rows: [Row]) -> List<Row> { rows.sorted_by(row => (row.during.start, row.batch)) }
