@@ -28,7 +28,7 @@ None.
 - A second download during one flyover is avoided unless it brings more data down, or brings it down a good deal sooner.
 - While a command is undecided, the others stay where they were first booked.
 - An overflow lasts until the recorder has room again, and has one overwritten row for each lot of data that it loses. A download that leaves the recorder full doesn't end it.
-- An overwritten row gives the part of the overflow in which its bytes go, and not the second for each byte.
+- An overwritten row runs from the second in which its first byte goes through the one in which its last does.
 - The file is refused if it has an unknown field, two antennas or two satellites with one name, or overlapping passes of one satellite over one antenna.
 - So that nothing overflows, all the data may come to 10^18 bytes, and so may all that the passes could carry. A turn or a command may take 10^12 seconds.
 - The same file and effort always give the same plan.

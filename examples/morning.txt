@@ -35,8 +35,8 @@ Expected deliveries
 
 Overwritten data
   Recorder overflows               Satellite  Data                Bytes  Gathered
-  2027-01-08 05:49:44 to 09:55:00  borealis   (already stored)  386,400  before the plan
-  2027-01-08 06:00:00 to 09:55:00  borealis   housekeeping      154,000  2027-01-08 00:00:00 to 02:08:20
+  2027-01-08 05:49:44 to 07:46:40  borealis   (already stored)  386,400  before the plan
+  2027-01-08 07:46:40 to 09:55:00  borealis   housekeeping      154,000  2027-01-08 00:00:00 to 02:08:20
 
 Totals by data
   Satellite  Data                Gathered    Received  Still stored     Lost  All delivered by

@@ -10,7 +10,8 @@ import ./schedule { Contact }
 import ./span { Span }
 import ./tape { Parcel, Stretch, Tape, are_stretches_of, stretches_of }
 
-// The bytes of one batch that leave the recorder in one download, or in one overflow.
+// The bytes of one batch that leave the recorder in one download, or in one overflow. `during` runs
+// from the second in which the first leaves through the one in which the last does.
 pub data Entry { parcel: Parcel, during: Span }
 
 // What a download achieves. `busy` runs from its first byte to its last.
@@ -114,11 +115,12 @@ pub fn Ledger.receipt(self, download: Contact) -> Receipt {
 // A list of entries in which each batch appears once for each episode.
 type Journal { entries: List<Entry> = [], episode: Map<Int, Int> = Map() }
 
-fn Journal.add(edit self, parcels: [Parcel], during: Span) {
+fn Journal.add(edit self, added: [Entry]) {
   claim @entries.sum(entry => entry.parcel.bytes)
-    == (old @entries).sum(entry => entry.parcel.bytes) + parcels.sum(parcel => parcel.bytes)
+    == (old @entries).sum(entry => entry.parcel.bytes) + added.sum(entry => entry.parcel.bytes)
 
-  for parcel in parcels {
+  for entry in added {
+    Entry { parcel, during } = entry
     if @episode.get(parcel.batch) is some(at) {
       earlier = @entries[at]
       @entries[at] = Entry {
@@ -127,7 +129,7 @@ fn Journal.add(edit self, parcels: [Parcel], during: Span) {
       }
     } else {
       @episode[parcel.batch] = @entries.size
-      @entries.push(Entry { parcel, during })
+      @entries.push(entry)
     }
   }
 }
@@ -214,13 +216,16 @@ fn Replay.step(edit self, time: Int, link_rate: ByteCount) {
   before = @totals
   proof steady_seconds(@course, @now, until, inflow.rate, link_rate)
   @totals.run(inflow.rate * span.seconds(), link_rate * span.seconds())
-  @deliveries.add(@tape.remove_oldest(@totals.received - before.received), span)
+  sent = @tape.remove_oldest(@totals.received - before.received)
+  @deliveries.add(sent.map(piece => Entry { parcel: piece.parcel, during: span }))
 
+  // Once the recorder is full, each byte that's gathered overwrites one, until the step ends.
   lost = @totals.lost - before.lost
-  if lost > 0 {
-    overflow = Span { start: until - lost.ceil_div(inflow.rate), end: until }
-    @losses.add(@tape.remove_oldest(lost), overflow)
-  }
+  @losses.add(@tape.remove_oldest(lost).map(piece => {
+    start = until - (lost - piece.first).ceil_div(inflow.rate)
+    last = until - (lost - piece.last).ceil_div(inflow.rate)
+    Entry { parcel: piece.parcel, during: Span { start, end: last + 1 } }
+  }))
 
   if @totals.stored < @totals.capacity { @losses.end_episode() }
   @peak = max(@peak, @totals.stored)
@@ -232,7 +237,7 @@ fn Replay.finish(take self, take receipts: Map<Contact, Receipt>) -> Ledger {
   claim result.totals == old @totals and result.peak == old @peak
   claim identical(result.receipts, old receipts)
 
-  kept = @tape.remove_oldest(@totals.stored)
+  kept = @tape.remove_oldest(@totals.stored).map(piece => piece.parcel)
   Ledger {
     totals: @totals,
     deliveries: @deliveries.entries,

@@ -127,16 +127,20 @@ pub type Tape { stretches: [Stretch], current: Int = 0, offset: Int = 0 }
 
 pub fn Tape.new(stretches: [Stretch]) -> Tape { Tape { stretches } }
 
-pub fn Tape.remove_oldest(edit self, bytes: ByteCount) -> List<Parcel> {
-  claim result.sum(parcel => parcel.bytes) == bytes
+// A parcel that's removed from the tape, with the positions of its first byte and its last among
+// all that are removed with it. Other batches' bytes may lie between the two.
+pub data Piece { parcel: Parcel, first: Int, last: Int }
 
-  var parcels = List<Parcel>(), left: ByteCount = bytes
+pub fn Tape.remove_oldest(edit self, bytes: ByteCount) -> List<Piece> {
+  claim result.sum(piece => piece.parcel.bytes) == bytes
+
+  var pieces = List<Piece>(), left: ByteCount = bytes
   while left > 0 {
     stretch = @stretches[@current]
     until = min(@offset + left, stretch.flow.bytes())
-    for parcel in stretch.parcels_between(@offset, until) {
-      parcels.push(parcel)
-      left -= parcel.bytes
+    for piece in stretch.pieces_between(@offset, until, removed: bytes - left) {
+      pieces.push(piece)
+      left -= piece.parcel.bytes
     }
 
     @offset = until
@@ -146,26 +150,38 @@ pub fn Tape.remove_oldest(edit self, bytes: ByteCount) -> List<Parcel> {
     }
   }
 
-  parcels
+  pieces
 }
 
-// Shares out the bytes between two offsets among the batches that they belong to.
-fn Stretch.parcels_between(self, from: Int, until: Int) -> List<Parcel> {
-  var parcels = List<Parcel>(), ahead = 0
+// Shares out the bytes between two offsets among the batches that they belong to. They come after
+// `removed` bytes of earlier stretches.
+fn Stretch.pieces_between(self, from: Int, until: Int, removed: Int) -> List<Piece> {
+  var pieces = List<Piece>(), ahead = 0
   for source in @sources {
     first = @share_before(from, source, ahead)
-    last = @share_before(until, source, ahead)
+    end = @share_before(until, source, ahead)
+    if first < end {
+      start = @flow.span.start
+      gathered = Span { start: start + first / source.rate, end: start + end.ceil_div(source.rate) }
+      pieces.push(Piece {
+        parcel: Parcel { batch: source.batch, bytes: end - first, gathered },
+        first: removed + @offset_of(first, source, ahead) - from,
+        last: removed + @offset_of(end - 1, source, ahead) - from,
+      })
+    }
+
     ahead += source.rate
-    if first == last { continue }
-    start = @flow.span.start
-    gathered = Span { start: start + first / source.rate, end: start + last.ceil_div(source.rate) }
-    parcels.push(Parcel { batch: source.batch, bytes: last - first, gathered })
   }
 
-  parcels
+  pieces
 }
 
 // Counts the source's bytes before an offset. In each second, `ahead` bytes of others come first.
 fn Stretch.share_before(self, offset: Int, source: Source, ahead: Int) -> Int {
   offset / @flow.rate * source.rate + (offset % @flow.rate - ahead).clamp(0, source.rate)
+}
+
+// Returns the offset of the byte that has `share` of its source's bytes before it.
+fn Stretch.offset_of(self, share: Int, source: Source, ahead: Int) -> Int {
+  share / source.rate * @flow.rate + ahead + share % source.rate
 }

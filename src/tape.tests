@@ -1,7 +1,11 @@
 import ./samples { burst, flow, satellite }
 
-fn parcel(batch: Int, bytes: Int, start: Int, end: Int) -> Parcel {
-  Parcel { batch, bytes, gathered: Span { start, end } }
+fn piece(batch: Int, bytes: Int, start: Int, end: Int, first: Int) -> Piece {
+  Piece {
+    parcel: Parcel { batch, bytes, gathered: Span { start, end } },
+    first,
+    last: first + bytes - 1,
+  }
 }
 
 test "a picture waits its turn among a stream's bytes" {
@@ -12,7 +16,8 @@ test "a picture waits its turn among a stream's bytes" {
 
   var tape = Tape(stretches)
   expect tape.remove_oldest(0).is_empty()
-  expect tape.remove_oldest(7) == [parcel(0, 7, 0, 4)]
-  expect tape.remove_oldest(13) == [parcel(0, 1, 3, 4), parcel(0, 2, 4, 5), parcel(1, 10, 4, 5)]
-  expect tape.remove_oldest(100) == [parcel(1, 90, 4, 5), parcel(0, 10, 5, 10)]
+  expect tape.remove_oldest(7) == [piece(0, 7, 0, 4, first: 0)]
+  expect tape.remove_oldest(13)
+    == [piece(0, 1, 3, 4, first: 0), piece(0, 2, 4, 5, first: 1), piece(1, 10, 4, 5, first: 3)]
+  expect tape.remove_oldest(100) == [piece(1, 90, 4, 5, first: 0), piece(0, 10, 5, 10, first: 90)]
 }
