@@ -11,6 +11,10 @@ const openings_per_try = 2
 // To get out of dead ends, a try is kept even if it leaves out up to this much more time.
 const tolerance = 0.15
 
+// Looking at an opening takes longer in a crowded pass, so this many contacts count as another
+// look.
+const contacts_per_look = 8
+
 type Refill {
   draft: Timetable,
   openings: Map<CommandId, List<Opening>> = Map(),  // of the commands that have had to move
@@ -74,7 +78,9 @@ fn Refill.book_again(edit self, take waiting: List<CommandId>) -> List<CommandId
 
   var left_out = List<CommandId>()
   for command in waiting {
-    @budget -= @openings[command].size
+    @budget -= @openings[command].sum(
+      opening => 1 + @draft.on_pass[opening.pass].size / contacts_per_look
+    )
     if not @draft.book_in_free_time(@openings[command]) { left_out.push(command) }
   }
 
