@@ -46,8 +46,10 @@ plan that misses a command. Bad input or options give 2, and output that can't b
 
 Commands are booked first, without a look at the data. One is missed only if no pass in its window
 has a link for long enough, on an antenna that can command (`no_pass`), or if it can't fit together
-with the booked ones that are listed before it (`crowded_out`). On a badly overbooked mission the
-search may stop before it knows, and the plan then says so (`undecided`).
+with the booked ones that are listed before it (`crowded_out`). When commands nearly fill their
+passes, even as few as twenty, the search may stop before it knows, and the plan then says so
+(`undecided`). Such a command might fit if those before it were moved, but never has room as they
+stand. A higher `--effort` may settle it, and then takes more memory too: about 1.3 GB at 10,000.
 
 Downloads go around the commands, which may move but are never dropped. The planner tries to lose
 the fewest bytes, then to leave the fewest on board at the end, and then to deliver early. That
@@ -55,7 +57,8 @@ search isn't exact, so a better plan may exist. On 100 small one-antenna mission
 to the best possible in at least 90, and to within 0.5% of the least possible loss overall.
 
 A week of 30 satellites and 2 antennas (2,200 passes) takes under 2 seconds. Two weeks of 100
-satellites and 5 antennas (36,000 passes) take about 80 seconds and 50 MB.
+satellites and 5 antennas (36,000 passes) take about 80 seconds and 50 MB. Each undecided command
+adds about a fifth of a second.
 
 ## What's proved, checked and tested
 
@@ -64,7 +67,7 @@ cover every plan that's made, and don't show that the planner always finishes wi
 
 Proved:
 - No command is given up for download time. At a given effort, the same commands are sent and missed whatever the recorders, the data and the rates above 0 are.
-- A command is missed as `no_pass` only if no schedule at all could send it, and as `crowded_out` only if none could send it together with the commands that it names. Nothing is proved of one that's `undecided`, but that the data has no say in it.
+- A command is missed as `no_pass` only if no schedule at all could send it, and as `crowded_out` only if none could send it together with the commands that it names. One that's `undecided` isn't proved to be impossible.
 - Each satellite's totals and peak, and each download's bytes and what it leaves stored, are those of a recorder of that satellite's size which gathers, sends and overwrites a second at a time. It sends only in the plan's own downloads, at their passes' rates.
 - So no more is received than those downloads can carry, and a recorder never holds more than its size, and loses nothing unless it's full.
 - The bytes that the mission gives a satellite equal the bytes that the plan lists as delivered, still stored or overwritten.
@@ -75,9 +78,11 @@ a plan that failed one would stop the program:
 - Each contact is inside its pass. A command contact has its full length, inside its window, on an antenna that can send, with a link in every one of its seconds.
 - Each command that was booked before downloads were considered is still in the plan, and each command is either in the plan or reported as missed, just once.
 - A command is only crowded out by commands that are listed before it, and that are sent.
+- No missed command, even an undecided one, would fit if it were given all the time of the plan's downloads and of the commands listed after it, with the earlier ones left where they are.
 
 Only tested:
 - That the search decides each command of a small mission, and gives `no_pass` for one that can't fit even alone, against a search of every second.
+- That commands which only just fit are all sent: in at least 95 of 100 drawn missions of about 24 commands, at a tenth of the default effort.
 - Which data the bytes belong to, when they arrive or are overwritten, and how they're split into rows, against a recorder that moves one byte at a time. So is that a download runs from its first byte to its last.
 - How good the downloads are.
 - Reading the file: drawn missions read back from their files, and examples cover what's refused.
@@ -86,6 +91,7 @@ Only tested:
 ## The code
 
 src/plan.stet is the place to start, and the claims on `Plan.of` are the ones above. It calls
-`booking` with `opening`, `packing` and `coverage` for commands, `search` with `moves` and `forecast`
-for downloads, `schedule` for the rules, and `ledger` with `recorder` and `tape` for the bytes.
+`booking` with `opening`, `packing`, `coverage`, `refill` and `room` for commands, `search` with
+`moves` and `forecast` for downloads, `schedule` for the rules, and `ledger` with `recorder` and
+`tape` for the bytes.
 `recording` is the recorder that the claims compare with, and src/proofs/ has the longer proofs.
