@@ -17,6 +17,7 @@ pub spec fn has_no_room(lab: Mission, command: CommandId, contacts: [Contact]) -
   }
 }
 
+// Returns a place for the command that no earlier one is in the way of, or none if there's none.
 pub fn find_room(lab: Mission, command: CommandId, contacts: [Contact]) -> Contact? {
   claim if result is none { has_no_room(lab, command, contacts) }
 
@@ -41,6 +42,7 @@ fn first_place(lab: Mission, opening: Opening, others: [Contact]) -> Contact? {
 
   var start = opening.span.start
   while start + opening.seconds <= opening.span.end {
+    // Every start that has been skipped is blocked.
     invariant every wanted: Contact {
       if opening.holds(wanted) and wanted.span.start < start { is_blocked(lab, wanted, others) }
     }
