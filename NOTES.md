@@ -2,9 +2,7 @@
 
 ## Open questions
 1. Should commands still move to save data while one is undecided? Today they all stay put, so that no move can open a gap for the undecided one and give it to a download. On four drawn missions, that lost 1.3 to 3.8 times as many bytes as the same commands did when free to move. The alternative is to let them move, and to plan again with them fixed if a gap opens, which may take twice as long.
-2. Should two commands for one satellite be allowed the same name? Today they are, as for a daily "set clock", and `--json` then can't say which was sent or missed. The same goes for two lots of its data. The alternatives are to refuse the file, or to print each one's position in it.
-3. Should a download that leaves the recorder full end an overflow? Today it doesn't, so one overwritten row spans it, and that row's gathering times take in bytes that were delivered. The alternative is a row on each side of it.
-4. What should become of a command whose window begins after the period? Today it's missed as `no_pass` if it has an `end`, and the file is refused if it has none. The alternative is to leave it for a later plan.
+2. What should become of a command whose window begins after the period? Today it's missed as `no_pass` if it has an `end`, and the file is refused if it has none. The alternative is to leave it for a later plan.
 
 ## Rules that must always hold
 1. An antenna serves one satellite at a time, and a satellite has one contact at a time. It can't download while it takes commands, or talk to two antennas at once.
@@ -14,6 +12,7 @@
 5. A recorder never holds more than its size, and loses nothing unless it's full.
 6. A required command contact is never given up for extra download time. No plan has room for a command that it misses, counting the time of downloads and of later commands as free.
 7. A command contact has a link, which is a rate above 0, in every one of its seconds.
+8. Each position in `commands` appears exactly once in the JSON plan, as the `command_index` of that command's own contact or among the missed.
 
 ## Other rules
 - If the required commands can't all fit, those listed first win. The plan is still printed, names each command that's left out and why, and the exit code is 1.
@@ -32,6 +31,7 @@
 - While a command is undecided, the others stay where they were first booked.
 - An overflow lasts until the recorder has room again, and has one overwritten row for each lot of data that it loses. A download that leaves the recorder full doesn't end it.
 - An overwritten row runs from the second in which its first byte goes through the one in which its last does.
+- Commands may share a name, and so may lots of data, even within one satellite.
 - The file is refused if it has an unknown field, two antennas or two satellites with one name, or overlapping passes of one satellite over one antenna.
 - So that nothing overflows, all the data may come to 10^18 bytes, and so may all that the passes could carry. A turn or a command may take 10^12 seconds.
 - The same file and effort always give the same plan.
