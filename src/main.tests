@@ -2,7 +2,7 @@
 import json
 import server/scenarios { CommandResult, run_command, start_command }
 import ./sample_files { as_filed, file_of }
-import ./samples { Shape, random_mission }
+import ./samples { Shape, burst, command_for, flow, pass_of, random_mission, satellite }
 
 const morning: Str = embed "../examples/morning.json"
 const morning_plan: Str = embed "../examples/morning.txt"
@@ -83,6 +83,34 @@ test "an undecided command is missed too, and a higher effort decides it" with s
   with_tool(() => {
     expect outline(mission, exit_code: 1, effort: 1).last() == "command15: undecided"
     expect outline(mission, exit_code: 1, effort: 300).last() == "command15: crowded_out"
+  })
+}
+
+// The first satellite has room for 20 of its 21 patches. An hour later, the last satellite has a
+// fast pass that would empty its recorder before a photo fills it again, and then a slow one.
+fn one_patch_too_many() -> Text {
+  passes = [
+    pass_of(0, 0, [flow(0, 600, 100)]),
+    pass_of(1, 0, [flow(1800, 1860, 100)]),
+    pass_of(0, 0, [flow(1860, 1890, 100)]),
+    pass_of(2, 0, [flow(3600, 3660, 100)]),
+    pass_of(2, 0, [flow(5400, 5460, 1)]),
+  ]
+  idle = satellite(6000, [])
+  satellites = [idle, idle, satellite(6000, [burst(-1, 6000), burst(4200, 6000)])]
+  patches = List.filled_by(21, at => command_for(0, 30, end: 2400 + at))
+  commands = [command_for(1, 60)] + patches + [command_for(2, 60)]
+  file_of(samples.with_own_names(samples.mission_of([30], satellites, passes, commands)))
+}
+
+test "a command leaves the fast pass for data, though another is undecided" with scenarios {
+  with_tool(() => {
+    expect outline(one_patch_too_many(), exit_code: 1)[20..] == [
+      "00:30:00 to 00:31:00 command0",
+      "01:00:00 to 01:01:00 6000 bytes",
+      "01:30:00 to 01:31:00 command22",
+      "command21: undecided",
+    ]
   })
 }
 

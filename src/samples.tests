@@ -158,7 +158,7 @@ pub fn solvable_mission(seed: u64) -> Mission {
 }
 
 // Numbers the names, so that a report can't give one in place of another unnoticed.
-fn with_own_names(take lab: Mission) -> Mission {
+pub fn with_own_names(take lab: Mission) -> Mission {
   for at, edit antenna in lab.antennas { antenna.name = "antenna{at}" }
   for at, edit craft in lab.satellites { craft.name = "satellite{at}" }
   for at, edit command in lab.commands { command.name = "command{at}" }
