@@ -113,6 +113,29 @@ test "the same commands are sent when there's no data to download" (seed: u64, h
   expect Plan.of(lab, 2).missed == Plan.of(idle, 2).missed
 }
 
+test "a command that can't fit costs no data, whatever it's missed as" (
+  seed: u64,
+  has_dropouts: Bool,
+  is_listed_last: Bool,
+) {
+  drawn = random_mission(seed, Shape { seconds: 25, commands: 6, has_dropouts })
+  hard = samples.undecidable_mission()
+  commands = if is_listed_last {
+    drawn.commands + hard.commands
+  } else {
+    hard.commands + drawn.commands
+  }
+
+  lab = Mission { ..drawn, period: hard.period, passes: drawn.passes + hard.passes, commands }
+  plan = Plan.of(lab, 1)
+  expect plan.missed.any(miss => miss.reason is :undecided)
+
+  var sent_only = copy lab
+  for miss in reverse plan.missed { _ = sent_only.commands.remove(Int(miss.command)) }
+  expect plan.ledgers.items.map(ledger => ledger.totals)
+    == Plan.of(sent_only, 1).ledgers.items.map(ledger => ledger.totals)
+}
+
 test "giving back idle time changes nothing for any byte" (seed: u64) {
   lab = random_mission(seed, Shape {})
   proposed = search.add_downloads(lab, [], search.Settings { rounds: 1 })
