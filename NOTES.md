@@ -1,8 +1,7 @@
 # Notes
 
 ## Open questions
-1. Should commands still move to save data while one is undecided? Today they all stay put, so that no move can open a gap for the undecided one and give it to a download. On four drawn missions, that lost 1.3 to 3.8 times as many bytes as the same commands did when free to move. The alternative is to let them move, and to plan again with them fixed if a gap opens, which may take twice as long.
-2. What should become of a command whose window begins after the period? Today it's missed as `no_pass` if it has an `end`, and the file is refused if it has none. The alternative is to leave it for a later plan.
+1. What should become of a command whose window begins after the period? Today it's missed as `no_pass` if it has an `end`, and the file is refused if it has none. The alternative is to leave it for a later plan.
 
 ## Rules that must always hold
 1. An antenna serves one satellite at a time, and a satellite has one contact at a time. It can't download while it takes commands, or talk to two antennas at once.
@@ -28,7 +27,6 @@
 - Every listed command is required within the period, even if its window runs past it.
 - A download runs from its first byte to its last, and has no least length. One that would carry nothing is left out.
 - A second download during one flyover is avoided unless it brings more data down, or brings it down a good deal sooner.
-- While a command is undecided, the others stay where they were first booked.
 - An overflow lasts until the recorder has room again, and has one overwritten row for each lot of data that it loses. A download that leaves the recorder full doesn't end it.
 - An overwritten row runs from the second in which its first byte goes through the one in which its last does.
 - Commands may share a name, and so may lots of data, even within one satellite.

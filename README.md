@@ -51,7 +51,8 @@ passes, even as few as twenty, the search may stop before it knows, and the plan
 (`undecided`). Such a command might fit if those before it were moved, but never has room as they
 stand. A higher `--effort` may settle it, and then takes more memory too: about 1.3 GB at 10,000.
 
-Downloads go around the commands, which may move but are never dropped. The planner tries to lose
+Downloads go around the commands, which may move but are never dropped. They move beside an
+undecided command too, apart from any move that would leave room for it. The planner tries to lose
 the fewest bytes, then to leave the fewest on board at the end, and then to deliver early. That
 search isn't exact, so a better plan may exist. On 100 small one-antenna missions, the tests hold it
 to the best possible in at least 90, and to within 0.5% of the least possible loss overall.
@@ -84,7 +85,7 @@ Only tested:
 - That the search decides each command of a small mission, and gives `no_pass` for one that can't fit even alone, against a search of every second.
 - That commands which only just fit are all sent: in at least 95 of 100 drawn missions of about 24 commands, at a tenth of the default effort.
 - Which data the bytes belong to, when they arrive or are overwritten, and how they're split into rows, against a recorder that moves one byte at a time. So is that a download runs from its first byte to its last.
-- How good the downloads are.
+- How good the downloads are, and that a command which can't fit costs no data, against the plan of the same drawn mission without it.
 - Reading the file: drawn missions read back from their files, and examples cover what's refused.
 - Printing the plan, and the exit code. On drawn missions, each field of the JSON plan is compared with that search or that recorder, and each cell of the text plan with the JSON plan. test/week.py audits two printed weeks against their input, one with rates of 0.
 

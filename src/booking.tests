@@ -81,9 +81,7 @@ test "however soon the search stops, no missed command fits around those listed 
     expect schedule.is_valid(lab, bookings.contacts)
     expect bookings.contacts.size + bookings.missed.size == lab.commands.size
     for miss in bookings.missed {
-      earlier =
-        bookings.contacts.filter(contact => contact.purpose is :command(id) and id < miss.command)
-      expect not model.can_all_fit(lab, [miss.command], placed: earlier)
+      expect not model.has_room(lab, miss.command, bookings.contacts)
     }
   }
 }

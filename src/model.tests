@@ -127,6 +127,12 @@ pub fn can_all_fit(lab: Mission, commands: [CommandId], placed: [Contact] = []) 
   false
 }
 
+// The time of downloads and of later commands counts as free.
+pub fn has_room(lab: Mission, command: CommandId, contacts: [Contact]) -> Bool {
+  earlier = contacts.filter(contact => contact.purpose is :command(id) and id < command)
+  can_all_fit(lab, [command], placed: earlier)
+}
+
 pub fn clash(lab: Mission, a: Contact, b: Contact) -> Bool {
   same_antenna = a.pass.antenna == b.pass.antenna
   turn = if same_antenna and a.pass != b.pass { a.pass.antenna.turn_seconds } else { 0 }

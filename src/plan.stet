@@ -121,13 +121,10 @@ pub fn Plan.of(lab: Mission, effort: Effort = default_effort) -> Plan {
 
   bookings = book(lab, effort)
 
-  // Moving commands could open a gap that an undecided one would fit, and give it to a download.
-  may_move_commands = not bookings.missed.any(miss => miss.reason is :undecided)
-  proposed = search.add_downloads(lab, bookings.contacts, search.Settings {
-    rounds: effort,
-    may_move_commands,
-  })
-
+  // No move can leave room for a command that's missed for another reason.
+  undecided = bookings.missed.filter(miss => miss.reason is :undecided).map(miss => miss.command)
+  proposed =
+    search.add_downloads(lab, bookings.contacts, search.Settings { rounds: effort, undecided })
   contacts = tightened(lab, proposed)
 
   if not schedule.is_valid(lab, contacts) {

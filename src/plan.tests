@@ -145,13 +145,6 @@ test "giving back idle time changes nothing for any byte" (seed: u64) {
   }
 }
 
-test "while a command is undecided, no other is moved to make room for a download" {
-  lab = samples.undecidable_mission()
-  plan = Plan.of(lab, 1)
-  expect plan.missed == [Miss { command: CommandId(15), reason: :undecided }]
-  expect plan.contacts.filter(contact => not contact.is_download()) == book(lab, 1).contacts
-}
-
 // Each pass is a satellite, a start and an end, over one antenna.
 fn with_backlogs(passes: [(Int, Int, Int)], commands: [mission.Command]) -> Mission {
   mission_of(
@@ -177,6 +170,50 @@ test "a download doesn't get the room that a later command opens for an undecide
       ((owner, seconds)) => command_for(owner, seconds)
     )
   expect Plan.of(with_backlogs(passes, commands), 1).missed == []
+}
+
+test "commands move, but don't leave an undecided one the room that moving freely would" {
+  passes = [
+    (0, 0, 320),
+    (1, 0, 320),
+    (0, 1000, 1410),
+    (0, 2000, 2340),
+    (0, 3000, 3380),
+    (1, 3000, 3380),
+    (0, 4000, 4230),
+    (0, 5000, 5350),
+  ]
+  commands = [
+    command_for(0, 50),
+    command_for(0, 80),
+    command_for(0, 30, start: 1000, end: 4000),
+    command_for(0, 40, end: 5000),
+    command_for(0, 60),
+    command_for(0, 60),
+    command_for(0, 90, end: 5000),
+    command_for(0, 120),
+    command_for(0, 160),
+    command_for(0, 100),
+    command_for(0, 150, end: 5000),
+    command_for(1, 110),
+    command_for(1, 170),
+    command_for(0, 180),
+    command_for(0, 180, start: 2000),
+    command_for(0, 120, end: 5000),
+    command_for(0, 120, end: 1000),
+    command_for(0, 160),
+    command_for(1, 90),
+  ]
+  lab = with_backlogs(passes, commands)
+  undecided = CommandId(17)
+  booked = book(lab, 10).contacts
+  moved_freely = search.add_downloads(lab, booked, search.Settings { rounds: 10 })
+  expect model.has_room(lab, undecided, moved_freely)
+
+  plan = Plan.of(lab, 10)
+  expect plan.missed == [Miss { command: undecided, reason: :undecided }]
+  expect not model.has_room(lab, undecided, plan.contacts)
+  expect booked.any(contact => not plan.contacts.has(contact))
 }
 
 // The passes begin 1,000 seconds apart. Each command has its seconds, and the first and the last

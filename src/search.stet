@@ -2,7 +2,7 @@
 // those that help. Early on it also keeps some that hurt a little, to get out of dead ends.
 import random
 import ./forecast { Cost, Forecast }
-import ./mission { Mission, PassId, SatelliteId }
+import ./mission { CommandId, Mission, PassId, SatelliteId }
 import ./moves
 import ./opening { Opening, openings_for }
 import ./schedule { Contact }
@@ -22,16 +22,22 @@ const last_heat = 0.002
 // A round tries this many changes for each pass, and for each command.
 const tries_per_round = 4
 
-pub data Settings { rounds: Int, may_move_commands: Bool = true }
+pub data Settings { rounds: Int, undecided: List<CommandId> = [] }
 
 data Booking { contact: Contact, openings: List<Opening> }
 
-type Search { draft: Timetable, forecasts: SideTable<SatelliteId, Forecast>, rng: random.Rng }
+type Search {
+  draft: Timetable,
+  forecasts: SideTable<SatelliteId, Forecast>,
+  undecided_openings: SideTable<PassId, List<Opening>>,  // the draft has room in none of these
+  rng: random.Rng,
+}
 
-// Returns the commands, perhaps at other times, with downloads around them.
+// Returns the commands, perhaps at other times, with downloads around them. They come with no room
+// for an undecided command, and no move opens any, or it would have been given up for downloads.
 pub fn add_downloads(lab: Mission, commands: [Contact], settings: Settings) -> List<Contact> {
-  var search = Search(lab, commands), bookings = List<Booking>()
-  if settings.may_move_commands { bookings = commands.map(contact => Booking(lab, contact)) }
+  var search = Search(lab, commands, settings.undecided)
+  var bookings = commands.map(contact => Booking(lab, contact))
   stakes = SideTable<PassId, F64>.filled_by(
     lab.passes,
     pass => F64(
@@ -66,7 +72,7 @@ fn Booking.new(lab: Mission, contact: Contact) -> Booking {
 }
 
 // Starts from first come, first served. The seed is fixed, so that a mission always gets one plan.
-fn Search.new(lab: Mission, commands: [Contact]) -> Search {
+fn Search.new(lab: Mission, commands: [Contact], undecided: [CommandId]) -> Search {
   var draft = Timetable(lab)
   for contact in commands { draft.add(contact) }
   for pass: PassId, _ in lab.passes { moves.fill(lab, edit draft, pass, may_split: true) }
@@ -77,7 +83,12 @@ fn Search.new(lab: Mission, commands: [Contact]) -> Search {
     forecasts.push(Forecast(lab, draft, satellite))
   }
 
-  Search { draft, forecasts, rng: random.new(1) }
+  var undecided_openings = SideTable<PassId, List<Opening>>.filled(lab.passes, [])
+  for command in undecided {
+    for opening in openings_for(lab, command) { undecided_openings[opening.pass].push(opening) }
+  }
+
+  Search { draft, forecasts, undecided_openings, rng: random.new(1) }
 }
 
 fn Search.try_download(edit self, lab: Mission, pass: PassId, temperature: F64) {
@@ -127,9 +138,22 @@ fn Search.try_command(edit self, lab: Mission, edit booking: Booking, temperatur
   }
 
   moved = opening.contact_at(wanted.clamp(opening.span.start, opening.span.end - opening.seconds))
-  if moves.move_command(edit @draft, current, moved) and @conclude(lab, none, temperature) {
+  if not moves.move_command(edit @draft, current, moved) { return }
+  if @has_room_for_undecided(current) {
+    @draft.undo()
+  } else if @conclude(lab, none, temperature) {
     booking.contact = moved
   }
+}
+
+// Only an opening that the vacated contact was in the way of can have gained room.
+fn Search.has_room_for_undecided(self, vacated: Contact) -> Bool {
+  @draft.rivals[vacated.pass].any(rival => {
+    freed = vacated.span.widened(rival.gap)
+    @undecided_openings[rival.pass].any(
+      opening => opening.span.overlaps(freed) and @draft.has_room_in(opening)
+    )
+  })
 }
 
 // Picks a time in a pass, and favors its ends and the moments when its rate changes.

@@ -1,3 +1,4 @@
+import ./booking
 import ./model
 import ./samples {
   Shape, burst, command_for, download, flow, mission_of, pass_of, random_mission, satellite, uplink,
@@ -90,6 +91,39 @@ test "a command trades places with its own download, though a rival could take t
   )
   expect add_downloads(lab, [uplink(1, 210, 270, 0)], Settings { rounds: each(90..110) })
     == [download(0, 100, 200), download(1, 210, 400), uplink(1, 400, 460, 0)]
+}
+
+test "a command stays put only if its move would leave room for an undecided one" {
+  full = satellite(90_000, [burst(0, 90_000)])
+  lab = mission_of(
+    [30],
+    [full, full],
+    [
+      pass_of(0, 0, [flow(100, 140, 100)]),
+      pass_of(1, 0, [flow(169, 209, 100)]),
+      pass_of(1, 0, [flow(500, 540, 100)]),
+      pass_of(0, 0, [flow(700, 740, 1)]),
+      pass_of(1, 0, [flow(900, 940, 1)]),
+    ],
+    [command_for(0, 40), command_for(1, 40, end: 300), command_for(1, 40)],
+  )
+
+  // The first command is only in the second one's way by the last second of a turn.
+  booked = [uplink(0, 100, 140, 0), uplink(2, 500, 540, 2)]
+  contacts = add_downloads(lab, booked, Settings { rounds: 100, undecided: [CommandId(1)] })
+  expect contacts.filter(contact => not contact.is_download())
+    == [uplink(0, 100, 140, 0), uplink(4, 900, 940, 2)]
+  expect searched(lab, booked).has(uplink(3, 700, 740, 0))
+}
+
+// With so small a budget, booking often gives up on a command that a move or two would let in.
+test "however soon booking stops, no move leaves room for a command that it missed" (seed: u64) {
+  lab = samples.tight_mission(seed)
+  bookings = booking.book(lab, each(0, 20, 200))
+  undecided = bookings.missed.map(miss => miss.command)
+  contacts = add_downloads(lab, bookings.contacts, Settings { rounds: 5, undecided })
+  expect schedule.is_valid(lab, contacts)
+  for command in undecided { expect not model.has_room(lab, command, contacts) }
 }
 
 // The search promises no optimum, so this measures how often it finds one.

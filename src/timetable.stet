@@ -52,8 +52,27 @@ pub fn Timetable.clashes(self, pass: PassId, span: Span) -> List<Contact> {
 
 // Returns the parts of `span` in which the pass could have a new contact, in order.
 pub fn Timetable.free_spans(self, pass: PassId, span: Span) -> List<Span> {
+  @spans_clear_of(pass, span, _ => true)
+}
+
+// Tests whether the opening's command would fit, given the time of downloads and of later commands.
+pub fn Timetable.has_room_in(self, opening: Opening) -> Bool {
+  spans = @spans_clear_of(
+    opening.pass,
+    opening.span,
+    other => other.purpose is :command(id) and id < opening.command,
+  )
+  spans.any(span => span.seconds() >= opening.seconds)
+}
+
+fn Timetable.spans_clear_of(
+  self,
+  pass: PassId,
+  span: Span,
+  counts: fn(Contact) -> Bool,
+) -> List<Span> {
   var blocked = List<Span>()
-  @each_clash(pass, span, (_, time) => blocked.push(time))
+  @each_clash(pass, span, (contact, time) => if counts(contact) { blocked.push(time) })
   blocked.sort_by(time => time.start)
 
   var free = List<Span>(), from = span.start
