@@ -119,6 +119,14 @@ test "data is refused if even one second of it is outside the period" {
   expect refusal("00:05:00Z", each("00:01:00Z", "00:59:59Z")) == "accepted"
 }
 
+test "steady data whose only time is outside the period is refused for that" {
+  health = `"name": "health"`
+  (field, time) =
+    each(("start", "02:00:00"), ("start", "01:00:00"), ("end", "00:01:00"), ("end", "00:00:00"))
+  expect refusal(health, "{health}, \"{field}\": \"1970-01-01T{time}Z\"")
+    == `"satellites[0].data[0]": must be gathered within the plan's period`
+}
+
 test "data that's gathered at once can't have a start or an end too" {
   field = each("start", "end")
   expect refusal(`"bytes": 2000`, "\"bytes\": 2000, \"{field}\": \"1970-01-01T00:06:00Z\"")

@@ -254,3 +254,55 @@ test "a download runs across a stretch with no link" with scenarios {
     expect outline(aurora(10_000, [broken], "")) == ["00:10:00 to 00:11:30 8000 bytes"]
   })
 }
+
+// Each time is a day in January 2027 and a time of day.
+fn command_entry(name: Str, seconds: Int, start: Str? = none, end: Str? = none) -> Text {
+  from = start.map(time => ", \"start\": \"2027-01-{time}Z\"") else ""
+  until = end.map(time => ", \"end\": \"2027-01-{time}Z\"") else ""
+  "\{\"name\": \"{name}\", \"satellite\": \"aurora\", \"seconds\": {seconds}{from}{until}}"
+}
+
+const one_minute = pass("08T00:10:00", "08T00:11:00", [(0, 100)])
+
+test "a command whose only time is outside the period is missed, and shows that time"
+    with scenarios {
+  commands = [
+    command_entry("aim camera", 60, start: "08T02:00:00"),
+    command_entry("set clock", 60, start: "08T01:00:00"),
+    command_entry("arm survey", 60, end: "08T00:00:00"),
+    command_entry("reboot", 60, start: "08T02:00:00", end: "08T02:30:00"),
+    command_entry("ping", 1, start: "08T00:59:59"),
+  ]
+  why = "no pass in its window has a link for long enough, on an antenna that can command"
+  rows = """
+    MISSED COMMANDS
+      Command     Satellite  Seconds  Window                           Why
+      aim camera  aurora          60  from 2027-01-08 02:00:00         {why}
+      set clock   aurora          60  from 2027-01-08 01:00:00         {why}
+      arm survey  aurora          60  until 2027-01-08 00:00:00        {why}
+      reboot      aurora          60  2027-01-08 02:00:00 to 02:30:00  {why}
+      ping        aurora           1  2027-01-08 00:59:59 to 01:00:00  {why}
+
+    Antenna roof
+      Time                             Satellite  Contact               Bytes  Recorder after
+      2027-01-08 00:10:00 to 00:11:00  aurora     download, whole pass  6,000              0%
+    """
+  with_tool(() => {
+    outcome = run_command("", input: aurora(6000, [one_minute], commands.join(", ")))
+    expect outcome.stderr == "contact-planner: 5 required commands couldn't be booked\n"
+    expect outcome.exit_code == 1 and outcome.stdout.contains(rows)
+  })
+}
+
+test "a command for later isn't sent in a pass that runs past the period" with scenarios {
+  late = pass("08T00:59:00", "08T01:02:00", [(0, 100)])
+  commands = [
+    command_entry("aim camera", 60, start: "08T01:00:00"),
+    command_entry("set clock", 60, start: "08T00:59:00"),
+    command_entry("arm survey", 60, end: "07T23:50:00"),
+  ]
+  with_tool(() => {
+    expect outline(aurora(0, [late], commands.join(", ")), exit_code: 1)
+      == ["00:59:00 to 01:00:00 set clock", "aim camera: no_pass", "arm survey: no_pass"]
+  })
+}
