@@ -127,6 +127,31 @@ test "steady data whose only time is outside the period is refused for that" {
     == `"satellites[0].data[0]": must be gathered within the plan's period`
 }
 
+// Leaves a time out, or puts it on or beside an end of the sample's period, from 60 to 3600.
+const edge_times: List<Int?> = [none, 59, 60, 61, 3599, 3600, 3601]
+
+fn time_fields(start: Int?, end: Int?) -> Text {
+  [("start", start), ("end", end)]
+    .filter_map(((key, time)) => time.map(given => ", {sample_files.time_field(key, given)}"))
+    .join("")
+}
+
+test "times are only called out of order if the file gives both, and they are" {
+  (start, end) = (each(edge_times), each(edge_times))
+  times = time_fields(start, end)
+  command = refusal(`, "end": "1970-01-01T00:30:00Z"`, times)
+  steady_data = refusal(`"name": "health"`, `"name": "health"` + times)
+  if start is some(from) and end is some(to) and to <= from {
+    expect command == `"commands[0]": must end after it starts`
+    expect steady_data == `"satellites[0].data[0]": must end after it starts`
+  } else if start is none | some(60..=3599) and end is none | some(61..=3600) {
+    expect command == "accepted" and steady_data == "accepted"
+  } else {
+    expect command == "accepted"
+    expect steady_data == `"satellites[0].data[0]": must be gathered within the plan's period`
+  }
+}
+
 test "data that's gathered at once can't have a start or an end too" {
   field = each("start", "end")
   expect refusal(`"bytes": 2000`, "\"bytes\": 2000, \"{field}\": \"1970-01-01T00:06:00Z\"")

@@ -82,7 +82,7 @@ fn field(key: Str, value: Str) -> Text { "\"{key}\": {value}" }
 fn name_field(key: Str, name: Str) -> Text { field(key, "\"{name}\"") }
 fn list_field(key: Str, items: [Text]) -> Text { field(key, "[{items.join(", ")}]") }
 
-fn time_field(key: Str, seconds: Int) -> Text {
+pub fn time_field(key: Str, seconds: Int) -> Text {
   name_field(key, "{time.Timestamp.of(Moment.from_seconds(seconds))}")
 }
 
