@@ -1,7 +1,7 @@
 # Notes
 
 ## Open questions
-1. What should become of a command whose window begins after the period? Today it's missed as `no_pass` if it has an `end`, and the file is refused if it has none. The alternative is to leave it for a later plan.
+None.
 
 ## Rules that must always hold
 1. An antenna serves one satellite at a time, and a satellite has one contact at a time. It can't download while it takes commands, or talk to two antennas at once.
@@ -25,6 +25,8 @@
 - A satellite can switch from one antenna to another with no pause.
 - A pass is cut to the plan's period, and is "whole" if all that's left of it is used. Data that's gathered outside the period is refused.
 - Every listed command is required within the period, even if its window runs past it.
+- The text plan shows a missed command's window with the period's start or end for a time that's left out. But one with only a `start`, at or after the period's end, reads `from` that time, and one with only an `end`, at or before the period's start, reads `until` it.
+- Steady data with only such a `start` or `end` is refused as outside the period. Anything that gives both times is refused unless it ends after it starts.
 - A download runs from its first byte to its last, and has no least length. One that would carry nothing is left out.
 - A second download during one flyover is avoided unless it brings more data down, or brings it down a good deal sooner.
 - An overflow lasts until the recorder has room again, and has one overwritten row for each lot of data that it loses. A download that leaves the recorder full doesn't end it.

@@ -40,7 +40,7 @@ plan that misses a command. Bad input or options give 2, and output that can't b
 - **A satellite** begins with `stored_bytes` on its recorder, or none. Its `data` is gathered either at once, or at a steady rate between an optional `start` and `end`.
 - **A pass** has one or more link `rates`. Each holds from `after_seconds` into the pass until the next.
 - **A rate of 0** means no link in either direction, as when the satellite is too low or behind a building. So it can't stand for a link that only sends commands. A download may run across a stretch at 0, and an antenna needs no turn within one pass, even across such a stretch.
-- **A command** needs `seconds` of unbroken contact, between an optional `start` and `end`. Each of those seconds needs a rate above 0. Any such rate will do, and it may change during the command. List the most important first.
+- **A command** needs `seconds` of unbroken contact, between an optional `start` and `end`. Each of those seconds needs a rate above 0. Any such rate will do, and it may change during the command. One whose window is wholly outside the period is missed as `no_pass`, even if it gives only a `start` or only an `end`. List the most important first.
 
 ## How it chooses
 

@@ -3,7 +3,7 @@ import json { Json }
 import time
 import ./mission {
   Antenna, AntennaId, Batch, Command, CommandSeconds, Flow, Mission, Pass, Satellite, SatelliteId,
-  TurnSeconds,
+  TurnSeconds, Window,
 }
 import ./recorder { ByteCount }
 import ./span { Span }
@@ -72,7 +72,7 @@ pub fn read_mission(source: [u8]) -> Mission {
   var passes = List<Pass>()
   for at, entry in file.passes {
     path = "passes[{at}]"
-    span = read_span(entry.start, entry.end, period, path)
+    span = read_span(entry.start, entry.end, path)
     passes.push(Pass {
       antenna: AntennaId(antenna_names.find(entry.antenna, "{path}.antenna")),
       satellite: SatelliteId(satellite_names.find(entry.satellite, "{path}.satellite")),
@@ -91,7 +91,7 @@ pub fn read_mission(source: [u8]) -> Mission {
       name: entry.name,
       satellite: SatelliteId(satellite_names.find(entry.satellite, "{path}.satellite")),
       seconds: entry.seconds,
-      window: read_span(entry.start, entry.end, period, path),
+      window: read_window(entry.start, entry.end, period, path),
     })
   }
 
@@ -102,6 +102,8 @@ pub fn read_mission(source: [u8]) -> Mission {
 fn invalid(path: Str, problem: Str) -> InvalidInput {
   InvalidInput { message: "\"{path}\": {problem}" }
 }
+
+fn out_of_order(path: Str) -> InvalidInput { invalid(path, "must end after it starts") }
 
 // The position of each name in one of the file's lists.
 type Names { list: Text, positions: Map<Text, Int> }
@@ -129,11 +131,16 @@ fn read_time(text: Str, path: Str) -> Int {
   seconds
 }
 
-// An end that's left out is the period's.
-fn read_span(start: Str?, end: Str?, period: Span, path: Str) -> Span {
+fn read_span(start: Str, end: Str, path: Str) -> Span {
+  Span.between(read_time(start, "{path}.start"), read_time(end, "{path}.end"))
+    else fail out_of_order(path)
+}
+
+fn read_window(start: Str?, end: Str?, period: Span, path: Str) -> Window {
   from = if start is some(text) { read_time(text, "{path}.start") } else { period.start }
   to = if end is some(text) { read_time(text, "{path}.end") } else { period.end }
-  Span.between(from, to) else fail invalid(path, "must end after it starts")
+  if start is not none and end is not none and to <= from { fail out_of_order(path) }
+  Window { start: from, end: to }
 }
 
 fn read_satellite(entry: SatelliteEntry, period: Span, path: Str) -> Satellite {
@@ -148,12 +155,7 @@ fn read_satellite(entry: SatelliteEntry, period: Span, path: Str) -> Satellite {
   }
 
   for at, item in entry.data {
-    item_path = "{path}.data[{at}]"
-    flow = read_gathering(item, period, item_path)
-    if not period.contains(flow.span) {
-      fail invalid(item_path, "must be gathered within the plan's period")
-    }
-
+    flow = read_gathering(item, period, "{path}.data[{at}]")
     batches.push(Batch { name: item.name, flow })
   }
 
@@ -161,17 +163,18 @@ fn read_satellite(entry: SatelliteEntry, period: Span, path: Str) -> Satellite {
 }
 
 fn read_gathering(entry: DataEntry, period: Span, path: Str) -> Flow {
-  match (entry.at, entry.bytes, entry.bytes_per_second) {
-    (some(at), some(bytes), none) if entry.start is none and entry.end is none => Flow {
-      span: Span.lasting(read_time(at, "{path}.at"), 1),
-      rate: bytes,
-    }
-    (none, none, some(rate)) => Flow { span: read_span(entry.start, entry.end, period, path), rate }
+  (during, rate) = match (entry.at, entry.bytes, entry.bytes_per_second) {
+    (some(at), some(bytes), none) if entry.start is none and entry.end is none =>
+      (some(Span.lasting(read_time(at, "{path}.at"), 1)), bytes)
+    (none, none, some(steady)) => (read_window(entry.start, entry.end, period, path).span(), steady)
     else => fail invalid(
       path,
       "needs either at and bytes, or bytes_per_second with an optional start and end",
     )
   }
+
+  if during is some(span) and period.contains(span) { return Flow { span, rate } }
+  fail invalid(path, "must be gathered within the plan's period")
 }
 
 // Each rate lasts until the next one begins, or the pass ends.

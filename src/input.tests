@@ -39,7 +39,7 @@ test "reads every part of the format" {
       name: "reset",
       satellite: SatelliteId(0),
       seconds: 20,
-      window: Span { start: 60, end: 1800 },
+      window: Window { start: 60, end: 1800 },
     },
   ]
 }

@@ -125,4 +125,10 @@ pub fn Pass.linked_spans(self) -> List<Span> {
 }
 
 // A required contact, which needs `seconds` without a break, somewhere in its window.
-pub data Command { name: Text, satellite: SatelliteId, seconds: CommandSeconds, window: Span }
+pub data Command { name: Text, satellite: SatelliteId, seconds: CommandSeconds, window: Window }
+
+// The time between a start and an end, with the period's in place of one that the lab leaves out.
+// Unlike a Span, it may have no time in it, as when the lab only gives a start after the period.
+pub data Window { start: Int, end: Int }
+
+pub fn Window.span(self) -> Span? { Span.between(@start, @end) }

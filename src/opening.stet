@@ -64,6 +64,7 @@ pub fn openings_for(lab: Mission, command: CommandId) -> List<Opening> {
   claim every opening in result { opening.command == command and opening.is_sound(lab) }
   claim are_in_order(result)
 
+  window = command.window.span() else return []
   var openings = List<Opening>()
   for id: PassId, pass in lab.passes {
     invariant every opening in openings {
@@ -71,7 +72,7 @@ pub fn openings_for(lab: Mission, command: CommandId) -> List<Opening> {
     }
 
     if pass.satellite != command.satellite or not pass.antenna.can_command { continue }
-    if not pass.span.overlaps(command.window) { continue }
+    if not pass.span.overlaps(window) { continue }
     openings.append(openings_in(lab, command, id))
   }
 

@@ -2,7 +2,7 @@
 part proofs/packing
 
 import ./coverage { Demand, Slot, seconds_covered }
-import ./mission { CommandId, Mission, PassId }
+import ./mission { CommandId, Mission, PassId, Window }
 import ./opening { Opening, allows, are_in_order, openings_for, would_do }
 import ./schedule { Contact, Schedule, are_compatible, can_all_be_sent }
 import ./span { Span }
@@ -122,7 +122,7 @@ fn candidates(lab: Mission, openings: [Opening], by_command: [[Opening]]) -> Lis
 
   // Commands that differ only in name can swap places, so one stands for them all. The one that
   // goes first only needs its earliest opening in each pass.
-  var tried = Set<(PassId, Int, Span)>(), chosen = List<Opening>()
+  var tried = Set<(PassId, Int, Window)>(), chosen = List<Opening>()
   for done, own in by_urgency {
     invariant are_tried(lab, tried, chosen)
     invariant every first in chosen { openings.has(first) and is_earliest(openings, first) }

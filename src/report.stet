@@ -3,7 +3,7 @@ import time
 import unicode { Align }
 import ./booking { Reason }
 import ./ledger { Entry, Fate, Ledger }
-import ./mission { AntennaId, Mission, SatelliteId }
+import ./mission { AntennaId, Mission, SatelliteId, Window }
 import ./plan { Plan }
 import ./schedule { Contact }
 import ./span { Span }
@@ -38,12 +38,22 @@ fn missed_commands(lab: Mission, plan: Plan) -> Text {
       command.name,
       command.satellite.name,
       "{command.seconds}",
-      period_text(command.window),
+      window_text(lab, command.window),
       explain(lab, miss.reason),
     ])
   }
 
   table.titled("MISSED COMMANDS")
+}
+
+// An empty window shows just the one time that the lab gave.
+fn window_text(lab: Mission, window: Window) -> Text {
+  if window.span() is some(span) { return period_text(span) }
+  if window.start >= lab.period.end {
+    "from {time_text(window.start)}"
+  } else {
+    "until {time_text(window.end)}"
+  }
 }
 
 fn explain(lab: Mission, reason: Reason) -> Text {

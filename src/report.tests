@@ -56,7 +56,8 @@ fn expected_miss(lab: Mission, miss: booking.Miss, printed: Node) -> List<Text> 
 
   name = printed.at("name").text()
   command = lab.commands.first_where(each => each.name == name) else panic("it's listed")
-  [name, printed.at("satellite").text(), "{command.seconds}", period_text(command.window), why]
+  window = period_text(command.window.span() else panic("these commands have both times"))
+  [name, printed.at("satellite").text(), "{command.seconds}", window, why]
 }
 
 fn expected_contact(lab: Mission, antenna: AntennaId, printed: Node) -> List<Text> {

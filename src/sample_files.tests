@@ -73,7 +73,8 @@ fn command_entry(lab: Mission, command: Command) -> Text {
     name_field("name", command.name),
     name_field("satellite", command.satellite.name),
     field("seconds", "{command.seconds}"),
-    span_fields(command.window),
+    time_field("start", command.window.start),
+    time_field("end", command.window.end),
   ])
 }
 

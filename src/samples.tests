@@ -2,7 +2,7 @@
 import random
 import ./mission {
   Antenna, AntennaId, Batch, Command, CommandId, Flow, Mission, Pass, PassId, Satellite,
-  SatelliteId,
+  SatelliteId, Window,
 }
 import ./schedule { Contact }
 import ./span { Span }
@@ -22,7 +22,7 @@ pub fn pass_of(owner: Int, antenna: Int, link: [Flow]) -> Pass {
 }
 
 pub fn command_for(owner: Int, seconds: Int, start: Int = 0, end: Int = 10_000) -> Command {
-  Command { name: "command", satellite: SatelliteId(owner), seconds, window: Span { start, end } }
+  Command { name: "command", satellite: SatelliteId(owner), seconds, window: Window { start, end } }
 }
 
 // There's an antenna for each turning time. The passes have to be in order.

@@ -115,7 +115,8 @@ fn fits_its_pass(lab: Mission, contact: Contact) -> Bool {
   antenna.can_command
     and command.satellite == pass.satellite
     and command.seconds == contact.span.seconds()
-    and command.window.contains(contact.span)
+    and command.window.start <= contact.span.start
+    and contact.span.end <= command.window.end
     and has_link_throughout(pass, contact.span)
 }
 

@@ -283,7 +283,7 @@ spec fn stand_for_all(lab: Mission, chosen: [Opening], openings: [Opening], limi
   }
 }
 
-spec fn are_tried(lab: Mission, tried: Set<(PassId, Int, Span)>, chosen: [Opening]) -> Bool {
+spec fn are_tried(lab: Mission, tried: Set<(PassId, Int, Window)>, chosen: [Opening]) -> Bool {
   every key in tried {
     any opening in chosen {
       opening.is_sound(lab)
@@ -294,7 +294,7 @@ spec fn are_tried(lab: Mission, tried: Set<(PassId, Int, Span)>, chosen: [Openin
 
 spec fn have_been_tried(
   lab: Mission,
-  tried: Set<(PassId, Int, Span)>,
+  tried: Set<(PassId, Int, Window)>,
   openings: [Opening],
   limit: Int,
 ) -> Bool {
