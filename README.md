@@ -42,6 +42,11 @@ plan that misses a command. Bad input or options give 2, and output that can't b
 - **A rate of 0** means no link in either direction, as when the satellite is too low or behind a building. So it can't stand for a link that only sends commands. A download may run across a stretch at 0, and an antenna needs no turn within one pass, even across such a stretch.
 - **A command** needs `seconds` of unbroken contact, between an optional `start` and `end`. Each of those seconds needs a rate above 0. Any such rate will do, and it may change during the command. One whose window is wholly outside the period is missed as `no_pass`, even if it gives only a `start` or only an `end`. List the most important first.
 
+## Reading the plan
+
+Commands may share a name. So in `--json`, each command contact and each missed command has a
+`command_index`, which is its position in the file's `commands`, counted from 0.
+
 ## How it chooses
 
 Commands are booked first, without a look at the data. One is missed only if no pass in its window

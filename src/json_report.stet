@@ -13,18 +13,19 @@ data PlanJson is Json {
   satellites: List<SatelliteJson>,
 }
 
-// A command contact has `command`, and a download has `bytes` and `stored_after`.
+// A command contact has `command` and `command_index`, and a download `bytes` and `stored_after`.
 data ContactJson {
   antenna: Text,
   satellite: Text,
   start: Timestamp,
   end: Timestamp,
   command: Text? = none,
+  command_index: Int? = none,
   bytes: Int? = none,
   stored_after: Int? = none,
 }
 
-data MissJson { name: Text, satellite: Text, reason: Text }
+data MissJson { name: Text, command_index: Int, satellite: Text, reason: Text }
 
 data SatelliteJson {
   name: Text,
@@ -80,7 +81,11 @@ fn contact_json(lab: Mission, plan: Plan, contact: Contact) -> ContactJson {
   }
 
   match contact.purpose {
-    :command(command) => ContactJson { ..common, command: command.name }
+    :command(command) => ContactJson {
+      ..common,
+      command: command.name,
+      command_index: Int(command),
+    }
     :download => {
       receipt = plan.ledgers[satellite].receipt(contact)
       ContactJson { ..common, bytes: receipt.bytes, stored_after: receipt.stored_after }
@@ -95,7 +100,12 @@ fn miss_json(lab: Mission, miss: Miss) -> MissJson {
     :undecided => "undecided"
   }
 
-  MissJson { name: miss.command.name, satellite: miss.command.satellite.name, reason }
+  MissJson {
+    name: miss.command.name,
+    command_index: Int(miss.command),
+    satellite: miss.command.satellite.name,
+    reason,
+  }
 }
 
 fn satellite_json(lab: Mission, satellite: Satellite, ledger: Ledger) -> SatelliteJson {

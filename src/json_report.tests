@@ -27,8 +27,9 @@ test "each contact is printed with what it does to its recorder" (seed: u64, has
     amounts = (printed.at("bytes").opt_int(), printed.at("stored_after").opt_int())
     if contact.purpose is :command(id) {
       expect printed.at("command").text() == "command{Int(id)}" and amounts == (none, none)
+      expect printed.at("command_index").int() == Int(id)
     } else {
-      expect not printed.at("command").has_value()
+      expect not printed.at("command").has_value() and not printed.at("command_index").has_value()
       expect amounts.0 == history.sent_in(contact.span).size
       expect amounts.1 == history.stored_by.get(contact.span.end)
     }
@@ -121,4 +122,24 @@ test "each command that can't fit is printed, with why" (seed: u64, has_dropouts
 
 test "an undecided command isn't printed as one that can't fit" {
   expect printed_misses(samples.undecidable_mission(), 1) == ["command15 satellite0 undecided"]
+}
+
+test "each command's position is printed once, on its own contact or among the missed" (seed: u64) {
+  var lab = random_mission(seed, Shape { seconds: 18, commands: 6 })
+  for edit command in lab.commands { command.name = "set clock" }
+  chosen = Plan.of(lab, 1)
+  output = json.parse(as_json(lab, chosen))
+
+  var positions = output.at("missed_commands").items().map(miss => miss.at("command_index").int())
+  expect positions == chosen.missed.map(miss => Int(miss.command))
+  for contact in output.at("contacts").items() {
+    position = contact.at("command_index").opt_int() else continue
+    (command, span) = (lab.commands[position], span_of(contact))
+    expect contact.at("satellite").text() == "satellite{Int(command.satellite)}"
+    expect span.seconds() == command.seconds
+    expect command.window.start <= span.start and span.end <= command.window.end
+    positions.push(position)
+  }
+
+  expect positions.sorted() == [0, 1, 2, 3, 4, 5]
 }

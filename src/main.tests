@@ -306,3 +306,47 @@ test "a command for later isn't sent in a pass that runs past the period" with s
       == ["00:59:00 to 01:00:00 set clock", "aim camera: no_pass", "arm survey: no_pass"]
   })
 }
+
+test "--json says which of three like commands is sent, straight after its name" with scenarios {
+  late = command_entry("set clock", 60, start: "08T00:30:00", end: "08T01:00:00")
+  early = command_entry("set clock", 60, start: "08T00:00:00", end: "08T00:30:00")
+  expected = """
+          "command": "set clock",
+          "command_index": 1
+        }
+      ],
+      "missed_commands": [
+        \{
+          "name": "set clock",
+          "command_index": 0,
+          "satellite": "aurora",
+          "reason": "no_pass"
+        },
+        \{
+          "name": "set clock",
+          "command_index": 2,
+          "satellite": "aurora",
+          "reason": "crowded_out"
+        }
+      ],
+    """
+  with_tool(() => {
+    outcome = run_command("--json", input: aurora(0, [one_minute], "{late}, {early}, {early}"))
+    expect outcome.exit_code == 1 and outcome.stdout.contains(expected)
+  })
+}
+
+test "a command's index is its position in the file, and not in the plan" with scenarios {
+  passes = [(0, 600), (1, 1200), (0, 1800), (0, 2400)].map(((owner, start)) => pass_of(owner, 0, [
+    flow(start, start + 60, 100),
+  ]))
+  commands = [command_for(0, 60, start: 2100), command_for(1, 60), command_for(0, 60, end: 900)]
+  satellites = [satellite(6000, [burst(-1, 6000)]), satellite(6000, [])]
+  var lab = samples.with_own_names(samples.mission_of([30], satellites, passes, commands))
+  for edit command in lab.commands { command.name = "set clock" }
+  with_tool(() => {
+    output = json.parse(run_command("--json", input: file_of(lab)).stdout)
+    expect output.at("contacts").items().map(contact => contact.at("command_index").opt_int())
+      == [2, 1, none, 0]
+  })
+}

@@ -40,8 +40,9 @@ def audit_antenna(antenna, contacts):
         assert first["end"] + turn <= second["start"], (first, second)
 
 
-def audit_command(command, contacts):
+def audit_command(index, command, contacts):
     [contact] = matching(contacts, command=command["name"], satellite=command["satellite"])
+    assert matching(contacts, command_index=index) == [contact], contact
     assert contact["end"] - contact["start"] == command["seconds"], contact
     assert command["start"] <= contact["start"] and contact["end"] <= command["end"], contact
     for second in range(contact["start"], contact["end"]):
@@ -86,8 +87,8 @@ def audited_plan(mission):
     find_passes(lab, contacts)
     for antenna in lab["antennas"]:
         audit_antenna(antenna, matching(contacts, antenna=antenna["name"]))
-    for command in lab["commands"]:
-        audit_command(command, contacts)
+    for index, command in enumerate(lab["commands"]):
+        audit_command(index, command, contacts)
     for satellite, printed in zip(lab["satellites"], plan["satellites"], strict=True):
         audit_satellite(lab, satellite, matching(contacts, satellite=satellite["name"]), printed)
     return plan
