@@ -29,7 +29,7 @@ None.
 - Steady data with only such a `start` or `end` is refused as outside the period. Anything that gives both times is refused unless it ends after it starts.
 - A download runs from its first byte to its last, and has no least length. One that would carry nothing is left out.
 - A second download during one flyover is avoided unless it brings more data down, or brings it down a good deal sooner.
-- An overflow lasts until the recorder has room again, and has one overwritten row for each lot of data that it loses. A download that leaves the recorder full doesn't end it.
+- An overflow has one overwritten row for each lot of data that it loses.
 - An overwritten row runs from the second in which its first byte goes through the one in which its last does.
 - Commands may share a name, and so may lots of data, even within one satellite.
 - The file is refused if it has an unknown field, two antennas or two satellites with one name, or overlapping passes of one satellite over one antenna.

@@ -47,6 +47,10 @@ plan that misses a command. Bad input or options give 2, and output that can't b
 Commands may share a name. So in `--json`, each command contact and each missed command has a
 `command_index`, which is its position in the file's `commands`, counted from 0.
 
+An overflow lasts until the recorder has room again, so a download that leaves it full doesn't end
+one. An overwritten row's gathering times run from its first lost byte to its last, so they can take
+in bytes that such a download delivered.
+
 ## How it chooses
 
 Commands are booked first, without a look at the data. One is missed only if no pass in its window

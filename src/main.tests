@@ -350,3 +350,23 @@ test "a command's index is its position in the file, and not in the plan" with s
       == [2, 1, none, 0]
   })
 }
+
+test "one overwritten row spans a download that leaves the recorder full" with scenarios {
+  survey = `{"name": "survey", "bytes_per_second": 100}`
+  mission = aurora(0, [one_minute], "", gathers: survey).replace("10000", "6000")
+  rows = """
+    Expected deliveries
+      Arrives                          Satellite  Data    Bytes  Gathered
+      2027-01-08 00:10:00 to 00:11:00  aurora     survey  6,000  2027-01-08 00:09:00 to 00:10:00
+
+    Overwritten data
+      Recorder overflows               Satellite  Data      Bytes  Gathered
+      2027-01-08 00:01:00 to 01:00:00  aurora     survey  348,000  2027-01-08 00:00:00 to 00:59:00
+
+    Totals by data
+    """
+  with_tool(() => {
+    outcome = run_command("", input: mission)
+    expect outcome.exit_code == 0 and outcome.stdout.contains(rows)
+  })
+}
