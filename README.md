@@ -96,7 +96,7 @@ Only tested:
 - Which data the bytes belong to, when they arrive or are overwritten, and how they're split into rows, against a recorder that moves one byte at a time. So is that a download runs from its first byte to its last.
 - How good the downloads are, and that a command which can't fit costs no data, against the plan of the same drawn mission without it.
 - Reading the file: drawn missions read back from their files, and examples cover what's refused.
-- Printing the plan, and the exit code. On drawn missions, each field of the JSON plan is compared with that search or that recorder, and each cell of the text plan with the JSON plan. test/week.py audits two printed weeks against their input, one with rates of 0.
+- Printing the plan, and the exit code. On drawn missions, each field of the JSON plan is compared with that search or that recorder, and each cell of the text plan with the JSON plan. Each `command_index` has to appear just once, even if all the names are the same. test/week.py audits two printed weeks against their input, one with rates of 0.
 
 ## The code
 
