@@ -1,7 +1,7 @@
 # Notes
 
 ## Open questions
-None.
+1. May moving commands beside an undecided one more than double the planning time? It does when commands far outnumber passes, since each gets as many tries as when none is undecided. With 636 commands in 126 passes it takes 0.7 s, against 0.23 s with the commands fixed, and loses 37% fewer bytes. The alternative is fewer tries, so that an undecided command could again cost some data.
 
 ## Rules that must always hold
 1. An antenna serves one satellite at a time, and a satellite has one contact at a time. It can't download while it takes commands, or talk to two antennas at once.
