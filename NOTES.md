@@ -1,22 +1,29 @@
 # Notes
 
 ## Open questions
-1. May moving commands beside an undecided one more than double the planning time? It does when commands far outnumber passes, since each gets as many tries as when none is undecided. With 636 commands in 126 passes it takes 0.7 s, against 0.23 s with the commands fixed, and loses 37% fewer bytes. The alternative is fewer tries, so that an undecided command could again cost some data.
+1. Should early delivery favor a higher priority? The ticket ranks late lots, lost bytes and bytes left on board by priority, but not early delivery, so there every byte counts the same. Between two satellites that will both get everything down, a large lot of priority 0 may go before a small one of priority 9, unless that has a `due`.
 
 ## Rules that must always hold
 1. An antenna serves one satellite at a time, and a satellite has one contact at a time. It can't download while it takes commands, or talk to two antennas at once.
 2. An antenna always has time to turn.
 3. A contact is only planned while its satellite is passing over its antenna.
-4. Bytes gathered equal bytes received, still stored or reported lost.
+4. Bytes gathered equal bytes received, still stored or reported lost, for each satellite and for each lot.
 5. A recorder never holds more than its size, and loses nothing unless it's full.
 6. A required command contact is never given up for extra download time. No plan has room for a command that it misses, counting the time of downloads and of later commands as free.
 7. A command contact has a link, which is a rate above 0, in every one of its seconds.
 8. Each position in `commands` appears exactly once in the JSON plan, as the `command_index` of that command's own contact or among the missed.
+9. A recorder never sends a byte while it holds one of higher priority, and never overwrites one while it keeps one of lower priority.
+10. A lot is called on time exactly when the plan's own downloads deliver all of it by its due time.
+11. No priority or due time changes which commands are sent.
+12. A file with no `priority` or `due` gets exactly the plan that it got before there were such fields, about as fast.
 
 ## Other rules
 - If the required commands can't all fit, those listed first win. The plan is still printed, names each command that's left out and why, and the exit code is 1.
 - Each antenna has one turning time, wherever it points. It needs that between any two different passes, so give the worst case, with the time to lock on.
-- All bytes count the same, and a recorder both sends and overwrites its oldest bytes first.
+- A lot that's late counts as one late lot however late it is, and its bytes then count like any others of their priority.
+- A lot that's gathered `at` a time takes that whole second, so its earliest `due` is a second later, even if it has no bytes.
+- A download has one delivery row for each lot, even if a higher priority interrupts it, so rows may overlap in time.
+- Commands get as many tries at moving beside an undecided one as without it, though that takes longer.
 - A span of time includes its start and not its end.
 - In each second, a satellite gathers, then sends, and then overwrites what doesn't fit. So a picture that's larger than the recorder loses its first bytes.
 - Data that's gathered in the same second is recorded in the order that it's listed.
@@ -28,7 +35,7 @@
 - The text plan shows a missed command's window with the period's start or end for a time that's left out. But one with only a `start`, at or after the period's end, reads `from` that time, and one with only an `end`, at or before the period's start, reads `until` it.
 - Steady data with only such a `start` or `end` is refused as outside the period. Anything that gives both times is refused unless it ends after it starts.
 - A download runs from its first byte to its last, and has no least length. One that would carry nothing is left out.
-- A second download during one flyover is avoided unless it brings more data down, or brings it down a good deal sooner.
+- A second download during one flyover is avoided unless it puts a lot on time, brings down more data or data of a higher priority, or brings it down a good deal sooner.
 - An overflow has one overwritten row for each lot of data that it loses.
 - An overwritten row runs from the second in which its first byte goes through the one in which its last does.
 - Commands may share a name, and so may lots of data, even within one satellite.
