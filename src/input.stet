@@ -2,8 +2,8 @@
 import json { Json }
 import time
 import ./mission {
-  Antenna, AntennaId, Batch, Command, CommandSeconds, Flow, Mission, Pass, Satellite, SatelliteId,
-  TurnSeconds, Window,
+  Antenna, AntennaId, Batch, Command, CommandSeconds, Flow, Mission, Pass, Priority, Satellite,
+  SatelliteId, TurnSeconds, Window,
 }
 import ./recorder { ByteCount }
 import ./span { Span }
@@ -44,6 +44,7 @@ data DataEntry {
   start: Text?,
   end: Text?,
   bytes_per_second: ByteCount?,
+  priority: Priority = 0,
 }
 
 data PassEntry { satellite: Name, antenna: Name, start: Text, end: Text, rates: List<RateEntry> }
@@ -156,7 +157,7 @@ fn read_satellite(entry: SatelliteEntry, period: Span, path: Str) -> Satellite {
 
   for at, item in entry.data {
     flow = read_gathering(item, period, "{path}.data[{at}]")
-    batches.push(Batch { name: item.name, flow })
+    batches.push(Batch { name: item.name, flow, priority: item.priority })
   }
 
   Satellite { name: entry.name, capacity: entry.recorder_bytes, batches }

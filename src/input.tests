@@ -49,8 +49,8 @@ test "passes are sorted, and cut to the period" {
   expect read_with("00:02:00Z", "00:01:00Z").passes.size == 1
 }
 
-test "a mission reads back from its file" (seed: u64, has_dropouts: Bool) {
-  lab = random_mission(seed, Shape { commands: 4, has_dropouts })
+test "a mission reads back from its file" (seed: u64, has_dropouts: Bool, has_priorities: Bool) {
+  lab = random_mission(seed, Shape { commands: 4, has_dropouts, has_priorities })
   expect read_mission(file_of(lab)) == as_filed(lab)
 }
 
@@ -156,6 +156,17 @@ test "data that's gathered at once can't have a start or an end too" {
   field = each("start", "end")
   expect refusal(`"bytes": 2000`, "\"bytes\": 2000, \"{field}\": \"1970-01-01T00:06:00Z\"")
     .starts_with(`"satellites[0].data[1]": needs either`)
+}
+
+test "a priority is a whole number from 0 to 9" {
+  photo = `"name": "photo"`
+  priority = each(0, 9)
+  lab = read_with(photo, "{photo}, \"priority\": {priority}")
+  expect lab.satellites[0].batches.map(batch => batch.priority) == [0, 0, priority]
+
+  wrong = each("-1", "10", "1.5", `"1"`, "true", "null")
+  expect refusal(photo, "{photo}, \"priority\": {wrong}")
+    .starts_with(`"satellites[0].data[1].priority"`)
 }
 
 test "each limit is accepted, and one more is refused" {

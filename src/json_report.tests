@@ -85,8 +85,9 @@ fn expect_satellite(printed: Node, satellite: Satellite, history: History, downl
 test "each satellite is printed as a recorder that moves one byte at a time would have it" (
   seed: u64,
   has_dropouts: Bool,
+  has_priorities: Bool,
 ) {
-  lab = random_mission(seed, Shape { commands: 4, has_dropouts })
+  lab = random_mission(seed, Shape { commands: 4, has_dropouts, has_priorities })
   chosen = Plan.of(lab, 1)
   output = json.parse(as_json(lab, chosen))
   expect output.at("satellites").items().count() == lab.satellites.size

@@ -1,14 +1,15 @@
 // Plays a satellite's downloads against what it gathers, and says where every byte ends up.
 part proofs/ledger
 
-import ./mission { Flow, Mission, Pass, SatelliteId, flows_are_in_order }
+import ./mission { Batch, Flow, Mission, Pass, SatelliteId, flows_are_in_order, priority_count }
+import ./queues { ByPriority, Queues }
 import ./recorder { ByteCount, Recorder }
 import ./recording {
   Course, Reading, gathered_in, gathers_everything, is_download_from, rate_in, total_gathered,
 }
 import ./schedule { Contact }
 import ./span { Span }
-import ./tape { Parcel, Stretch, Tape, are_stretches_of, stretches_of }
+import ./tape { Parcel, Stretch, are_stretches_of, stretches_of }
 
 // The bytes of one batch that leave the recorder in one download, or in one overflow. `during` runs
 // from the second in which the first leaves through the one in which the last does.
@@ -69,8 +70,9 @@ pub fn Ledger.of(lab: Mission, id: SatelliteId, contacts: [Contact]) -> Ledger {
   stretches = stretches_of(satellite.batches, lab.period)
   var replay = Replay {
     course: proof_only(course),
+    batches: satellite.batches,
     stretches,
-    tape: Tape(stretches),
+    queues: Queues(satellite.batches, lab.period),
     now: lab.period.start - 1,
     totals: Recorder(satellite.capacity),
   }
@@ -138,10 +140,11 @@ fn Journal.end_episode(edit self) { @episode.clear() }
 
 type Replay {
   course: ProofOnly<Course>,
+  batches: [Batch],
   stretches: [Stretch],
   current: Int = 0,  // the stretch that `now` is in
   now: Int,
-  tape: Tape,
+  queues: Queues,
   totals: Recorder,
   deliveries: Journal = Journal {},
   losses: Journal = Journal {},
@@ -216,15 +219,20 @@ fn Replay.step(edit self, time: Int, link_rate: ByteCount) {
   before = @totals
   proof steady_seconds(@course, @now, until, inflow.rate, link_rate)
   @totals.run(inflow.rate * span.seconds(), link_rate * span.seconds())
-  sent = @tape.remove_oldest(@totals.received - before.received)
+  rates = rates_by_priority(@stretches[@current], @batches)
+  @queues.gather(rates, span.seconds())
+  sent = @queues.send(@totals.received - before.received)
   @deliveries.add(sent.map(piece => Entry { parcel: piece.parcel, during: span }))
 
-  // Once the recorder is full, each byte that's gathered overwrites one, until the step ends.
+  // Once a priority and those above it fill the recorder, each byte of theirs that's gathered
+  // overwrites one, until the step ends. When its queue runs out, its bytes go as they're gathered.
   lost = @totals.lost - before.lost
-  @losses.add(@tape.remove_oldest(lost).map(piece => {
-    start = until - (lost - piece.first).ceil_div(inflow.rate)
-    last = until - (lost - piece.last).ceil_div(inflow.rate)
-    Entry { parcel: piece.parcel, during: Span { start, end: last + 1 } }
+  @losses.add(@queues.overwrite(lost).map(piece => {
+    Parcel { batch, gathered, .. } = piece.parcel
+    rate = rates[@batches[batch].priority..].sum()
+    start = max(until - (lost - piece.first).ceil_div(rate), gathered.start)
+    end = max(until - (lost - piece.last).ceil_div(rate) + 1, gathered.end)
+    Entry { parcel: piece.parcel, during: Span { start, end } }
   }))
 
   if @totals.stored < @totals.capacity { @losses.end_episode() }
@@ -233,11 +241,17 @@ fn Replay.step(edit self, time: Int, link_rate: ByteCount) {
   if until == inflow.span.end { @current += 1 }
 }
 
+fn rates_by_priority(stretch: Stretch, batches: [Batch]) -> ByPriority {
+  var rates: ByPriority = [0; priority_count]
+  for source in stretch.sources { rates[batches[source.batch].priority] += source.rate }
+  rates
+}
+
 fn Replay.finish(take self, take receipts: Map<Contact, Receipt>) -> Ledger {
   claim result.totals == old @totals and result.peak == old @peak
   claim identical(result.receipts, old receipts)
 
-  kept = @tape.remove_oldest(@totals.stored).map(piece => piece.parcel)
+  kept = @queues.send(@totals.stored).map(piece => piece.parcel)
   Ledger {
     totals: @totals,
     deliveries: @deliveries.entries,

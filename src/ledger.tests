@@ -39,6 +39,12 @@ test "photos that one overflow takes in turn each get their own times" {
   ]
 }
 
+test "a stream is squeezed out by a higher one, and then lost as it's gathered" {
+  craft = samples.with_priorities(samples.satellite(100, [flow(0, 90, 2), flow(0, 90, 3)]), [5, 1])
+  expect Ledger.of(mission_of([], [craft], []), SatelliteId(0), []).losses
+    == [entry(1, 270, (0, 90), (20, 90)), entry(0, 80, (0, 40), (50, 90))]
+}
+
 fn Entry.row(self) -> Row {
   Row { batch: @parcel.batch, bytes: @parcel.bytes, gathered: @parcel.gathered, during: @during }
 }
@@ -50,7 +56,12 @@ fn describes(entry: Entry, byte: Byte) -> Bool {
 }
 
 test "agrees with a recorder that moves one byte at a time" (seed: u64) {
-  lab = random_mission(seed, Shape { antennas: 1, satellites: 1 })
+  lab = random_mission(seed, Shape {
+    antennas: 1,
+    satellites: 1,
+    has_priorities: each(false, true),
+  })
+
   var rng = random.new(seed)
   downloads = List.filled_by(lab.passes.size, at => {
     span = lab.passes[at].span
@@ -86,8 +97,8 @@ test "agrees with a recorder that moves one byte at a time" (seed: u64) {
   }
 
   for contact in downloads {
-    Span { start, end } = contact.span
-    sent = expected.bytes.filter(byte => byte.place == :received and start <= byte.left_in < end)
+    end = contact.span.end
+    sent = expected.sent_in(contact.span)
     expect ledger.receipt(contact) == Receipt {
       bytes: sent.size,
       busy: sent.last().map(last => Span { start: sent[0].left_in, end: last.left_in + 1 }),

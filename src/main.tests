@@ -370,3 +370,83 @@ test "one overwritten row spans a download that leaves the recorder full" with s
     expect outcome.exit_code == 0 and outcome.stdout.contains(rows)
   })
 }
+
+// Ten minutes with one antenna. The times in the helpers below are its minutes and seconds.
+fn ten_minutes(satellites: [Text], passes: [Text], commands: Str = "") -> Text {
+  """
+    \{"start": "2027-01-08T00:00:00Z", "end": "2027-01-08T00:10:00Z",
+     "antennas": [\{"name": "roof", "turn_seconds": 45}],
+     "satellites": [{satellites.join(", ")}],
+     "passes": [{passes.join(", ")}],
+     "commands": [{commands}]}
+    """
+}
+
+fn craft(name: Str, size: Int, lots: [Text], stored: Int = 0) -> Text {
+  """
+    \{"name": "{name}", "recorder_bytes": {size}, "stored_bytes": {stored},
+     "data": [{lots.join(", ")}]}
+    """
+}
+
+fn lot(name: Str, at: Str, bytes: Int, priority: Int? = none) -> Text {
+  rank = priority.map(given => ", \"priority\": {given}") else ""
+  "\{\"name\": \"{name}\", \"at\": \"2027-01-08T00:{at}Z\", \"bytes\": {bytes}{rank}}"
+}
+
+fn ten_seconds(name: Str, minute: Int, rate: Int) -> Text {
+  pass("08T00:0{minute}:00", "08T00:0{minute}:10", [(0, rate)]).replace("aurora", name)
+}
+
+test "a higher priority is sent first, even if that interrupts another lot" with scenarios {
+  lots = [
+    lot("survey", "00:10", 600, priority: 1),
+    lot("map", "00:20", 500, priority: 1),
+    lot("flare alert", "01:03", 200, priority: 9),
+  ]
+  mission =
+    ten_minutes([craft("aurora", 5000, lots, stored: 1000)], [ten_seconds("aurora", 1, 100)])
+  rows = """
+    Expected deliveries
+      Arrives                          Satellite  Data         Bytes  Gathered
+      2027-01-08 00:01:00 to 00:01:08  aurora     survey         600  2027-01-08 00:00:10
+      2027-01-08 00:01:03 to 00:01:05  aurora     flare alert    200  2027-01-08 00:01:03
+      2027-01-08 00:01:08 to 00:01:10  aurora     map            200  2027-01-08 00:00:20
+
+    Overwritten data
+      none
+    """
+  with_tool(() => {
+    outcome = run_command("", input: mission)
+    expect outcome.exit_code == 0 and outcome.stdout.contains(rows)
+  })
+}
+
+test "a lower priority is overwritten first, even as it's gathered" with scenarios {
+  magnetometer = """
+    \{"name": "magnetometer", "bytes_per_second": 2, "priority": 0,
+     "start": "2027-01-08T00:03:20Z", "end": "2027-01-08T00:05:00Z"}
+    """
+  lots: List<Text> = [
+    lot("old photo", "00:10", 600, priority: 2),
+    lot("spectrum", "00:20", 300, priority: 1),
+    lot("new photo", "01:40", 400, priority: 2),
+    lot("last photo", "02:30", 100, priority: 2),
+    magnetometer,
+  ]
+  mission = ten_minutes([craft("aurora", 1000, lots, stored: 200)], [])
+  with_tool(() => {
+    output = json.parse(run_command("--json", input: mission).stdout)
+    rows = output.at("satellites").item(0).at("overwritten").items().map(row => {
+      times = "{row.at("start").text()[14..19]} to {row.at("end").text()[14..19]}"
+      "{times} {row.at("bytes").int()} of {row.at("data").text()}"
+    })
+
+    expect rows == [
+      "00:20 to 01:41 200 of (already stored)",
+      "01:40 to 01:41 300 of spectrum",
+      "02:30 to 02:31 100 of old photo",
+      "03:20 to 05:00 200 of magnetometer",
+    ]
+  })
+}

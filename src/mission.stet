@@ -60,9 +60,22 @@ pub fn Flow.during(self, span: Span) -> Flow? {
   Flow { span: try @span.intersection(span), rate: @rate }
 }
 
+pub const priority_count = 10
+
+// A higher one matters more.
+pub type Priority = Int where 0 <= it < priority_count, "must be a whole number from 0 to 9"
+
 // A named lot of data. One that's gathered at once, such as a picture, is a flow of one second.
 // What's on the recorder at the start is one too, in the second before the period.
-pub data Batch { name: Text, flow: Flow }
+pub data Batch { name: Text, flow: Flow, priority: Priority = 0 }
+
+// Empties the batches of other priorities, so that the rest keep their positions.
+pub fn only_priorities(batches: [Batch], lowest: Int, highest: Int) -> List<Batch> {
+  batches.map(batch => {
+    rate = if lowest <= batch.priority <= highest { batch.flow.rate } else { 0 }
+    Batch { ..batch, flow: Flow { ..batch.flow, rate } }
+  })
+}
 
 // A rate of 0 is no link in either direction.
 pub data Pass { antenna: AntennaId, satellite: SatelliteId, span: Span, link: List<Flow> }

@@ -13,8 +13,10 @@ pub fn History.count(self, place: Place) -> Int { @bytes.count(byte => byte.plac
 
 pub fn History.peak(self) -> Int { @stored_by.values().max() else panic("time has passed") }
 
+// Returns the bytes in order of the seconds in which they're sent.
 pub fn History.sent_in(self, span: Span) -> List<Byte> {
-  @bytes.filter(byte => byte.place == :received and span.start <= byte.left_in < span.end)
+  sent = @bytes.filter(byte => byte.place == :received and span.start <= byte.left_in < span.end)
+  sent.sorted_by(byte => byte.left_in)
 }
 
 // The bytes of one batch that leave in one download, or in one overflow.
@@ -29,6 +31,7 @@ pub fn History.deliveries(self, downloads: [Contact]) -> List<Row> {
 pub fn History.losses(self) -> List<Row> {
   overflows = @bytes
     .filter(byte => byte.place == :lost)
+    .sorted_by(byte => byte.left_in)
     .chunks_by(
       byte => @stored_by.count((time, stored) => time <= byte.left_in and stored < @capacity)
     )
@@ -79,26 +82,38 @@ pub fn always_has_link(lab: Mission, contact: Contact) -> Bool {
 
 // Runs a recorder one byte at a time.
 pub fn history(lab: Mission, satellite: Int, contacts: [Contact]) -> History {
-  var bytes = List<Byte>(), oldest = 0, stored_by = Map<Int, Int>()
+  capacity = lab.satellites[satellite].capacity
+  var bytes = List<Byte>(), stored_by = Map<Int, Int>()
+  var held = List.filled(10, Deque<Int>())  // positions in `bytes`, by priority and then by age
   for second in lab.period.start - 1..lab.period.end {
     for at, batch in lab.satellites[satellite].batches {
-      if batch.flow.span.start <= second < batch.flow.span.end {
-        bytes.grow_by(batch.flow.rate, Byte { batch: at, gathered_in: second })
+      if not batch.flow.span.start <= second < batch.flow.span.end { continue }
+      for _ in 0..batch.flow.rate {
+        held[batch.priority].push_back(bytes.size)
+        bytes.push(Byte { batch: at, gathered_in: second })
       }
     }
 
-    var sendable = link_rate(lab, satellite, contacts, second)
-    while bytes.size - oldest > if sendable > 0 { 0 } else { lab.satellites[satellite].capacity } {
-      bytes[oldest].place = if sendable > 0 { :received } else { :lost }
-      bytes[oldest].left_in = second
-      oldest += 1
-      sendable -= 1
+    for _ in 0..link_rate(lab, satellite, contacts, second) {
+      highest = held.find_last_where(queue => queue.size > 0) else break
+      remove_oldest(edit held[highest], edit bytes, :received, second)
     }
 
-    stored_by[second + 1] = bytes.size - oldest
+    while held.sum(queue => queue.size) > capacity {
+      lowest = held.find_where(queue => queue.size > 0) else panic("something is held")
+      remove_oldest(edit held[lowest], edit bytes, :lost, second)
+    }
+
+    stored_by[second + 1] = held.sum(queue => queue.size)
   }
 
-  History { bytes, capacity: lab.satellites[satellite].capacity, stored_by }
+  History { bytes, capacity, stored_by }
+}
+
+fn remove_oldest(edit queue: Deque<Int>, edit bytes: List<Byte>, place: Place, second: Int) {
+  oldest = queue.pop_front() else panic("the queue isn't empty")
+  bytes[oldest].place = place
+  bytes[oldest].left_in = second
 }
 
 // Tries each command at every second of every pass.

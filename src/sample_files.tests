@@ -46,13 +46,16 @@ fn satellite_entry(satellite: Satellite, period: Span) -> Text {
 }
 
 fn data_entry(batch: Batch) -> Text {
-  name = name_field("name", batch.name)
+  var fields: List<Text> = [name_field("name", batch.name)]
   span = batch.flow.span
   if span.seconds() == 1 {
-    object([name, time_field("at", span.start), field("bytes", "{batch.flow.rate}")])
+    fields += [time_field("at", span.start), field("bytes", "{batch.flow.rate}")]
   } else {
-    object([name, span_fields(span), field("bytes_per_second", "{batch.flow.rate}")])
+    fields += [span_fields(span), field("bytes_per_second", "{batch.flow.rate}")]
   }
+
+  if batch.priority > 0 { fields.push(field("priority", "{batch.priority}")) }
+  object(fields)
 }
 
 fn pass_entry(lab: Mission, pass: Pass) -> Text {

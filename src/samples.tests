@@ -16,6 +16,11 @@ pub fn satellite(capacity: Int, flows: [Flow]) -> Satellite {
   Satellite { name: "satellite", capacity, batches }
 }
 
+pub fn with_priorities(take craft: Satellite, priorities: [Int]) -> Satellite {
+  for at, priority in priorities { craft.batches[at].priority = priority }
+  craft
+}
+
 pub fn pass_of(owner: Int, antenna: Int, link: [Flow]) -> Pass {
   span = Span { start: link[0].span.start, end: link[link.size - 1].span.end }
   Pass { antenna: AntennaId(antenna), satellite: SatelliteId(owner), span, link }
@@ -64,6 +69,7 @@ pub data Shape {
   satellites: Int = 3,
   commands: Int = 0,
   has_dropouts: Bool = false,
+  has_priorities: Bool = false,
 }
 
 // A short and crowded mission, with small numbers so that ties are common.
@@ -76,7 +82,7 @@ pub fn random_mission(seed: u64, shape: Shape) -> Mission {
     can_command: at == 0 or rng.chance(0.7),
   })
 
-  satellites = List.filled_by(shape.satellites, _ => random_satellite(edit rng, shape.seconds))
+  var satellites = List.filled_by(shape.satellites, _ => random_satellite(edit rng, shape.seconds))
 
   var passes = List<Pass>()
   for owner in 0..shape.satellites {
@@ -104,7 +110,16 @@ pub fn random_mission(seed: u64, shape: Shape) -> Mission {
     )
   })
 
+  if shape.has_priorities { draw_priorities(edit rng, edit satellites) }
   with_own_names(Mission { period, antennas, satellites, passes, commands })
+}
+
+// A mission has just a few priorities, so that lots often share one.
+fn draw_priorities(edit rng: random.Rng, edit satellites: List<Satellite>) {
+  choices = [0, rng.between(1, 8), rng.between(1, 9)]
+  for edit craft in satellites {
+    for edit batch in craft.batches[1..] { batch.priority = choices[rng.below(3)] }
+  }
 }
 
 // A few flyovers of two satellites, and commands that come to a little more than those can hold.

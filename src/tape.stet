@@ -1,5 +1,6 @@
-// The order in which a satellite's bytes are recorded, which is also the order in which they're
-// sent or overwritten. Within one second, batches are recorded in the order that they're listed.
+// The order in which a satellite's bytes are recorded, which is also the order in which those of
+// one priority are sent or overwritten. Within one second, batches are recorded in the order that
+// they're listed.
 part proofs/tape
 
 import ./mission { Batch, Flow }
@@ -123,9 +124,9 @@ pub fn Parcel.joined(self, other: Parcel) -> Parcel {
 }
 
 // The oldest byte that's left is `offset` bytes into the stretch at `current`.
-pub type Tape { stretches: [Stretch], current: Int = 0, offset: Int = 0 }
+pub type Tape { stretches: List<Stretch>, current: Int = 0, offset: Int = 0 }
 
-pub fn Tape.new(stretches: [Stretch]) -> Tape { Tape { stretches } }
+pub fn Tape.new(take stretches: List<Stretch>) -> Tape { Tape { stretches } }
 
 // A parcel that's removed from the tape, with the positions of its first byte and its last among
 // all that are removed with it. Other batches' bytes may lie between the two.
