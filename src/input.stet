@@ -45,6 +45,7 @@ data DataEntry {
   end: Text?,
   bytes_per_second: ByteCount?,
   priority: Priority = 0,
+  due: Text?,
 }
 
 data PassEntry { satellite: Name, antenna: Name, start: Text, end: Text, rates: List<RateEntry> }
@@ -155,12 +156,19 @@ fn read_satellite(entry: SatelliteEntry, period: Span, path: Str) -> Satellite {
     batches.push(Batch { name: "(already stored)", flow })
   }
 
-  for at, item in entry.data {
-    flow = read_gathering(item, period, "{path}.data[{at}]")
-    batches.push(Batch { name: item.name, flow, priority: item.priority })
-  }
+  for at, item in entry.data { batches.push(read_batch(item, period, "{path}.data[{at}]")) }
 
   Satellite { name: entry.name, capacity: entry.recorder_bytes, batches }
+}
+
+fn read_batch(entry: DataEntry, period: Span, path: Str) -> Batch {
+  flow = read_gathering(entry, period, path)
+  due = entry.due.map(text => read_time(text, "{path}.due"))
+  if due is some(time) and time < flow.span.end {
+    fail invalid(path, "is due before it's all gathered")
+  }
+
+  Batch { name: entry.name, flow, priority: entry.priority, due }
 }
 
 fn read_gathering(entry: DataEntry, period: Span, path: Str) -> Flow {

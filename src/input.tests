@@ -49,8 +49,13 @@ test "passes are sorted, and cut to the period" {
   expect read_with("00:02:00Z", "00:01:00Z").passes.size == 1
 }
 
-test "a mission reads back from its file" (seed: u64, has_dropouts: Bool, has_priorities: Bool) {
-  lab = random_mission(seed, Shape { commands: 4, has_dropouts, has_priorities })
+test "a mission reads back from its file" (
+  seed: u64,
+  has_dropouts: Bool,
+  has_priorities: Bool,
+  has_dues: Bool,
+) {
+  lab = random_mission(seed, Shape { commands: 4, has_dropouts, has_priorities, has_dues })
   expect read_mission(file_of(lab)) == as_filed(lab)
 }
 
@@ -167,6 +172,18 @@ test "a priority is a whole number from 0 to 9" {
   wrong = each("-1", "10", "1.5", `"1"`, "true", "null")
   expect refusal(photo, "{photo}, \"priority\": {wrong}")
     .starts_with(`"satellites[0].data[1].priority"`)
+}
+
+test "a lot may be due as soon as its last second of gathering ends, and no sooner" {
+  (at, name, end) = each((0, `"name": "health"`, 3600), (1, `"name": "photo"`, 301))
+  expect refusal(name, "{name}, {sample_files.time_field("due", end - 1)}")
+    == "\"satellites[0].data[{at}]\": is due before it's all gathered"
+
+  due = each(end, 1_000_000)
+  lab = read_with(name, "{name}, {sample_files.time_field("due", due)}")
+  expect lab.satellites[0].batches[at + 1].due == due
+  expect refusal(name, name + `, "due": "soon"`)
+    .starts_with("\"satellites[0].data[{at}].due\": must be a time")
 }
 
 test "each limit is accepted, and one more is refused" {

@@ -46,6 +46,8 @@ data BatchJson {
   stored: Int,
   lost: Int,
   delivered_by: Timestamp?,
+  due: Timestamp?,
+  on_time: Bool?,
 }
 
 // The times of gathering are unknown for data that was already stored.
@@ -124,6 +126,8 @@ fn satellite_json(lab: Mission, satellite: Satellite, ledger: Ledger) -> Satelli
       stored: fates[at].stored,
       lost: fates[at].lost,
       delivered_by: fates[at].delivered_at.map(timestamp),
+      due: satellite.batches[at].due.map(timestamp),
+      on_time: satellite.batches[at].due.map(due => fates[at].is_on_time(due)),
     }),
     deliveries: ledger.deliveries.map(entry => entry_json(lab, satellite, entry)),
     overwritten: ledger.losses.map(entry => entry_json(lab, satellite, entry)),

@@ -74,6 +74,13 @@ fn expect_satellite(printed: Node, satellite: Satellite, history: History, downl
     } else {
       expect not fate.at("delivered_by").has_value()
     }
+
+    if batch.due is some(due) {
+      expect seconds(fate.at("due")) == due
+      expect fate.at("on_time").bool() == history.is_on_time(at, due)
+    } else {
+      expect not fate.at("due").has_value() and not fate.at("on_time").has_value()
+    }
   }
 
   deliveries = printed.at("deliveries").items().map(each => row_of(satellite, each))
@@ -86,8 +93,9 @@ test "each satellite is printed as a recorder that moves one byte at a time woul
   seed: u64,
   has_dropouts: Bool,
   has_priorities: Bool,
+  has_dues: Bool,
 ) {
-  lab = random_mission(seed, Shape { commands: 4, has_dropouts, has_priorities })
+  lab = random_mission(seed, Shape { commands: 4, has_dropouts, has_priorities, has_dues })
   chosen = Plan.of(lab, 1)
   output = json.parse(as_json(lab, chosen))
   expect output.at("satellites").items().count() == lab.satellites.size

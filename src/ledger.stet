@@ -265,6 +265,11 @@ fn Replay.finish(take self, take receipts: Map<Contact, Receipt>) -> Ledger {
 // What becomes of one batch. `delivered_at` is none unless all of it reaches the ground.
 pub data Fate { received: Int = 0, stored: Int = 0, lost: Int = 0, delivered_at: Int? = none }
 
+// A batch of no bytes is on time, though it's never delivered.
+pub fn Fate.is_on_time(self, due: Int) -> Bool {
+  if @delivered_at is some(time) { time <= due } else { @stored == 0 and @lost == 0 }
+}
+
 pub fn Ledger.fates(self, batch_count: Size) -> List<Fate> {
   var fates = List.filled(batch_count, Fate {})
   for parcel in @kept { fates[parcel.batch].stored += parcel.bytes }

@@ -389,9 +389,10 @@ fn craft(name: Str, size: Int, lots: [Text], stored: Int = 0) -> Text {
     """
 }
 
-fn lot(name: Str, at: Str, bytes: Int, priority: Int? = none) -> Text {
+fn lot(name: Str, at: Str, bytes: Int, priority: Int? = none, due: Str? = none) -> Text {
   rank = priority.map(given => ", \"priority\": {given}") else ""
-  "\{\"name\": \"{name}\", \"at\": \"2027-01-08T00:{at}Z\", \"bytes\": {bytes}{rank}}"
+  by = due.map(time => ", \"due\": \"2027-01-08T00:{time}Z\"") else ""
+  "\{\"name\": \"{name}\", \"at\": \"2027-01-08T00:{at}Z\", \"bytes\": {bytes}{rank}{by}}"
 }
 
 fn ten_seconds(name: Str, minute: Int, rate: Int) -> Text {
@@ -448,5 +449,81 @@ test "a lower priority is overwritten first, even as it's gathered" with scenari
       "02:30 to 02:31 100 of old photo",
       "03:20 to 05:00 200 of magnetometer",
     ]
+  })
+}
+
+test "late data is counted, and explained after the missed commands" with scenarios {
+  satellites = [
+    craft("aurora", 5000, [lot("flood photo", "00:10", 1500, priority: 9, due: "01:40")]),
+    craft("borealis", 1000, [lot("ice photo", "00:05", 2200, due: "00:50")]),
+  ]
+  passes = [ten_seconds("aurora", 1, 150), ten_seconds("aurora", 5, 100)]
+  reboot = `{"name": "reboot", "satellite": "borealis", "seconds": 5}`
+  commands = "{command_entry("set clock", 10, end: "08T00:01:40")}, {reboot}"
+  why = "no pass in its window has a link for long enough, on an antenna that can command"
+  top = """
+    Contact plan for 2027-01-08 00:00:00 to 00:10:00 (all times are UTC)
+    Required commands booked: 1 of 2
+    Bytes that will be overwritten: 1,200
+    Data on time: 0 of 2
+
+    MISSED COMMANDS
+      Command  Satellite  Seconds  Window                           Why
+      reboot   borealis         5  2027-01-08 00:00:00 to 00:10:00  {why}
+
+    LATE DATA
+      Data         Satellite  Due                  Why
+      flood photo  aurora     2027-01-08 00:01:40  500 of its bytes still stored
+      ice photo    borealis   2027-01-08 00:00:50  1,200 of its bytes overwritten
+
+    Antenna roof
+      Time                             Satellite  Contact               Bytes  Recorder after
+      2027-01-08 00:01:00 to 00:01:10  aurora     command: set clock
+      2027-01-08 00:05:00 to 00:05:10  aurora     download, whole pass  1,000             10%
+    """
+  with_tool(() => {
+    outcome = run_command("", input: ten_minutes(satellites, passes, commands))
+    expect outcome.exit_code == 1 and outcome.stdout.starts_with(top)
+  })
+}
+
+test "--json ends the row of a lot that's due with when, and whether it's on time" with scenarios {
+  second = """
+    \{"name": "second", "bytes_per_second": 30, "due": "2027-01-08T00:01:05Z",
+     "start": "2027-01-08T00:00:10Z", "end": "2027-01-08T00:00:20Z"}
+    """
+  lots: List<Text> = [
+    lot("first", "00:00", 300, due: "01:03").replace("00:01:03Z", "01:01:03+01:00"),
+    second,
+    lot("empty", "00:30", 0, due: "00:31"),
+    lot("third", "00:40", 400, due: "59:00"),
+    lot("fourth", "08:20", 250, due: "59:00"),
+    lot("no hurry", "08:30", 50),
+  ]
+  mission = ten_minutes([craft("aurora", 5000, lots)], [ten_seconds("aurora", 1, 100)])
+  with_tool(() => {
+    outcome = run_command("--json", input: mission)
+    expect outcome.exit_code == 0 and outcome.stderr == ""
+
+    compact = outcome.stdout.words().list().join(" ").replace("2027-01-08T", "")
+    endings = compact.split_text(`"lost": 0`).map(rest => rest.cut('}').0.trim())
+    expect endings[2..] == [
+      `, "delivered_by": "00:01:03Z", "due": "00:01:03Z", "on_time": true`,
+      `, "delivered_by": "00:01:06Z", "due": "00:01:05Z", "on_time": false`,
+      `, "due": "00:00:31Z", "on_time": true`,
+      `, "delivered_by": "00:01:10Z", "due": "00:59:00Z", "on_time": true`,
+      `, "due": "00:59:00Z", "on_time": false`,
+      "",
+    ]
+  })
+}
+
+test "a lot may be due at the latest time that can be written" with scenarios {
+  photo =
+    lot("photo", "00:00", 1, due: "09:00").replace("2027-01-08T00:09:00Z", "9999-12-31T23:59:59Z")
+  mission = ten_minutes([craft("aurora", 5, [photo])], [ten_seconds("aurora", 1, 1)])
+  with_tool(() => {
+    expect run_command("--json", input: mission).stdout.contains(`"due": "9999-12-31T23:59:59Z"`)
+    expect run_command("", input: mission).stdout.contains("Data on time: 1 of 1\n\nAntenna roof")
   })
 }

@@ -67,7 +67,7 @@ pub type Priority = Int where 0 <= it < priority_count, "must be a whole number 
 
 // A named lot of data. One that's gathered at once, such as a picture, is a flow of one second.
 // What's on the recorder at the start is one too, in the second before the period.
-pub data Batch { name: Text, flow: Flow, priority: Priority = 0 }
+pub data Batch { name: Text, flow: Flow, priority: Priority = 0, due: Int? = none }
 
 // Empties the batches of other priorities, so that the rest keep their positions.
 pub fn only_priorities(batches: [Batch], lowest: Int, highest: Int) -> List<Batch> {

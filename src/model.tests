@@ -19,6 +19,10 @@ pub fn History.sent_in(self, span: Span) -> List<Byte> {
   sent.sorted_by(byte => byte.left_in)
 }
 
+pub fn History.is_on_time(self, batch: Int, due: Int) -> Bool {
+  @bytes.all(byte => byte.batch != batch or (byte.place == :received and byte.left_in < due))
+}
+
 // The bytes of one batch that leave in one download, or in one overflow.
 pub data Row { batch: Int, bytes: Int, gathered: Span, during: Span }
 

@@ -9,8 +9,10 @@ import ./schedule { Contact }
 import ./span { Span }
 
 pub fn as_text(lab: Mission, plan: Plan) -> Text {
-  var sections: List<Text> = [summary(lab, plan)]
+  late = late_data(lab, plan)
+  var sections: List<Text> = [summary(lab, plan) + on_time_line(lab, late.rows.size)]
   if not plan.missed.is_empty() { sections.push(missed_commands(lab, plan)) }
+  if not late.rows.is_empty() { sections.push(late.titled("LATE DATA")) }
   for antenna: AntennaId, _ in lab.antennas { sections.push(antenna_schedule(lab, plan, antenna)) }
   sections.push(recorders(lab, plan))
   sections.push(entries(lab, plan, "Expected deliveries", "Arrives", ledger => ledger.deliveries))
@@ -27,6 +29,11 @@ fn summary(lab: Mission, plan: Plan) -> Text {
   "Contact plan for {period_text(lab.period)} (all times are UTC)\n"
     + "Required commands booked: {booked} of {lab.commands.size}\n"
     + "Bytes that will be overwritten: {lost.with_commas()}\n"
+}
+
+fn on_time_line(lab: Mission, late: Int) -> Text {
+  due = lab.satellites.sum(satellite => satellite.batches.count(batch => batch.due is not none))
+  if due == 0 { "" } else { "Data on time: {due - late} of {due}\n" }
 }
 
 fn missed_commands(lab: Mission, plan: Plan) -> Text {
@@ -65,6 +72,26 @@ fn explain(lab: Mission, reason: Reason) -> Text {
     }
     :undecided => "the search stopped before it found room, and a higher --effort may find some"
   }
+}
+
+fn late_data(lab: Mission, plan: Plan) -> Table {
+  var table = Table(["Data", "Satellite", "Due", "Why"].map(left))
+  for id: SatelliteId, satellite in lab.satellites {
+    for at, fate in plan.ledgers[id].fates(satellite.batches.size) {
+      batch = satellite.batches[at]
+      if batch.due is some(due) and not fate.is_on_time(due) {
+        table.rows.push([batch.name, satellite.name, time_text(due), why_late(fate)])
+      }
+    }
+  }
+
+  table
+}
+
+fn why_late(fate: Fate) -> Text {
+  if fate.lost > 0 { return "{fate.lost.with_commas()} of its bytes overwritten" }
+  time = fate.delivered_at else return "{fate.stored.with_commas()} of its bytes still stored"
+  "delivered by {time_text(time)}"
 }
 
 fn antenna_schedule(lab: Mission, plan: Plan, antenna: AntennaId) -> Text {

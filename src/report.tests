@@ -108,6 +108,22 @@ fn expected_batches(satellite: Node) -> List<List<Text>> {
   })
 }
 
+fn expected_late(satellite: Node) -> List<List<Text>> {
+  late = satellite.at("data").items().filter(batch => batch.at("on_time").opt_bool() == false)
+  late.map(batch => {
+    why = if batch.at("lost").int() > 0 {
+      "{number(batch, "lost")} of its bytes overwritten"
+    } else if batch.at("stored").int() > 0 {
+      "{number(batch, "stored")} of its bytes still stored"
+    } else {
+      "delivered by {moment(batch.at("delivered_by"))}"
+    }
+
+    names: List<Text> = [batch.at("name").text(), satellite.at("name").text()]
+    names + [moment(batch.at("due")), why]
+  })
+}
+
 fn expected_lines(lab: Mission, chosen: Plan) -> List<Text> {
   output = json.parse(json_report.as_json(lab, chosen))
   contacts = output.at("contacts").items().list()
@@ -120,12 +136,24 @@ fn expected_lines(lab: Mission, chosen: Plan) -> List<Text> {
     "Bytes that will be overwritten: {lost.with_commas()}",
   ]
 
+  verdicts = satellites.flat_map(
+    satellite => satellite.at("data").items().filter_map(batch => batch.at("on_time").opt_bool())
+  )
+  if not verdicts.is_empty() {
+    lines.push("Data on time: {verdicts.count(is_on_time => is_on_time)} of {verdicts.size}")
+  }
+
   if booked < lab.commands.size {
     rows = List.filled_by(
       lab.commands.size - booked,
       at => expected_miss(lab, chosen.missed[at], output.at("missed_commands").item(at)),
     )
     lines += section("MISSED COMMANDS", "Command | Satellite | Seconds | Window | Why", rows)
+  }
+
+  if verdicts.has(false) {
+    rows = satellites.flat_map(satellite => expected_late(satellite))
+    lines += section("LATE DATA", "Data | Satellite | Due | Why", rows)
   }
 
   for id: AntennaId, antenna in lab.antennas {
@@ -150,8 +178,14 @@ fn expected_lines(lab: Mission, chosen: Plan) -> List<Text> {
     + section("Totals by data", "Satellite | Data | {totals} | All delivered by", batch_rows)
 }
 
-test "the text plan says what the JSON plan does" (seed: u64, has_dropouts: Bool) {
-  lab = random_mission(seed, Shape { seconds: each(18, 60), commands: 6, has_dropouts })
+test "the text plan says what the JSON plan does" (
+  seed: u64,
+  has_dropouts: Bool,
+  has_priorities: Bool,
+  has_dues: Bool,
+) {
+  shape = Shape { seconds: each(18, 60), commands: 6, has_dropouts, has_priorities, has_dues }
+  lab = random_mission(seed, shape)
   chosen = Plan.of(lab, 1)
   expect cells_of(as_text(lab, chosen)) == expected_lines(lab, chosen)
 }

@@ -55,6 +55,7 @@ fn data_entry(batch: Batch) -> Text {
   }
 
   if batch.priority > 0 { fields.push(field("priority", "{batch.priority}")) }
+  if batch.due is some(due) { fields.push(time_field("due", due)) }
   object(fields)
 }
 

@@ -70,6 +70,7 @@ pub data Shape {
   commands: Int = 0,
   has_dropouts: Bool = false,
   has_priorities: Bool = false,
+  has_dues: Bool = false,
 }
 
 // A short and crowded mission, with small numbers so that ties are common.
@@ -110,7 +111,9 @@ pub fn random_mission(seed: u64, shape: Shape) -> Mission {
     )
   })
 
+  if shape.has_dues { add_small_lots(edit rng, edit satellites, shape.seconds) }
   if shape.has_priorities { draw_priorities(edit rng, edit satellites) }
+  if shape.has_dues { draw_dues(edit rng, edit satellites) }
   with_own_names(Mission { period, antennas, satellites, passes, commands })
 }
 
@@ -119,6 +122,27 @@ fn draw_priorities(edit rng: random.Rng, edit satellites: List<Satellite>) {
   choices = [0, rng.between(1, 8), rng.between(1, 9)]
   for edit craft in satellites {
     for edit batch in craft.batches[1..] { batch.priority = choices[rng.below(3)] }
+  }
+}
+
+// Each satellite gets two more lots, which are small and early enough to have a chance of being on
+// time.
+fn add_small_lots(edit rng: random.Rng, edit satellites: List<Satellite>, seconds: Int) {
+  for edit craft in satellites {
+    start = rng.below(seconds * 2 / 3)
+    brief = flow(start, start + rng.between(2, 4), rng.between(1, 2))
+    for gathering in [burst(rng.below(seconds * 2 / 3), rng.between(1, 8)), brief] {
+      craft.batches.push(Batch { name: "batch{craft.batches.size}", flow: gathering })
+    }
+  }
+}
+
+// A due time may be past the period's end.
+fn draw_dues(edit rng: random.Rng, edit satellites: List<Satellite>) {
+  for edit craft in satellites {
+    for edit batch in craft.batches[1..] {
+      if rng.chance(0.6) { batch.due = batch.flow.span.end + rng.below(20) }
+    }
   }
 }
 
