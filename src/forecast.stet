@@ -1,6 +1,6 @@
 // A quick estimate of what a draft does to one satellite's data, for the search to compare drafts
 // by. Its counts of bytes are exact, but unlike a ledger it doesn't know which bytes they are.
-import ./mission { Flow, Mission, PassId, SatelliteId }
+import ./mission { Flow, Mission, PassId, Priority, SatelliteId, only_priorities, priority_count }
 import ./recorder { Recorder }
 import ./schedule { Contact }
 import ./span { Span }
@@ -21,7 +21,7 @@ pub fn Cost.plus(self, other: Cost) -> Cost {
   }
 }
 
-fn Cost.minus(self, other: Cost) -> Cost {
+pub fn Cost.minus(self, other: Cost) -> Cost {
   Cost {
     lost: @lost - other.lost,
     undelivered: @undelivered - other.undelivered,
@@ -73,8 +73,15 @@ pub type Forecast {
   stored: List<Int>,  // at the start of each leg, and at the end of the last
 }
 
-pub fn Forecast.new(lab: Mission, draft: Timetable, satellite: SatelliteId) -> Forecast {
-  inflow = tape.stretches_of(satellite.batches, lab.period).map(stretch => stretch.flow)
+// It covers the data of the `lowest` priority and above.
+pub fn Forecast.new(
+  lab: Mission,
+  draft: Timetable,
+  satellite: SatelliteId,
+  lowest: Priority = 0,
+) -> Forecast {
+  batches = only_priorities(satellite.batches, lowest, priority_count - 1)
+  inflow = tape.stretches_of(batches, lab.period).map(stretch => stretch.flow)
   legs = legs_of(lab, satellite, inflow[0].span.start)
   gathered = inflow.sum(flow => flow.bytes())
   var forecast = Forecast {

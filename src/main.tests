@@ -527,3 +527,15 @@ test "a lot may be due at the latest time that can be written" with scenarios {
     expect run_command("", input: mission).stdout.contains("Data on time: 1 of 1\n\nAntenna roof")
   })
 }
+
+test "a few bytes of a higher priority outweigh another satellite's many" with scenarios {
+  health = [lot("health 1", "00:00", 100, priority: 1), lot("health 2", "02:00", 100, priority: 1)]
+  satellites = [
+    craft("aurora", 100, health),
+    craft("borealis", 5000, [lot("survey", "02:00", 5000)], stored: 5000),
+  ]
+  mission = ten_minutes(satellites, [ten_seconds("aurora", 1, 10), ten_seconds("borealis", 1, 500)])
+  with_tool(() => {
+    expect outline(mission) == ["00:01:00 to 00:01:10 100 bytes"]
+  })
+}

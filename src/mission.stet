@@ -69,6 +69,15 @@ pub type Priority = Int where 0 <= it < priority_count, "must be a whole number 
 // What's on the recorder at the start is one too, in the second before the period.
 pub data Batch { name: Text, flow: Flow, priority: Priority = 0, due: Int? = none }
 
+// Returns each priority that has any bytes, from the highest down, or just 0 if none has.
+pub fn priorities_of(batches: [Batch]) -> List<Priority> {
+  var priorities = batches.filter(batch => batch.flow.rate > 0).map(batch => batch.priority)
+  if priorities.is_empty() { return [0] }
+  priorities.sort_by(priority => -priority)
+  priorities.dedup()
+  priorities
+}
+
 // Empties the batches of other priorities, so that the rest keep their positions.
 pub fn only_priorities(batches: [Batch], lowest: Int, highest: Int) -> List<Batch> {
   batches.map(batch => {

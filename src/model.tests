@@ -1,5 +1,5 @@
 // Slow and obvious versions of the rules, which call none of the planner's code.
-import ./mission { CommandId, Mission, Pass, PassId }
+import ./mission { Batch, CommandId, Mission, Pass, PassId }
 import ./schedule { Contact }
 import ./span { Span }
 
@@ -164,6 +164,27 @@ pub fn score(lab: Mission, contacts: [Contact]) -> (Int, Int) {
   histories = List.filled_by(lab.satellites.size, at => history(lab, at, contacts))
   (histories.sum(each => each.count(:lost)), histories.sum(each => each.count(:stored)))
 }
+
+// For each priority from 9 down, the late lots and the lost bytes. Then the bytes that are left on
+// board, again from 9 down. Less is better.
+pub fn aims(lab: Mission, contacts: [Contact]) -> List<Int> {
+  var counts = List.filled(30, 0)
+  for id, satellite in lab.satellites {
+    past = history(lab, id, contacts)
+    for at, batch in satellite.batches {
+      own = past.bytes.filter(byte => byte.batch == at)
+      counts[late_aim(batch)] += Int(batch.due is some(due) and not past.is_on_time(at, due))
+      counts[lost_aim(batch)] += own.count(byte => byte.place == :lost)
+      counts[left_aim(batch)] += own.count(byte => byte.place == :stored)
+    }
+  }
+
+  counts
+}
+
+pub fn late_aim(batch: Batch) -> Int { 2 * (9 - batch.priority) }
+pub fn lost_aim(batch: Batch) -> Int { late_aim(batch) + 1 }
+pub fn left_aim(batch: Batch) -> Int { 29 - batch.priority }
 
 // What's on each recorder, and the antenna's latest second of work if it's still turning from it.
 data State { stored: List<Int>, latest: Contact? }

@@ -1,10 +1,11 @@
 // Chooses the downloads by simulated annealing. It tries one small change after another, and keeps
 // those that help. Early on it also keeps some that hurt a little, to get out of dead ends.
+// Each priority has a turn at that, from the highest down, and may not hurt those before it.
 import random
-import ./forecast { Cost, Forecast }
-import ./mission { CommandId, Mission, PassId, SatelliteId }
+import ./mission { CommandId, Mission, PassId, Priority, SatelliteId, priorities_of }
 import ./moves
 import ./opening { Opening, openings_for }
+import ./outlook { Harm, Outlook, Score, rank_of }
 import ./schedule { Contact }
 import ./span { Span }
 import ./timetable { Timetable }
@@ -28,9 +29,10 @@ data Booking { contact: Contact, openings: List<Opening> }
 
 type Search {
   draft: Timetable,
-  forecasts: SideTable<SatelliteId, Forecast>,
+  outlooks: SideTable<SatelliteId, Outlook>,
   undecided_openings: SideTable<PassId, List<Opening>>,  // the draft has room in none of these
   rng: random.Rng,
+  rank: Int = 0,  // of the priority whose turn it is
 }
 
 // Returns the commands, perhaps at other times, with downloads around them. They come with no room
@@ -38,27 +40,40 @@ type Search {
 pub fn add_downloads(lab: Mission, commands: [Contact], settings: Settings) -> List<Contact> {
   var search = Search(lab, commands, settings.undecided)
   var bookings = commands.map(contact => Booking(lab, contact))
+  for priority in priorities_of(lab.satellites.flat_map(satellite => satellite.batches)) {
+    search.anneal(lab, edit bookings, priority, settings.rounds)
+  }
+
+  search.draft.contacts()
+}
+
+fn Search.anneal(
+  edit self,
+  lab: Mission,
+  edit bookings: List<Booking>,
+  priority: Priority,
+  rounds: Int,
+) {
+  @rank = rank_of(priority)
   stakes = SideTable<PassId, F64>.filled_by(
     lab.passes,
     pass => F64(
-      min(pass.link.sum(flow => flow.bytes()), search.forecasts[pass.satellite].bytes_per_visit)
+      min(pass.link.sum(flow => flow.bytes()), @outlooks[pass.satellite].bytes_per_visit())
     ),
   )
 
-  for round in 0..settings.rounds {
-    heat = heat_at(F64(round) / F64(settings.rounds))
+  for round in 0..rounds {
+    heat = heat_at(F64(round) / F64(rounds))
     for pass: PassId, _ in lab.passes {
-      for _ in 0..tries_per_round { search.try_download(lab, pass, heat * stakes[pass]) }
+      for _ in 0..tries_per_round { @try_download(lab, pass, heat * stakes[pass]) }
     }
 
     for edit booking in bookings {
       for _ in 0..tries_per_round {
-        search.try_command(lab, edit booking, heat * stakes[booking.contact.pass])
+        @try_command(lab, edit booking, heat * stakes[booking.contact.pass])
       }
     }
   }
-
-  search.draft.contacts()
 }
 
 fn heat_at(progress: F64) -> F64 {
@@ -78,17 +93,15 @@ fn Search.new(lab: Mission, commands: [Contact], undecided: [CommandId]) -> Sear
   for pass: PassId, _ in lab.passes { moves.fill(lab, edit draft, pass, may_split: true) }
   draft.commit()
 
-  var forecasts = SideTable<SatelliteId, Forecast>()
-  for satellite: SatelliteId, _ in lab.satellites {
-    forecasts.push(Forecast(lab, draft, satellite))
-  }
+  var outlooks = SideTable<SatelliteId, Outlook>()
+  for satellite: SatelliteId, _ in lab.satellites { outlooks.push(Outlook(lab, draft, satellite)) }
 
   var undecided_openings = SideTable<PassId, List<Opening>>.filled(lab.passes, [])
   for command in undecided {
     for opening in openings_for(lab, command) { undecided_openings[opening.pass].push(opening) }
   }
 
-  Search { draft, forecasts, undecided_openings, rng: random.new(1) }
+  Search { draft, outlooks, undecided_openings, rng: random.new(1) }
 }
 
 fn Search.try_download(edit self, lab: Mission, pass: PassId, temperature: F64) {
@@ -189,13 +202,13 @@ fn Search.conclude(edit self, lab: Mission, yielding: PassId?, temperature: F64)
   for pass in neighbors { moves.fill(lab, edit @draft, pass, may_split) }
 
   changed = @changed_passes()
-  if @accepts(@update_forecasts(lab, changed), temperature) {
+  if @accepts(@update_outlooks(lab, changed), temperature) {
     @draft.commit()
     return true
   }
 
   @draft.undo()
-  _ = @update_forecasts(lab, changed)
+  _ = @update_outlooks(lab, changed)
   false
 }
 
@@ -221,17 +234,19 @@ fn Search.changed_passes(self) -> List<PassId> {
   passes
 }
 
-fn Search.update_forecasts(edit self, lab: Mission, changed: [PassId]) -> Cost {
-  var rise = Cost {}
+fn Search.update_outlooks(edit self, lab: Mission, changed: [PassId]) -> Score {
+  var rise = Score {}
   for pass in changed {
-    rise = rise.plus(@forecasts[pass.satellite].update(lab, @draft, pass))
+    @outlooks[pass.satellite].update(lab, @draft, pass, edit rise)
   }
 
   rise
 }
 
-fn Search.accepts(edit self, rise: Cost, temperature: F64) -> Bool {
-  if rise <= Cost {} { return true }
-  harm = (loss_weight - 1.0) * F64(rise.lost) + F64(rise.undelivered)
+fn Search.accepts(edit self, rise: Score, temperature: F64) -> Bool {
+  if rise <= Score {} { return true }
+  if rise.harms[..@rank].any(harm => harm != Harm {}) { return false }
+  lost = rise.harms.sum(harm => harm.lost)
+  harm = (loss_weight - 1.0) * F64(rise.harms[@rank].lost) + F64(lost + rise.left.sum())
   temperature > 0.0 and @rng.float() < (-harm / temperature).exp()
 }
