@@ -1,6 +1,9 @@
 import random
+import ./leg { leg_at, legs_of }
+import ./mission { SatelliteId }
 import ./model
 import ./samples { Shape, download, random_mission }
+import ./timetable { Timetable }
 
 fn Forecast.total(self) -> Cost {
   var total = Cost {}
@@ -11,7 +14,8 @@ fn Forecast.total(self) -> Cost {
 test "after each change, agrees with a recorder that moves one byte at a time" (seed: u64) {
   lab = random_mission(seed, Shape { satellites: 1 })
   var draft = Timetable(lab), rng = random.new(seed)
-  var forecast = Forecast(lab, draft, SatelliteId(0))
+  var legs = legs_of(lab, draft, SatelliteId(0))
+  var forecast = Forecast(lab.satellites[0], 0, lab.period, legs)
   var cost = forecast.total()
   for _ in 0..12 {
     at = rng.below(lab.passes.size)
@@ -22,14 +26,16 @@ test "after each change, agrees with a recorder that moves one byte at a time" (
     if clashes.is_empty() { draft.add(contact) }
 
     for change in draft.changes {
-      cost = cost.plus(forecast.update(lab, draft, change.contact.pass))
+      changed = leg_at(legs, change.contact.span.start)
+      if legs[changed].update(lab, draft) { cost = cost.plus(forecast.update(legs, changed)) }
     }
 
     draft.commit()
     expected = model.history(lab, 0, draft.contacts())
     expect cost.lost == expected.count(:lost)
     expect cost.undelivered == expected.count(:lost) + expected.count(:stored)
-    expect cost == Forecast(lab, draft, SatelliteId(0)).total()
+    fresh = legs_of(lab, draft, SatelliteId(0))
+    expect cost == Forecast(lab.satellites[0], 0, lab.period, fresh).total()
   }
 }
 

@@ -1,0 +1,70 @@
+// Splits a satellite's period into parts that the search can change one at a time.
+import ./mission { Flow, Mission, PassId, SatelliteId }
+import ./schedule { Contact }
+import ./span { Span }
+import ./timetable { Timetable }
+
+// A visit is a run of a satellite's passes that overlap, as it flies over several antennas. A leg
+// runs from the end of one visit to the end of the next. The last leg has no visit.
+pub type Leg {
+  pub readonly span: Span,
+  passes: List<PassId> = [],
+  pub readonly downloads: List<Contact> = [],
+  pub readonly links: List<Flow> = [],  // the rate at which it can send, all through the span
+}
+
+// The first leg begins in the second before the period, with what's already stored.
+pub fn legs_of(lab: Mission, draft: Timetable, satellite: SatelliteId) -> List<Leg> {
+  var legs = List<Leg>(), reached = lab.period.start - 1
+  for id: PassId, pass in lab.passes {
+    if pass.satellite != satellite { continue }
+    if pass.span.start >= reached {
+      legs.push(Leg { span: Span { start: reached, end: pass.span.end } })
+    }
+
+    edit leg = legs[legs.size - 1]
+    leg.span = leg.span.hull(pass.span)
+    leg.passes.push(id)
+    reached = leg.span.end
+  }
+
+  if Span.between(reached, lab.period.end) is some(span) { legs.push(Leg { span }) }
+  for edit leg in legs { leg.set_downloads(lab, leg.downloads_in(draft)) }
+  legs
+}
+
+pub fn leg_at(legs: [Leg], second: Int) -> Int {
+  legs.partition_point(leg => leg.span.end <= second)
+}
+
+// Takes in the draft's downloads. Returns false if they haven't changed.
+pub fn Leg.update(edit self, lab: Mission, draft: Timetable) -> Bool {
+  downloads = @downloads_in(draft)
+  if downloads == @downloads { return false }
+  @set_downloads(lab, downloads)
+  true
+}
+
+fn Leg.downloads_in(self, draft: Timetable) -> List<Contact> {
+  var downloads = List<Contact>()
+  for pass in @passes { downloads.extend(draft.on_pass[pass]) }
+  downloads.retain(contact => contact.is_download())
+  downloads.sort_by(contact => contact.span.start)
+  downloads
+}
+
+fn Leg.set_downloads(edit self, lab: Mission, take downloads: List<Contact>) {
+  @links.clear()
+  var now = @span.start
+  for contact in downloads {
+    for whole in contact.pass.link {
+      link = whole.during(contact.span) else continue
+      if Span.between(now, link.span.start) is some(span) { @links.push(Flow { span, rate: 0 }) }
+      @links.push(link)
+      now = link.span.end
+    }
+  }
+
+  if Span.between(now, @span.end) is some(span) { @links.push(Flow { span, rate: 0 }) }
+  @downloads = downloads
+}
