@@ -63,8 +63,9 @@ pub type Forecast {
   inflow: List<Flow>,
   pub readonly bytes_per_visit: Int,  // what's gathered in an average leg
   effects: List<Effect> = [],
-  costs: List<Cost>,
-  stored: List<Int>,  // at the start of each leg, and at the end of the last
+  pub readonly costs: List<Cost>,
+  pub readonly stored: List<Int>,  // at the start of each leg, and at the end of the last
+  pub readonly reached: Int = 0,   // the last leg that the latest update had any effect on
 }
 
 // It covers the data of the `lowest` priority and above.
@@ -89,6 +90,17 @@ pub fn Forecast.new(satellite: Satellite, lowest: Int, period: Span, legs: [Leg]
   forecast
 }
 
+pub fn Forecast.inflow_at(self, second: Int) -> Flow {
+  @inflow[@inflow.partition_point(flow => flow.span.end <= second)]
+}
+
+// Returns a recorder that holds what's stored at the start of a leg.
+pub fn Forecast.recorder_before(self, leg: Int) -> Recorder {
+  var recorder = Recorder(@capacity)
+  recorder.run(@stored[leg], 0)
+  recorder
+}
+
 // Takes in a change to one of the legs, and returns the rise in cost.
 pub fn Forecast.update(edit self, legs: [Leg], changed: Int) -> Cost {
   @effects[changed] = @effect_of(legs[changed])
@@ -97,6 +109,7 @@ pub fn Forecast.update(edit self, legs: [Leg], changed: Int) -> Cost {
   for at in changed..legs.size {
     was_stored = @stored[at + 1]
     rise = rise.plus(@settle(legs, at))
+    @reached = at
     if @stored[at + 1] == was_stored { break }
   }
 

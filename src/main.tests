@@ -539,3 +539,43 @@ test "a few bytes of a higher priority outweigh another satellite's many" with s
     expect outline(mission) == ["00:01:00 to 00:01:10 100 bytes"]
   })
 }
+
+// One pass can either bring down a photo on time, or save another satellite's survey.
+fn photo_or_survey(priority: Int?) -> Text {
+  surveys = [lot("survey 1", "00:00", 2000, priority), lot("survey 2", "02:00", 2000, priority)]
+  ten_minutes(
+    [
+      craft("aurora", 5000, [lot("flood photo", "00:10", 1000, due: "01:10")]),
+      craft("borealis", 2000, surveys),
+    ],
+    [ten_seconds("aurora", 1, 100), ten_seconds("borealis", 1, 200), ten_seconds("aurora", 5, 100)],
+  )
+}
+
+test "a lot that's on time outweighs lost bytes of its own priority" with scenarios {
+  with_tool(() => {
+    expect outline(photo_or_survey(none)) == ["00:01:00 to 00:01:10 1000 bytes"]
+    expect run_command("", input: photo_or_survey(none)).stdout
+      .contains("Bytes that will be overwritten: 2,000\nData on time: 1 of 1\n\nAntenna roof\n")
+  })
+}
+
+test "a lot is sent late to save a higher priority, and the exit code is 0" with scenarios {
+  rows = """
+    Bytes that will be overwritten: 0
+    Data on time: 0 of 1
+
+    LATE DATA
+      Data         Satellite  Due                  Why
+      flood photo  aurora     2027-01-08 00:01:10  delivered by 2027-01-08 00:05:10
+
+    Antenna roof
+      Time                             Satellite  Contact               Bytes  Recorder after
+      2027-01-08 00:01:00 to 00:01:10  borealis   download, whole pass  2,000              0%
+      2027-01-08 00:05:00 to 00:05:10  aurora     download, whole pass  1,000              0%
+    """
+  with_tool(() => {
+    outcome = run_command("", input: photo_or_survey(1))
+    expect outcome.exit_code == 0 and outcome.stdout.contains(rows)
+  })
+}

@@ -3,39 +3,51 @@
 // Lower priorities never get in the way of higher ones. So a tier, which is one priority with all
 // those above it, fares as if it had the recorder to itself, and a plain forecast covers it. What
 // happens to one priority is the difference between two tiers.
+import ./deadline { Deadline, Queue, Verdict }
 import ./forecast { Cost, Forecast }
 import ./leg { Leg, leg_at, legs_of }
-import ./mission { Mission, PassId, Priority, SatelliteId, priorities_of, priority_count }
+import ./mission {
+  Mission, PassId, Priority, SatelliteId, only_priorities, priorities_of, priority_count,
+}
+import ./score { Score }
+import ./tape { Index, stretches_of }
 import ./timetable { Timetable }
 
-pub data Harm { late: Int = 0, lost: Int = 0 }
+// The index only has the bytes of the tier's lowest priority.
+data Tier { priority: Priority, forecast: Forecast, index: Index }
 
-// Less is better, and each number outweighs any amount of the later ones. The arrays go by rank.
-pub data Score {
-  harms: [Harm; priority_count] = [Harm {}; priority_count],
-  left: [Int; priority_count] = [0; priority_count],
-  delay: i128 = 0,
+data Watch { tier: Int, deadline: Deadline, verdict: Verdict }
+
+pub type Outlook {
+  legs: List<Leg>,
+  no_data: Forecast,       // what's above the first tier
+  tiers: List<Tier> = [],  // from the highest priority down
+  watches: List<Watch> = [],
 }
 
-pub Harm is Ordered
-pub Score is Ordered
+pub fn Outlook.new(lab: Mission, draft: Timetable, id: SatelliteId) -> Outlook {
+  satellite = lab.satellites[id]
+  legs = legs_of(lab, draft, id)
+  var outlook = Outlook { legs, no_data: Forecast(satellite, priority_count, lab.period, legs) }
+  for tier, priority in priorities_of(satellite.batches) {
+    batches = only_priorities(satellite.batches, priority, priority)
+    outlook.tiers.push(Tier {
+      priority,
+      forecast: Forecast(satellite, priority, lab.period, legs),
+      index: Index(stretches_of(batches, lab.period)),
+    })
 
-// The highest priority has a rank of 0.
-pub fn rank_of(priority: Priority) -> Int { priority_count - 1 - priority }
+    for deadline in outlook.queue(tier).deadlines(batches, lab.period) {
+      outlook.watches.push(Watch { tier, deadline, verdict: outlook.queue(tier).judge(deadline) })
+    }
+  }
 
-data Tier { priority: Priority, forecast: Forecast }
+  outlook
+}
 
-// The tiers go from the highest priority down, so the last has all of the data.
-pub type Outlook { legs: List<Leg>, tiers: List<Tier> }
-
-pub fn Outlook.new(lab: Mission, draft: Timetable, satellite: SatelliteId) -> Outlook {
-  legs = legs_of(lab, draft, satellite)
-  tiers = priorities_of(satellite.batches).map(priority => Tier {
-    priority,
-    forecast: Forecast(lab.satellites[satellite], priority, lab.period, legs),
-  })
-
-  Outlook { legs, tiers }
+fn Outlook.queue(self, at: Int) -> Queue {
+  above = if at == 0 { @no_data } else { @tiers[at - 1].forecast }
+  Queue { legs: @legs, index: @tiers[at].index, tier: @tiers[at].forecast, above }
 }
 
 pub fn Outlook.bytes_per_visit(self) -> Int { @tiers[@tiers.size - 1].forecast.bytes_per_visit }
@@ -45,14 +57,25 @@ pub fn Outlook.update(edit self, lab: Mission, draft: Timetable, pass: PassId, e
   changed = leg_at(@legs, pass.span.start)
   if not @legs[changed].update(lab, draft) { return }
 
-  var above = Cost {}
+  var above = Cost {}, reached = changed
   for edit tier in @tiers {
     cost = tier.forecast.update(@legs, changed)
-    own = cost.minus(above)
-    rank = rank_of(tier.priority)
-    rise.harms[rank].lost += own.lost
-    rise.left[rank] += own.undelivered - own.lost
-    rise.delay += own.delay
+    add_cost(edit rise, tier.priority, cost.minus(above))
     above = cost
+    reached = max(reached, tier.forecast.reached)
   }
+
+  for at in 0..@watches.size {
+    Watch { tier, deadline, verdict } = @watches[at]
+    if verdict.last_leg < changed or deadline.first_leg > reached { continue }
+    latest = @queue(tier).judge(deadline)
+    rise.add(:late, @tiers[tier].priority, Int(latest.is_late()) - Int(verdict.is_late()))
+    @watches[at].verdict = latest
+  }
+}
+
+fn add_cost(edit total: Score, priority: Priority, cost: Cost) {
+  total.add(:lost, priority, cost.lost)
+  total.add(:left, priority, cost.undelivered - cost.lost)
+  total.delay += cost.delay
 }

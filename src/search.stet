@@ -5,8 +5,9 @@ import random
 import ./mission { CommandId, Mission, PassId, Priority, SatelliteId, priorities_of }
 import ./moves
 import ./opening { Opening, openings_for }
-import ./outlook { Harm, Outlook, Score, rank_of }
+import ./outlook { Outlook }
 import ./schedule { Contact }
+import ./score { Aim, Score }
 import ./span { Span }
 import ./timetable { Timetable }
 
@@ -32,7 +33,7 @@ type Search {
   outlooks: SideTable<SatelliteId, Outlook>,
   undecided_openings: SideTable<PassId, List<Opening>>,  // the draft has room in none of these
   rng: random.Rng,
-  rank: Int = 0,  // of the priority whose turn it is
+  priority: Priority = 0,  // whose turn it is
 }
 
 // Returns the commands, perhaps at other times, with downloads around them. They come with no room
@@ -54,7 +55,7 @@ fn Search.anneal(
   priority: Priority,
   rounds: Int,
 ) {
-  @rank = rank_of(priority)
+  @priority = priority
   stakes = SideTable<PassId, F64>.filled_by(
     lab.passes,
     pass => F64(
@@ -245,8 +246,8 @@ fn Search.update_outlooks(edit self, lab: Mission, changed: [PassId]) -> Score {
 
 fn Search.accepts(edit self, rise: Score, temperature: F64) -> Bool {
   if rise <= Score {} { return true }
-  if rise.harms[..@rank].any(harm => harm != Harm {}) { return false }
-  lost = rise.harms.sum(harm => harm.lost)
-  harm = (loss_weight - 1.0) * F64(rise.harms[@rank].lost) + F64(lost + rise.left.sum())
+  aim = Aim { harm: :lost, priority: @priority }
+  if rise.counts[..aim.rank()].any(count => count != 0) { return false }
+  harm = (loss_weight - 1.0) * F64(rise.count(aim)) + F64(rise.undelivered(@priority))
   temperature > 0.0 and @rng.float() < (-harm / temperature).exp()
 }

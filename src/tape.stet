@@ -186,3 +186,53 @@ fn Stretch.share_before(self, offset: Int, source: Source, ahead: Int) -> Int {
 fn Stretch.offset_of(self, share: Int, source: Source, ahead: Int) -> Int {
   share / source.rate * @flow.rate + ahead + share % source.rate
 }
+
+// Finds bytes by their positions, which count from the first byte that's ever recorded.
+pub type Index { stretches: List<Stretch>, starts: List<Int> }
+
+pub fn Index.new(take stretches: List<Stretch>) -> Index {
+  var starts = List<Int>(), position = 0
+  for stretch in stretches {
+    starts.push(position)
+    position += stretch.flow.bytes()
+  }
+
+  Index { stretches, starts }
+}
+
+pub fn Index.gathered_by(self, time: Int) -> Int {
+  at = @stretch_at(time)
+  flow = @stretches[at].flow
+  @starts[at] + flow.rate * (time - flow.span.start)
+}
+
+// Returns the position of the first byte that a batch gathers in one of its seconds.
+pub fn Index.position_of(self, batch: Int, second: Int) -> Int {
+  sources = @stretches[@stretch_at(second)].sources
+  @gathered_by(second) + sources.sum(source => if source.batch < batch { source.rate } else { 0 })
+}
+
+// Tests whether any of the bytes between two positions belong to a batch.
+pub fn Index.has_any(self, batch: Int, from: Int, until: Int) -> Bool {
+  if from == until { return false }
+  for at in @starts.partition_point(start => start <= from) - 1..@starts.size {
+    start = @starts[at]
+    if start >= until { break }
+    stretch = @stretches[at]
+    if stretch.has_any(batch, max(from - start, 0), min(until - start, stretch.flow.bytes())) {
+      return true
+    }
+  }
+
+  false
+}
+
+fn Index.stretch_at(self, time: Int) -> Int {
+  @stretches.partition_point(stretch => stretch.flow.span.start <= time) - 1
+}
+
+fn Stretch.has_any(self, batch: Int, from: Int, until: Int) -> Bool {
+  at = @sources.find_where(source => source.batch == batch) else return false
+  ahead = @sources[..at].sum(source => source.rate)
+  @share_before(from, @sources[at], ahead) < @share_before(until, @sources[at], ahead)
+}
