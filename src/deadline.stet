@@ -4,6 +4,7 @@ import ./forecast { Forecast }
 import ./leg { Leg, leg_at }
 import ./mission { Batch, Flow }
 import ./recorder { Recorder }
+import ./score { distance_per_lot }
 import ./span { Span }
 import ./tape { Index }
 
@@ -21,6 +22,13 @@ pub data Verdict {
 }
 
 pub fn Verdict.is_late(self) -> Bool { @shortfall > 0 }
+
+// This falls fastest as a lot gets close, so that the search finishes some lots rather than helping
+// them all a little.
+pub fn Deadline.distance(self, verdict: Verdict) -> Int {
+  share = F64(verdict.shortfall) / F64(@last_byte + 1 - @first_byte)
+  ((1.0 + share).ln() * distance_per_lot).to_int() else panic("the log of a count is small")
+}
 
 // One priority's bytes, which are those of its tier that aren't in the tier above.
 pub data Queue { legs: [Leg], index: read Index, tier: read Forecast, above: read Forecast }
@@ -84,10 +92,11 @@ fn Queue.replay(self, at: Int, deadline: Deadline) -> Int? {
 
       // While the queue sends and overwrites by turns, only single seconds show which bytes are
       // lost.
-      if next.sent() > state.sent()
+      while next.now > state.now + 1
+          and next.sent() > state.sent()
           and next.lost() > state.lost()
           and @index.has_any(deadline.batch, state.front, next.front) {
-        next = @advanced(state, state.now + 1, link.rate)
+        next = @advanced(state, state.now + (next.now - state.now) / 2, link.rate)
       }
 
       first_lost = next.front - (next.lost() - state.lost())

@@ -90,6 +90,12 @@ pub fn Forecast.new(satellite: Satellite, lowest: Int, period: Span, legs: [Leg]
   forecast
 }
 
+pub fn Forecast.total(self) -> Cost {
+  var total = Cost {}
+  for cost in @costs { total = total.plus(cost) }
+  total
+}
+
 pub fn Forecast.inflow_at(self, second: Int) -> Flow {
   @inflow[@inflow.partition_point(flow => flow.span.end <= second)]
 }

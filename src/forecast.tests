@@ -5,12 +5,6 @@ import ./model
 import ./samples { Shape, download, random_mission }
 import ./timetable { Timetable }
 
-fn Forecast.total(self) -> Cost {
-  var total = Cost {}
-  for cost in @costs { total = total.plus(cost) }
-  total
-}
-
 test "after each change, agrees with a recorder that moves one byte at a time" (seed: u64) {
   lab = random_mission(seed, Shape { satellites: 1 })
   var draft = Timetable(lab), rng = random.new(seed)

@@ -19,17 +19,21 @@ data Tier { priority: Priority, forecast: Forecast, index: Index }
 data Watch { tier: Int, deadline: Deadline, verdict: Verdict }
 
 pub type Outlook {
+  lowest: Priority,
   legs: List<Leg>,
   no_data: Forecast,       // what's above the first tier
   tiers: List<Tier> = [],  // from the highest priority down
   watches: List<Watch> = [],
 }
 
-pub fn Outlook.new(lab: Mission, draft: Timetable, id: SatelliteId) -> Outlook {
+// It covers the data of the `lowest` priority and above, and only that priority's distances.
+pub fn Outlook.new(lab: Mission, draft: Timetable, id: SatelliteId, lowest: Priority) -> Outlook {
   satellite = lab.satellites[id]
   legs = legs_of(lab, draft, id)
-  var outlook = Outlook { legs, no_data: Forecast(satellite, priority_count, lab.period, legs) }
+  no_data = Forecast(satellite, priority_count, lab.period, legs)
+  var outlook = Outlook { lowest, legs, no_data }
   for tier, priority in priorities_of(satellite.batches) {
+    if priority < lowest { break }
     batches = only_priorities(satellite.batches, priority, priority)
     outlook.tiers.push(Tier {
       priority,
@@ -50,7 +54,27 @@ fn Outlook.queue(self, at: Int) -> Queue {
   Queue { legs: @legs, index: @tiers[at].index, tier: @tiers[at].forecast, above }
 }
 
-pub fn Outlook.bytes_per_visit(self) -> Int { @tiers[@tiers.size - 1].forecast.bytes_per_visit }
+pub fn Outlook.bytes_per_visit(self) -> Int { @tiers.last()?.forecast.bytes_per_visit else 0 }
+
+pub fn Outlook.add_to(self, edit total: Score) {
+  var above = Cost {}
+  for tier in @tiers {
+    cost = tier.forecast.total()
+    add_cost(edit total, tier.priority, cost.minus(above))
+    above = cost
+  }
+
+  for watch in @watches { @add_watch(edit total, watch, times: 1) }
+}
+
+fn Outlook.add_watch(self, edit total: Score, watch: Watch, times: Int) {
+  if not watch.verdict.is_late() { return }
+  priority = @tiers[watch.tier].priority
+  total.add(:late, priority, times)
+  if priority == @lowest {
+    total.distance += times * watch.deadline.distance(watch.verdict)
+  }
+}
 
 // Takes in a change to the contacts on one of this satellite's passes, and adds to `rise`.
 pub fn Outlook.update(edit self, lab: Mission, draft: Timetable, pass: PassId, edit rise: Score) {
@@ -66,11 +90,11 @@ pub fn Outlook.update(edit self, lab: Mission, draft: Timetable, pass: PassId, e
   }
 
   for at in 0..@watches.size {
-    Watch { tier, deadline, verdict } = @watches[at]
-    if verdict.last_leg < changed or deadline.first_leg > reached { continue }
-    latest = @queue(tier).judge(deadline)
-    rise.add(:late, @tiers[tier].priority, Int(latest.is_late()) - Int(verdict.is_late()))
-    @watches[at].verdict = latest
+    watch = @watches[at]
+    if watch.verdict.last_leg < changed or watch.deadline.first_leg > reached { continue }
+    @add_watch(edit rise, watch, times: -1)
+    @watches[at].verdict = @queue(watch.tier).judge(watch.deadline)
+    @add_watch(edit rise, @watches[at], times: 1)
   }
 }
 

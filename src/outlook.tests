@@ -10,8 +10,8 @@ test "after each change, agrees with a recorder that moves one byte at a time" (
   })
 
   var draft = Timetable(lab), rng = random.new(seed)
-  var outlook = Outlook(lab, draft, SatelliteId(0)), rise = Score {}
-  at_first = model.aims(lab, [])
+  var outlook = Outlook(lab, draft, SatelliteId(0), lowest: 0), total = Score {}
+  outlook.add_to(edit total)
   for _ in 0..20 {
     at = rng.below(lab.passes.size)
     pass = lab.passes[at].span
@@ -19,9 +19,12 @@ test "after each change, agrees with a recorder that moves one byte at a time" (
     for other in draft.clashes(contact.pass, contact.span) { draft.remove(other) }
     if rng.chance(0.8) { draft.add(contact) }
 
-    for change in draft.changes { outlook.update(lab, draft, change.contact.pass, edit rise) }
+    for change in draft.changes { outlook.update(lab, draft, change.contact.pass, edit total) }
     draft.commit()
-    expected = model.aims(lab, draft.contacts())
-    expect rise.counts[..] == List.filled_by(expected.size, aim => expected[aim] - at_first[aim])
+    expect total.counts[..] == model.aims(lab, draft.contacts())
+
+    var fresh = Score {}
+    Outlook(lab, draft, SatelliteId(0), lowest: 0).add_to(edit fresh)
+    expect total == fresh
   }
 }

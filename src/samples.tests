@@ -21,6 +21,12 @@ pub fn with_priorities(take craft: Satellite, priorities: [Int]) -> Satellite {
   craft
 }
 
+// Every batch from `first` on gets the same due time.
+pub fn with_due(take craft: Satellite, due: Int, first: Int = 0) -> Satellite {
+  for edit batch in craft.batches[first..] { batch.due = due }
+  craft
+}
+
 pub fn pass_of(owner: Int, antenna: Int, link: [Flow]) -> Pass {
   span = Span { start: link[0].span.start, end: link[link.size - 1].span.end }
   Pass { antenna: AntennaId(antenna), satellite: SatelliteId(owner), span, link }

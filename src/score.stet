@@ -18,8 +18,15 @@ pub fn Aim.rank(self) -> Int {
   }
 }
 
-// Less is better. `counts` has the harm for each aim, in order of rank.
-pub data Score { counts: [Int; aim_count] = [0; aim_count], delay: i128 = 0 }
+// Less is better.
+pub data Score {
+  counts: [Int; aim_count] = [0; aim_count],  // the harm for each aim, in order of rank
+  delay: i128 = 0,
+  distance: Int = 0,  // how far the late lots are from being on time, as a hint for the search
+}
+
+// This much distance counts like one more late lot.
+pub const distance_per_lot = 1.0e9
 
 pub Score is Ordered
 

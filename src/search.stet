@@ -1,23 +1,21 @@
 // Chooses the downloads by simulated annealing. It tries one small change after another, and keeps
 // those that help. Early on it also keeps some that hurt a little, to get out of dead ends.
-// Each priority has a turn at that, from the highest down, and may not hurt those before it.
+// It does that once for each stage.
 import random
-import ./mission { CommandId, Mission, PassId, Priority, SatelliteId, priorities_of }
+import ./mission { CommandId, Mission, PassId, SatelliteId }
 import ./moves
 import ./opening { Opening, openings_for }
 import ./outlook { Outlook }
 import ./schedule { Contact }
-import ./score { Aim, Score }
+import ./score { Score }
 import ./span { Span }
+import ./stage { Stage, stages_for }
 import ./timetable { Timetable }
-
-// While it explores, the search counts a lost byte as this many that are only left on board.
-const loss_weight = 16.0
 
 // The share of the rounds that explore. The rest only keep what lowers the cost, or leaves it.
 const exploring_share = 0.7
 
-// The temperature falls between these, as shares of the bytes that are at stake in a pass.
+// The temperature falls between these, as shares of the harm that's at stake in a pass.
 const first_heat = 1.0
 const last_heat = 0.002
 
@@ -30,41 +28,39 @@ data Booking { contact: Contact, openings: List<Opening> }
 
 type Search {
   draft: Timetable,
-  outlooks: SideTable<SatelliteId, Outlook>,
+  stage: Stage,
+  outlooks: SideTable<SatelliteId, Outlook> = SideTable(),
   undecided_openings: SideTable<PassId, List<Opening>>,  // the draft has room in none of these
   rng: random.Rng,
-  priority: Priority = 0,  // whose turn it is
 }
 
 // Returns the commands, perhaps at other times, with downloads around them. They come with no room
 // for an undecided command, and no move opens any, or it would have been given up for downloads.
 pub fn add_downloads(lab: Mission, commands: [Contact], settings: Settings) -> List<Contact> {
-  var search = Search(lab, commands, settings.undecided)
+  stages = stages_for(lab, settings.rounds)
+  var search = Search(lab, commands, settings.undecided, stages[0])
   var bookings = commands.map(contact => Booking(lab, contact))
-  for priority in priorities_of(lab.satellites.flat_map(satellite => satellite.batches)) {
-    search.anneal(lab, edit bookings, priority, settings.rounds)
-  }
-
+  for each in stages { search.anneal(lab, edit bookings, each) }
   search.draft.contacts()
 }
 
-fn Search.anneal(
-  edit self,
-  lab: Mission,
-  edit bookings: List<Booking>,
-  priority: Priority,
-  rounds: Int,
-) {
-  @priority = priority
+fn Search.anneal(edit self, lab: Mission, edit bookings: List<Booking>, stage: Stage) {
+  @stage = stage
+  @outlooks = SideTable()
+  for id: SatelliteId, _ in lab.satellites {
+    @outlooks.push(Outlook(lab, @draft, id, stage.lowest_priority()))
+  }
+
   stakes = SideTable<PassId, F64>.filled_by(
     lab.passes,
-    pass => F64(
+    pass => stage.stake(
       min(pass.link.sum(flow => flow.bytes()), @outlooks[pass.satellite].bytes_per_visit())
     ),
   )
 
-  for round in 0..rounds {
-    heat = heat_at(F64(round) / F64(rounds))
+  for round in 0..stage.rounds {
+    if stage.may_stop(@score()) { return }
+    heat = heat_at(F64(round) / F64(stage.rounds))
     for pass: PassId, _ in lab.passes {
       for _ in 0..tries_per_round { @try_download(lab, pass, heat * stakes[pass]) }
     }
@@ -75,6 +71,12 @@ fn Search.anneal(
       }
     }
   }
+}
+
+fn Search.score(self) -> Score {
+  var total = Score {}
+  for each in @outlooks.items { each.add_to(edit total) }
+  total
 }
 
 fn heat_at(progress: F64) -> F64 {
@@ -88,21 +90,18 @@ fn Booking.new(lab: Mission, contact: Contact) -> Booking {
 }
 
 // Starts from first come, first served. The seed is fixed, so that a mission always gets one plan.
-fn Search.new(lab: Mission, commands: [Contact], undecided: [CommandId]) -> Search {
+fn Search.new(lab: Mission, commands: [Contact], undecided: [CommandId], stage: Stage) -> Search {
   var draft = Timetable(lab)
   for contact in commands { draft.add(contact) }
   for pass: PassId, _ in lab.passes { moves.fill(lab, edit draft, pass, may_split: true) }
   draft.commit()
-
-  var outlooks = SideTable<SatelliteId, Outlook>()
-  for satellite: SatelliteId, _ in lab.satellites { outlooks.push(Outlook(lab, draft, satellite)) }
 
   var undecided_openings = SideTable<PassId, List<Opening>>.filled(lab.passes, [])
   for command in undecided {
     for opening in openings_for(lab, command) { undecided_openings[opening.pass].push(opening) }
   }
 
-  Search { draft, outlooks, undecided_openings, rng: random.new(1) }
+  Search { draft, stage, undecided_openings, rng: random.new(1) }
 }
 
 fn Search.try_download(edit self, lab: Mission, pass: PassId, temperature: F64) {
@@ -245,9 +244,9 @@ fn Search.update_outlooks(edit self, lab: Mission, changed: [PassId]) -> Score {
 }
 
 fn Search.accepts(edit self, rise: Score, temperature: F64) -> Bool {
-  if rise <= Score {} { return true }
-  aim = Aim { harm: :lost, priority: @priority }
-  if rise.counts[..aim.rank()].any(count => count != 0) { return false }
-  harm = (loss_weight - 1.0) * F64(rise.count(aim)) + F64(rise.undelivered(@priority))
-  temperature > 0.0 and @rng.float() < (-harm / temperature).exp()
+  match @stage.ruling(rise) {
+    :keep => true
+    :undo => false
+    :risk(harm) => temperature > 0.0 and @rng.float() < (-harm / temperature).exp()
+  }
 }

@@ -2,6 +2,7 @@ import ./booking
 import ./model
 import ./samples {
   Shape, burst, command_for, download, flow, mission_of, pass_of, random_mission, satellite, uplink,
+  with_due, with_priorities,
 }
 
 fn searched(lab: Mission, commands: [Contact] = []) -> List<Contact> {
@@ -114,6 +115,37 @@ test "a command stays put only if its move would leave room for an undecided one
   expect contacts.filter(contact => not contact.is_download())
     == [uplink(0, 100, 140, 0), uplink(4, 900, 940, 2)]
   expect searched(lab, booked).has(uplink(3, 700, 740, 0))
+}
+
+// The satellites pass over one antenna together, for 100 seconds in every 1,000.
+fn side_by_side(satellites: [mission.Satellite], rates: [Int], visits: Int) -> Mission {
+  passes = List.filled_by(visits * rates.size, at => {
+    (owner, start) = (at % rates.size, at / rates.size * 1000 + 100)
+    pass_of(owner, 0, [flow(start, start + 100, rates[owner])])
+  })
+
+  mission_of([10], satellites, passes)
+}
+
+test "a lot gets the six slow passes that it needs, though each of them costs data" {
+  slow = with_due(satellite(600, [burst(0, 600)]), 9000)
+  lab = side_by_side([satellite(9000, [flow(0, 9000, 90)]), slow], [1000, 1], visits: 6)
+  expect model.history(lab, 1, searched(lab)).is_on_time(0, 9000)
+}
+
+test "a pass is shared to the second if that puts two lots on time" {
+  fast = satellite(90_000, [burst(0, 3700), burst(1, 80_000)])
+  slow = satellite(53, [burst(0, 53)])
+  lab = side_by_side([with_due(fast, 200), with_due(slow, 200)], [100, 1], visits: 1)
+  expect searched(lab).map(contact => (Int(contact.pass), contact.span.seconds())).sorted()
+    == [(0, 37), (1, 53)]
+}
+
+test "what's left on board goes by priority, but only once nothing more can be saved" {
+  urgent = with_priorities(satellite(100, [burst(0, 100)]), [9])
+  (later_bytes, served) = each((0, 0), (5000, 1))
+  bulk = satellite(5000, [burst(0, 5000), burst(900, later_bytes)])
+  expect searched(side_by_side([urgent, bulk], [1, 50], visits: 1)) == [download(served, 100, 200)]
 }
 
 // With so small a budget, booking often gives up on a command that a move or two would let in.
