@@ -196,17 +196,8 @@ pub fn best_score(lab: Mission) -> (Int, Int) {
 
   var least_lost = Map.of_pairs([(State { stored: lab.satellites.map(_ => 0), latest: none }, 0)])
   for second in lab.period.start - 1..lab.period.end {
-    var choices: List<Contact?> = [none], next = Map<State, Int>()
-    for at: PassId, pass in lab.passes {
-      if pass.span.start <= second < pass.span.end {
-        choices.push(Contact {
-          pass: at,
-          span: Span { start: second, end: second + 1 },
-          purpose: :download,
-        })
-      }
-    }
-
+    choices = choices_in(lab, second)
+    var next = Map<State, Int>()
     for state, lost_before in least_lost {
       for choice in choices {
         if choice is some(a) and state.latest is some(b) and clash(lab, a, b) { continue }
@@ -220,6 +211,22 @@ pub fn best_score(lab: Mission) -> (Int, Int) {
   }
 
   least_lost.map((state, lost) => (lost, state.stored.sum())).min() else panic("idling is allowed")
+}
+
+// The antenna may idle, or download from any pass that's under way.
+pub fn choices_in(lab: Mission, second: Int) -> List<Contact?> {
+  var choices: List<Contact?> = [none]
+  for at: PassId, pass in lab.passes {
+    if pass.span.start <= second < pass.span.end {
+      choices.push(Contact {
+        pass: at,
+        span: Span { start: second, end: second + 1 },
+        purpose: :download,
+      })
+    }
+  }
+
+  choices
 }
 
 fn one_second(lab: Mission, take state: State, choice: Contact?, second: Int) -> (State, Int) {

@@ -1,5 +1,6 @@
 import ./booking
 import ./model
+import ./optimum
 import ./samples {
   Shape, burst, command_for, download, flow, mission_of, pass_of, random_mission, satellite, uplink,
   with_due, with_priorities,
@@ -174,4 +175,23 @@ test "nearly always finds the best schedule of a small mission" {
 
   expect best_found >= 90
   expect extra_lost * 200 <= lost
+}
+
+test "nearly always finds the best schedule of a small mission with priorities and due times" {
+  set_time_limit(120s)
+  var best_found = 0
+  for seed in 0..100 {
+    shape = Shape { seconds: 30, antennas: 1, has_priorities: true, has_dues: true }
+    lab = random_mission(u64(seed), shape)
+    best = optimum.best_aims(lab)
+    found = model.aims(lab, searched(lab))
+    expect found >= best
+    best_found += Int(found == best)
+
+    // The first aim that it falls short in is never a count of late lots.
+    aim = List.filled_by(best.size, at => found[at] != best[at]).find(true)
+    expect lab.satellites.all(craft => craft.batches.all(batch => model.late_aim(batch) != aim))
+  }
+
+  expect best_found >= 90
 }
