@@ -68,3 +68,24 @@ fn Leg.set_downloads(edit self, lab: Mission, take downloads: List<Contact>) {
   if Span.between(now, @span.end) is some(span) { @links.push(Flow { span, rate: 0 }) }
   @downloads = downloads
 }
+
+// Returns the leg as it would be if the satellite always had the fastest of its passes.
+pub fn Leg.at_best(self, lab: Mission) -> Leg {
+  flows = @passes.flat_map(pass => pass.link)
+  var edges = flows.flat_map(flow => [flow.span.start, flow.span.end]) + [@span.start, @span.end]
+  edges.sort()
+  edges.dedup()
+
+  var links = List.filled_by(edges.size - 1, at => Flow {
+    span: Span { start: edges[at], end: edges[at + 1] },
+    rate: 0,
+  })
+
+  for flow in flows {
+    first = edges.partition_point(edge => edge < flow.span.start)
+    end = edges.partition_point(edge => edge < flow.span.end)
+    for edit link in links[first..end] { link.rate = max(link.rate, flow.rate) }
+  }
+
+  Leg { span: @span, links }
+}

@@ -7,7 +7,7 @@ import ./deadline { Deadline, Queue, Verdict }
 import ./forecast { Cost, Forecast }
 import ./leg { Leg, leg_at, legs_of }
 import ./mission {
-  Mission, PassId, Priority, SatelliteId, only_priorities, priorities_of, priority_count,
+  Mission, PassId, Priority, Satellite, SatelliteId, only_priorities, priorities_of, priority_count,
 }
 import ./score { Score }
 import ./tape { Index, stretches_of }
@@ -28,8 +28,20 @@ pub type Outlook {
 
 // It covers the data of the `lowest` priority and above, and only that priority's distances.
 pub fn Outlook.new(lab: Mission, draft: Timetable, id: SatelliteId, lowest: Priority) -> Outlook {
-  satellite = lab.satellites[id]
-  legs = legs_of(lab, draft, id)
+  Outlook.over(lab, lab.satellites[id], legs_of(lab, draft, id), lowest)
+}
+
+// Stops counting the lots that no draft could get down on time, so that they don't draw antenna
+// time away from those that have a chance.
+pub fn Outlook.drop_hopeless(edit self, lab: Mission, id: SatelliteId) {
+  if @watches.is_empty() { return }
+  best = Outlook.over(lab, lab.satellites[id], @legs.map(leg => leg.at_best(lab)), @lowest)
+  for at, watch in reverse best.watches {
+    if watch.verdict.is_late() { _ = @watches.swap_remove(at) }
+  }
+}
+
+fn Outlook.over(lab: Mission, satellite: Satellite, legs: [Leg], lowest: Priority) -> Outlook {
   no_data = Forecast(satellite, priority_count, lab.period, legs)
   var outlook = Outlook { lowest, legs, no_data }
   for tier, priority in priorities_of(satellite.batches) {

@@ -1,6 +1,7 @@
 import random
 import ./model
 import ./samples { Shape, download, random_mission }
+import ./schedule
 
 test "after each change, agrees with a recorder that moves one byte at a time" (seed: u64) {
   lab = random_mission(seed, Shape {
@@ -26,5 +27,24 @@ test "after each change, agrees with a recorder that moves one byte at a time" (
     var fresh = Score {}
     Outlook(lab, draft, SatelliteId(0), lowest: 0).add_to(edit fresh)
     expect total == fresh
+  }
+}
+
+test "a lot is hopeless just if it's late with the fastest pass in every second" (seed: u64) {
+  lab = random_mission(seed, Shape { satellites: 1, has_priorities: true, has_dues: true })
+  var fastest = List<schedule.Contact>()
+  for second in lab.period.start..lab.period.end {
+    choices = model.choices_in(lab, second).filter_map(choice => choice)
+    if choices.max_by(each => model.link_rate(lab, 0, [each], second)) is some(contact) {
+      fastest.push(contact)
+    }
+  }
+
+  var outlook = Outlook(lab, Timetable(lab), SatelliteId(0), lowest: 0), total = Score {}
+  outlook.drop_hopeless(lab, SatelliteId(0))
+  outlook.add_to(edit total)
+  (worst, best) = (model.aims(lab, []), model.aims(lab, fastest))
+  for aim in lab.satellites[0].batches.map(model.late_aim) {
+    expect total.counts[aim] == worst[aim] - best[aim]
   }
 }

@@ -49,6 +49,7 @@ fn Search.anneal(edit self, lab: Mission, edit bookings: List<Booking>, stage: S
   @outlooks = SideTable()
   for id: SatelliteId, _ in lab.satellites {
     @outlooks.push(Outlook(lab, @draft, id, stage.lowest_priority()))
+    @outlooks[id].drop_hopeless(lab, id)
   }
 
   stakes = SideTable<PassId, F64>.filled_by(

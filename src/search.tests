@@ -134,6 +134,12 @@ test "a lot gets the six slow passes that it needs, though each of them costs da
   expect model.history(lab, 1, searched(lab)).is_on_time(0, 9000)
 }
 
+test "lots that can't quite be on time don't keep the passes from one that can" {
+  hopeless = with_due(satellite(999, [burst(0, 600)] + List.filled(5, burst(1, 1))), 9000, first: 1)
+  lab = side_by_side([hopeless, with_due(satellite(600, [burst(0, 600)]), 9000)], [1, 1], visits: 6)
+  expect model.history(lab, 1, searched(lab)).is_on_time(0, 9000)
+}
+
 test "a pass is shared to the second if that puts two lots on time" {
   fast = satellite(90_000, [burst(0, 3700), burst(1, 80_000)])
   slow = satellite(53, [burst(0, 53)])
