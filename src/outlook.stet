@@ -24,6 +24,7 @@ pub type Outlook {
   no_data: Forecast,       // what's above the first tier
   tiers: List<Tier> = [],  // from the highest priority down
   watches: List<Watch> = [],
+  pub counts_distance: Bool = true,
 }
 
 // It covers the data of the `lowest` priority and above, and only that priority's distances.
@@ -83,7 +84,7 @@ fn Outlook.add_watch(self, edit total: Score, watch: Watch, times: Int) {
   if not watch.verdict.is_late() { return }
   priority = @tiers[watch.tier].priority
   total.add(:late, priority, times)
-  if priority == @lowest {
+  if priority == @lowest and @counts_distance {
     total.distance += times * watch.deadline.distance(watch.verdict)
   }
 }

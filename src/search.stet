@@ -15,6 +15,9 @@ import ./timetable { Timetable }
 // The share of the rounds that explore. The rest only keep what lowers the cost, or leaves it.
 const exploring_share = 0.7
 
+// The share of the rounds in which late lots yield to one another.
+const yielding_share = 0.2
+
 // The temperature falls between these, as shares of the harm that's at stake in a pass.
 const first_heat = 1.0
 const last_heat = 0.002
@@ -61,7 +64,9 @@ fn Search.anneal(edit self, lab: Mission, edit bookings: List<Booking>, stage: S
 
   for round in 0..stage.rounds {
     if stage.may_stop(@score()) { return }
-    heat = heat_at(F64(round) / F64(stage.rounds))
+    progress = F64(round) / F64(stage.rounds)
+    if stage.aim.harm is :late and round % 2 == 0 { @choose_distances(progress) }
+    heat = heat_at(progress)
     for pass: PassId, _ in lab.passes {
       for _ in 0..tries_per_round { @try_download(lab, pass, heat * stakes[pass]) }
     }
@@ -78,6 +83,13 @@ fn Search.score(self) -> Score {
   var total = Score {}
   for each in @outlooks.items { each.add_to(edit total) }
   total
+}
+
+// A lot that a command or a higher priority keeps late may hold time that would rescue another. So
+// for a while after exploring, half of the satellites at a time get nothing for coming close.
+fn Search.choose_distances(edit self, progress: F64) {
+  is_yielding = exploring_share <= progress < exploring_share + yielding_share
+  for edit each in @outlooks.items { each.counts_distance = not is_yielding or @rng.chance(0.5) }
 }
 
 fn heat_at(progress: F64) -> F64 {

@@ -140,6 +140,15 @@ test "lots that can't quite be on time don't keep the passes from one that can" 
   expect model.history(lab, 1, searched(lab)).is_on_time(0, 9000)
 }
 
+test "nor do lots that a command keeps from being on time" {
+  blocked = with_due(satellite(999, [burst(0, 400)] + List.filled(5, burst(1, 1))), 9000, first: 1)
+  var lab =
+    side_by_side([blocked, with_due(satellite(400, [burst(0, 380)]), 9000)], [1, 1], visits: 4)
+  lab.passes.push(pass_of(0, 0, [flow(8000, 8010, 1)]))
+  lab.commands.push(command_for(0, 10, start: 8000))
+  expect model.history(lab, 1, searched(lab, [uplink(8, 8000, 8010, 0)])).is_on_time(0, 9000)
+}
+
 test "a pass is shared to the second if that puts two lots on time" {
   fast = satellite(90_000, [burst(0, 3700), burst(1, 80_000)])
   slow = satellite(53, [burst(0, 53)])
