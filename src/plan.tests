@@ -107,8 +107,14 @@ test "the checks refuse a command that's dropped, repeated, or both sent and mis
   expect not accounts_for_commands(lab, [sent], [miss])
 }
 
-test "the same commands are sent when there's no data to download" (seed: u64, has_dropouts: Bool) {
-  lab = random_mission(seed, Shape { seconds: 25, commands: 8, has_dropouts })
+test "the same commands are sent when there's no data to download" (
+  seed: u64,
+  has_dropouts: Bool,
+  has_priorities: Bool,
+  has_dues: Bool,
+) {
+  shape = Shape { seconds: 25, commands: 8, has_dropouts, has_priorities, has_dues }
+  lab = random_mission(seed, shape)
   idle = Mission { ..lab, satellites: lab.satellites.map(_ => satellite(0, [])) }
   expect Plan.of(lab, 2).missed == Plan.of(idle, 2).missed
 }

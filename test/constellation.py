@@ -57,3 +57,17 @@ def mission(satellites, antennas, days, seed=1):
                              "seconds": rng.randint(30, 120), "start": stamp(day * DAY),
                              "end": stamp((day + 1) * DAY)} for day in range(days)]
     return lab
+
+
+def with_deadlines(lab, count, seed=1):
+    """Puts health first, spreads the photos over three priorities, and gives some 12 hours."""
+    rng, photos = random.Random(seed), []
+    for satellite in lab["satellites"]:
+        satellite["data"][0]["priority"] = 9
+        photos += satellite["data"][1:]
+    for photo in photos:
+        photo["priority"] = rng.choice([0, 5, 9])
+    for photo in rng.sample(photos, count):
+        taken = datetime.strptime(photo["at"], "%Y-%m-%dT%H:%M:%S%z").timestamp()
+        photo["due"] = stamp(taken - START + DAY // 2)
+    return lab

@@ -1,9 +1,11 @@
 #!/usr/bin/env python3
 """Plans whole weeks with the built program, and audits what it prints against the input alone."""
+import hashlib
 import json
 import os
 import subprocess
 import sys
+from collections import Counter, deque
 from datetime import datetime
 
 sys.dont_write_bytecode = True
@@ -16,7 +18,7 @@ def seconds(text):
 
 def with_times(record):
     """Turns the times in a JSON object into numbers."""
-    return {key: seconds(value) if key in ("start", "end", "at") else value
+    return {key: seconds(value) if key in ("start", "end", "at", "due") else value
             for key, value in record.items()}
 
 
@@ -77,11 +79,50 @@ def audit_satellite(lab, satellite, contacts, printed):
     assert sum(contact.get("bytes", 0) for contact in contacts) == received
     assert sum(entry["bytes"] for entry in printed["deliveries"]) == received
     assert sum(entry["bytes"] for entry in printed["overwritten"]) == lost
+    audit_lots(lab, satellite, link, printed)
 
 
-def audited_plan(mission):
+def audit_lots(lab, satellite, link, printed):
+    """Follows each lot through its priority's queue, and only stops where more than health moves."""
+    lots = [{"at": lab["start"] - 1, "bytes": satellite["stored_bytes"]}] + satellite["data"]
+    queues, gone, finished, bursts = [deque() for _ in range(10)], Counter(), {}, {}
+    for index, lot in enumerate(lots):
+        if "at" in lot:
+            bursts.setdefault(lot["at"], []).append([index, lot["bytes"]])
+
+    def remove(count, order, place):
+        for queue in order:
+            while queue and count > 0:
+                index, taken = queue[0][0], min(count, queue[0][1])
+                gone[index, place] += taken
+                count, queue[0][1], finished[index] = count - taken, queue[0][1] - taken, now
+                if queue[0][1] == 0:
+                    queue.popleft()
+
+    now, stored = lab["start"], 0
+    stops = {*link, *bursts, lab["end"] - 1} | {second - 1 for second in link}
+    for second in sorted(stops):
+        health = [1, lots[1]["bytes_per_second"] * (second + 1 - now)]
+        for run in [health] + bursts.get(second, []):
+            queues[lots[run[0]].get("priority", 0)].append(run)
+            stored += run[1]
+        now, sent = second + 1, min(stored, link.get(second, 0))
+        lost = max(stored - sent - satellite["recorder_bytes"], 0)
+        remove(sent, reversed(queues), "received")
+        remove(lost, queues, "lost")
+        stored -= sent + lost
+
+    for index, (lot, row) in enumerate(zip(lots, printed["data"], strict=True)):
+        assert (row["received"], row["lost"]) == (gone[index, "received"], gone[index, "lost"]), row
+        if "due" in lot:
+            is_whole = gone[index, "received"] == lot["bytes"]
+            assert row["on_time"] == (is_whole and finished[index] <= lot["due"]), row
+
+
+def audited_plan(mission, digest=None):
     source = json.dumps(mission)
     output = subprocess.check_output([os.environ["PROGRAM"], "--json"], input=source.encode())
+    assert digest in (None, hashlib.sha256(output).hexdigest()[:16])
     lab, plan = (json.loads(text, object_hook=with_times) for text in (source, output))
     contacts = plan["contacts"]
     find_passes(lab, contacts)
@@ -96,10 +137,18 @@ def audited_plan(mission):
 
 def main():
     audited_plan(constellation.obstructed(constellation.mission(satellites=6, antennas=2, days=7)))
-    plan = audited_plan(constellation.mission(satellites=30, antennas=2, days=7))
+
+    # The digest is of the plan that this week got before there were priorities or due times.
+    week = constellation.mission(satellites=30, antennas=2, days=7)
+    plan = audited_plan(week, digest="1295418915d92c71")
 
     # With almost no search, this week loses 14 MB of its 1,390.
     assert sum(printed["lost"] for printed in plan["satellites"]) < 9_000_000
+
+    # Ten times the effort gets 175 down on time.
+    plan = audited_plan(constellation.with_deadlines(week, 200))
+    rows = [row for printed in plan["satellites"] for row in printed["data"]]
+    assert len(matching(rows, on_time=True)) >= 173
 
 
 main()
