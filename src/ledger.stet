@@ -64,6 +64,7 @@ pub fn Ledger.of(lab: Mission, id: SatelliteId, contacts: [Contact]) -> Ledger {
 
   // The three lists add up to the data that the lab said would be gathered.
   claim result.totals.gathered == total_gathered(lab.satellites[id])
+  claim result.lists_each_of(lab.satellites[id].batches)
 
   satellite = lab.satellites[id]
   spec course = Course { lab, id: Int(id), satellite, contacts }
@@ -91,7 +92,9 @@ pub fn Ledger.of(lab: Mission, id: SatelliteId, contacts: [Contact]) -> Ledger {
 
   replay.wait_until(lab.period.end)
   proof gathers_everything(course)
-  replay.finish(receipts)
+  ledger = replay.finish(receipts)
+  if not ledger.accounts_for(satellite.batches) { panic("each batch's bytes have to add up") }
+  ledger
 }
 
 fn downloads_from(lab: Mission, id: SatelliteId, contacts: [Contact]) -> List<Contact> {
@@ -270,14 +273,64 @@ pub fn Fate.is_on_time(self, due: Int) -> Bool {
   if @delivered_at is some(time) { time <= due } else { @stored == 0 and @lost == 0 }
 }
 
+spec fn share_of(parcel: Parcel, batch: Int) -> Int {
+  if parcel.batch == batch { parcel.bytes } else { 0 }
+}
+
+spec fn bytes_of(entries: [Entry], batch: Int) -> Int {
+  entries.sum(entry => share_of(entry.parcel, batch))
+}
+
+// The bytes of one batch that the plan lists as delivered, still stored or overwritten.
+spec fn Ledger.listed_bytes(self, batch: Int) -> Int {
+  bytes_of(@deliveries, batch)
+    + @kept.sum(parcel => share_of(parcel, batch))
+    + bytes_of(@losses, batch)
+}
+
+pub spec fn Ledger.lists_each_of(self, batches: [Batch]) -> Bool {
+  every at, batch in batches {
+    @listed_bytes(at) == batch.flow.rate * (batch.flow.span.end - batch.flow.span.start)
+  }
+}
+
+fn Ledger.accounts_for(self, batches: [Batch]) -> Bool {
+  claim result == @lists_each_of(batches)
+
+  for at, fate in @fates(batches.size) {
+    if fate.received + fate.stored + fate.lost != batches[at].flow.bytes() { return false }
+  }
+
+  true
+}
+
 pub fn Ledger.fates(self, batch_count: Size) -> List<Fate> {
+  claim result.size == batch_count
+  claim every batch, fate in result {
+    fate.received == bytes_of(@deliveries, batch)
+      and fate.lost == bytes_of(@losses, batch)
+      and fate.stored == @kept.sum(parcel => share_of(parcel, batch))
+  }
+
+  // A batch is on time just if none of it is left or lost, and none of its deliveries ends late.
+  claim every batch, fate in result {
+    every due: Int {
+      fate.is_on_time(due)
+        == (fate.stored == 0
+          and fate.lost == 0
+          and every entry in @deliveries { entry.parcel.batch != batch or entry.during.end <= due })
+    }
+  }
+
   var fates = List.filled(batch_count, Fate {})
   for parcel in @kept { fates[parcel.batch].stored += parcel.bytes }
   for entry in @losses { fates[entry.parcel.batch].lost += entry.parcel.bytes }
   for entry in @deliveries {
     edit fate = fates[entry.parcel.batch]
     fate.received += entry.parcel.bytes
-    if fate.stored == 0 and fate.lost == 0 { fate.delivered_at = entry.during.end }
+    if fate.stored == 0 and fate.lost == 0 {
+      fate.delivered_at = max(entry.during.end, fate.delivered_at else entry.during.end)
+    }
   }
 
   fates
