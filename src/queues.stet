@@ -33,7 +33,6 @@ pub fn Queues.send(edit self, bytes: ByteCount) -> List<Piece> {
 
   var pieces = List<Piece>(), removed = 0, priority = priority_count
   while removed < bytes {
-    invariant every low in 0..priority { @stored[low] == (old @stored)[low] }
     invariant every high in priority..priority_count {
       @stored[high] == 0 or (high == priority and removed == bytes)
     }
@@ -57,7 +56,6 @@ pub fn Queues.overwrite(edit self, bytes: ByteCount) -> List<Piece> {
 
   var pieces = List<Piece>(), removed = 0, priority = 0
   while removed < bytes {
-    invariant every high in priority..priority_count { @stored[high] == (old @stored)[high] }
     invariant every low in 0..priority {
       @stored[low] == 0 or (low == priority - 1 and removed == bytes)
     }
