@@ -10,8 +10,9 @@ the recorders get, when data will arrive, and what will be overwritten.
     tmp/main --json < examples/morning.json       # the same plan, for other programs
     tmp/main --effort 500 examples/morning.json   # searches five times as long
 
-It exits with 0 if every command is booked, even if data will be lost, and with 1 if it printed a
-plan that misses a command. Bad input or options give 2, and output that can't be written gives 3.
+It exits with 0 if every command is booked, even if data will be lost or late, and with 1 if it
+printed a plan that misses a command. Bad input or options give 2, and output that can't be written
+gives 3.
 
 ## The mission file
 
@@ -23,7 +24,8 @@ plan that misses a command. Bad input or options give 2, and output that can't b
   "satellites": [
     {"name": "aurora", "recorder_bytes": 4000000, "stored_bytes": 500000, "data": [
       {"name": "magnetometer", "bytes_per_second": 140},
-      {"name": "photo", "at": "2027-01-08T01:15:00Z", "bytes": 1500000}
+      {"name": "photo", "at": "2027-01-08T01:15:00Z", "bytes": 1500000,
+       "priority": 5, "due": "2027-01-08T03:00:00Z"}
     ]}
   ],
   "passes": [
@@ -38,6 +40,8 @@ plan that misses a command. Bad input or options give 2, and output that can't b
 - **Times** are in RFC 3339, in whole seconds, with any offset. The plan is in UTC.
 - **An antenna** needs `turn_seconds` between different passes. Add `"can_command": false` if it can only receive.
 - **A satellite** begins with `stored_bytes` on its recorder, or none. Its `data` is gathered either at once, or at a steady rate between an optional `start` and `end`.
+- **A `priority`** on a lot of data is a whole number from 0 to 9, and 9 matters most. It's 0 if left out, and for `stored_bytes`. A recorder sends its highest priority first, even if that interrupts another lot, and overwrites its lowest first, even bytes that it has just gathered. Within one priority, the oldest go first. **Only give priorities to a satellite whose recorder really works this way,** or the plan will be wrong about which data comes down.
+- **A `due`** time asks for all of a lot's bytes to be received by then. It can't be before the end of the lot's last second of gathering. It affects which downloads are chosen, and not a recorder's order.
 - **A pass** has one or more link `rates`. Each holds from `after_seconds` into the pass until the next.
 - **A rate of 0** means no link in either direction, as when the satellite is too low or behind a building. So it can't stand for a link that only sends commands. A download may run across a stretch at 0, and an antenna needs no turn within one pass, even across such a stretch.
 - **A command** needs `seconds` of unbroken contact, between an optional `start` and `end`. Each of those seconds needs a rate above 0. Any such rate will do, and it may change during the command. One whose window is wholly outside the period is missed as `no_pass`, even if it gives only a `start` or only an `end`. List the most important first.
@@ -51,6 +55,11 @@ An overflow lasts until the recorder has room again, so a download that leaves i
 one. An overwritten row's gathering times run from its first lost byte to its last, so they can take
 in bytes that such a download delivered.
 
+A lot with a `due` is on time if it's all delivered by then, or has no bytes. Only this period
+counts, so one that's due after the end is still late if any of it is left on board. The text plan
+counts the lots that are on time, and says why each of the others isn't under `LATE DATA`. In
+`--json`, the lot's `data` row ends with `due` and `on_time`. Late data is still sent.
+
 ## How it chooses
 
 Commands are booked first, without a look at the data. One is missed only if no pass in its window
@@ -61,14 +70,28 @@ passes, even as few as twenty, the search may stop before it knows, and the plan
 stand. A higher `--effort` may settle it, and then takes more memory too: about 1.3 GB at 10,000.
 
 Downloads go around the commands, which may move but are never dropped. They move beside an
-undecided command too, apart from any move that would leave room for it. The planner tries to lose
-the fewest bytes, then to leave the fewest on board at the end, and then to deliver early. That
-search isn't exact, so a better plan may exist. On 100 small one-antenna missions, the tests hold it
-to the best possible in at least 90, and to within 0.5% of the least possible loss overall.
+undecided command too, apart from any move that would leave room for it. The planner aims for these,
+and each outweighs any amount of the later ones:
+
+1. For each priority from 9 down, across all satellites: the fewest late lots, and then the fewest bytes lost.
+2. The fewest bytes left on board at the end, again from 9 down.
+3. Early delivery.
+
+That search isn't exact, so a better plan may exist. On 100 small one-antenna missions with no
+priorities or due times, the tests hold it to the best possible in at least 90, and to within 0.5%
+of the least possible loss overall.
+
+On 100 that use both fields, it finds the best possible for the first two aims in 95. In four of the
+others it first falls short by losing 1 to 6 bytes too many of one priority, and in one by leaving 2
+more on board. The tests hold it to at least 90, and to never falling short first in late lots.
+Those missions last 30 seconds. In longer ones it can miss a lot that only just fits, above all when
+its rival for the antenna is a lot that a command keeps late.
 
 A week of 30 satellites and 2 antennas (2,200 passes) takes under 2 seconds. Two weeks of 100
 satellites and 5 antennas (36,000 passes) take about 80 seconds and 50 MB. Each undecided command
-adds about a fifth of a second.
+adds about a fifth of a second. With three priorities and 200 due times the week takes about 8
+seconds, and with ten priorities about 28. The two weeks, with three priorities and 1,300 due times,
+take 135 seconds at `--effort 20`.
 
 ## What's proved, checked and tested
 
@@ -76,16 +99,19 @@ The proofs run from the mission, once it has been read, to the plan, before it's
 cover every plan that's made, and don't show that the planner always finishes without a panic.
 
 Proved:
-- No command is given up for download time. At a given effort, the same commands are sent and missed whatever the recorders, the data and the rates above 0 are.
+- No command is given up for download time. At a given effort, the same commands are sent and missed whatever the recorders, the data, its priorities and due times, and the rates above 0 are.
 - A command is missed as `no_pass` only if no schedule at all could send it, and as `crowded_out` only if none could send it together with the commands that it names. One that's `undecided` isn't proved to be impossible.
 - Each satellite's totals and peak, and each download's bytes and what it leaves stored, are those of a recorder of that satellite's size which gathers, sends and overwrites a second at a time. It sends only in the plan's own downloads, at their passes' rates.
 - So no more is received than those downloads can carry, and a recorder never holds more than its size, and loses nothing unless it's full.
 - The bytes that the mission gives a satellite equal the bytes that the plan lists as delivered, still stored or overwritten.
+- Of the bytes that a recorder counts for each priority, it sends none while it holds a higher one, and overwrites none while it keeps a lower one. That each lot is counted under its own priority, at the right time, is only tested.
+- A lot counts as on time exactly when the plan lists none of it as overwritten or still stored, and none of its deliveries ends after its due time. The times of those deliveries are only tested.
 
 Checked on every run, before anything is printed. The checks are proved to let no breach through, and
 a plan that failed one would stop the program:
 - An antenna serves one satellite at a time and always has time to turn, and a satellite talks to one antenna at a time.
 - Each contact is inside its pass. A command contact has its full length, inside its window, on an antenna that can send, with a link in every one of its seconds.
+- Each lot's bytes gathered equal its bytes that the plan lists as delivered, still stored or overwritten.
 - Each command that was booked before downloads were considered is still in the plan, and each command is either in the plan or reported as missed, just once.
 - A command is only crowded out by commands that are listed before it, and that are sent.
 - No missed command, even an undecided one, would fit if it were given all the time of the plan's downloads and of the commands listed after it, with the earlier ones left where they are.
@@ -93,15 +119,17 @@ a plan that failed one would stop the program:
 Only tested:
 - That the search decides each command of a small mission, and gives `no_pass` for one that can't fit even alone, against a search of every second.
 - That commands which only just fit are all sent: in at least 95 of 100 drawn missions of about 24 commands, at a tenth of the default effort.
-- Which data the bytes belong to, when they arrive or are overwritten, and how they're split into rows, against a recorder that moves one byte at a time. So is that a download runs from its first byte to its last.
+- Which data the bytes belong to, when they arrive or are overwritten, how they're split into rows, and whether that makes each lot on time, against a recorder that moves one byte at a time. So is that a download runs from its first byte to its last.
 - How good the downloads are, and that a command which can't fit costs no data, against the plan of the same drawn mission without it.
+- That a file with no `priority` or `due` gets the plan that it always did, for the example and for one week of 30 satellites.
 - Reading the file: drawn missions read back from their files, and examples cover what's refused.
-- Printing the plan, and the exit code. On drawn missions, each field of the JSON plan is compared with that search or that recorder, and each cell of the text plan with the JSON plan. Each `command_index` has to appear just once, even if all the names are the same. test/week.py audits two printed weeks against their input, one with rates of 0.
+- Printing the plan, and the exit code. On drawn missions, each field of the JSON plan is compared with that search or that recorder, and each cell of the text plan with the JSON plan. Each `command_index` has to appear just once, even if all the names are the same. test/week.py audits three printed weeks against their input, one with rates of 0 and one with priorities and due times.
 
 ## The code
 
 src/plan.stet is the place to start, and the claims on `Plan.of` are the ones above. It calls
 `booking` with `opening`, `packing`, `coverage`, `refill` and `room` for commands, `search` with
-`moves` and `forecast` for downloads, `schedule` for the rules, and `ledger` with `recorder` and
-`tape` for the bytes.
+`stage` and `moves` for downloads, `schedule` for the rules, and `ledger` with `recorder`, `queues`
+and `tape` for the bytes. The search compares drafts by their `score`, which `outlook` keeps up to
+date with `leg`, `forecast` and `deadline`.
 `recording` is the recorder that the claims compare with, and src/proofs/ has the longer proofs.
