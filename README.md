@@ -81,9 +81,9 @@ That search isn't exact, so a better plan may exist. On 100 small one-antenna mi
 priorities or due times, the tests hold it to the best possible in at least 90, and to within 0.5%
 of the least possible loss overall.
 
-On 100 that use both fields, it finds the best possible for the first two aims in 95. In four of the
-others it first falls short by losing 1 to 6 bytes too many of one priority, and in one by leaving 2
-more on board. The tests hold it to at least 90, and to never falling short first in late lots.
+On 100 that use both fields, it finds the best possible for the first two aims in 95. In three of
+the others it first falls short by losing 1 or 2 bytes too many, and in two by leaving 2 or 3 more
+on board. The tests hold it to at least 90, and to never falling short first in late lots.
 Those missions last 30 seconds. In longer ones it can miss a lot that only just fits, above all when
 its rival for the antenna is a lot that a command keeps late.
 
