@@ -1,11 +1,12 @@
 # Notes
 
 ## Open questions
-1. Should early delivery favor a higher priority? The ticket ranks late lots, lost bytes and bytes left on board by priority, but not early delivery, so there every byte counts the same. Between two satellites that will both get everything down, a large lot of priority 0 may go before a small one of priority 9, unless that has a `due`.
+1. Is it right that an antenna can't turn during an outage? The ticket says that it's locked in place, and the spec that it always has time to turn. So an outage's seconds don't count toward a turn. This can cost up to `turn_seconds` of contact beside an outage, and so can crowd out a command.
+2. Does an antenna need a turn to pick up the same pass after an outage? The satellite has moved on while it was locked, so it gets its whole `turn_seconds`, at the same cost. Across a rate of 0 it keeps tracking, and needs none.
 
 ## Rules that must always hold
 1. An antenna serves one satellite at a time, and a satellite has one contact at a time. It can't download while it takes commands, or talk to two antennas at once.
-2. An antenna always has time to turn.
+2. An antenna always has time to turn, outside its outages.
 3. A contact is only planned while its satellite is passing over its antenna.
 4. Bytes gathered equal bytes received, still stored or reported lost, for each satellite and for each lot.
 5. A recorder never holds more than its size, and loses nothing unless it's full.
@@ -16,10 +17,13 @@
 10. A lot is called on time exactly when the plan's own downloads deliver all of it by its due time.
 11. No priority or due time changes which commands are sent.
 12. A file with no `priority` or `due` gets exactly the plan that it got before there were such fields, about as fast.
+13. No contact uses an antenna in any second of its outages.
+14. A file with no outages gets exactly the plan that it got before there were outages, about as fast.
 
 ## Other rules
 - If the required commands can't all fit, those listed first win. The plan is still printed, names each command that's left out and why, and the exit code is 1.
 - Each antenna has one turning time, wherever it points. It needs that between any two different passes, so give the worst case, with the time to lock on.
+- Early delivery counts every byte the same, whatever its priority. A lot that's wanted soon gets a `due`.
 - A lot that's late counts as one late lot however late it is, and its bytes then count like any others of their priority.
 - A lot that's gathered `at` a time takes that whole second, so its earliest `due` is a second later, even if it has no bytes.
 - A download has one delivery row for each lot, even if a higher priority interrupts it, so rows may overlap in time.
@@ -28,9 +32,9 @@
 - In each second, a satellite gathers, then sends, and then overwrites what doesn't fit. So a picture that's larger than the recorder loses its first bytes.
 - Data that's gathered in the same second is recorded in the order that it's listed.
 - What's stored at the start counts as gathered, under the name "(already stored)".
-- An antenna is ready for its first contact, and turns while it isn't in one, even before the pass begins.
+- An antenna is ready for its first contact, even straight after an outage. It turns while it isn't in a contact or an outage, even before the pass begins. So a turn may come before an outage, after it, or partly on each side.
 - A satellite can switch from one antenna to another with no pause.
-- A pass is cut to the plan's period, and is "whole" if all that's left of it is used. Data that's gathered outside the period is refused.
+- A pass is cut to the plan's period, and is "whole" if all that's left of it is used. An outage doesn't shorten it, or make two flyovers of it. Data that's gathered outside the period is refused.
 - Every listed command is required within the period, even if its window runs past it.
 - The text plan shows a missed command's window with the period's start or end for a time that's left out. But one with only a `start`, at or after the period's end, reads `from` that time, and one with only an `end`, at or before the period's start, reads `until` it.
 - Steady data with only such a `start` or `end` is refused as outside the period. Anything that gives both times is refused unless it ends after it starts.
