@@ -5,6 +5,7 @@ import ./mission {
   Antenna, AntennaId, Batch, Command, CommandSeconds, Flow, Mission, Pass, Priority, Satellite,
   SatelliteId, TurnSeconds, Window,
 }
+import ./outages { Outages }
 import ./recorder { ByteCount }
 import ./span { Span }
 
@@ -28,7 +29,14 @@ data MissionFile is Json {
   commands: List<CommandEntry> = [],
 }
 
-data AntennaEntry { name: Name, turn_seconds: TurnSeconds, can_command: Bool = true }
+data AntennaEntry {
+  name: Name,
+  turn_seconds: TurnSeconds,
+  can_command: Bool = true,
+  outages: List<OutageEntry> = [],
+}
+
+data OutageEntry { start: Text, end: Text }
 
 data SatelliteEntry {
   name: Name,
@@ -58,11 +66,9 @@ pub fn read_mission(source: [u8]) -> Mission {
     else fail invalid("end", "must be after the start")
   antenna_names = Names("antennas", file.antennas.map(entry => entry.name))
   satellite_names = Names("satellites", file.satellites.map(entry => entry.name))
-  antennas = file.antennas.map(entry => Antenna {
-    name: entry.name,
-    turn_seconds: entry.turn_seconds,
-    can_command: entry.can_command,
-  })
+
+  var antennas = List<Antenna>()
+  for at, entry in file.antennas { antennas.push(read_antenna(entry, "antennas[{at}]")) }
 
   var satellites = List<Satellite>()
   for at, entry in file.satellites {
@@ -79,6 +85,7 @@ pub fn read_mission(source: [u8]) -> Mission {
       antenna: AntennaId(antenna_names.find(entry.antenna, "{path}.antenna")),
       satellite: SatelliteId(satellite_names.find(entry.satellite, "{path}.satellite")),
       span,
+      whole: span,
       link: read_link(entry.rates, span, "{path}.rates"),
     })
   }
@@ -97,7 +104,10 @@ pub fn read_mission(source: [u8]) -> Mission {
     })
   }
 
-  usable = passes.filter_map(pass => cut_to(period, pass)).sorted_by(pass => pass.span.start)
+  usable = passes
+    .filter_map(pass => cut_to(period, pass))
+    .flat_map(pass => pass.between_outages(antennas[Int(pass.antenna)].outages))
+    .sorted_by(pass => pass.span.start)
   Mission { period, antennas, satellites, passes: usable, commands }
 }
 
@@ -143,6 +153,20 @@ fn read_window(start: Str?, end: Str?, period: Span, path: Str) -> Window {
   to = if end is some(text) { read_time(text, "{path}.end") } else { period.end }
   if start is not none and end is not none and to <= from { fail out_of_order(path) }
   Window { start: from, end: to }
+}
+
+fn read_antenna(entry: AntennaEntry, path: Str) -> Antenna {
+  var spans = List<Span>()
+  for at, outage in entry.outages {
+    spans.push(read_span(outage.start, outage.end, "{path}.outages[{at}]"))
+  }
+
+  Antenna {
+    name: entry.name,
+    turn_seconds: entry.turn_seconds,
+    can_command: entry.can_command,
+    outages: Outages.of(spans),
+  }
 }
 
 fn read_satellite(entry: SatelliteEntry, period: Span, path: Str) -> Satellite {
@@ -232,6 +256,5 @@ fn check_total(flows: [Flow], path: Str) {
 
 fn cut_to(period: Span, pass: Pass) -> Pass? {
   span = try pass.span.intersection(period)
-  link = pass.link.filter_map(flow => flow.during(span))
-  Pass { ..pass, span, link }
+  Pass { ..pass.narrowed_to(span), whole: span }
 }

@@ -31,6 +31,7 @@ test "reads every part of the format" {
     antenna: AntennaId(0),
     satellite: SatelliteId(0),
     span: Span { start: 600, end: 720 },
+    whole: Span { start: 600, end: 720 },
     link: [flow(600, 660, 10), flow(660, 720, 20)],
   }
 
@@ -79,6 +80,36 @@ test "a pass keeps its rates in each second of the period, and has no others" (
   expect cut.passes.map(pass => pass.span.start).is_sorted()
   expect cut.passes.all(pass => period.start <= pass.span.start and pass.span.end <= period.end)
   for second in period.start..period.end { expect links_at(cut, second) == links_at(whole, second) }
+}
+
+test "outages take just their own seconds from a pass, and don't change what's whole" (seed: u64) {
+  written = samples.with_outages(random_mission(seed, Shape { has_dropouts: true }), seed)
+  lab = read_mission(file_of(written))
+  expect lab.antennas == written.antennas
+  expect lab.passes.map(pass => pass.span.start).is_sorted()
+  for second in 0..60 {
+    expect links_at(lab, second) == links_at(written, second)
+      .filter(link => not model.is_down(written.antennas[link.1], second))
+  }
+
+  wholes = written.passes.map(pass => (pass.satellite, pass.antenna, pass.span))
+  expect lab.passes.all(pass => wholes.has((pass.satellite, pass.antenna, pass.whole)))
+}
+
+fn refusal_of_outage(start: Int?, end: Int?) -> Text {
+  times = time_fields(start, end)
+  refusal(`"name": "dish"`, "\"name\": \"dish\", \"outages\": [\{{times.trim_prefix(", ")}}]")
+}
+
+test "an outage needs both times, in order, but may be outside the period" {
+  (start, end) = (each(edge_times), each(edge_times))
+  answer = refusal_of_outage(start, end)
+  match (start, end) {
+    (some(from), some(to)) if from < to => expect answer == "accepted"
+    (some(_), some(_)) => expect answer == `"antennas[1].outages[0]": must end after it starts`
+    (some(_), none) => expect answer.starts_with(`"antennas[1].outages[0].end"`)
+    (none, _) => expect answer.starts_with(`"antennas[1].outages[0].start"`)
+  }
 }
 
 test "a time may have an offset" {

@@ -579,3 +579,83 @@ test "a lot is sent late to save a higher priority, and the exit code is 0" with
     expect outcome.exit_code == 0 and outcome.stdout.contains(rows)
   })
 }
+
+// Each time is a day in January 2027 and a time of day.
+fn with_roof_down(mission: Str, outages: [(Str, Str)]) -> Text {
+  entries =
+    outages.map(((start, end)) => "\{\"start\": \"2027-01-{start}Z\", \"end\": \"2027-01-{end}Z\"}")
+  mission.replace(`"name": "roof"`, "\"name\": \"roof\", \"outages\": [{entries.join(", ")}]")
+}
+
+// It has more stored than its passes can carry.
+fn backlog(passes: [Text], commands: Str = "", gathers: Str = "") -> Text {
+  aurora(90_000, passes, commands, gathers).replace("10000", "100000")
+}
+
+const five_minutes = pass("08T00:10:00", "08T00:15:00", [(0, 100)])
+
+test "the rest of a pass keeps its rates, and is a partial pass" with scenarios {
+  uneven = pass("08T00:10:00", "08T00:15:00", [(0, 100), (60, 400), (240, 100)])
+  photo = lot("photo", "01:40", 4000, priority: 5, due: "11:40")
+  mission = with_roof_down(backlog([uneven], gathers: photo), [("08T00:05:00", "08T00:12:00")])
+  with_tool(() => {
+    expect outline(mission) == ["00:12:00 to 00:15:00 54000 bytes"]
+
+    text = run_command("", input: mission).stdout
+    expect text.contains("00:12:00 to 00:15:00  aurora     download, partial pass  54,000")
+    expect text.contains("photo  aurora     2027-01-08 00:11:40  delivered by 2027-01-08 00:12:10")
+  })
+}
+
+test "a download stops for outages that touch or overlap, and another follows" with scenarios {
+  mission = with_roof_down(backlog([five_minutes]), [
+    ("08T00:12:40", "08T00:13:00"),
+    ("07T22:00:00", "07T23:00:00"),
+    ("08T00:11:40", "08T00:12:20"),
+    ("08T00:58:20", "09T01:00:00"),
+    ("08T00:12:00", "08T00:12:40"),
+  ])
+  with_tool(() => {
+    expect outline(mission.replace(`"turn_seconds": 30`, `"turn_seconds": 0`))
+      == ["00:10:00 to 00:11:40 10000 bytes", "00:13:00 to 00:15:00 12000 bytes"]
+  })
+}
+
+test "another antenna carries on while one is down for days" with scenarios {
+  over_dish = pass("08T00:10:20", "08T00:14:40", [(0, 100)]).replace("roof", "dish")
+  dish = `{"name": "dish", "turn_seconds": 60, "can_command": false, "outages": []}`
+  both = backlog([five_minutes.replace("100", "300"), over_dish], set_clock)
+    .replace("30}]", "30}, {dish}]")
+  mission = with_roof_down(both, [("07T00:00:00", "10T00:00:00")])
+  with_tool(() => {
+    expect outline(mission, exit_code: 1)
+      == ["00:10:20 to 00:14:40 26000 bytes", "set clock: no_pass"]
+
+    text = run_command("", input: mission).stdout
+    expect text.contains("Antenna roof\n  none\n") and text.contains("download, whole pass  26,000")
+    expect text.contains("no pass in its window has a link for long enough")
+  })
+}
+
+test "a command fits between two outages to the second, or is missed as no_pass" with scenarios {
+  mission = with_roof_down(backlog([five_minutes], set_clock), [
+    ("08T00:08:20", "08T00:13:20"),
+    ("08T00:14:20", "08T00:16:40"),
+  ])
+  with_tool(() => {
+    expect outline(mission) == ["00:13:20 to 00:14:20 set clock"]
+    expect outline(mission.replace(`"seconds": 60`, `"seconds": 61`), exit_code: 1)
+      == ["00:13:20 to 00:14:20 6000 bytes", "set clock: no_pass"]
+  })
+}
+
+test "outages that only meet a pass leave it whole" with scenarios {
+  mission = with_roof_down(backlog([five_minutes]), [
+    ("08T01:05:00+01:00", "08T01:10:00+01:00"),
+    ("08T00:15:00", "08T00:20:00"),
+  ])
+  with_tool(() => {
+    expect run_command("", input: mission.replace("+01:00Z", "+01:00")).stdout
+      .contains("00:10:00 to 00:15:00  aurora     download, whole pass  30,000")
+  })
+}

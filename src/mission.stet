@@ -1,4 +1,5 @@
 // What the lab supplies, once it has been checked.
+import ./outages { Outages }
 import ./recorder { ByteCount }
 import ./span { Span, are_separate, includes }
 
@@ -11,7 +12,7 @@ pub data Mission {
   period: Span,
   antennas: List<Antenna>,
   satellites: List<Satellite>,
-  passes: List<Pass>,       // cut to the period, and in order of their starts
+  passes: List<Pass>,       // cut to the period and around outages, and in order of their starts
   commands: List<Command>,  // the most important first
 }
 
@@ -48,7 +49,13 @@ pub type CommandSeconds = Int where 1 <= it <= max_seconds
 // This is longer than the time between any two dates, so it only keeps sums from overflowing.
 const max_seconds = 1_000_000_000_000
 
-pub data Antenna { name: Text, turn_seconds: TurnSeconds, can_command: Bool }
+pub data Antenna {
+  name: Text,
+  turn_seconds: TurnSeconds,
+  can_command: Bool,
+  outages: Outages = Outages.of([]),
+}
+
 pub data Satellite { name: Text, capacity: ByteCount, batches: List<Batch> }
 
 // Bytes that move at a steady rate for a while.
@@ -86,9 +93,15 @@ pub fn only_priorities(batches: [Batch], lowest: Int, highest: Int) -> List<Batc
   })
 }
 
-// A rate of 0 is no link in either direction.
-pub data Pass { antenna: AntennaId, satellite: SatelliteId, span: Span, link: List<Flow> }
-  where covers(link, span)
+// Time through which an antenna can follow a satellite. It can't during an outage, so each part
+// that outages leave of one of the lab's passes is a Pass of its own.
+pub data Pass {
+  antenna: AntennaId,
+  satellite: SatelliteId,
+  span: Span,
+  whole: Span,       // what the span would be with no outages
+  link: List<Flow>,  // a rate of 0 is no link in either direction
+} where covers(link, span)
 
 // The flows are in order, and each second of the span is in exactly one of them.
 fn covers(flows: [Flow], span: Span) -> Bool {
@@ -104,6 +117,14 @@ pub proof fn flows_are_in_order(pass: Pass) {
   }
 }
 
+pub fn Pass.between_outages(self, outages: Outages) -> List<Pass> {
+  outages.working_parts(@span).map(span => @narrowed_to(span))
+}
+
+pub fn Pass.narrowed_to(self, span: Span) -> Pass {
+  Pass { ..self, span, link: @link.filter_map(flow => flow.during(span)) }
+}
+
 fn Pass.without_rates(self) -> Pass {
   claim result.has_same_link(self) and every flow in result.link { flow.rate <= 1 }
 
@@ -111,8 +132,8 @@ fn Pass.without_rates(self) -> Pass {
 }
 
 pub spec fn Pass.has_same_link(self, other: Pass) -> Bool {
-  (@antenna, @satellite, @span, @link.size)
-      == (other.antenna, other.satellite, other.span, other.link.size)
+  (@antenna, @satellite, @span, @whole, @link.size)
+      == (other.antenna, other.satellite, other.span, other.whole, other.link.size)
     and every at in 0..@link.size {
       @link[at].span == other.link[at].span and (@link[at].rate > 0) == (other.link[at].rate > 0)
     }

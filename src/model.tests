@@ -1,5 +1,5 @@
 // Slow and obvious versions of the rules, which call none of the planner's code.
-import ./mission { Batch, CommandId, Mission, Pass, PassId }
+import ./mission { Antenna, Batch, CommandId, Mission, Pass, PassId }
 import ./schedule { Contact }
 import ./span { Span }
 
@@ -76,9 +76,14 @@ pub fn rate_at(pass: Pass, second: Int) -> Int {
   0
 }
 
+pub fn is_down(antenna: Antenna, second: Int) -> Bool {
+  antenna.outages.spans.any(outage => outage.start <= second < outage.end)
+}
+
 pub fn always_has_link(lab: Mission, contact: Contact) -> Bool {
   for second in contact.span.start..contact.span.end {
     if rate_at(lab.passes[contact.pass], second) == 0 { return false }
+    if is_down(lab.antennas[contact.pass.antenna], second) { return false }
   }
 
   true
@@ -213,11 +218,12 @@ pub fn best_score(lab: Mission) -> (Int, Int) {
   least_lost.map((state, lost) => (lost, state.stored.sum())).min() else panic("idling is allowed")
 }
 
-// The antenna may idle, or download from any pass that's under way.
+// The antenna may idle, or download from any pass that's under way unless it's down.
 pub fn choices_in(lab: Mission, second: Int) -> List<Contact?> {
   var choices: List<Contact?> = [none]
   for at: PassId, pass in lab.passes {
-    if pass.span.start <= second < pass.span.end {
+    if pass.span.start <= second < pass.span.end
+        and not is_down(lab.antennas[pass.antenna], second) {
       choices.push(Contact {
         pass: at,
         span: Span { start: second, end: second + 1 },

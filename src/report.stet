@@ -116,7 +116,7 @@ fn contact_row(lab: Mission, plan: Plan, contact: Contact) -> List<Text> {
     :command(command) => [when, satellite.name, "command: {command.name}"]
     :download => {
       receipt = plan.ledgers[satellite].receipt(contact)
-      extent = if contact.span == contact.pass.span { "whole" } else { "partial" }
+      extent = if contact.span == contact.pass.whole { "whole" } else { "partial" }
       [
         when,
         satellite.name,

@@ -9,6 +9,7 @@ pub fn file_of(lab: Mission) -> Text {
     name_field("name", antenna.name),
     field("turn_seconds", "{antenna.turn_seconds}"),
     field("can_command", "{antenna.can_command}"),
+    list_field("outages", antenna.outages.spans.map(span => object([span_fields(span)]))),
   ]))
   passes = lab.passes.sorted_by(pass => (pass.satellite, pass.antenna))
   object([

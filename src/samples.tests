@@ -4,6 +4,7 @@ import ./mission {
   Antenna, AntennaId, Batch, Command, CommandId, Flow, Mission, Pass, PassId, Satellite,
   SatelliteId, Window,
 }
+import ./outages { Outages }
 import ./schedule { Contact }
 import ./span { Span }
 
@@ -29,7 +30,7 @@ pub fn with_due(take craft: Satellite, due: Int, first: Int = 0) -> Satellite {
 
 pub fn pass_of(owner: Int, antenna: Int, link: [Flow]) -> Pass {
   span = Span { start: link[0].span.start, end: link[link.size - 1].span.end }
-  Pass { antenna: AntennaId(antenna), satellite: SatelliteId(owner), span, link }
+  Pass { antenna: AntennaId(antenna), satellite: SatelliteId(owner), span, whole: span, link }
 }
 
 pub fn command_for(owner: Int, seconds: Int, start: Int = 0, end: Int = 10_000) -> Command {
@@ -121,6 +122,21 @@ pub fn random_mission(seed: u64, shape: Shape) -> Mission {
   if shape.has_priorities { draw_priorities(edit rng, edit satellites) }
   if shape.has_dues { draw_dues(edit rng, edit satellites) }
   with_own_names(Mission { period, antennas, satellites, passes, commands })
+}
+
+// The passes stay whole, as the lab would write them, so plan the mission that's read from its
+// file.
+pub fn with_outages(take lab: Mission, seed: u64) -> Mission {
+  var rng = random.new(~seed)
+  for edit antenna in lab.antennas {
+    spans = List.filled_by(
+      rng.between(0, lab.period.seconds() / 5),
+      _ => Span.lasting(rng.between(-3, lab.period.end), rng.between(1, 4)),
+    )
+    antenna.outages = Outages.of(spans)
+  }
+
+  lab
 }
 
 // A mission has just a few priorities, so that lots often share one.

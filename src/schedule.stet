@@ -51,6 +51,13 @@ pub spec fn keeps_the_rules(lab: Mission, contacts: [Contact]) -> Bool {
   }
 }
 
+// Passes are cut around outages as they're read. This says that the contact's pass really was.
+pub spec fn is_clear_of_outages(lab: Mission, contact: Contact) -> Bool {
+  if not is_known(lab, contact) { return false }
+  pass = lab.passes[contact.pass]
+  every outage in lab.antennas[pass.antenna].outages.spans { not outage.overlaps(pass.span) }
+}
+
 // Any contacts at all, whether or not the planner would think of them.
 pub spec data Schedule { contacts: List<Contact> }
 
@@ -78,7 +85,10 @@ pub spec fn is_in_order(contacts: [Contact]) -> Bool {
 }
 
 pub fn is_valid(lab: Mission, contacts: [Contact]) -> Bool {
-  claim result == (is_in_order(contacts) and keeps_the_rules(lab, contacts))
+  claim result
+    == (is_in_order(contacts)
+      and keeps_the_rules(lab, contacts)
+      and every contact in contacts { is_clear_of_outages(lab, contact) })
 
   if not starts_never_fall(contacts) { return false }
   for at, contact in contacts {
@@ -87,11 +97,16 @@ pub fn is_valid(lab: Mission, contacts: [Contact]) -> Bool {
     if not fits_its_pass(lab, contact) { return false }
   }
 
+  if contacts.any(contact => meets_an_outage(lab, lab.passes[contact.pass])) { return false }
   for at in 0..contacts.size {
     if not suits_later_contacts(lab, contacts, at) { return false }
   }
 
   true
+}
+
+fn meets_an_outage(lab: Mission, pass: Pass) -> Bool {
+  lab.antennas[pass.antenna].outages.spans.any(outage => outage.overlaps(pass.span))
 }
 
 fn starts_never_fall(contacts: [Contact]) -> Bool {

@@ -1,3 +1,4 @@
+import ./outages { Outages }
 import ./samples { command_for, download, flow, mission_of, pass_of, satellite, uplink }
 
 // Satellite 0 passes over both antennas, while satellite 1 passes over the first.
@@ -57,4 +58,12 @@ test "a command needs a link in every second, but a break stops no download and 
 
   expect is_valid(lab, [uplink(0, 10, 20, 0), uplink(0, 21, 31, 1)])
   expect is_valid(lab, [download(0, 0, 40)])
+}
+
+test "a contact can't take in a second of an outage, even if its pass wasn't cut" {
+  passes = [pass_of(0, 0, [flow(10, 20, 1)])]
+  var lab = mission_of([0], [satellite(0, [])], passes, [command_for(0, 10)])
+  (second, contact) = (each(9..=20), each(download(0, 10, 20), uplink(0, 10, 20, 0)))
+  lab.antennas[0].outages = Outages.of([Span.lasting(second, 1)])
+  expect is_valid(lab, [contact]) == (second is 9 | 20)
 }
