@@ -659,3 +659,32 @@ test "outages that only meet a pass leave it whole" with scenarios {
       .contains("00:10:00 to 00:15:00  aurora     download, whole pass  30,000")
   })
 }
+
+test "an antenna can't turn while it's locked, but may turn on both sides of that" with scenarios {
+  over_borealis = pass("08T00:08:00", "08T00:09:00", [(0, 100)]).replace("aurora", "borealis")
+  mission = ten_minutes(
+    [craft("aurora", 0, []), craft("borealis", 0, [])],
+    [pass("08T00:01:00", "08T00:02:00", [(0, 100)]), over_borealis],
+    set_clock + `, {"name": "reboot", "satellite": "borealis", "seconds": 60}`,
+  )
+
+  // The turn takes 45 seconds, and has 20 before the outage.
+  with_tool(() => {
+    expect outline(with_roof_down(mission, [("08T00:02:20", "08T00:07:35")]))
+      == ["00:01:00 to 00:02:00 set clock", "00:08:00 to 00:09:00 reboot"]
+    expect outline(with_roof_down(mission, [("08T00:02:20", "08T00:07:36")]), exit_code: 1)
+      == ["00:01:00 to 00:02:00 set clock", "reboot: crowded_out"]
+  })
+}
+
+test "the turn to pick up a pass again comes from the slower side of an outage" with scenarios {
+  rising = pass("08T00:10:00", "08T00:15:00", [(0, 100), (150, 200)])
+  setting = pass("08T00:10:00", "08T00:15:00", [(0, 200), (150, 100)])
+  outages = [("08T00:12:00", "08T00:13:00")]
+  with_tool(() => {
+    expect outline(with_roof_down(backlog([rising]), outages))
+      == ["00:10:00 to 00:11:30 9000 bytes", "00:13:00 to 00:15:00 24000 bytes"]
+    expect outline(with_roof_down(backlog([setting]), outages))
+      == ["00:10:00 to 00:12:00 24000 bytes", "00:13:30 to 00:15:00 9000 bytes"]
+  })
+}

@@ -56,6 +56,9 @@ pub data Antenna {
   outages: Outages = Outages.of([]),
 }
 
+// Returns when a turn that begins at this time ends. It makes no headway during an outage.
+pub fn Antenna.turned_by(self, start: Int) -> Int { @outages.after_working(start, @turn_seconds) }
+
 pub data Satellite { name: Text, capacity: ByteCount, batches: List<Batch> }
 
 // Bytes that move at a steady rate for a while.

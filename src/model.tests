@@ -159,9 +159,23 @@ pub fn has_room(lab: Mission, command: CommandId, contacts: [Contact]) -> Bool {
 
 pub fn clash(lab: Mission, a: Contact, b: Contact) -> Bool {
   same_antenna = a.pass.antenna == b.pass.antenna
-  turn = if same_antenna and a.pass != b.pass { a.pass.antenna.turn_seconds } else { 0 }
-  is_close = a.span.start < b.span.end + turn and b.span.start < a.span.end + turn
-  is_close and (same_antenna or a.pass.satellite == b.pass.satellite)
+  (from, until) = (min(a.span.end, b.span.end), max(a.span.start, b.span.start))
+  if until < from { return same_antenna or a.pass.satellite == b.pass.satellite }
+  antenna = lab.antennas[a.pass.antenna]
+  if not same_antenna or can_turn(antenna, from, until) { return false }
+
+  // It needs no turn if it has followed one pass all the while.
+  a.pass != b.pass or List.filled_by(until - from, at => is_down(antenna, from + at)).has(true)
+}
+
+pub fn can_turn(antenna: Antenna, from: Int, until: Int) -> Bool {
+  var turned = 0
+  for second in from..until {
+    if turned == antenna.turn_seconds { break }
+    if not is_down(antenna, second) { turned += 1 }
+  }
+
+  turned == antenna.turn_seconds
 }
 
 // The bytes that are lost, and then those that are left on board. Less is better.
@@ -252,7 +266,7 @@ fn one_second(lab: Mission, take state: State, choice: Contact?, second: Int) ->
   }
 
   state.latest = choice else state.latest
-  if state.latest is some(latest) and latest.span.start + lab.antennas[0].turn_seconds <= second {
+  if state.latest is some(latest) and can_turn(lab.antennas[0], latest.span.end, second + 1) {
     state.latest = none
   }
 

@@ -1,7 +1,7 @@
 // The best that any schedule can do for a small mission with priorities and due times. Like the
 // model, it calls none of the planner's code.
 import ./mission { Batch, Mission, Satellite }
-import ./model { clash, late_aim, left_aim, link_rate, lost_aim }
+import ./model { can_turn, clash, late_aim, left_aim, link_rate, lost_aim }
 import ./schedule { Contact }
 
 // `held` has the batch of each byte on a recorder, in the order that they'd be sent. `late` has a
@@ -48,7 +48,7 @@ fn one_second(
   }
 
   state.latest = choice else state.latest
-  if state.latest is some(latest) and latest.span.start + lab.antennas[0].turn_seconds <= second {
+  if state.latest is some(latest) and can_turn(lab.antennas[0], latest.span.end, second + 1) {
     state.latest = none
   }
 

@@ -1,7 +1,10 @@
 // The time in which an antenna is switched off and locked in place.
 import ./span { Span, are_separate, includes }
 
-pub type Outages { pub readonly spans: List<Span> }
+pub type Outages {
+  pub readonly spans: List<Span>,
+  totals: List<Int>,  // the seconds in the spans before each position, and then in all of them
+}
   claim are_separate(@spans)
 
 // The listed spans may be in any order, and may touch or overlap.
@@ -15,7 +18,17 @@ pub fn Outages.of(listed: [Span]) -> Outages {
     }
   }
 
-  Outages { spans }
+  var totals: List<Int> = [0]
+  for at, span in spans { totals.push(totals[at] + span.seconds()) }
+  Outages { spans, totals }
+}
+
+// Counts the seconds from one time until another that are in an outage, one by one.
+pub spec fn Outages.count_between(self, start: Int, end: Int) -> Int {
+  decreases end - start
+
+  if end <= start { return 0 }
+  @count_between(start, end - 1) + Int(includes(@spans, end - 1))
 }
 
 // Returns the position of the first outage that isn't over by this time.
@@ -33,4 +46,26 @@ pub fn Outages.working_parts(self, span: Span) -> List<Span> {
 
   if Span.between(from, span.end) is some(rest) { parts.push(rest) }
   parts
+}
+
+pub fn Outages.seconds_between(self, start: Int, end: Int) -> Int {
+  if end <= start { 0 } else { @seconds_before(end) - @seconds_before(start) }
+}
+
+fn Outages.seconds_before(self, time: Int) -> Int {
+  at = @next_at(time)
+  @totals[at] + if at < @spans.size { max(time - @spans[at].start, 0) } else { 0 }
+}
+
+// Returns the earliest time by which the antenna has had this many working seconds since `start`.
+pub fn Outages.after_working(self, start: Int, seconds: Size) -> Int {
+  var end = start + seconds
+  for at in @next_at(start)..@spans.size {
+    outage = @spans[at]
+    from = max(outage.start, start)
+    if from >= end { break }
+    end += outage.end - from
+  }
+
+  end
 }

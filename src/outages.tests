@@ -24,3 +24,20 @@ test "the working parts of a span have just its seconds that are in no outage" (
     expect is_in(parts, second) == (is_in([span], second) and not is_in(listed, second))
   }
 }
+
+test "time is counted as it would be a second at a time" (
+  drawn: List<Drawn>,
+  start: Second,
+  wanted: Second,
+) {
+  listed = drawn.map(each => each.span())
+  outages = Outages.of(listed)
+  var now: Int = start, lost = 0
+  while now - start - lost < wanted {
+    lost += Int(is_in(listed, now))
+    now += 1
+    expect outages.seconds_between(start, now) == lost
+  }
+
+  expect outages.after_working(start, wanted) == now
+}

@@ -113,7 +113,7 @@ fn candidates(lab: Mission, openings: [Opening], by_command: [[Opening]]) -> Lis
 
   // Nothing is gained by waiting so long that a whole command and its turn could have gone first.
   limit = openings
-      .map(opening => opening.earliest().span.end + opening.pass.antenna.turn_seconds)
+      .map(opening => lab.antennas[opening.pass.antenna].turned_by(opening.earliest().span.end))
       .min()
     else panic("a command is left")
   prove any opening in openings { turned_by(lab, opening) == limit }

@@ -1,5 +1,6 @@
 import ./mission { PassId }
 import ./model
+import ./sample_files { as_read }
 import ./samples {
   Shape, burst, command_for, download, flow, mission_of, pass_of, random_mission, satellite, uplink,
 }
@@ -82,6 +83,42 @@ test "a plan keeps the rules, as the model sees them" (seed: u64, has_dropouts: 
     expect (ledger.totals.received, ledger.totals.stored, ledger.totals.lost)
       == (expected.count(:received), expected.count(:stored), expected.count(:lost))
   }
+}
+
+// The model gets the whole passes, so it doesn't depend on how they're cut.
+test "a plan keeps out of outages, turns outside them, and sends each command that fits" (
+  seed: u64,
+) {
+  written = samples.with_outages(random_mission(seed, Shape { seconds: 25, commands: 5 }), seed)
+  lab = as_read(written)
+  plan = Plan.of(lab, 5)
+  contacts = plan.contacts.map(contact => Contact {
+    ..contact,
+    pass: source_of(lab.passes[contact.pass], written),
+  })
+
+  for at, contact in contacts {
+    expect not contacts[..at].any(other => model.clash(written, contact, other))
+
+    antenna = written.antennas[written.passes[contact.pass].antenna]
+    for second in contact.span.start..contact.span.end { expect not model.is_down(antenna, second) }
+  }
+
+  var booked = List<CommandId>()
+  for id: CommandId, _ in written.commands {
+    reason = plan.missed.first_where(miss => miss.command == id)?.reason
+    expect (reason is none) == model.can_all_fit(written, [id] + booked)
+    expect (reason is some(:no_pass)) == not model.can_all_fit(written, [id])
+    if reason is none { booked.push(id) }
+  }
+}
+
+fn source_of(cut: mission.Pass, written: Mission) -> PassId {
+  at = written.passes.find_where(
+    pass => (pass.antenna, pass.satellite) == (cut.antenna, cut.satellite)
+      and pass.span.contains(cut.span)
+  )
+  PassId(at else panic("each part comes from one of the lab's passes"))
 }
 
 test "a download runs from its first byte to its last" (seed: u64, has_dropouts: Bool) {

@@ -1,5 +1,6 @@
 // Writes a sample mission as the lab would, in the format that README.md gives.
 import time
+import ./input
 import ./mission { Batch, Command, Mission, Pass, Satellite }
 import ./span { Span }
 
@@ -34,6 +35,9 @@ pub fn as_filed(take lab: Mission) -> Mission {
 
   lab
 }
+
+// Returns the mission as the planner gets it, with its passes cut around outages.
+pub fn as_read(lab: Mission) -> Mission { input.read_mission(file_of(lab)) }
 
 fn satellite_entry(satellite: Satellite, period: Span) -> Text {
   stored = satellite.batches.filter(batch => batch.flow.span.start < period.start)

@@ -1,6 +1,6 @@
 // Contacts, and the rules that a schedule of them has to keep. The search proposes a schedule, and
 // `is_valid` decides. They share no code, so that a slip in one can't hide in the other.
-import ./mission { CommandId, Mission, Pass, PassId }
+import ./mission { Antenna, CommandId, Mission, Pass, PassId }
 import ./span { Span }
 
 pub type Purpose = download | command(CommandId)
@@ -32,17 +32,21 @@ pub spec fn is_possible(lab: Mission, contact: Contact) -> Bool {
 }
 
 // Contacts that share an antenna or a satellite don't overlap, and an antenna has its turning time
-// between different passes.
+// between different passes, on top of any time between them in which it's locked in place.
 pub spec fn are_compatible(lab: Mission, a: Contact, b: Contact) -> Bool {
   if not is_known(lab, a) or not is_known(lab, b) { return false }
   first = lab.passes[a.pass]
   second = lab.passes[b.pass]
   gap = max(b.span.start - a.span.end, a.span.start - b.span.end)
   if first.antenna == second.antenna and a.pass != b.pass {
-    gap >= lab.antennas[first.antenna].turn_seconds
+    gap >= time_to_turn(lab.antennas[first.antenna], first.span, second.span)
   } else {
     gap >= 0 or (first.antenna != second.antenna and first.satellite != second.satellite)
   }
+}
+
+pub spec fn time_to_turn(antenna: Antenna, a: Span, b: Span) -> Int {
+  antenna.turn_seconds + antenna.outages.count_between(min(a.end, b.end), max(a.start, b.start))
 }
 
 pub spec fn keeps_the_rules(lab: Mission, contacts: [Contact]) -> Bool {
@@ -168,7 +172,7 @@ fn suits_later_contacts(lab: Mission, contacts: [Contact], at: Size) -> Bool {
 
   contact = contacts[at]
   pass = lab.passes[contact.pass]
-  turned_by = contact.span.end + lab.antennas[pass.antenna].turn_seconds
+  turned_by = lab.antennas[pass.antenna].turned_by(contact.span.end)
   for next in at + 1..contacts.size {
     later = contacts[next]
     if later.span.start >= turned_by { return true }  // The rest start later still.

@@ -6,7 +6,12 @@ import ./span { Span }
 
 // The time that has to separate contacts on two passes, or none if they can overlap.
 pub fn gap_between(lab: Mission, a: PassId, b: PassId) -> Int? {
-  if a != b and a.antenna == b.antenna { return a.antenna.turn_seconds }
+  if a != b and a.antenna == b.antenna {
+    // No pass has an outage in it, so the same ones hold up the turn between any of their contacts.
+    (from, until) = (min(a.span.end, b.span.end), max(a.span.start, b.span.start))
+    return a.antenna.turn_seconds + a.antenna.outages.seconds_between(from, until)
+  }
+
   if a.satellite == b.satellite { 0 } else { none }
 }
 
@@ -25,9 +30,10 @@ pub fn Timetable.new(lab: Mission) -> Timetable {
   var rivals = SideTable<PassId, List<Rival>>.filled(lab.passes, [])
   for id: PassId, pass in lab.passes {
     rivals[id].push(Rival { pass: id, gap: 0 })
+    turned_by = lab.antennas[pass.antenna].turned_by(pass.span.end)
     for at in Int(id) + 1..lab.passes.size {
       later = PassId(at)
-      if later.span.start >= pass.span.end + pass.antenna.turn_seconds { break }
+      if later.span.start >= turned_by { break }
       gap = gap_between(lab, id, later) else continue
       if later.span.start >= pass.span.end + gap { continue }
       rivals[id].push(Rival { pass: later, gap })

@@ -1,8 +1,10 @@
 import random
+import ./sample_files { as_read }
 import ./samples { Shape, download, random_mission }
 
 test "time is free exactly when the rules would allow a contact in it" (seed: u64) {
-  lab = random_mission(seed, Shape {})
+  drawn = random_mission(seed, Shape {})
+  lab = each(drawn, as_read(samples.with_outages(drawn, seed)))
   var draft = Timetable(lab), rng = random.new(seed)
   for _ in 0..60 {
     at = rng.below(lab.passes.size)
