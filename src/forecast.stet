@@ -61,8 +61,9 @@ fn Effect.stored_after(self, stored: Int) -> Int {
 pub type Forecast {
   capacity: Int,
   inflow: List<Flow>,
-  pub readonly bytes_per_visit: Int,  // what's gathered in an average leg
+  pub readonly bytes_per_visit: Int,  // what's gathered from one visit to the next, on average
   effects: List<Effect> = [],
+  is_served: List<Bool>,  // whether the visit has had a download by the end of each leg
   pub readonly costs: List<Cost>,
   pub readonly stored: List<Int>,  // at the start of each leg, and at the end of the last
   pub readonly reached: Int = 0,   // the last leg that the latest update had any effect on
@@ -77,7 +78,8 @@ pub fn Forecast.new(satellite: Satellite, lowest: Int, period: Span, legs: [Leg]
     // Room that can never fill changes nothing, but an Effect would fill it and could overflow.
     capacity: min(satellite.capacity, gathered),
     inflow,
-    bytes_per_visit: gathered.ceil_div(legs.size),
+    bytes_per_visit: gathered.ceil_div(legs.count(leg => not leg.resumes_visit)),
+    is_served: List.filled(legs.size, false),
     costs: List.filled(legs.size, Cost {}),
     stored: List.filled(legs.size + 1, 0),
   }
@@ -113,10 +115,10 @@ pub fn Forecast.update(edit self, legs: [Leg], changed: Int) -> Cost {
 
   var rise = Cost {}
   for at in changed..legs.size {
-    was_stored = @stored[at + 1]
+    before = (@stored[at + 1], @is_served[at])
     rise = rise.plus(@settle(legs, at))
     @reached = at
-    if @stored[at + 1] == was_stored { break }
+    if (@stored[at + 1], @is_served[at]) == before { break }
   }
 
   rise
@@ -128,7 +130,8 @@ fn Forecast.settle(edit self, legs: [Leg], at: Int) -> Cost {
   stored = @stored[at]
   left = effect.stored_after(stored)
   wait = if at + 1 < legs.size { legs[at + 1].span.seconds() } else { 0 }
-  splits = max(effect.downloads - 1, 0)
+  downloads = effect.downloads + Int(legs[at].resumes_visit and @is_served[at - 1])
+  splits = max(downloads - 1, 0)
   cost = Cost {
     lost: effect.lost(stored),
     undelivered: effect.empty.gathered - effect.received(stored),
@@ -136,6 +139,7 @@ fn Forecast.settle(edit self, legs: [Leg], at: Int) -> Cost {
   }
 
   @stored[at + 1] = left
+  @is_served[at] = downloads > 0
   cost.minus(replace(edit @costs[at], cost))
 }
 

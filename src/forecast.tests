@@ -2,11 +2,13 @@ import random
 import ./leg { leg_at, legs_of }
 import ./mission { SatelliteId }
 import ./model
+import ./sample_files { as_read }
 import ./samples { Shape, download, random_mission }
 import ./timetable { Timetable }
 
 test "after each change, agrees with a recorder that moves one byte at a time" (seed: u64) {
-  lab = random_mission(seed, Shape { satellites: 1 })
+  drawn = random_mission(seed, Shape { satellites: 1 })
+  lab = each(drawn, as_read(samples.with_outages(drawn, seed)))
   var draft = Timetable(lab), rng = random.new(seed)
   var legs = legs_of(lab, draft, SatelliteId(0))
   var forecast = Forecast(lab.satellites[0], 0, lab.period, legs)

@@ -1,5 +1,6 @@
 import random
 import ./model
+import ./sample_files { as_read }
 import ./samples { Shape, download, random_mission }
 import ./schedule
 
@@ -31,7 +32,8 @@ test "after each change, agrees with a recorder that moves one byte at a time" (
 }
 
 test "a lot is hopeless just if it's late with the fastest pass in every second" (seed: u64) {
-  lab = random_mission(seed, Shape { satellites: 1, has_priorities: true, has_dues: true })
+  drawn = random_mission(seed, Shape { satellites: 1, has_priorities: true, has_dues: true })
+  lab = each(drawn, as_read(samples.with_outages(drawn, seed)))
   var fastest = List<schedule.Contact>()
   for second in lab.period.start..lab.period.end {
     choices = model.choices_in(lab, second).filter_map(choice => choice)

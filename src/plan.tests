@@ -1,9 +1,11 @@
 import ./mission { PassId }
 import ./model
+import ./outages { Outages }
 import ./sample_files { as_read }
 import ./samples {
   Shape, burst, command_for, download, flow, mission_of, pass_of, random_mission, satellite, uplink,
 }
+import ./span { Span }
 
 test "a command is kept even though it costs a full recorder" {
   link = [flow(100, 200, 10_000)]
@@ -51,6 +53,27 @@ fn downloads_in_first_pass(next_pass: Int) -> Int {
 test "a flyover gets a second download only if that delivers a good deal sooner" {
   expect downloads_in_first_pass(next_pass: 300) == 1
   expect downloads_in_first_pass(next_pass: 9000) == 2
+}
+
+// Two outages cut the first pass in three, and the next pass has room for all of the data.
+fn around_outages(bytes: Int, turn: Int, next_pass: Int) -> List<Span> {
+  var lab = mission_of(
+    [turn],
+    [satellite(1000, [burst(0, bytes)])],
+    [pass_of(0, 0, [flow(100, 200, 10)]), pass_of(0, 0, [flow(next_pass, next_pass + 10, 100)])],
+  )
+  lab.antennas[0].outages = Outages.of([Span.lasting(130, 10), Span.lasting(150, 10)])
+  Plan.of(as_read(lab), Effort(each(95..105))).contacts.map(contact => contact.span)
+}
+
+test "data that fits before an outage doesn't wait until after it" {
+  expect around_outages(300, turn: each(0, 5), next_pass: 9000) == [Span.lasting(100, 30)]
+}
+
+test "an outage doesn't make two flyovers of one, with a download for each" {
+  // Two turns of 5 seconds would cost all that the middle part could bring.
+  (turn, next_pass, downloads) = each((0, 300, 1), (5, 300, 1), (0, 9000, 3), (5, 9000, 2))
+  expect around_outages(1000, turn, next_pass).count(span => span.end <= 200) == downloads
 }
 
 test "a higher effort saves more data" {

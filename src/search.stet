@@ -120,13 +120,26 @@ fn Search.new(lab: Mission, commands: [Contact], undecided: [CommandId], stage: 
 fn Search.try_download(edit self, lab: Mission, pass: PassId, temperature: F64) {
   current = @rng.choice(@draft.on_pass[pass])
   if current is some(contact) and contact.is_download() and @rng.chance(0.6) {
-    @adjust(lab, contact)
+    if pass.span != pass.whole and @rng.chance(0.2) {
+      @hop(lab, contact)
+    } else {
+      @adjust(lab, contact)
+    }
   } else {
     (a, b) = (@pick_time(lab, pass), @pick_time(lab, pass))
     moves.seize(edit @draft, pass, Span.between(min(a, b), max(a, b)) else pass.span)
   }
 
   _ = @conclude(lab, pass, temperature)
+}
+
+// A download can't slide past an outage, so this moves it to any part of its visit in one step.
+fn Search.hop(edit self, lab: Mission, contact: Contact) {
+  visit =
+    @draft.rivals[contact.pass].filter(rival => rival.pass.satellite == contact.pass.satellite)
+  target = @rng.choice(visit) else panic("each pass is its own rival")
+  @draft.remove(contact)
+  moves.seize(edit @draft, target.pass, target.pass.span)
 }
 
 type Adjustment = move_start | move_end | slide | give_up

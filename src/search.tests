@@ -1,6 +1,7 @@
 import ./booking
 import ./model
 import ./optimum
+import ./sample_files { as_read }
 import ./samples {
   Shape, burst, command_for, download, flow, mission_of, pass_of, random_mission, satellite, uplink,
   with_due, with_priorities,
@@ -206,6 +207,24 @@ test "nearly always finds the best schedule of a small mission with priorities a
     // The first aim that it falls short in is never a count of late lots.
     aim = List.filled_by(best.size, at => found[at] != best[at]).find(true)
     expect lab.satellites.all(craft => craft.batches.all(batch => model.late_aim(batch) != aim))
+  }
+
+  expect best_found >= 90
+}
+
+// The best is worked out from the whole passes, so it doesn't depend on how they're cut.
+test "nearly always finds the best schedule of a small mission with outages" {
+  set_time_limit(120s)
+  var best_found = 0
+  for seed in 0..100 {
+    is_ranked = seed % 2 == 0
+    shape = Shape { seconds: 30, antennas: 1, has_priorities: is_ranked, has_dues: is_ranked }
+    written = samples.with_outages(random_mission(u64(seed), shape), u64(seed))
+    lab = as_read(written)
+    best = optimum.best_aims(written)
+    found = model.aims(lab, searched(lab))
+    expect found >= best
+    best_found += Int(found == best)
   }
 
   expect best_found >= 90

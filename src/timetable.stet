@@ -15,7 +15,8 @@ pub fn gap_between(lab: Mission, a: PassId, b: PassId) -> Int? {
   if a.satellite == b.satellite { 0 } else { none }
 }
 
-// A pass that's close enough to another for their contacts to clash. Each pass is its own rival.
+// A pass that's close enough to another for their contacts to clash, or that only an outage parts
+// from it in one visit. Each pass is its own rival.
 pub data Rival { pass: PassId, gap: Int }
 
 pub data Change { contact: Contact, was_added: Bool }
@@ -33,9 +34,10 @@ pub fn Timetable.new(lab: Mission) -> Timetable {
     turned_by = lab.antennas[pass.antenna].turned_by(pass.span.end)
     for at in Int(id) + 1..lab.passes.size {
       later = PassId(at)
-      if later.span.start >= turned_by { break }
+      if later.span.start >= max(turned_by, pass.whole.end) { break }
       gap = gap_between(lab, id, later) else continue
-      if later.span.start >= pass.span.end + gap { continue }
+      is_same_visit = later.satellite == pass.satellite and later.span.start < pass.whole.end
+      if later.span.start >= pass.span.end + gap and not is_same_visit { continue }
       rivals[id].push(Rival { pass: later, gap })
       rivals[later].push(Rival { pass: id, gap })
     }
