@@ -59,6 +59,17 @@ def mission(satellites, antennas, days, seed=1):
     return lab
 
 
+def with_outages(lab, days, count, seed=1):
+    """Takes each antenna down for a few minutes at a time, and the last for two days too."""
+    rng = random.Random(seed)
+    for antenna in lab["antennas"]:
+        starts = [rng.randrange(-600, days * DAY) for _ in range(count)]
+        antenna["outages"] = [{"start": stamp(start), "end": stamp(start + rng.randint(60, 300))}
+                              for start in starts]
+    lab["antennas"][-1]["outages"].append({"start": stamp(DAY), "end": stamp(3 * DAY)})
+    return lab
+
+
 def with_deadlines(lab, count, seed=1):
     """Puts health first, spreads the photos over three priorities, and gives some 12 hours."""
     rng, photos = random.Random(seed), []

@@ -37,9 +37,14 @@ def find_passes(lab, contacts):
 
 def audit_antenna(antenna, contacts):
     assert antenna["can_command"] or not any("command" in contact for contact in contacts)
+    down = {second for outage in antenna.get("outages", [])
+            for second in range(outage["start"], outage["end"])}
+    for contact in contacts:
+        assert down.isdisjoint(range(contact["start"], contact["end"])), contact
     for first, second in zip(contacts, contacts[1:]):
-        turn = 0 if first["pass"] is second["pass"] else antenna["turn_seconds"]
-        assert first["end"] + turn <= second["start"], (first, second)
+        locked = len(down.intersection(range(first["end"], second["start"])))
+        turn = 0 if first["pass"] is second["pass"] and not locked else antenna["turn_seconds"]
+        assert first["end"] + locked + turn <= second["start"], (first, second)
 
 
 def audit_command(index, command, contacts):
@@ -137,6 +142,8 @@ def audited_plan(mission, digest=None):
 
 def main():
     audited_plan(constellation.obstructed(constellation.mission(satellites=6, antennas=2, days=7)))
+    audited_plan(constellation.with_outages(
+        constellation.mission(satellites=12, antennas=2, days=7), days=7, count=300))
 
     # The digest is of the plan that this week got before there were priorities or due times.
     week = constellation.mission(satellites=30, antennas=2, days=7)
