@@ -1,5 +1,5 @@
 // What the lab supplies, once it has been checked.
-import ./outages { Outages }
+import ./outages { Outages, counts_add_up }
 import ./recorder { ByteCount }
 import ./span { Span, are_separate, includes }
 
@@ -56,8 +56,19 @@ pub data Antenna {
   outages: Outages = Outages.of([]),
 }
 
-// Returns when a turn that begins at this time ends. It makes no headway during an outage.
-pub fn Antenna.turned_by(self, start: Int) -> Int { @outages.after_working(start, @turn_seconds) }
+// A turn makes no headway during an outage.
+pub spec fn Antenna.can_turn(self, start: Int, end: Int) -> Bool {
+  end - start - @outages.count_between(start, end) >= @turn_seconds
+}
+
+// Returns when a turn that begins at this time ends.
+pub fn Antenna.turned_by(self, start: Int) -> Int {
+  claim every end: Int { @can_turn(start, end) == (end >= result) } by {
+    if end >= result { counts_add_up(@outages, start, result, end) }
+  }
+
+  @outages.after_working(start, @turn_seconds)
+}
 
 pub data Satellite { name: Text, capacity: ByteCount, batches: List<Batch> }
 
@@ -121,10 +132,21 @@ pub proof fn flows_are_in_order(pass: Pass) {
 }
 
 pub fn Pass.between_outages(self, outages: Outages) -> List<Pass> {
+  // The link is lost in each second of an outage, and in no other.
+  claim every second: Int {
+    (any piece in result { piece.has_link_at(second) })
+      == (@has_link_at(second) and not includes(outages.spans, second))
+  }
+
+  proof flows_are_in_order(self)
   outages.working_parts(@span).map(span => @narrowed_to(span))
 }
 
 pub fn Pass.narrowed_to(self, span: Span) -> Pass {
+  claim every second: Int {
+    result.has_link_at(second) == (@has_link_at(second) and span.start <= second < span.end)
+  }
+
   Pass { ..self, span, link: @link.filter_map(flow => flow.during(span)) }
 }
 

@@ -35,7 +35,7 @@ pub spec fn would_do(lab: Mission, command: CommandId, contact: Contact) -> Bool
   is_possible(lab, Contact { ..contact, purpose: :command(command) })
 }
 
-// The opening has its own command's satellite and length, and room for that.
+// The opening is in its pass, and has its own command's satellite and length, and room for that.
 pub spec fn Opening.is_sound(self, lab: Mission) -> Bool {
   Int(@pass) < lab.passes.size
     and Int(lab.passes[@pass].antenna) < lab.antennas.size
@@ -43,6 +43,7 @@ pub spec fn Opening.is_sound(self, lab: Mission) -> Bool {
     and lab.passes[@pass].satellite == lab.commands[@command].satellite
     and @seconds == lab.commands[@command].seconds
     and @seconds <= @span.end - @span.start
+    and lab.passes[@pass].span.contains(@span)
 }
 
 pub spec fn are_in_order(openings: [Opening]) -> Bool {

@@ -4,7 +4,8 @@ part proofs/packing
 import ./coverage { Demand, Slot, seconds_covered }
 import ./mission { CommandId, Mission, PassId, Window }
 import ./opening { Opening, allows, are_in_order, openings_for, would_do }
-import ./schedule { Contact, Schedule, are_compatible, can_all_be_sent }
+import ./outages { counts_add_up }
+import ./schedule { Contact, Schedule, are_compatible, can_all_be_sent, time_to_turn }
 import ./span { Span }
 import ./timetable { gap_between }
 
@@ -116,7 +117,7 @@ fn candidates(lab: Mission, openings: [Opening], by_command: [[Opening]]) -> Lis
       .map(opening => lab.antennas[opening.pass.antenna].turned_by(opening.earliest().span.end))
       .min()
     else panic("a command is left")
-  prove any opening in openings { turned_by(lab, opening) == limit }
+  prove any opening in openings { has_turned_by(lab, opening, limit) }
   prove every own in by_urgency { by_command.has(own) }
   prove every own in by_command { by_urgency.has(own) }
 

@@ -5,8 +5,9 @@ import ./mission { CommandId, Mission, SatelliteId }
 import ./moves
 import ./recording { Course, carried_by, receives_only_by_contacts, total_gathered }
 import ./room { find_room, has_no_room }
-import ./schedule { Contact, Schedule, is_in_order, keeps_the_rules }
+import ./schedule { Contact, Schedule, is_in_order, is_known, keeps_the_rules, turns_avoid_outages }
 import ./search
+import ./span { includes }
 
 // Both searches take time in proportion to this.
 pub type Effort = u32 where it >= 1
@@ -42,6 +43,17 @@ spec fn is_listed_once(contacts: [Contact], missed: [Miss], command: Int) -> Boo
     == 1
 }
 
+// If they share an antenna, it either follows one pass from one to the other with no outage, or has
+// its whole turning time outside its outages.
+spec fn can_get_from(lab: Mission, a: Contact, b: Contact) -> Bool {
+  if not is_known(lab, a) or not is_known(lab, b) { return false }
+  antenna = lab.antennas[lab.passes[a.pass].antenna]
+  lab.passes[a.pass].antenna != lab.passes[b.pass].antenna
+    or antenna.can_turn(a.span.end, b.span.start)
+    or (a.pass == b.pass
+      and every second in a.span.end..b.span.start { not includes(antenna.outages.spans, second) })
+}
+
 spec fn has_room_for_all(lab: Mission) -> Bool {
   any schedule: Schedule {
     keeps_the_rules(lab, schedule.contacts)
@@ -68,6 +80,22 @@ proof fn a_true_reason_shows_no_room(lab: Mission, miss: Miss, missed: [Miss]) {
 
 pub fn Plan.of(lab: Mission, effort: Effort = default_effort) -> Plan {
   claim keeps_the_rules(lab, result.contacts) and is_in_order(result.contacts)
+
+  // No contact uses an antenna in any second of its outages.
+  claim every contact in result.contacts {
+    every second in contact.span.start..contact.span.end {
+      not includes(lab.antennas[lab.passes[contact.pass].antenna].outages.spans, second)
+    }
+  }
+
+  // Nor does an antenna ever have to move in one of those seconds.
+  claim every i in 0..result.contacts.size {
+    every j in i + 1..result.contacts.size {
+      can_get_from(lab, result.contacts[i], result.contacts[j])
+    }
+  } by {
+    turns_avoid_outages(lab, result.contacts[i], result.contacts[j])
+  }
 
   // Every command that's booked when there are no downloads is still in the plan.
   claim has_all_purposes(result.contacts, book(lab, effort).contacts)

@@ -1,6 +1,7 @@
 // Contacts, and the rules that a schedule of them has to keep. The search proposes a schedule, and
-// `is_valid` decides. They share no code, so that a slip in one can't hide in the other.
+// `is_valid` decides. They share no unproved code, so that a slip in one can't hide in the other.
 import ./mission { Antenna, CommandId, Mission, Pass, PassId }
+import ./outages { counts_add_up, none_are_counted }
 import ./span { Span }
 
 pub type Purpose = download | command(CommandId)
@@ -60,6 +61,27 @@ pub spec fn is_clear_of_outages(lab: Mission, contact: Contact) -> Bool {
   if not is_known(lab, contact) { return false }
   pass = lab.passes[contact.pass]
   every outage in lab.antennas[pass.antenna].outages.spans { not outage.overlaps(pass.span) }
+}
+
+// If two passes are clear, the outages between them are all that lie between their contacts.
+pub proof fn turns_avoid_outages(lab: Mission, a: Contact, b: Contact) {
+  require is_possible(lab, a), is_clear_of_outages(lab, a)
+  require is_possible(lab, b), is_clear_of_outages(lab, b), a.span.start <= b.span.start
+  claim if a.pass != b.pass and lab.passes[a.pass].antenna == lab.passes[b.pass].antenna {
+    are_compatible(lab, a, b)
+      == lab.antennas[lab.passes[a.pass].antenna].can_turn(a.span.end, b.span.start)
+  }
+
+  (first, second) = (lab.passes[a.pass], lab.passes[b.pass])
+  outages = lab.antennas[first.antenna].outages
+  if first.antenna == second.antenna {
+    none_are_counted(outages, first.span, a.span.end, min(first.span.end, b.span.start))
+    none_are_counted(outages, second.span, max(first.span.end, second.span.start), b.span.start)
+    if first.span.end <= b.span.start {
+      counts_add_up(outages, a.span.end, first.span.end, b.span.start)
+      counts_add_up(outages, first.span.end, max(first.span.end, second.span.start), b.span.start)
+    }
+  }
 }
 
 // Any contacts at all, whether or not the planner would think of them.
@@ -166,13 +188,24 @@ fn has_link_throughout(pass: Pass, span: Span) -> Bool {
 
 fn suits_later_contacts(lab: Mission, contacts: [Contact], at: Size) -> Bool {
   proved require at < contacts.size, is_in_order(contacts)
-  proved require every contact in contacts { is_known(lab, contact) }
+  proved require every contact in contacts {
+    is_possible(lab, contact) and is_clear_of_outages(lab, contact)
+  }
+
   claim result
     == every j in at + 1..contacts.size { are_compatible(lab, contacts[at], contacts[j]) }
 
   contact = contacts[at]
   pass = lab.passes[contact.pass]
   turned_by = lab.antennas[pass.antenna].turned_by(contact.span.end)
+  prove every j in at + 1..contacts.size {
+    if contacts[j].pass != contact.pass and lab.passes[contacts[j].pass].antenna == pass.antenna {
+      are_compatible(lab, contact, contacts[j]) == (contacts[j].span.start >= turned_by)
+    }
+  } by {
+    turns_avoid_outages(lab, contact, contacts[j])
+  }
+
   for next in at + 1..contacts.size {
     later = contacts[next]
     if later.span.start >= turned_by { return true }  // The rest start later still.

@@ -113,7 +113,7 @@ spec fn follows(lab: Mission, first: Opening, contact: Contact) -> Bool {
   b = lab.passes[contact.pass]
   end = first.span.start + first.seconds
   if first.pass != contact.pass and a.antenna == b.antenna {
-    end + lab.antennas[a.antenna].turn_seconds <= contact.span.start
+    end + time_to_turn(lab.antennas[a.antenna], a.span, b.span) <= contact.span.start
   } else {
     a.satellite != b.satellite or end <= contact.span.start
   }
@@ -178,9 +178,26 @@ spec fn command_of(own: [Opening]) -> Int {
 }
 
 // An opening that starts at this time or later could have had the whole of this one before it.
-spec fn turned_by(lab: Mission, opening: Opening) -> Int {
-  if not opening.is_sound(lab) { return 0 }
-  opening.span.start + opening.seconds + lab.antennas[lab.passes[opening.pass].antenna].turn_seconds
+spec fn has_turned_by(lab: Mission, opening: Opening, time: Int) -> Bool {
+  if not opening.is_sound(lab) { return false }
+  antenna = lab.antennas[lab.passes[opening.pass].antenna]
+  antenna.can_turn(opening.span.start + opening.seconds, time)
+}
+
+proof fn a_later_contact_follows(lab: Mission, first: Opening, limit: Int, contact: Contact) {
+  require has_turned_by(lab, first, limit), limit <= contact.span.start
+  require Int(contact.pass) < lab.passes.size, lab.passes[contact.pass].span.contains(contact.span)
+  claim follows(lab, first, contact)
+
+  pass = lab.passes[first.pass]
+  antenna = lab.antennas[pass.antenna]
+  other = lab.passes[contact.pass].span
+  end = first.span.start + first.seconds
+  counts_add_up(antenna.outages, end, limit, contact.span.start)
+  if pass.span.end < other.start {
+    counts_add_up(antenna.outages, end, pass.span.end, contact.span.start)
+    counts_add_up(antenna.outages, pass.span.end, other.start, contact.span.start)
+  }
 }
 
 spec fn Packing.start_of(self, opening: Opening) -> Int {
@@ -204,11 +221,13 @@ proof fn an_early_opening_can_go_first(
   lab: Mission,
   openings: [Opening],
   quickest: Opening,
+  limit: Int,
   packing: Packing,
 ) {
   require are_sound(lab, openings), openings.has(quickest), packing.solves(lab, openings)
+  require has_turned_by(lab, quickest, limit)
   claim any first in openings {
-    first.span.start < turned_by(lab, quickest) and packing.can_begin_with(lab, openings, first)
+    first.span.start < limit and packing.can_begin_with(lab, openings, first)
   }
 
   command = openings[find_earliest(packing, openings)].command
@@ -221,7 +240,14 @@ proof fn an_early_opening_can_go_first(
   // quickest before every contact.
   if openings.first_where(opening => opening.command == command and opening.holds(contact))
       is some(first) {
-    is_late = first.span.start >= turned_by(lab, quickest)
+    is_late = first.span.start >= limit
+    if is_late {
+      prove every opening in openings {
+        follows(lab, quickest, packing.contacts[Int(opening.command)])
+      } by {
+        a_later_contact_follows(lab, quickest, limit, packing.contacts[Int(opening.command)])
+      }
+    }
 
     // This is the opening that the claim asks for.
     prove packing.can_begin_with(lab, openings, if is_late { quickest } else { first })
@@ -314,7 +340,7 @@ proof fn a_candidate_can_go_first(
   require are_sound(lab, openings),
     treat_twins_alike(lab, openings),
     stand_for_all(lab, chosen, openings, limit)
-  require any opening in openings { turned_by(lab, opening) == limit }
+  require any opening in openings { has_turned_by(lab, opening, limit) }
   require every candidate in chosen { openings.has(candidate) and is_earliest(openings, candidate) }
   claim is_dead_end(lab, openings)
     or any candidate in chosen { can_go_first(lab, openings, candidate) }
@@ -324,8 +350,8 @@ proof fn a_candidate_can_go_first(
       any candidate in chosen { can_go_first(lab, openings, candidate) }
     }
   } by {
-    if openings.first_where(opening => turned_by(lab, opening) == limit) is some(quickest) {
-      an_early_opening_can_go_first(lab, openings, quickest, packing)
+    if openings.first_where(opening => has_turned_by(lab, opening, limit)) is some(quickest) {
+      an_early_opening_can_go_first(lab, openings, quickest, limit, packing)
       if openings.first_where(
         opening => opening.span.start < limit and packing.can_begin_with(lab, openings, opening)
       ) is some(first)
