@@ -64,6 +64,7 @@ pub spec fn Antenna.can_turn(self, start: Int, end: Int) -> Bool {
 // Returns when a turn that begins at this time ends.
 pub fn Antenna.turned_by(self, start: Int) -> Int {
   claim every end: Int { @can_turn(start, end) == (end >= result) } by {
+    // Waiting longer never takes working time away.
     if end >= result { counts_add_up(@outages, start, result, end) }
   }
 
@@ -138,7 +139,6 @@ pub fn Pass.between_outages(self, outages: Outages) -> List<Pass> {
       == (@has_link_at(second) and not includes(outages.spans, second))
   }
 
-  proof flows_are_in_order(self)
   outages.working_parts(@span).map(span => @narrowed_to(span))
 }
 

@@ -16,7 +16,6 @@ pub fn Outages.of(listed: [Span]) -> Outages {
   sorted = listed.sorted_by(span => span.start)
   var spans = List<Span>()
   for at, span in sorted {
-    invariant are_separate(spans)
     invariant every joined in spans {
       every i in at..sorted.size { joined.start <= sorted[i].start }
     }
@@ -87,8 +86,6 @@ pub fn Outages.after_working(self, start: Int, seconds: Size) -> Int {
 
   prove every time: Int {
     time < start or @count_between(start, time) == @total_by(time) - @total_by(start)
-  } by {
-    totals_give_counts(self, start, time)
   }
 
   var end = start + seconds

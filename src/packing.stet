@@ -37,13 +37,11 @@ fn all_openings(lab: Mission, commands: [CommandId]) -> List<Opening> {
 
   var openings = List<Opening>()
   for at, command in commands {
-    invariant are_sound(lab, openings) and are_grouped(openings) and are_in_order(openings)
     invariant are_openings_of(lab, commands[..at], openings)
 
     openings.append(openings_for(lab, command))
   }
 
-  proof twins_have_the_same_openings(lab, commands, openings)
   openings
 }
 

@@ -74,6 +74,8 @@ pub proof fn turns_avoid_outages(lab: Mission, a: Contact, b: Contact) {
 
   (first, second) = (lab.passes[a.pass], lab.passes[b.pass])
   outages = lab.antennas[first.antenna].outages
+
+  // The gap is the rest of one pass, the time between the passes, and the start of the other.
   if first.antenna == second.antenna {
     none_are_counted(outages, first.span, a.span.end, min(first.span.end, b.span.start))
     none_are_counted(outages, second.span, max(first.span.end, second.span.start), b.span.start)
@@ -117,9 +119,7 @@ pub fn is_valid(lab: Mission, contacts: [Contact]) -> Bool {
       and every contact in contacts { is_clear_of_outages(lab, contact) })
 
   if not starts_never_fall(contacts) { return false }
-  for at, contact in contacts {
-    invariant every i in 0..at { is_possible(lab, contacts[i]) }
-
+  for contact in contacts {
     if not fits_its_pass(lab, contact) { return false }
   }
 

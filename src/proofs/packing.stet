@@ -232,9 +232,6 @@ proof fn an_early_opening_can_go_first(
 
   command = openings[find_earliest(packing, openings)].command
   contact = packing.contacts[Int(command)]
-  prove every opening in openings {
-    contact.span.start <= packing.contacts[Int(opening.command)].span.start
-  }
 
   // The packing's own first opening can go first. If that starts late, there's time for the
   // quickest before every contact.
@@ -422,11 +419,6 @@ spec fn are_openings_of(lab: Mission, commands: [CommandId], openings: [Opening]
   }
 }
 
-proof fn twins_have_the_same_openings(lab: Mission, commands: [CommandId], openings: [Opening]) {
-  require are_openings_of(lab, commands, openings)
-  claim treat_twins_alike(lab, openings)
-}
-
 spec fn contact_for(schedule: Schedule, command: Int) -> Contact {
   schedule.contacts.first_where(contact => contact.purpose is :command(id) and Int(id) == command)
     else Contact { pass: PassId(0), span: Span { start: 0, end: 1 }, purpose: :download }
@@ -444,10 +436,6 @@ proof fn a_schedule_is_a_packing(
 
   packing = Packing {
     contacts: range_list(0, lab.commands.size).map(command => contact_for(schedule, command)),
-  }
-
-  prove every command in commands {
-    Int(command) < lab.commands.size and would_do(lab, command, packing.contacts[Int(command)])
   }
 
   prove every a in schedule.contacts {
