@@ -20,7 +20,10 @@ gives 3.
 {
   "start": "2027-01-08T00:00:00Z",
   "end": "2027-01-08T06:00:00Z",
-  "antennas": [{"name": "roof", "turn_seconds": 45}],
+  "antennas": [
+    {"name": "roof", "turn_seconds": 45,
+     "outages": [{"start": "2027-01-08T02:08:00Z", "end": "2027-01-08T02:30:00Z"}]}
+  ],
   "satellites": [
     {"name": "aurora", "recorder_bytes": 4000000, "stored_bytes": 500000, "data": [
       {"name": "magnetometer", "bytes_per_second": 140},
@@ -39,11 +42,13 @@ gives 3.
 
 - **Times** are in RFC 3339, in whole seconds, with any offset. The plan is in UTC.
 - **An antenna** needs `turn_seconds` between different passes. Add `"can_command": false` if it can only receive.
+- **An antenna's `outages`** are when it's switched off and locked in place, and there are none if they're left out. Each needs a `start`, which it includes, and a later `end`, which it doesn't. They may be in any order, touch, overlap or lie outside the period. There's no link in an outage, and no contact runs across one. The rest of a pass can still be used, as a "partial pass".
+- **An antenna can't turn during an outage,** so it needs its `turn_seconds` outside them: before, after or some of each. It needs them even to pick up the same pass again, since the satellite has moved on. It's still ready for its first contact.
 - **A satellite** begins with `stored_bytes` on its recorder, or none. Its `data` is gathered either at once, or at a steady rate between an optional `start` and `end`.
 - **A `priority`** on a lot of data is a whole number from 0 to 9, and 9 matters most. It's 0 if left out, and for `stored_bytes`. A recorder sends its highest priority first, even if that interrupts another lot, and overwrites its lowest first, even bytes that it has just gathered. Within one priority, the oldest go first. **Only give priorities to a satellite whose recorder really works this way,** or the plan will be wrong about which data comes down.
 - **A `due`** time asks for all of a lot's bytes to be received by then. It can't be before the end of the lot's last second of gathering. It affects which downloads are chosen, and not a recorder's order.
 - **A pass** has one or more link `rates`. Each holds from `after_seconds` into the pass until the next.
-- **A rate of 0** means no link in either direction, as when the satellite is too low or behind a building. So it can't stand for a link that only sends commands. A download may run across a stretch at 0, and an antenna needs no turn within one pass, even across such a stretch.
+- **A rate of 0** means no link in either direction, as when the satellite is too low or behind a building. So it can't stand for a link that only sends commands. A download may run across a stretch at 0, and an antenna needs no turn within one pass, even across such a stretch, unless an outage stops it.
 - **A command** needs `seconds` of unbroken contact, between an optional `start` and `end`. Each of those seconds needs a rate above 0. Any such rate will do, and it may change during the command. One whose window is wholly outside the period is missed as `no_pass`, even if it gives only a `start` or only an `end`. List the most important first.
 
 ## Reading the plan
@@ -87,11 +92,15 @@ on board. The tests hold it to at least 90, and to never falling short first in 
 Those missions last 30 seconds. In longer ones it can miss a lot that only just fits, above all when
 its rival for the antenna is a lot that a command keeps late.
 
+On 100 with outages, half of which use both fields, it finds the best possible for those two aims in
+97, and the tests hold it to at least 90.
+
 A week of 30 satellites and 2 antennas (2,200 passes) takes under 2 seconds. Two weeks of 100
 satellites and 5 antennas (36,000 passes) take about 80 seconds and 50 MB. Each undecided command
 adds about a fifth of a second. With three priorities and 200 due times the week takes about 8
 seconds, and with ten priorities about 28. The two weeks, with three priorities and 1,300 due times,
-take 135 seconds at `--effort 20`.
+take 135 seconds at `--effort 20`. With neither field but 3,000 outages, they take about a fifth
+longer than with none.
 
 ## What's proved, checked and tested
 
@@ -101,6 +110,7 @@ cover every plan that's made, and don't show that the planner always finishes wi
 Proved:
 - No command is given up for download time. At a given effort, the same commands are sent and missed whatever the recorders, the data, its priorities and due times, and the rates above 0 are.
 - A command is missed as `no_pass` only if no schedule at all could send it, and as `crowded_out` only if none could send it together with the commands that it names. One that's `undecided` isn't proved to be impossible.
+- Joining an antenna's outages, and cutting a pass around them, takes away its link in just the seconds that were listed. That happens as the file is read, so it's only tested that each pass is cut by its own antenna's outages, and keeps its rates.
 - Each satellite's totals and peak, and each download's bytes and what it leaves stored, are those of a recorder of that satellite's size which gathers, sends and overwrites a second at a time. It sends only in the plan's own downloads, at their passes' rates.
 - So no more is received than those downloads can carry, and a recorder never holds more than its size, and loses nothing unless it's full.
 - The bytes that the mission gives a satellite equal the bytes that the plan lists as delivered, still stored or overwritten.
@@ -110,6 +120,7 @@ Proved:
 Checked on every run, before anything is printed. The checks are proved to let no breach through, and
 a plan that failed one would stop the program:
 - An antenna serves one satellite at a time and always has time to turn, and a satellite talks to one antenna at a time.
+- No contact uses an antenna in any second of its outages, and none of those seconds counts toward a turn. Two contacts with an outage between them have a whole turn between them too.
 - Each contact is inside its pass. A command contact has its full length, inside its window, on an antenna that can send, with a link in every one of its seconds.
 - Each lot's bytes gathered equal its bytes that the plan lists as delivered, still stored or overwritten.
 - Each command that was booked before downloads were considered is still in the plan, and each command is either in the plan or reported as missed, just once.
@@ -117,13 +128,13 @@ a plan that failed one would stop the program:
 - No missed command, even an undecided one, would fit if it were given all the time of the plan's downloads and of the commands listed after it, with the earlier ones left where they are.
 
 Only tested:
-- That the search decides each command of a small mission, and gives `no_pass` for one that can't fit even alone, against a search of every second.
+- That the search decides each command of a small mission, and gives `no_pass` for one that can't fit even alone, against a search of every second. With outages, that search gets the uncut passes.
 - That commands which only just fit are all sent: in at least 95 of 100 drawn missions of about 24 commands, at a tenth of the default effort.
 - Which data the bytes belong to, when they arrive or are overwritten, how they're split into rows, and whether that makes each lot on time, against a recorder that moves one byte at a time. So is that a download runs from its first byte to its last.
 - How good the downloads are, and that a command which can't fit costs no data, against the plan of the same drawn mission without it.
-- That a file with no `priority` or `due` gets the plan that it always did, for the example and for one week of 30 satellites.
+- That a file with no `priority`, `due` or `outages` gets the plan that it always did, for the example and for one week of 30 satellites.
 - Reading the file: drawn missions read back from their files, and examples cover what's refused.
-- Printing the plan, and the exit code. On drawn missions, each field of the JSON plan is compared with that search or that recorder, and each cell of the text plan with the JSON plan. Each `command_index` has to appear just once, even if all the names are the same. test/week.py audits three printed weeks against their input, one with rates of 0 and one with priorities and due times.
+- Printing the plan, and the exit code. On drawn missions, each field of the JSON plan is compared with that search or that recorder, and each cell of the text plan with the JSON plan. Each `command_index` has to appear just once, even if all the names are the same. test/week.py audits four printed weeks against their input, one with rates of 0, one with outages and one with priorities and due times.
 
 ## The code
 
@@ -132,4 +143,5 @@ src/plan.stet is the place to start, and the claims on `Plan.of` are the ones ab
 `stage` and `moves` for downloads, `schedule` for the rules, and `ledger` with `recorder`, `queues`
 and `tape` for the bytes. The search compares drafts by their `score`, which `outlook` keeps up to
 date with `leg`, `forecast` and `deadline`.
+`input` cuts each pass around its antenna's `outages`, so the rest sees each part as a pass.
 `recording` is the recorder that the claims compare with, and src/proofs/ has the longer proofs.
