@@ -104,17 +104,18 @@ longer than with none.
 
 ## What's proved, checked and tested
 
-The proofs run from the mission, once it has been read, to the plan, before it's printed. They
-cover every plan that's made, and don't show that the planner always finishes without a panic.
+The proofs cover every plan that's made. Reading the file and printing the plan are only tested,
+unless a rule below says more. Nothing proves that the downloads are well chosen, or that the
+planner always finishes without a panic.
 
 Proved:
-- No command is given up for download time. At a given effort, the same commands are sent and missed whatever the recorders, the data, its priorities and due times, and the rates above 0 are.
-- A command is missed as `no_pass` only if no schedule at all could send it, and as `crowded_out` only if none could send it together with the commands that it names. One that's `undecided` isn't proved to be impossible.
-- Joining an antenna's outages, and cutting a pass around them, takes away its link in just the seconds that were listed. That happens as the file is read, so it's only tested that each pass is cut by its own antenna's outages, and keeps its rates.
-- Each satellite's totals and peak, and each download's bytes and what it leaves stored, are those of a recorder of that satellite's size which gathers, sends and overwrites a second at a time. It sends only in the plan's own downloads, at their passes' rates.
+- No command is given up for download time. At a given effort, the same commands are missed whatever the recorders and the data are, and however fast each rate above 0 is. That all the others are sent is checked on every run.
+- A command is missed as `no_pass` only if no schedule at all could send it, and as `crowded_out` only if none could send it together with the commands that the text plan names. One that's `undecided` isn't proved to be impossible.
+- Cutting a pass around a list of outages takes away its link in just the listed seconds. That each pass is cut by its own antenna's outages, and keeps its rates, is only tested.
+- Each satellite's totals and peak are right, and so are each download's bytes and what it leaves stored. They match a recorder of that size which gathers, sends and overwrites a second at a time, and sends only in the plan's downloads, at their passes' rates.
 - So no more is received than those downloads can carry, and a recorder never holds more than its size, and loses nothing unless it's full.
-- The bytes that the mission gives a satellite equal the bytes that the plan lists as delivered, still stored or overwritten.
-- Of the bytes that a recorder counts for each priority, it sends none while it holds a higher one, and overwrites none while it keeps a lower one. That each lot is counted under its own priority, at the right time, is only tested.
+- The bytes that a satellite gathers equal the bytes that the plan lists as delivered, still stored or overwritten.
+- A recorder sends its highest priority first, and overwrites its lowest first. This is proved only for the steps that count down each priority's bytes. That the lots in the plan are delivered and overwritten in that order is only tested.
 - A lot counts as on time exactly when the plan lists none of it as overwritten or still stored, and none of its deliveries ends after its due time. The times of those deliveries are only tested.
 
 Checked on every run, before anything is printed. The checks are proved to let no breach through, and
@@ -138,7 +139,8 @@ Only tested:
 
 ## The code
 
-src/plan.stet is the place to start, and the claims on `Plan.of` are the ones above. It calls
+src/plan.stet is the place to start, and has most of the claims above. Those on cutting a pass,
+priorities and being on time are in `mission`, `queues` and `ledger`. `Plan.of` calls
 `booking` with `opening`, `packing`, `coverage`, `refill` and `room` for commands, `search` with
 `stage` and `moves` for downloads, `schedule` for the rules, and `ledger` with `recorder`, `queues`
 and `tape` for the bytes. The search compares drafts by their `score`, which `outlook` keeps up to
