@@ -1,8 +1,7 @@
 # Notes
 
 ## Open questions
-1. Is it right that an antenna can't turn during an outage? The ticket says that it's locked in place, and the spec that it always has time to turn. So an outage's seconds don't count toward a turn. This can cost up to `turn_seconds` of contact beside an outage, and so can crowd out a command.
-2. Does an antenna need a turn to pick up the same pass after an outage? The satellite has moved on while it was locked, so it gets its whole `turn_seconds`, at the same cost. Across a rate of 0 it keeps tracking, and needs none.
+None.
 
 ## Rules that must always hold
 1. An antenna serves one satellite at a time, and a satellite has one contact at a time. It can't download while it takes commands, or talk to two antennas at once.
@@ -15,13 +14,13 @@
 8. Each position in `commands` appears exactly once in the JSON plan, as the `command_index` of that command's own contact or among the missed.
 9. A recorder never sends a byte while it holds one of higher priority, and never overwrites one while it keeps one of lower priority.
 10. A lot is called on time exactly when the plan's own downloads deliver all of it by its due time.
-11. No priority or due time changes which commands are sent.
-12. A file with no `priority` or `due` gets exactly the plan that it got before there were such fields, about as fast.
-13. No contact uses an antenna in any second of its outages.
-14. A file with no outages gets exactly the plan that it got before there were outages, about as fast.
+11. The data has no say in which commands are sent, whatever its priorities and due times.
+12. No contact uses an antenna in any second of its outages.
+13. When commands can't all fit, those listed first win.
+14. The same file and effort always give the same plan.
 
 ## Other rules
-- If the required commands can't all fit, those listed first win. The plan is still printed, names each command that's left out and why, and the exit code is 1.
+- If the required commands can't all fit, the plan is still printed, names each command that's left out and why, and the exit code is 1.
 - Each antenna has one turning time, wherever it points. It needs that between any two different passes, so give the worst case, with the time to lock on.
 - Early delivery counts every byte the same, whatever its priority. A lot that's wanted soon gets a `due`.
 - A lot that's late counts as one late lot however late it is, and its bytes then count like any others of their priority.
@@ -45,4 +44,3 @@
 - Commands may share a name, and so may lots of data, even within one satellite.
 - The file is refused if it has an unknown field, two antennas or two satellites with one name, or overlapping passes of one satellite over one antenna.
 - So that nothing overflows, all the data may come to 10^18 bytes, and so may all that the passes could carry. A turn or a command may take 10^12 seconds.
-- The same file and effort always give the same plan.

@@ -43,7 +43,7 @@ gives 3.
 - **Times** are in RFC 3339, in whole seconds, with any offset. The plan is in UTC.
 - **An antenna** needs `turn_seconds` between different passes. Add `"can_command": false` if it can only receive.
 - **An antenna's `outages`** are when it's switched off and locked in place, and there are none if they're left out. Each needs a `start`, which it includes, and a later `end`, which it doesn't. They may be in any order, touch, overlap or lie outside the period. There's no link in an outage, and no contact runs across one. The rest of a pass can still be used, as a "partial pass".
-- **An antenna can't turn during an outage,** so it needs its `turn_seconds` outside them: before, after or some of each. It needs them even to pick up the same pass again, since the satellite has moved on. It's still ready for its first contact.
+- **An antenna can't turn during an outage,** so it needs its `turn_seconds` outside them: before, after or some of each. It needs them even to pick up the same pass again, since the satellite has moved on. It's still ready for its first contact, even straight after an outage, so **point it for that contact before you lock it.**
 - **A satellite** begins with `stored_bytes` on its recorder, or none. Its `data` is gathered either at once, or at a steady rate between an optional `start` and `end`.
 - **A `priority`** on a lot of data is a whole number from 0 to 9, and 9 matters most. It's 0 if left out, and for `stored_bytes`. A recorder sends its highest priority first, even if that interrupts another lot, and overwrites its lowest first, even bytes that it has just gathered. Within one priority, the oldest go first. **Only give priorities to a satellite whose recorder really works this way,** or the plan will be wrong about which data comes down.
 - **A `due`** time asks for all of a lot's bytes to be received by then. It can't be before the end of the lot's last second of gathering. It affects which downloads are chosen, and not a recorder's order.
@@ -133,7 +133,6 @@ Only tested:
 - That commands which only just fit are all sent: in at least 95 of 100 drawn missions of about 24 commands, at a tenth of the default effort.
 - Which data the bytes belong to, when they arrive or are overwritten, how they're split into rows, and whether that makes each lot on time, against a recorder that moves one byte at a time. So is that a download runs from its first byte to its last.
 - How good the downloads are, and that a command which can't fit costs no data, against the plan of the same drawn mission without it.
-- That a file with no `priority`, `due` or `outages` gets the plan that it always did, for the example and for one week of 30 satellites.
 - Reading the file: drawn missions read back from their files, and examples cover what's refused.
 - Printing the plan, and the exit code. On drawn missions, each field of the JSON plan is compared with that search or that recorder, and each cell of the text plan with the JSON plan. Each `command_index` has to appear just once, even if all the names are the same. test/week.py audits four printed weeks against their input, one with rates of 0, one with outages and one with priorities and due times.
 

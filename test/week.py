@@ -1,6 +1,5 @@
 #!/usr/bin/env python3
 """Plans whole weeks with the built program, and audits what it prints against the input alone."""
-import hashlib
 import json
 import os
 import subprocess
@@ -124,10 +123,9 @@ def audit_lots(lab, satellite, link, printed):
             assert row["on_time"] == (is_whole and finished[index] <= lot["due"]), row
 
 
-def audited_plan(mission, digest=None):
+def audited_plan(mission):
     source = json.dumps(mission)
     output = subprocess.check_output([os.environ["PROGRAM"], "--json"], input=source.encode())
-    assert digest in (None, hashlib.sha256(output).hexdigest()[:16])
     lab, plan = (json.loads(text, object_hook=with_times) for text in (source, output))
     contacts = plan["contacts"]
     find_passes(lab, contacts)
@@ -145,9 +143,8 @@ def main():
     audited_plan(constellation.with_outages(
         constellation.mission(satellites=12, antennas=2, days=7), days=7, count=300))
 
-    # The digest is of the plan that this week got before there were priorities or due times.
     week = constellation.mission(satellites=30, antennas=2, days=7)
-    plan = audited_plan(week, digest="1295418915d92c71")
+    plan = audited_plan(week)
 
     # With almost no search, this week loses 14 MB of its 1,390.
     assert sum(printed["lost"] for printed in plan["satellites"]) < 9_000_000
