@@ -1,0 +1,50 @@
+#!/usr/bin/env python3
+"""Plans weeks of three satellites and one antenna that have very many commands or lots."""
+import json
+import os
+import random
+import resource
+import subprocess
+import sys
+
+sys.dont_write_bytecode = True
+from constellation import DAY, stamp
+
+WEEK = 7 * DAY
+
+
+def empty_week():
+    """The satellites come by together every four hours, 200 seconds apart."""
+    return {
+        "start": stamp(0), "end": stamp(WEEK), "antennas": [{"name": "roof", "turn_seconds": 60}],
+        "satellites": [{"name": f"s{k}", "recorder_bytes": 10**9} for k in range(3)],
+        "passes": [{"satellite": f"s{k}", "antenna": "roof", "start": stamp(time + 200 * k),
+                    "end": stamp(time + 200 * k + 600), "rates": [{"bytes_per_second": 9600}]}
+                   for k in range(3) for time in range(3600, WEEK, 14_400)]}
+
+
+def commands_by_end(count, seed=2):
+    rng = random.Random(seed)
+    return [{"name": f"c{n}", "satellite": f"s{n % 3}", "seconds": rng.randint(20, 100),
+             "end": stamp(WEEK * (n + 1) // count)} for n in range(count)]
+
+
+def plan_of(lab, effort=100):
+    """The program is killed if it takes 30 seconds of the processor's time."""
+    run = subprocess.run(
+        [os.environ["PROGRAM"], "--json", "--effort", str(effort)], input=json.dumps(lab).encode(),
+        capture_output=True, preexec_fn=lambda: resource.setrlimit(resource.RLIMIT_CPU, (30, 30)))
+    assert run.returncode in (0, 1), run.stderr or "it took too long"
+    return json.loads(run.stdout)
+
+
+def sent_of(commands, effort=100):
+    plan = plan_of(empty_week() | {"commands": commands}, effort)
+    return [commands[contact["command_index"]] for contact in plan["contacts"]]
+
+
+def test_a_tenth_of_the_commands_dont_fit():
+    assert len(sent_of(commands_by_end(650))) >= 580
+
+
+test_a_tenth_of_the_commands_dont_fit()
