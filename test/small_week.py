@@ -29,17 +29,18 @@ def commands_by_end(count, seed=2):
              "end": stamp(WEEK * (n + 1) // count)} for n in range(count)]
 
 
-def plan_of(lab, effort=100):
-    """The program is killed if it takes 30 seconds of the processor's time."""
+def plan_of(lab, effort=100, limit=30):
+    """The program is killed if it takes `limit` seconds of the processor's time."""
     run = subprocess.run(
         [os.environ["PROGRAM"], "--json", "--effort", str(effort)], input=json.dumps(lab).encode(),
-        capture_output=True, preexec_fn=lambda: resource.setrlimit(resource.RLIMIT_CPU, (30, 30)))
+        capture_output=True,
+        preexec_fn=lambda: resource.setrlimit(resource.RLIMIT_CPU, (limit, limit)))
     assert run.returncode in (0, 1), run.stderr or "it took too long"
     return json.loads(run.stdout)
 
 
-def sent_of(commands, effort=100):
-    plan = plan_of(empty_week() | {"commands": commands}, effort)
+def sent_of(commands, **options):
+    plan = plan_of(empty_week() | {"commands": commands}, **options)
     return [commands[contact["command_index"]] for contact in plan["contacts"]]
 
 
@@ -47,4 +48,20 @@ def test_a_tenth_of_the_commands_dont_fit():
     assert len(sent_of(commands_by_end(650))) >= 580
 
 
+def test_any_overbooked_week_is_quick():
+    """With a tenth of the effort it gets a third of the time, and may not just give up."""
+    for seed in range(6):
+        rng = random.Random(seed)
+        commands = commands_by_end(rng.randint(650, 1000), seed)
+        if seed % 2 == 1:
+            for earlier, command in zip(commands, commands[rng.randint(50, 200):]):
+                command["start"] = earlier["end"]
+        order = [commands, commands[::-1], rng.sample(commands, len(commands))][seed % 3]
+        sent = sent_of(order, effort=10, limit=10)
+
+        # Each of the 42 flyovers has 880 seconds between its turns.
+        assert sum(command["seconds"] for command in sent) > 0.9 * 42 * 880, seed
+
+
 test_a_tenth_of_the_commands_dont_fit()
+test_any_overbooked_week_is_quick()
