@@ -190,7 +190,7 @@ fn install(lab: Mission, edit draft: Timetable, packed: [Contact]) -> List<Comma
 
   var stranded = List<CommandId>()
   for contact in displaced {
-    :command(command) = contact.purpose else panic("no download has been planned yet")
+    command = contact.command()
     if not draft.book_in_free_time(openings_for(lab, command)) { stranded.push(command) }
   }
 

@@ -19,6 +19,12 @@ pub fn Opening.contact_at(self, start: Int) -> Contact {
 
 pub fn Opening.earliest(self) -> Contact { @contact_at(@span.start) }
 
+// Returns the one of a command's openings that its contact is in.
+pub fn opening_of(openings: [Opening], contact: Contact) -> Opening {
+  openings.first_where(each => each.pass == contact.pass and each.span.contains(contact.span))
+    else panic("a booked command is in one of its openings")
+}
+
 // The contact would do for the opening's command, whatever its purpose is now.
 pub spec fn Opening.holds(self, contact: Contact) -> Bool {
   contact.pass == @pass

@@ -239,6 +239,32 @@ test "a download doesn't get the room that a later command opens for an undecide
 }
 
 test "commands move, but don't leave an undecided one the room that moving freely would" {
+  // The second command's link has more openings than the searches may look at.
+  flicker = List.filled_by(50_000, second => flow(second, second + 1, second % 2))
+  passes = [
+    pass_of(0, 0, [flow(0, 50_000, 10)]),
+    pass_of(1, 0, flicker),
+    pass_of(0, 0, [flow(60_000, 110_000, 1)]),
+    pass_of(0, 0, [flow(120_000, 120_050, 10), flow(120_050, 120_100, 1)]),
+  ]
+  commands = [command_for(0, 50_000), command_for(1, 1), command_for(0, 50, start: 120_000)]
+  satellites = [satellite(900_000, [burst(-1, 900_000)]), satellite(0, [])]
+  var lab = mission_of([30], satellites, passes, commands)
+  lab.period = Span { start: 0, end: 130_000 }
+  for edit command in lab.commands { command.window.end = lab.period.end }
+
+  booked = book(lab, 1).contacts
+  in_the_way = uplink(0, 0, 50_000, 0)
+  moved_freely = search.add_downloads(lab, booked, search.Settings { rounds: 1 })
+  expect booked.has(in_the_way) and not moved_freely.has(in_the_way)
+
+  plan = Plan.of(lab, 1)
+  expect plan.missed == [Miss { command: CommandId(1), reason: :undecided }]
+  expect plan.contacts.has(in_the_way)
+  expect booked.any(contact => not plan.contacts.has(contact))
+}
+
+test "a command that only just fits wins over a shorter one that's listed after it" {
   passes = [
     (0, 0, 320),
     (1, 0, 320),
@@ -270,16 +296,8 @@ test "commands move, but don't leave an undecided one the room that moving freel
     command_for(0, 160),
     command_for(1, 90),
   ]
-  lab = with_backlogs(passes, commands)
-  undecided = CommandId(17)
-  booked = book(lab, 10).contacts
-  moved_freely = search.add_downloads(lab, booked, search.Settings { rounds: 10 })
-  expect model.has_room(lab, undecided, moved_freely)
-
-  plan = Plan.of(lab, 10)
-  expect plan.missed == [Miss { command: undecided, reason: :undecided }]
-  expect not model.has_room(lab, undecided, plan.contacts)
-  expect booked.any(contact => not plan.contacts.has(contact))
+  missed = Plan.of(with_backlogs(passes, commands), 10).missed
+  expect missed is [Miss { command, reason: :crowded_out(_) }] and command == CommandId(18)
 }
 
 // The passes begin 1,000 seconds apart. Each command has its seconds, and the first and the last

@@ -2,7 +2,8 @@
 // quicker to find some, but can never show that there's none.
 import random
 import ./mission { CommandId, Mission }
-import ./opening { Opening, openings_for }
+import ./opening { Opening, opening_of, openings_for }
+import ./schedule { Contact }
 import ./timetable { Timetable }
 
 // Commands can only trade places if more than one opening is cleared.
@@ -23,8 +24,7 @@ type Refill {
 }
 
 // Returns the draft with the command in it too, or none if the budget runs out first. Each try
-// clears some openings, and books what was in them again in another order, along with what's left
-// out.
+// takes some commands out, and books them again in another order, along with what's left out.
 pub fn with_command(
   lab: Mission,
   take draft: Timetable,
@@ -35,7 +35,14 @@ pub fn with_command(
   search.openings[command] = openings_for(lab, command)
   while not left_out.is_empty() {
     if search.budget < 0 { return none }
-    next = search.book_again(search.clear_openings(lab, left_out))
+
+    // Clearing looks at all of a command's openings and squeezing at one, so this shares out time.
+    next = if search.rng.below(search.openings[command].size + 1) == 0 {
+      search.book_again(search.clear_openings(lab, left_out))
+    } else {
+      search.squeeze_in(lab, left_out)
+    }
+
     allowed = F64(seconds_of(lab, left_out)) * (1.0 + tolerance * search.rng.float())
     if F64(seconds_of(lab, next)) <= allowed {
       search.draft.commit()
@@ -62,14 +69,18 @@ fn Refill.clear_openings(
     chosen = @rng.choice(waiting) else panic("a command is waiting")
     opening = @rng.choice(@openings[chosen]) else panic("it would have been missed as no_pass")
     for contact in @draft.clashes(opening.pass, opening.span) {
-      :command(command) = contact.purpose else panic("no download has been planned yet")
-      @draft.remove(contact)
-      waiting.push(command)
-      if not @openings.has(command) { @openings[command] = openings_for(lab, command) }
+      waiting.push(@take_out(lab, contact))
     }
   }
 
   waiting
+}
+
+fn Refill.take_out(edit self, lab: Mission, contact: Contact) -> CommandId {
+  command = contact.command()
+  @draft.remove(contact)
+  if not @openings.has(command) { @openings[command] = openings_for(lab, command) }
+  command
 }
 
 // Books the commands in a random order, and returns those that find no place.
@@ -78,11 +89,38 @@ fn Refill.book_again(edit self, take waiting: List<CommandId>) -> List<CommandId
 
   var left_out = List<CommandId>()
   for command in waiting {
-    @budget -= @openings[command].sum(
-      opening => 1 + @draft.on_pass[opening.pass].size / contacts_per_look
-    )
+    @budget -= @openings[command].sum(opening => @looks_for(opening))
     if not @draft.book_in_free_time(@openings[command]) { left_out.push(command) }
   }
 
   left_out
+}
+
+// Adds a waiting command to a flyover, and returns those that are then left out. The others keep
+// their openings, and go in order of those openings' ends, which wastes few turns. One goes last
+// instead, so that any of them may be the one to give way.
+fn Refill.squeeze_in(edit self, lab: Mission, take waiting: List<CommandId>) -> List<CommandId> {
+  chosen = waiting.swap_remove(@rng.below(waiting.size))
+  wanted = @rng.choice(@openings[chosen]) else panic("it would have been missed as no_pass")
+
+  var in_order: List<Opening> = [wanted]
+  for rival in copy @draft.rivals[wanted.pass] {
+    while @draft.on_pass[rival.pass].last() is some(contact) {
+      command = @take_out(lab, contact)
+      in_order.push(opening_of(@openings[command], contact))
+    }
+  }
+
+  in_order.sort_by(opening => (opening.span.end, opening.pass))
+  in_order.push(in_order.remove(@rng.below(in_order.size)))
+  for opening in in_order {
+    @budget -= @looks_for(opening)
+    if not @draft.book_in_free_time([opening]) { waiting.push(opening.command) }
+  }
+
+  waiting
+}
+
+fn Refill.looks_for(self, opening: Opening) -> Int {
+  1 + @draft.on_pass[opening.pass].size / contacts_per_look
 }

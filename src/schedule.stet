@@ -9,6 +9,11 @@ pub data Contact { pass: PassId, span: Span, purpose: Purpose }
 
 pub fn Contact.is_download(self) -> Bool { @purpose is :download }
 
+pub fn Contact.command(self) -> CommandId {
+  :command(id) = @purpose else panic("a download has no command")
+  id
+}
+
 // The contact names a pass and an antenna that exist.
 pub spec fn is_known(lab: Mission, contact: Contact) -> Bool {
   Int(contact.pass) < lab.passes.size and Int(lab.passes[contact.pass].antenna) < lab.antennas.size
