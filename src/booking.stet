@@ -25,6 +25,10 @@ pub spec fn Miss.has_true_reason(self, lab: Mission) -> Bool {
   }
 }
 
+spec fn Miss.is_justified(self, lab: Mission) -> Bool {
+  Int(@command) < lab.commands.size and @has_true_reason(lab)
+}
+
 // It only gives way to commands that are listed before it, and that aren't missed themselves.
 pub spec fn Miss.is_outranked(self, missed: [Miss]) -> Bool {
   :crowded_out(others) = @reason else return true
@@ -53,95 +57,132 @@ pub proof fn booking_ignores_data(lab: Mission, other: Mission, budget: Int) {
   }
 }
 
-// Moving commands to book a later one may open room for one that's undecided. That one then gets
-// the room, and those after it are booked afresh. This ends, because each round sends a command
-// that was missed, and keeps all those before it.
 fn book_all(lab: Mission, budget: Int) -> Bookings {
-  claim every miss in result.missed {
-    miss.has_true_reason(lab) and miss.is_outranked(result.missed)
-  }
-
+  claim every miss in result.missed { miss.is_justified(lab) }
+  claim every miss in result.missed { miss.is_outranked(result.missed) }
   claim every miss in result.missed { has_no_room(lab, miss.command, result.contacts) }
 
-  var bookings = book_in_order(lab, 0, Bookings { contacts: [], missed: [] }, budget)
-  loop {
-    invariant every miss in bookings.missed {
-      Int(miss.command) < lab.commands.size
-        and miss.has_true_reason(lab)
-        and miss.is_outranked(bookings.missed)
-    }
-
-    (command, contact) = first_with_room(lab, bookings) else return bookings
-    earlier = bookings.contacts.filter(other => other.purpose is :command(id) and id < command)
-    settled = Bookings {
-      contacts: earlier + [contact],
-      missed: bookings.missed.filter(miss => miss.command < command),
-    }
-
-    bookings = book_in_order(lab, Int(command) + 1, settled, budget)
-  }
+  var booker = Booker(lab, budget)
+  while booker.waiting.pop() is some(command) { booker.book(lab, command) }
+  booker.finish(lab)
 }
 
-fn first_with_room(lab: Mission, bookings: Bookings) -> (CommandId, Contact)? {
-  claim if result is none {
-    every miss in bookings.missed { has_no_room(lab, miss.command, bookings.contacts) }
-  }
-
-  for miss in bookings.missed {
-    if find_room(lab, miss.command, bookings.contacts) is some(contact) {
-      return (miss.command, contact)
-    }
-  }
-
-  none
+// Each command is in the draft, missed or waiting.
+type Booker {
+  draft: Timetable,
+  missed: List<Miss> = [],
+  waiting: List<CommandId>,          // from the last listed to the first, which goes next
+  given_up: Set<CommandId> = Set(),  // the searches have failed for these, and aren't run again
+  budget: Int,
 }
 
-// Takes the commands in order, from `first` on. Earlier ones may move to make room, but are never
-// dropped. Each command gets the whole budget, for each of two searches.
-fn book_in_order(lab: Mission, first: Size, settled: Bookings, budget: Int) -> Bookings {
-  proved require first <= lab.commands.size
-  proved require every miss in settled.missed {
-    Int(miss.command) < first and miss.has_true_reason(lab) and miss.is_outranked(settled.missed)
-  }
-
-  claim every miss in result.missed {
-    Int(miss.command) < lab.commands.size
-      and miss.has_true_reason(lab)
-      and miss.is_outranked(result.missed)
-  }
-
-  var draft = Timetable(lab), missed = settled.missed
-  for contact in settled.contacts { draft.add(contact) }
-  draft.commit()
-
-  for at in first..lab.commands.size {
-    invariant every miss in missed {
-      Int(miss.command) < at and miss.has_true_reason(lab) and miss.is_outranked(missed)
-    }
-
-    command = CommandId(at)
-    if book_one(lab, edit draft, command, budget) is some(reason) {
-      if reason is :crowded_out(others)
-          and not others.all(
-            other => other < command and not missed.any(miss => miss.command == other)
-          ) {
-        panic("a command only gives way to those that were booked before it")
-      }
-
-      missed.push(Miss { command, reason })
-    }
-
-    draft.commit()
-  }
-
-  Bookings { contacts: draft.contacts(), missed }
+fn Booker.new(lab: Mission, budget: Int) -> Booker {
+  Booker { draft: Timetable(lab), waiting: all_commands(lab).reversed(), budget }
 }
 
-// Books a command, moving others if it has to, or returns why it can't.
-fn book_one(lab: Mission, edit draft: Timetable, command: CommandId, budget: Int) -> Reason? {
+fn all_commands(lab: Mission) -> List<CommandId> {
+  List.filled_by(lab.commands.size, at => CommandId(at))
+}
+
+// Books a command or reports it as missed. This may set others waiting again, but booking ends,
+// because that only follows sending a command while keeping all those that are listed before it.
+fn Booker.book(edit self, lab: Mission, command: CommandId) {
+  proved require every miss in @missed { miss.is_justified(lab) }
+  claim every miss in @missed { miss.is_justified(lab) }
+
+  if @draft.book_in_free_time(openings_for(lab, command)) { return }
+  if @make_room(lab, command) is some(reason) {
+    contact = find_room(lab, command, @draft.contacts()) else {
+      // A search that had to keep a later command doesn't show that this one can't be sent.
+      is_open = reason is :crowded_out(others) and others.any(other => other > command)
+      @missed.push(Miss { command, reason: if is_open { :undecided } else { reason } })
+      return
+    }
+
+    @displace_later(contact)
+  }
+
+  @reopen_undecided(lab)
+}
+
+// Books a command by moving others, or returns why it can't.
+fn Booker.make_room(edit self, lab: Mission, command: CommandId) -> Reason? {
   claim if result is some(reason) { Miss { command, reason }.has_true_reason(lab) }
 
-  if draft.book_in_free_time(openings_for(lab, command)) { return none }
+  if @given_up.has(command) { return :undecided }
+  @draft.commit()
+  reason = try search(lab, edit @draft, command, @budget)
+  if reason is :undecided { @given_up.add(command) }
+  reason
+}
+
+// Gives a command the time of those that are listed after it. They wait again, as does any that
+// they had crowded out.
+fn Booker.displace_later(edit self, contact: Contact) {
+  claim every miss in @missed { (old @missed).has(miss) }
+
+  in_the_way = @draft.clashes(contact.pass, contact.span)
+  for other in in_the_way { @draft.remove(other) }
+  @draft.add(contact)
+
+  displaced = in_the_way.map(other => other.command())
+  excused = @missed.filter(
+    miss => miss.reason is :crowded_out(others) and others.any(other => displaced.has(other))
+  )
+  @wait_again(displaced + excused.map(miss => miss.command))
+}
+
+// Moving commands to book a later one may open room for one that's undecided, which then gets it.
+fn Booker.reopen_undecided(edit self, lab: Mission) {
+  claim every miss in @missed { (old @missed).has(miss) }
+
+  with_room = @missed.filter(
+    miss => miss.reason is :undecided
+      and openings_for(lab, miss.command).any(opening => @draft.has_room_in(opening))
+  )
+  @wait_again(with_room.map(miss => miss.command))
+}
+
+fn Booker.wait_again(edit self, commands: [CommandId]) {
+  claim every miss in @missed { (old @missed).has(miss) }
+
+  @missed.retain(miss => not commands.has(miss.command))
+  for command in commands {
+    @waiting.insert(@waiting.partition_point(other => other > command), command)
+  }
+}
+
+fn Booker.finish(self, lab: Mission) -> Bookings {
+  claim every miss in result.missed { @missed.has(miss) and miss.is_outranked(result.missed) }
+  claim every miss in result.missed { has_no_room(lab, miss.command, result.contacts) }
+
+  missed = @missed.sorted_by(miss => miss.command)
+  if not missed.all(miss => miss.names_only_winners(missed)) {
+    panic("a command only gives way to those that are listed before it, and sent")
+  }
+
+  bookings = Bookings { contacts: @draft.contacts(), missed }
+  if bookings.leave_room(lab) { panic("a missed command gets any room that opens for it") }
+  bookings
+}
+
+fn Miss.names_only_winners(self, missed: [Miss]) -> Bool {
+  claim if result { @is_outranked(missed) }
+
+  :crowded_out(others) = @reason else return true
+  others.all(other => other < @command and not missed.any(miss => miss.command == other))
+}
+
+fn Bookings.leave_room(self, lab: Mission) -> Bool {
+  claim result or every miss in @missed { has_no_room(lab, miss.command, @contacts) }
+
+  @missed.any(miss => find_room(lab, miss.command, @contacts) is not none)
+}
+
+// Each of the two searches gets the whole budget.
+fn search(lab: Mission, edit draft: Timetable, command: CommandId, budget: Int) -> Reason? {
+  claim if result is some(reason) { Miss { command, reason }.has_true_reason(lab) }
+
   reason = try rearrange(lab, edit draft, command, budget)
   if reason is not :undecided { return reason }
   draft = refill.with_command(lab, copy draft, command, budget) else return reason
