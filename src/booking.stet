@@ -8,6 +8,13 @@ import ./room { find_room, has_no_room }
 import ./schedule { Contact, can_all_be_sent, same_sky_same_choices }
 import ./timetable { Timetable }
 
+// A command first gets a short search, with this fraction of the budget.
+const short_search_divisor = 50
+
+// Only if that doesn't settle it does it get a long one. All of those together may use the budget
+// this many times, so that each further command that doesn't fit adds little time.
+const long_searches = 6
+
 pub type Reason =
   | no_pass  // no pass in its window has a link for long enough, on an antenna that can send
   | crowded_out(List<CommandId>)  // it can't fit together with these, which are listed before it
@@ -74,10 +81,12 @@ type Booker {
   waiting: List<CommandId>,          // from the last listed to the first, which goes next
   given_up: Set<CommandId> = Set(),  // the searches have failed for these, and aren't run again
   budget: Int,
+  reserve: Int,  // what's left for long searches
 }
 
 fn Booker.new(lab: Mission, budget: Int) -> Booker {
-  Booker { draft: Timetable(lab), waiting: all_commands(lab).reversed(), budget }
+  waiting = all_commands(lab).reversed()
+  Booker { draft: Timetable(lab), waiting, budget, reserve: budget * long_searches }
 }
 
 fn all_commands(lab: Mission) -> List<CommandId> {
@@ -111,17 +120,30 @@ fn Booker.make_room(edit self, lab: Mission, command: CommandId) -> Reason? {
 
   if @given_up.has(command) { return :undecided }
   @draft.commit()
-  reason = try search(lab, edit @draft, command, @budget)
+  var spent = 0
+  var reason = try search(lab, edit @draft, command, @budget / short_search_divisor, edit spent)
+  if reason is :undecided and @reserve > 0 {
+    outcome = search(lab, edit @draft, command, @budget, edit spent)
+    @reserve -= spent
+    reason = try outcome
+  }
+
   if reason is :undecided { @given_up.add(command) }
   reason
 }
 
 // Gives a command the time of those that are listed after it. They wait again, as does any that
-// they had crowded out.
+// they had crowded out. While there's time for long searches all of them do, so that none is in the
+// way when an earlier one is searched for.
 fn Booker.displace_later(edit self, contact: Contact) {
   claim every miss in @missed { (old @missed).has(miss) }
 
-  in_the_way = @draft.clashes(contact.pass, contact.span)
+  in_the_way = if @reserve > 0 {
+    @draft.contacts().filter(other => other.command() > contact.command())
+  } else {
+    @draft.clashes(contact.pass, contact.span)
+  }
+
   for other in in_the_way { @draft.remove(other) }
   @draft.add(contact)
 
@@ -179,19 +201,31 @@ fn Bookings.leave_room(self, lab: Mission) -> Bool {
   @missed.any(miss => find_room(lab, miss.command, @contacts) is not none)
 }
 
-// Each of the two searches gets the whole budget.
-fn search(lab: Mission, edit draft: Timetable, command: CommandId, budget: Int) -> Reason? {
+// Each of the two searches gets the whole budget, and adds what it uses to `spent`.
+fn search(
+  lab: Mission,
+  edit draft: Timetable,
+  command: CommandId,
+  budget: Int,
+  edit spent: Int,
+) -> Reason? {
   claim if result is some(reason) { Miss { command, reason }.has_true_reason(lab) }
 
-  reason = try rearrange(lab, edit draft, command, budget)
-  if reason is not :undecided { return reason }
-  draft = refill.with_command(lab, copy draft, command, budget) else return reason
+  var left = budget
+  reason = rearrange(lab, edit draft, command, edit left)
+  spent += budget - left
+  if reason is not some(:undecided) { return reason }
+
+  left = budget
+  refilled = refill.with_command(lab, copy draft, command, edit left)
+  spent += budget - left
+  draft = take refilled else return reason
   none
 }
 
 // Makes room for a command, or returns why it can't. The exact search only gets a small group,
 // which grows by the commands that it pushes out and that find no other place.
-fn rearrange(lab: Mission, edit draft: Timetable, command: CommandId, take budget: Int) -> Reason? {
+fn rearrange(lab: Mission, edit draft: Timetable, command: CommandId, edit budget: Int) -> Reason? {
   claim if result is some(reason) { Miss { command, reason }.has_true_reason(lab) }
 
   var group: List<CommandId> = [command]

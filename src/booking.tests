@@ -100,3 +100,16 @@ test "nearly always sends every command of a mission whose commands only just fi
 
   expect all_sent >= 95
 }
+
+test "once the long searches are used up, a short one still settles an easy command" {
+  var lab = samples.undecidable_mission()
+  lab.passes.push(pass_of(0, 0, [flow(5000, 5100, 1)]))
+  for edit command in lab.commands { command.window.end = 4000 }
+  lab.commands.grow_by(long_searches, command_for(0, 92, end: 4000))
+  lab.commands.extend([5100, 5050, 5100].map(end => command_for(0, 50, start: 5000, end: end)))
+
+  first = lab.commands.size - 3
+  expect book(lab, 20_000).missed.map(miss => miss.reason)
+    == List.filled(long_searches + 1, Reason.undecided)
+      + [Reason.crowded_out([CommandId(first), CommandId(first + 1)])]
+}

@@ -20,7 +20,7 @@ type Refill {
   draft: Timetable,
   openings: Map<CommandId, List<Opening>> = Map(),  // of the commands that have had to move
   rng: random.Rng,
-  budget: Int,  // how many more openings it may look at
+  looks: Int = 0,  // at openings, in the current try
 }
 
 // Returns the draft with the command in it too, or none if the budget runs out first. Each try
@@ -29,12 +29,12 @@ pub fn with_command(
   lab: Mission,
   take draft: Timetable,
   command: CommandId,
-  budget: Int,
+  edit budget: Int,
 ) -> Timetable? {
-  var search = Refill { draft, rng: random.new(1), budget }, left_out: List<CommandId> = [command]
+  var search = Refill { draft, rng: random.new(1) }, left_out: List<CommandId> = [command]
   search.openings[command] = openings_for(lab, command)
   while not left_out.is_empty() {
-    if search.budget < 0 { return none }
+    if budget < 0 { return none }
 
     // Clearing looks at all of a command's openings and squeezing at one, so this shares out time.
     next = if search.rng.below(search.openings[command].size + 1) == 0 {
@@ -43,6 +43,7 @@ pub fn with_command(
       search.squeeze_in(lab, left_out)
     }
 
+    budget -= replace(edit search.looks, 0)
     allowed = F64(seconds_of(lab, left_out)) * (1.0 + tolerance * search.rng.float())
     if F64(seconds_of(lab, next)) <= allowed {
       search.draft.commit()
@@ -89,7 +90,7 @@ fn Refill.book_again(edit self, take waiting: List<CommandId>) -> List<CommandId
 
   var left_out = List<CommandId>()
   for command in waiting {
-    @budget -= @openings[command].sum(opening => @looks_for(opening))
+    @looks += @openings[command].sum(opening => @looks_for(opening))
     if not @draft.book_in_free_time(@openings[command]) { left_out.push(command) }
   }
 
@@ -114,7 +115,7 @@ fn Refill.squeeze_in(edit self, lab: Mission, take waiting: List<CommandId>) -> 
   in_order.sort_by(opening => (opening.span.end, opening.pass))
   in_order.push(in_order.remove(@rng.below(in_order.size)))
   for opening in in_order {
-    @budget -= @looks_for(opening)
+    @looks += @looks_for(opening)
     if not @draft.book_in_free_time([opening]) { waiting.push(opening.command) }
   }
 

@@ -9,7 +9,8 @@ test "three satellites fill a flyover to the second, with just two turns" (seed:
 
   var draft = Timetable(lab)
   for command: CommandId, _ in lab.commands {
-    draft = with_command(lab, draft, command, 10_000) else panic("they all fit")
+    var budget = 10_000
+    draft = with_command(lab, draft, command, edit budget) else panic("they all fit")
   }
 
   expect draft.contacts().size == 22 and schedule.is_valid(lab, draft.contacts())
