@@ -688,3 +688,19 @@ test "the turn to pick up a pass again comes from the slower side of an outage" 
       == ["00:10:00 to 00:12:00 24000 bytes", "00:13:30 to 00:15:00 9000 bytes"]
   })
 }
+
+test "commands that fill their passes are all sent, with the latest end listed first"
+    with scenarios {
+  passes =
+    List.filled_by(15, hour => pass_of(0, 0, [flow(3600 * hour + 600, 3600 * hour + 1200, 1000)]))
+  var lab = samples.mission_of([60], [satellite(1000, [])], passes), expected = List<Text>()
+  lab.period.end = 15 * 3600
+  for at in 0..150 {
+    (hour, minute) = (at / 10, 10 + at % 10)
+    lab.commands.insert(0, command_for(0, 60, end: 3600 * hour + 60 * (minute + 1)))
+    lab.commands[0].name = "c{at + 1}"
+    expected.push("{hour.zero_pad(2)}:{minute}:00 to {hour.zero_pad(2)}:{minute + 1}:00 c{at + 1}")
+  }
+
+  with_tool(() => { expect outline(file_of(lab)) == expected })
+}

@@ -44,6 +44,15 @@ def sent_of(commands, **options):
     return [commands[contact["command_index"]] for contact in plan["contacts"]]
 
 
+def test_commands_that_fit_are_sent_in_any_order():
+    one_too_many = {"name": "extra", "satellite": "s1", "seconds": 600, "end": stamp(5000)}
+    for count, with_a_pass in (400, 398), (500, 497):
+        commands = commands_by_end(count)
+        for order in commands, commands[::-1], random.Random(1).sample(commands, count):
+            for sent in sent_of(order), sent_of(order + [one_too_many]):
+                assert len(sent) == with_a_pass and one_too_many not in sent, len(sent)
+
+
 def test_a_tenth_of_the_commands_dont_fit():
     assert len(sent_of(commands_by_end(650))) >= 580
 
@@ -63,5 +72,6 @@ def test_any_overbooked_week_is_quick():
         assert sum(command["seconds"] for command in sent) > 0.9 * 42 * 880, seed
 
 
+test_commands_that_fit_are_sent_in_any_order()
 test_a_tenth_of_the_commands_dont_fit()
 test_any_overbooked_week_is_quick()
