@@ -1,3 +1,4 @@
+import random
 import ./model
 import ./samples {
   Shape, command_for, flow, mission_of, pass_of, random_mission, satellite, uplink,
@@ -112,4 +113,27 @@ test "once the long searches are used up, a short one still settles an easy comm
   expect book(lab, 20_000).missed.map(miss => miss.reason)
     == List.filled(long_searches + 1, Reason.undecided)
       + [Reason.crowded_out([CommandId(first), CommandId(first + 1)])]
+}
+
+fn names_missed(lab: Mission) -> List<Text> {
+  missed = book(lab, 20_000).missed.filter(miss => miss.reason is not :no_pass)
+  missed.map(miss => miss.command.name)
+}
+
+test "commands that are all sent by soonest end are in any order, whatever is added at the end" {
+  set_time_limit(120s)
+  var all_sent = 0
+  for seed in 0..60 {
+    var lab = samples.deadline_mission(u64(seed)), rng = random.new(seed)
+    if not names_missed(lab).is_empty() { continue }
+    all_sent += 1
+    if seed % 2 == 0 { lab.commands.reverse() } else { rng.shuffle(edit lab.commands) }
+    expect names_missed(lab) == []
+
+    extra = command_for(0, 200, end: rng.between(200, 4000))
+    lab.commands.push(extra)
+    expect names_missed(lab).all(name => name == extra.name)
+  }
+
+  expect all_sent >= 40
 }

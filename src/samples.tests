@@ -218,6 +218,25 @@ pub fn solvable_mission(seed: u64) -> Mission {
   mission_of([turn], List.filled(2, satellite(0, [])), passes, commands)
 }
 
+// Two satellites share twelve flyovers. Their commands are listed by soonest end, and take from
+// about two thirds of the time to nearly all of it.
+pub fn deadline_mission(seed: u64) -> Mission {
+  var rng = random.new(seed)
+  passes = List.filled_by(24, at => {
+    start = 800 * (at / 2) + 50 * (at % 2)
+    pass_of(at % 2, 0, [flow(start, start + 200, 1)])
+  })
+
+  (count, window) = (rng.between(35, 55), rng.between(3000, 20_000))
+  commands = List.filled_by(count, at => {
+    end = 9600 * (at + 1) / count
+    command_for(rng.below(2), rng.between(20, 80), end - window, end)
+  })
+
+  backlog = satellite(999, [burst(-1, 999)])
+  with_own_names(mission_of([rng.below(20)], [backlog, backlog], passes, commands))
+}
+
 // Numbers the names, so that a report can't give one in place of another unnoticed.
 pub fn with_own_names(take lab: Mission) -> Mission {
   for at, edit antenna in lab.antennas { antenna.name = "antenna{at}" }
