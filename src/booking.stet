@@ -64,12 +64,73 @@ pub proof fn booking_ignores_data(lab: Mission, other: Mission, budget: Int) {
   }
 }
 
+// The order of the list only matters if the commands can't all be sent.
 fn book_all(lab: Mission, budget: Int) -> Bookings {
   claim every miss in result.missed { miss.is_justified(lab) }
   claim every miss in result.missed { miss.is_outranked(result.missed) }
   claim every miss in result.missed { has_no_room(lab, miss.command, result.contacts) }
 
+  // The second try is so that one more command at the end of the list can't cost any of the others.
+  all = all_commands(lab)
+  settled = by_soonest_end(lab, all, budget, :thorough)
+    else by_soonest_end(lab, all[..all.size - 1], budget, :thorough)
+    else []
+  bookings = book_in_order(lab, settled, budget)
+  if bookings.contacts == settled { return bookings }
+
+  // The winners get the times that they'd have had alone, if that leaves no room for a loser.
+  winners = commands_in(bookings.contacts)
+  contacts = by_soonest_end(lab, winners, budget, :plain) else return bookings
+  tidied = Bookings { contacts, missed: bookings.missed }
+  if tidied.leave_room(lab) { bookings } else { tidied }
+}
+
+// An undecided command may still get room when later ones are booked, so it can pay to go on.
+table Attempt | has_long_searches: Bool | max_missed: Int {
+  quick       | false                   | 0
+  plain       | true                    | 0
+  thorough    | true                    | 5
+}
+
+// Returns a contact for each of the commands that has a pass, or none if it misses one. Their order
+// makes no difference, except that two which differ only in name may swap places.
+fn by_soonest_end(
+  lab: Mission,
+  commands: [CommandId],
+  budget: Int,
+  attempt: Attempt,
+) -> List<Contact>? {
+  order = in_order_of_ends(lab, commands)
+  sorted = Mission { ..lab, commands: order.map(id => lab.commands[id]) }
+  var booker = Booker(sorted, budget)
+  if not attempt.has_long_searches { booker.reserve = 0 }
+  while booker.waiting.pop() is some(command) {
+    booker.book(sorted, command)
+    if booker.missed_with_a_pass() > attempt.max_missed { return none }
+  }
+
+  if booker.missed_with_a_pass() > 0 { return none }
+  booker.draft.contacts()
+    .map(contact => Contact { ..contact, purpose: :command(order[Int(contact.command())]) })
+}
+
+// Among those with one end, the hardest to fit go first.
+fn in_order_of_ends(lab: Mission, commands: [CommandId]) -> List<CommandId> {
+  commands.sorted_by(id => (id.window.end, -id.window.start, -id.seconds, id.satellite, id))
+}
+
+fn commands_in(contacts: [Contact]) -> List<CommandId> {
+  contacts.map(contact => contact.command())
+}
+
+// Books the commands that aren't settled, in the order that they're listed.
+fn book_in_order(lab: Mission, settled: [Contact], budget: Int) -> Bookings {
+  claim every miss in result.missed { miss.is_justified(lab) }
+  claim every miss in result.missed { miss.is_outranked(result.missed) }
+  claim every miss in result.missed { has_no_room(lab, miss.command, result.contacts) }
+
   var booker = Booker(lab, budget)
+  booker.adopt(lab, settled)
   while booker.waiting.pop() is some(command) { booker.book(lab, command) }
   booker.finish(lab)
 }
@@ -91,6 +152,21 @@ fn Booker.new(lab: Mission, budget: Int) -> Booker {
 
 fn all_commands(lab: Mission) -> List<CommandId> {
   List.filled_by(lab.commands.size, at => CommandId(at))
+}
+
+fn Booker.missed_with_a_pass(self) -> Int { @missed.count(miss => miss.reason is not :no_pass) }
+
+// Replaces the draft with contacts that send all of its commands, and perhaps more.
+fn Booker.adopt(edit self, lab: Mission, contacts: [Contact]) {
+  claim every miss in @missed { (old @missed).has(miss) }
+
+  for contact in @draft.contacts() { @draft.remove(contact) }
+  for contact in contacts { @draft.add(contact) }
+
+  sent = Set.of(commands_in(contacts))
+  @waiting.retain(command => not sent.has(command))
+  @missed.retain(miss => not sent.has(miss.command))
+  @reopen_undecided(lab)
 }
 
 // Books a command or reports it as missed. This may set others waiting again, but booking ends,
@@ -147,7 +223,7 @@ fn Booker.displace_later(edit self, contact: Contact) {
   for other in in_the_way { @draft.remove(other) }
   @draft.add(contact)
 
-  displaced = in_the_way.map(other => other.command())
+  displaced = commands_in(in_the_way)
   excused = @missed.filter(
     miss => miss.reason is :crowded_out(others) and others.any(other => displaced.has(other))
   )

@@ -364,3 +364,13 @@ test "twenty commands that fit into six passes are all sent" {
   )
   expect Plan.of(lab).missed == []
 }
+
+test "if every command is sent, the order of their list changes nothing" (seed: u64) {
+  lab = random_mission(seed, Shape { commands: 6, has_priorities: true, has_dues: true })
+  plan = Plan.of(lab, 2)
+  if plan.missed.any(miss => miss.reason is not :no_pass) { return }
+
+  reversed = Plan.of(Mission { ..lab, commands: lab.commands.reversed() }, 2)
+  expect reversed.contacts.map(contact => (contact.pass, contact.span, contact.is_download()))
+    == plan.contacts.map(contact => (contact.pass, contact.span, contact.is_download()))
+}
