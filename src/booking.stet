@@ -15,6 +15,9 @@ const short_search_divisor = 50
 // this many times, so that each further command that doesn't fit adds little time.
 const long_searches = 6
 
+// Booking everything again by soonest end takes a while, so it's only tried for this many commands.
+const max_restarts = 10
+
 pub type Reason =
   | no_pass  // no pass in its window has a link for long enough, on an antenna that can send
   | crowded_out(List<CommandId>)  // it can't fit together with these, which are listed before it
@@ -129,10 +132,42 @@ fn book_in_order(lab: Mission, settled: [Contact], budget: Int) -> Bookings {
   claim every miss in result.missed { miss.is_outranked(result.missed) }
   claim every miss in result.missed { has_no_room(lab, miss.command, result.contacts) }
 
-  var booker = Booker(lab, budget)
+  var booker = Booker(lab, budget), restarts = 0
   booker.adopt(lab, settled)
-  while booker.waiting.pop() is some(command) { booker.book(lab, command) }
+  while booker.waiting.pop() is some(command) {
+    booker.book(lab, command)
+    if restarts == max_restarts or not booker.missed.has(Miss { command, reason: :undecided }) {
+      continue
+    }
+
+    // Commands that could wait may hold its time, in a chain that's too long for the searches.
+    sent = commands_in(booker.draft.contacts())
+    if sent.all(other => other.window.end <= command.window.end) { continue }
+    restarts += 1
+    if with_most_of(lab, sent, [command] + booker.waiting.reversed(), budget) is some(contacts) {
+      booker.adopt(lab, contacts)
+    }
+  }
+
   booker.finish(lab)
+}
+
+// Books the `sent` commands again by soonest end, along with as many from the start of `more` as it
+// finds room for. Returns none if it finds room for none of those.
+fn with_most_of(lab: Mission, sent: [CommandId], more: [CommandId], budget: Int) -> List<Contact>? {
+  var best = try by_soonest_end(lab, sent + more[..1], budget, :quick)
+  var fitting = 1, too_many = more.size + 1
+  while too_many - fitting > 1 {
+    count = (fitting + too_many) / 2
+    if by_soonest_end(lab, sent + more[..count], budget, :quick) is some(contacts) {
+      best = contacts
+      fitting = count
+    } else {
+      too_many = count
+    }
+  }
+
+  best
 }
 
 // Each command is in the draft, missed or waiting.

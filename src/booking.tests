@@ -137,3 +137,11 @@ test "commands that are all sent by soonest end are in any order, whatever is ad
 
   expect all_sent >= 40
 }
+
+test "commands that can't fit cost none of the others, at the top of the list or at its end" {
+  passes = List.filled_by(13, at => pass_of(0, 0, [flow(500 * at, 500 * at + 50, 1)]))
+  fitting = List.filled_by(60, at => command_for(0, 10, end: 500 * (at / 5) + 10 * (at % 5 + 1)))
+  commands = List.filled(2, command_for(0, 50, start: 6000)) + fitting.reversed() + fitting[57..]
+  lab = mission_of([0], [satellite(0, [])], passes, commands)
+  expect book(lab, 20_000).missed.map(miss => Int(miss.command)) == [1, 62, 63, 64]
+}
