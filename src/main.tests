@@ -3,6 +3,7 @@ import json
 import server/scenarios { CommandResult, run_command, start_command }
 import ./sample_files { as_filed, file_of }
 import ./samples { Shape, burst, command_for, flow, pass_of, random_mission, satellite }
+import ./mission
 
 const morning: Str = embed "../examples/morning.json"
 const morning_plan: Str = embed "../examples/morning.txt"
@@ -703,4 +704,43 @@ test "commands that fill their passes are all sent, with the latest end listed f
   }
 
   with_tool(() => { expect outline(file_of(lab)) == expected })
+}
+
+// A satellite passes over a roof and a faster dish, which is blocked for two minutes.
+fn blocked_dish(from: Int, gatherer: mission.Satellite) -> mission.Mission {
+  dish = [flow(600, from, 38_400), flow(from, from + 120, 0), flow(from + 120, 1200, 38_400)]
+  passes = [pass_of(0, 0, [flow(600, 1200, 9600)]), pass_of(0, 1, dish)]
+  var lab = samples.with_own_names(samples.mission_of([60, 60], [gatherer], passes))
+  lab.period.end = 3600
+  lab
+}
+
+const two_scans = satellite(20_000_000, [burst(0, 19_584_000), burst(2000, 20_000_000)])
+
+const urgent_scan = samples.with_due(
+  samples.with_priorities(satellite(20_000_000, [burst(0, 19_584_000)]), [9]),
+  1800,
+)
+
+test "the roof takes over while the dish is blocked, to save data or a due time" with scenarios {
+  with_tool(() => {
+    expect outline(file_of(blocked_dish(900, two_scans))) == [
+      "00:10:00 to 00:15:00 11520000 bytes",
+      "00:15:00 to 00:17:00 1152000 bytes",
+      "00:17:00 to 00:20:00 6912000 bytes",
+    ]
+    expect outline(file_of(blocked_dish(700, urgent_scan))) == [
+      "00:10:00 to 00:11:40 3840000 bytes",
+      "00:11:40 to 00:13:40 1152000 bytes",
+      "00:13:40 to 00:20:00 14592000 bytes",
+    ]
+  })
+}
+
+test "the first scan all comes down, wherever the dish is blocked" {
+  set_time_limit(120s)
+  gatherer = each(two_scans, urgent_scan)
+  for from in 601..1080 {
+    expect Plan.of(blocked_dish(from, gatherer)).ledgers.items[0].totals.received == 19_584_000
+  }
 }
