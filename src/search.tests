@@ -1,3 +1,4 @@
+import random
 import ./booking
 import ./model
 import ./optimum
@@ -228,4 +229,37 @@ test "nearly always finds the best schedule of a small mission with outages" {
   }
 
   expect best_found >= 90
+}
+
+test "a satellite that needs it gets the fastest of several antennas in every second" {
+  set_time_limit(120s)
+  for seed in 0..100 {
+    var rng = random.new(seed)
+    passes = List.filled_by(rng.between(2, 3), antenna => {
+      var link = List<mission.Flow>(), now = 20 * antenna
+      top = rng.between(1, 4) * 4800
+      while now < 600 {
+        start = now
+        now += rng.between(1, 300)
+        link.push(flow(start, now, top * rng.below(3)))
+      }
+
+      pass_of(0, antenna, link)
+    })
+
+    most = List
+      .filled_by(900, second => {
+        passes.map(pass => model.rate_at(pass, second)).max() else panic("there are passes")
+      })
+      .sum()
+    craft = if seed % 2 == 0 {
+      satellite(most, [burst(-1, most), burst(2000, most)])
+    } else {
+      with_due(satellite(most, [burst(-1, most)]), 1800)
+    }
+
+    lab = mission_of(passes.map(_ => 60), [craft], passes)
+    contacts = searched(lab)
+    expect List.filled_by(900, second => model.link_rate(lab, 0, contacts, second)).sum() == most
+  }
 }
