@@ -11,6 +11,29 @@ pub fn seize(edit draft: Timetable, pass: PassId, span: Span) {
   for free in draft.free_spans(pass, span) { add_download(edit draft, pass, free) }
 }
 
+// Returns each stretch in which the pass is faster than a download that its satellite has now.
+pub fn faster_spans(lab: Mission, draft: Timetable, pass: PassId) -> List<Span> {
+  var spans = List<Span>()
+  for other in draft.clashes(pass, pass.span) {
+    if not other.is_download() or other.pass.satellite != pass.satellite { continue }
+    for whole in other.pass.link {
+      current = whole.during(other.span) else continue
+      first = pass.link.partition_point(flow => flow.span.end <= current.span.start)
+      for own in pass.link[first..] {
+        span = own.span.intersection(current.span) else break
+        if own.rate <= current.rate { continue }
+        if spans.last() is some(last) and last.end == span.start {
+          spans[spans.size - 1] = last.hull(span)
+        } else {
+          spans.push(span)
+        }
+      }
+    }
+  }
+
+  spans
+}
+
 // Replaces a command's contact, unless another command is in the way of the new one.
 pub fn move_command(edit draft: Timetable, from: Contact, to: Contact) -> Bool {
   require from.purpose == to.purpose

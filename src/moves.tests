@@ -41,3 +41,23 @@ test "filling takes the longest gap, and the others only if it may split" {
   fill(lab, edit draft, PassId(0), may_split: true)
   expect draft.on_pass[PassId(0)] == [download(0, 0, 20), download(0, 45, 100)]
 }
+
+test "a pass is only faster where its satellite has a slower download" {
+  lab = mission_of(
+    [10, 10],
+    [satellite(0, [])],
+    [
+      pass_of(0, 0, [flow(0, 20, 0), flow(20, 30, 1), flow(30, 50, 2), flow(50, 99, 0)]),
+      pass_of(0, 1, [flow(10, 25, 3), flow(25, 80, 2)]),
+    ],
+    [command_for(0, 5)],
+  )
+  var draft = Timetable(lab)
+  for contact in [download(0, 0, 60), uplink(1, 60, 65, 0), download(0, 65, 99)] {
+    draft.add(contact)
+  }
+
+  expect faster_spans(lab, draft, PassId(1)).map(span => (span.start, span.end))
+    == [(10, 30), (50, 60), (65, 80)]
+  expect faster_spans(lab, draft, PassId(0)) == []
+}

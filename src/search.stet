@@ -69,6 +69,7 @@ fn Search.anneal(edit self, lab: Mission, edit bookings: List<Booking>, stage: S
     heat = heat_at(progress)
     for pass: PassId, _ in lab.passes {
       for _ in 0..tries_per_round { @try_download(lab, pass, heat * stakes[pass]) }
+      if heat == 0.0 or round == 0 { @try_handover(lab, pass) }
     }
 
     for edit booking in bookings {
@@ -131,6 +132,14 @@ fn Search.try_download(edit self, lab: Mission, pass: PassId, temperature: F64) 
   }
 
   _ = @conclude(lab, pass, temperature)
+}
+
+// Moves the satellite to this pass for just as long as it's the faster one, as when another antenna
+// is blocked. Times that are picked at random would seldom hit both ends of that.
+fn Search.try_handover(edit self, lab: Mission, pass: PassId) {
+  span = @rng.choice(moves.faster_spans(lab, @draft, pass)) else return
+  moves.seize(edit @draft, pass, span)
+  _ = @conclude(lab, pass, temperature: 0.0)
 }
 
 // A download can't slide past an outage, so this moves it to any part of its visit in one step.
