@@ -744,3 +744,32 @@ test "the first scan all comes down, wherever the dish is blocked" {
     expect Plan.of(blocked_dish(from, gatherer)).ledgers.items[0].totals.received == 19_584_000
   }
 }
+
+// Both lots are only on time if the satellite with the lower priority is served first.
+fn patch_and_clock(end: Int, dues: (Int, Int), is_reversed: Bool) -> Text {
+  satellites = [(80_000, 9, dues.0), (10_000, 5, dues.1)].map(((bytes, priority, due)) => {
+    plain = satellite(1_000_000, [burst(0, bytes)])
+    samples.with_due(samples.with_priorities(plain, [priority]), due)
+  })
+
+  passes = [pass_of(1, 0, [flow(0, end, 1000)]), pass_of(0, 0, [flow(30, end, 1000)])]
+  commands = [command_for(0, 240), command_for(1, 30)]
+  var lab = samples.with_own_names(samples.mission_of([60], satellites, passes, commands))
+  lab.period.end = 3600
+  if is_reversed { lab.commands.reverse() }
+  file_of(lab)
+}
+
+test "commands swap places to put both lots on time, however they're listed" with scenarios {
+  is_reversed = each(false, true)
+  with_tool(() => {
+    expect run_command("", input: patch_and_clock(430, (3000, 3000), is_reversed)).stdout
+      .contains("booked: 2 of 2\nBytes that will be overwritten: 0\nData on time: 2 of 2\n")
+    expect outline(patch_and_clock(420, (180, 10), is_reversed)) == [
+      "00:00:00 to 00:00:10 10000 bytes",
+      "00:00:10 to 00:00:40 command1",
+      "00:01:40 to 00:03:00 80000 bytes",
+      "00:03:00 to 00:07:00 command0",
+    ]
+  })
+}
