@@ -263,3 +263,55 @@ test "a satellite that needs it gets the fastest of several antennas in every se
     expect List.filled_by(900, second => model.link_rate(lab, 0, contacts, second)).sum() == most
   }
 }
+
+// The commands and lots are read off a schedule of one flyover, which has `spare` seconds left
+// over.
+fn solvable_flyover(seed: Int, satellites: Int, spare: Int) -> Mission {
+  var rng = random.new(seed), lab = mission_of([60], [], []), shares = List<Span>(), now = 0
+  for owner in 0..satellites {
+    (start, seconds) = (now, rng.between(10, 100))
+    now += seconds
+    craft = with_priorities(satellite(999_000, [burst(0, 1000 * seconds)]), [1 + 4 * rng.below(3)])
+    lab.satellites.push(with_due(craft, if rng.chance(0.5) { now + spare } else { 3000 }))
+    for _ in 0..rng.between(1, 3) {
+      command = command_for(owner, rng.between(20, 120))
+      lab.commands.push(command)
+      now += command.seconds
+    }
+
+    shares.push(Span { start, end: now + spare })
+    now += 60
+  }
+
+  for owner, share in shares {
+    end = if rng.chance(0.7) { now - 60 + spare } else { share.end }
+    lab.passes.push(pass_of(owner, 0, [flow(rng.between(0, min(share.start, 60)), end, 1000)]))
+  }
+
+  lab.passes.sort_by(pass => pass.span.start)
+  rng.shuffle(edit lab.commands)
+  lab
+}
+
+test "nearly always puts every lot on time, if they only just fit between the commands" {
+  set_time_limit(120s)
+  (satellites, spare, least) = each((2, 0, 49), (2, 10, 50), (3, 10, 45))
+  var all_on_time = 0
+  for seed in 0..50 {
+    lab = solvable_flyover(seed, satellites, spare)
+    contacts = searched(lab, booking.book(lab, 100_000).contacts)
+    expect schedule.is_valid(lab, contacts)
+    expect contacts.count(contact => not contact.is_download()) == lab.commands.size
+
+    on_time = List.filled_by(satellites, at => {
+      lot = lab.satellites[at].batches[0]
+      due = lot.due else panic("every lot is due")
+      List.filled_by(due, second => model.link_rate(lab, at, contacts, second)).sum()
+        >= lot.flow.rate
+    })
+
+    all_on_time += Int(not on_time.has(false))
+  }
+
+  expect all_on_time >= least
+}
