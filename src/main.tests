@@ -55,7 +55,7 @@ test "--json prints the same plan for other programs" with scenarios {
     loss = output.at("satellites").item(1).at("overwritten").item(0)
     expect loss.at("bytes").int() == 386_400 and loss.at("gathered_start").opt_text() is none
     photo = output.at("satellites").item(2).at("data").item(0)
-    expect photo.at("delivered_by").text() == "2027-01-08T03:35:47Z"
+    expect photo.at("delivered_by").text() == "2027-01-08T03:36:01Z"
   })
 }
 

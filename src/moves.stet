@@ -34,17 +34,22 @@ pub fn faster_spans(lab: Mission, draft: Timetable, pass: PassId) -> List<Span> 
   spans
 }
 
-// Replaces a command's contact, unless another command is in the way of the new one.
-pub fn move_command(edit draft: Timetable, from: Contact, to: Contact) -> Bool {
-  require from.purpose == to.purpose
+// Replaces some commands' contacts, unless another command is in the way of a new one. The new ones
+// have to be clear of one another.
+pub fn move_commands(edit draft: Timetable, from: [Contact], to: [Contact]) -> Bool {
+  require from.size == to.size, every at in 0..to.size { from[at].purpose == to[at].purpose }
 
-  if draft.clashes(to.pass, to.span).any(other => other != from and not other.is_download()) {
-    return false
+  for contact in to {
+    in_the_way = draft.clashes(contact.pass, contact.span)
+    if in_the_way.any(other => not other.is_download() and not from.has(other)) { return false }
   }
 
-  draft.remove(from)
-  cut_downloads(edit draft, to.pass, to.span)
-  draft.add(to)
+  for contact in from { draft.remove(contact) }
+  for contact in to {
+    cut_downloads(edit draft, contact.pass, contact.span)
+    draft.add(contact)
+  }
+
   true
 }
 

@@ -26,8 +26,8 @@ test "a download goes around a command, and a command cuts into a download" {
   seize(edit draft, PassId(0), Span { start: 0, end: 100 })
   expect draft.contacts()
     == [uplink(0, 0, 5, 0), download(0, 5, 40), uplink(1, 50, 55, 1), download(0, 65, 100)]
-  expect not move_command(edit draft, uplink(1, 50, 55, 1), uplink(1, 14, 19, 1))
-  expect move_command(edit draft, uplink(1, 50, 55, 1), uplink(1, 95, 100, 1))
+  expect not move_commands(edit draft, [uplink(1, 50, 55, 1)], [uplink(1, 14, 19, 1)])
+  expect move_commands(edit draft, [uplink(1, 50, 55, 1)], [uplink(1, 95, 100, 1)])
   expect draft.contacts()
     == [uplink(0, 0, 5, 0), download(0, 5, 40), download(0, 65, 85), uplink(1, 95, 100, 1)]
 }

@@ -2,9 +2,10 @@
 // those that help. Early on it also keeps some that hurt a little, to get out of dead ends.
 // It does that once for each stage.
 import random
+import ./lineup { Place }
 import ./mission { CommandId, Mission, PassId, SatelliteId }
 import ./moves
-import ./opening { Opening, openings_for }
+import ./opening { Opening, opening_of, openings_for }
 import ./outlook { Outlook }
 import ./schedule { Contact }
 import ./score { Score }
@@ -25,12 +26,16 @@ const last_heat = 0.002
 // A round tries this many changes for each pass, and for each command.
 const tries_per_round = 4
 
+// In each pass, about this many commands get to push others aside in a round.
+const pushing_commands = 4
+
 pub data Settings { rounds: Int, undecided: List<CommandId> = [] }
 
-data Booking { contact: Contact, openings: List<Opening> }
+data Booking { place: Place, openings: List<Opening> }
 
 type Search {
   draft: Timetable,
+  bookings: Map<CommandId, Booking>,
   stage: Stage,
   outlooks: SideTable<SatelliteId, Outlook> = SideTable(),
   undecided_openings: SideTable<PassId, List<Opening>>,  // the draft has room in none of these
@@ -42,12 +47,11 @@ type Search {
 pub fn add_downloads(lab: Mission, commands: [Contact], settings: Settings) -> List<Contact> {
   stages = stages_for(lab, settings.rounds)
   var search = Search(lab, commands, settings.undecided, stages[0])
-  var bookings = commands.map(contact => Booking(lab, contact))
-  for each in stages { search.anneal(lab, edit bookings, each) }
+  for each in stages { search.anneal(lab, each) }
   search.draft.contacts()
 }
 
-fn Search.anneal(edit self, lab: Mission, edit bookings: List<Booking>, stage: Stage) {
+fn Search.anneal(edit self, lab: Mission, stage: Stage) {
   @stage = stage
   @outlooks = SideTable()
   for id: SatelliteId, _ in lab.satellites {
@@ -72,9 +76,9 @@ fn Search.anneal(edit self, lab: Mission, edit bookings: List<Booking>, stage: S
       if heat == 0.0 or round == 0 { @try_handover(lab, pass) }
     }
 
-    for edit booking in bookings {
+    for command in @bookings.keys() {
       for _ in 0..tries_per_round {
-        @try_command(lab, edit booking, heat * stakes[booking.contact.pass])
+        @try_command(lab, command, heat * stakes[@bookings[command].place.opening.pass])
       }
     }
   }
@@ -99,8 +103,9 @@ fn heat_at(progress: F64) -> F64 {
 }
 
 fn Booking.new(lab: Mission, contact: Contact) -> Booking {
-  :command(command) = contact.purpose else panic("only commands are booked")
-  Booking { contact, openings: openings_for(lab, command) }
+  openings = openings_for(lab, contact.command())
+  place = Place { opening: opening_of(openings, contact), start: contact.span.start }
+  Booking { place, openings }
 }
 
 // Starts from first come, first served. The seed is fixed, so that a mission always gets one plan.
@@ -115,7 +120,8 @@ fn Search.new(lab: Mission, commands: [Contact], undecided: [CommandId], stage: 
     for opening in openings_for(lab, command) { undecided_openings[opening.pass].push(opening) }
   }
 
-  Search { draft, stage, undecided_openings, rng: random.new(1) }
+  bookings = Map.of(commands, contact => (contact.command(), Booking(lab, contact)))
+  Search { draft, bookings, stage, undecided_openings, rng: random.new(1) }
 }
 
 fn Search.try_download(edit self, lab: Mission, pass: PassId, temperature: F64) {
@@ -167,31 +173,88 @@ fn Search.adjust(edit self, lab: Mission, contact: Contact) {
   if wanted?.intersection(pass.span) is some(span) { moves.seize(edit @draft, pass, span) }
 }
 
-fn Search.try_command(edit self, lab: Mission, edit booking: Booking, temperature: F64) {
-  current = booking.contact
+fn Search.try_command(edit self, lab: Mission, command: CommandId, temperature: F64) {
+  current = @bookings[command].place
   stays = @rng.chance(0.4)
-  chosen = if stays {
-    booking.openings.first_where(
-      each => each.pass == current.pass and each.span.contains(current.span)
-    )
+  opening = if stays {
+    current.opening
   } else {
-    @rng.choice(booking.openings)
+    @rng.choice(@bookings[command].openings) else panic("a booked command has an opening")
   }
 
-  opening = chosen else panic("a booked command is in one of its openings")
-  wanted = if stays and @rng.chance(0.5) {
-    current.span.start + @pick_shift(opening.span)
+  wanted = if stays and @rng.chance(0.4) {
+    current.start + @pick_shift(opening.span)
+  } else if stays and @rng.chance(0.3) {
+    // This trades places with a download, and takes no time from any other pass.
+    other = @rng.choice(@draft.on_pass[opening.pass]) else panic("the command is on its pass")
+    if other.span.start < current.start {
+      other.span.start
+    } else {
+      other.span.end - opening.seconds
+    }
   } else {
     @pick_time(lab, opening.pass) - @rng.below(2) * opening.seconds
   }
 
-  moved = opening.contact_at(wanted.clamp(opening.span.start, opening.span.end - opening.seconds))
-  if not moves.move_command(edit @draft, current, moved) { return }
-  if @has_room_for_undecided(current) {
+  start = wanted.clamp(opening.span.start, opening.span.end - opening.seconds)
+  if @try_places(lab, [Place { opening, start }], temperature) { return }
+  if @push_in(lab, Place { opening, start }) is some(places) {
+    _ = @try_places(lab, places, temperature)
+  }
+}
+
+// Returns false if other commands are in the way.
+fn Search.try_places(edit self, lab: Mission, places: [Place], temperature: F64) -> Bool {
+  vacated = places.map(place => @bookings[place.opening.command].place.contact())
+  if not moves.move_commands(edit @draft, vacated, places.map(place => place.contact())) {
+    return false
+  }
+
+  if vacated.any(contact => @has_room_for_undecided(contact)) {
     @draft.undo()
   } else if @conclude(lab, none, temperature) {
-    booking.contact = moved
+    for place in places { @bookings[place.opening.command].place = place }
   }
+
+  true
+}
+
+// Returns the new places of a command and of those that it pushes aside. It may bring along the
+// others in its pass, since there may only be time to serve each satellite once.
+fn Search.push_in(edit self, lab: Mission, wanted: Place) -> List<Place>? {
+  pass = wanted.opening.pass
+  var nearby = @draft.clashes(pass, pass.span)
+  nearby.retain(contact => not contact.is_download() and contact.pass.antenna == pass.antenna)
+
+  // A crowded pass gets no more of these tries than others do, since each takes longer.
+  if nearby.is_empty() or @rng.below(nearby.size) >= pushing_commands { return none }
+
+  var others = nearby.map(contact => @bookings[contact.command()].place)
+  var movers: List<Place> = [wanted]
+  others.retain(place => place.opening.command != wanted.opening.command)
+  if @rng.chance(0.5) {
+    for place in others {
+      if place.opening.pass == pass { movers.push(Place { ..place, start: wanted.start }) }
+    }
+
+    others.retain(place => place.opening.pass != pass)
+  }
+
+  others.sort_by(place => place.start)
+  span = wanted.contact().span
+  at = @rng.between(
+    others.count(place => place.contact().span.end <= span.start),
+    others.count(place => place.start < span.end),
+  )
+
+  // Pushing them as far as they go leaves time for downloads in between.
+  if @rng.chance(0.5) {
+    for edit place in others[..at] { place.start = place.opening.span.start }
+    for edit place in others[at..] { place.start = place.opening.span.end }
+  }
+
+  places = try lineup.spaced_out(lab, others[..at] + movers + others[at..], favored: at)
+  places.filter(place => place != @bookings[place.opening.command].place)
 }
 
 // Only an opening that the vacated contact was in the way of can have gained room.

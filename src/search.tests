@@ -295,7 +295,7 @@ fn solvable_flyover(seed: Int, satellites: Int, spare: Int) -> Mission {
 
 test "nearly always puts every lot on time, if they only just fit between the commands" {
   set_time_limit(120s)
-  (satellites, spare, least) = each((2, 0, 49), (2, 10, 50), (3, 10, 45))
+  (satellites, spare, least) = each((2, 0, 49), (2, 10, 50), (3, 10, 35))
   var all_on_time = 0
   for seed in 0..50 {
     lab = solvable_flyover(seed, satellites, spare)

@@ -6,6 +6,9 @@ import ./score { Aim, Score, distance_per_lot }
 // While it explores, the search counts a lost byte as this many that are only left on board.
 const loss_weight = 16.0
 
+// A mission with fewer passes, commands and due times than this gets more rounds for its late lots.
+const small_mission_size = 48
+
 pub data Stage { aim: Aim, rounds: Int, is_last: Bool = false }
 
 pub fn stages_for(lab: Mission, rounds: Int) -> List<Stage> {
@@ -19,8 +22,12 @@ pub fn stages_for(lab: Mission, rounds: Int) -> List<Stage> {
 
   // The stages for what's left follow every priority and seldom stop early, so they're the slowest.
   fewer_rounds = rounds.ceil_div(min(priorities.size, 3))
+
+  // A lot that only just fits takes many tries, and a small mission has time for them.
+  size = lab.passes.size + lab.commands.size + batches.count(batch => batch.due is not none)
+  more_rounds = rounds * small_mission_size.ceil_div(max(size, 1))
   var stages = priorities.flat_map(priority => [
-    Stage { aim: Aim { harm: :late, priority }, rounds },
+    Stage { aim: Aim { harm: :late, priority }, rounds: more_rounds },
     Stage { aim: Aim { harm: :lost, priority }, rounds },
     Stage { aim: Aim { harm: :left, priority }, rounds: fewer_rounds },
   ])
