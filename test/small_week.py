@@ -29,6 +29,15 @@ def commands_by_end(count, seed=2):
              "end": stamp(WEEK * (n + 1) // count)} for n in range(count)]
 
 
+def photo_week(step):
+    """Each satellite takes a photo every `step` seconds, and has a little too much to send."""
+    lab = empty_week()
+    for satellite in lab["satellites"]:
+        satellite["data"] = [{"name": "photo", "at": stamp(time), "bytes": 14_000 * step // 60,
+                              "due": stamp(time + DAY // 2)} for time in range(0, WEEK, step)]
+    return lab
+
+
 def plan_of(lab, effort=100, limit=30):
     """The program is killed if it takes `limit` seconds of the processor's time."""
     run = subprocess.run(
@@ -72,6 +81,13 @@ def test_any_overbooked_week_is_quick():
         assert sum(command["seconds"] for command in sent) > 0.9 * 42 * 880, seed
 
 
+def test_every_lot_is_due():
+    plan = plan_of(photo_week(300))
+    rows = [row for satellite in plan["satellites"] for row in satellite["data"]]
+    assert len(rows) == 6048 and sum(not row["on_time"] for row in rows) <= 1500
+
+
 test_commands_that_fit_are_sent_in_any_order()
 test_a_tenth_of_the_commands_dont_fit()
 test_any_overbooked_week_is_quick()
+test_every_lot_is_due()
