@@ -87,7 +87,44 @@ def test_every_lot_is_due():
     assert len(rows) == 6048 and sum(not row["on_time"] for row in rows) <= 1500
 
 
+def with_small_recorders(lab):
+    for satellite in lab["satellites"]:
+        satellite["recorder_bytes"] = 6_000_000
+    return lab
+
+
+def with_drawn_dues_and_priorities(lab):
+    rng = random.Random(1)
+    for satellite in lab["satellites"]:
+        for at, photo in enumerate(satellite["data"]):
+            photo["due"] = satellite["data"][rng.randrange(at, len(satellite["data"]))]["due"]
+            photo["priority"] = rng.choice([0, 5, 9])
+    return lab
+
+
+def with_passes_that_last_all_week(lab):
+    lab["passes"] = [{"satellite": each["name"], "antenna": "roof", "start": lab["start"],
+                      "end": lab["end"], "rates": [{"bytes_per_second": 600}]}
+                     for each in lab["satellites"]]
+    return lab
+
+
+def seconds_to_plan(lab):
+    before = resource.getrusage(resource.RUSAGE_CHILDREN).ru_utime
+    plan_of(lab, effort=3)
+    return resource.getrusage(resource.RUSAGE_CHILDREN).ru_utime - before
+
+
+def test_time_grows_in_step_with_the_lots():
+    """Eight times the lots would take 64 times as long if the time grew with their square."""
+    for vary in (dict, with_small_recorders, with_drawn_dues_and_priorities,
+                 with_passes_that_last_all_week):
+        few, many = (seconds_to_plan(vary(photo_week(step))) for step in (800, 100))
+        assert many < 24 * few, (vary.__name__, few, many)
+
+
 test_commands_that_fit_are_sent_in_any_order()
 test_a_tenth_of_the_commands_dont_fit()
 test_any_overbooked_week_is_quick()
 test_every_lot_is_due()
+test_time_grows_in_step_with_the_lots()
