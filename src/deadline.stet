@@ -1,5 +1,6 @@
 // Whether a draft gets a lot down by its due time. This follows the front of the lot's queue from
 // one leg to the next, and only replays a leg if the forecasts' totals leave the answer in doubt.
+// All the lots that are in doubt share that replay.
 import ./forecast { Forecast }
 import ./leg { Leg, leg_at }
 import ./mission { Batch, Flow }
@@ -52,43 +53,98 @@ pub fn Queue.deadlines(self, batches: [Batch], period: Span) -> List<Deadline> {
   deadlines
 }
 
-pub fn Queue.judge(self, deadline: Deadline) -> Verdict {
-  for at in deadline.first_leg..@legs.size {
-    if @shortfall_in(at, deadline) is some(shortfall) { return Verdict { shortfall, last_leg: at } }
+// What a queue does in one leg. Its front is the position of the oldest byte that's left in it.
+pub type Passage {
+  idle_until: Int = 0,  // nothing is sent before this time
+  end: Int = 0,
+  first_front: Int = 0,
+  last_front: Int = 0,
+  has_loss: Bool = false,
+  steps: List<Step> = [],  // empty until a lot needs the leg replayed
+}
+
+pub fn Queue.passages(self) -> List<Passage> {
+  var passages = List.filled(@legs.size, Passage {})
+  for at, edit passage in passages { @update_passage(at, edit passage) }
+  passages
+}
+
+// Takes in a change to a leg, or to what's stored at its start.
+pub fn Queue.update_passage(self, at: Int, edit passage: Passage) {
+  leg = @legs[at]
+  passage.idle_until = if leg.links[0].rate == 0 { leg.links[0].span.end } else { leg.span.start }
+  passage.end = leg.span.end
+  passage.first_front = @index.gathered_by(leg.span.start) - @stored_before(at)
+  passage.last_front = @index.gathered_by(leg.span.end) - @stored_before(at + 1)
+  passage.has_loss = @tier.costs[at].lost > @above.costs[at].lost
+  passage.steps.clear()
+}
+
+fn Queue.stored_before(self, leg: Int) -> Int { @tier.stored[leg] - @above.stored[leg] }
+
+// The caller has to know that no leg before `first_leg` gives the verdict.
+pub fn Queue.judge(self, deadline: Deadline, first_leg: Int, edit passages: [Passage]) -> Verdict {
+  for at in max(first_leg, deadline.first_leg)..passages.size {
+    if @shortfall_in(at, deadline, edit passages[at]) is some(shortfall) {
+      return Verdict { shortfall, last_leg: at }
+    }
   }
 
   panic("every deadline has come by the end of the last leg")
 }
 
 // Returns none if the lot is still waiting when the leg ends, with time left and nothing lost.
-fn Queue.shortfall_in(self, at: Int, deadline: Deadline) -> Int? {
-  end = @legs[at].span.end
-  front = @index.gathered_by(end) - @stored_before(at + 1)
-  may_be_hit = front > deadline.first_byte and @tier.costs[at].lost > @above.costs[at].lost
-  if may_be_hit or deadline.time <= end { return @replay(at, deadline) }
-  if front > deadline.last_byte { 0 } else { none }
+inline fn Queue.shortfall_in(self, at: Int, deadline: Deadline, edit passage: Passage) -> Int? {
+  may_be_hit = passage.has_loss and passage.last_front > deadline.first_byte
+  if not may_be_hit and deadline.time > passage.end {
+    return if passage.last_front > deadline.last_byte { 0 } else { none }
+  }
+
+  if not may_be_hit and deadline.time <= passage.idle_until {
+    return deadline.last_byte + 1 - passage.first_front + @above.stored[at]
+  }
+
+  if passage.steps.is_empty() { @replay(at, edit passage) }
+  @follow(at, deadline, passage.steps)
 }
 
-fn Queue.stored_before(self, leg: Int) -> Int { @tier.stored[leg] - @above.stored[leg] }
-
-// `front` is the position of the oldest byte that's left in the queue.
 data Progress { now: Int, front: Int, tier: Recorder, above: Recorder }
 
 fn Progress.sent(self) -> Int { @tier.received - @above.received }
 fn Progress.lost(self) -> Int { @tier.lost - @above.lost }
 
-fn Queue.replay(self, at: Int, deadline: Deadline) -> Int? {
-  start = @legs[at].span.start
+// A time with no link, or in which neither the link nor what's gathered changes.
+data Step { start: Progress, end: Progress, link_rate: Int }
+
+fn Queue.replay(self, at: Int, edit passage: Passage) {
   var state = Progress {
-    now: start,
-    front: @index.gathered_by(start) - @stored_before(at),
+    now: @legs[at].span.start,
+    front: passage.first_front,
     tier: @tier.recorder_before(at),
     above: @above.recorder_before(at),
   }
 
   for link in @legs[at].links {
     while state.now < link.span.end {
-      var next = @advanced(state, min(link.span.end, deadline.time), link.rate)
+      var until = link.span.end
+      if link.rate > 0 { until = min(until, @tier.inflow_at(state.now).span.end) }
+      next = @advanced(state, until, link.rate)
+      passage.steps.push(Step { start: state, end: next, link_rate: link.rate })
+      state = next
+    }
+  }
+}
+
+// Follows a lot through a leg, from the step in which it reaches the front or falls due.
+fn Queue.follow(self, at: Int, deadline: Deadline, steps: [Step]) -> Int? {
+  first = steps.partition_point(
+    step => step.end.front <= deadline.first_byte and step.end.now < deadline.time
+  )
+  for step in steps[first..] {
+    var state = step.start
+    while state.now < step.end.now {
+      var next = step.end
+      if deadline.time < next.now { next = @advanced(state, deadline.time, step.link_rate) }
 
       // While the queue sends and overwrites by turns, only single seconds show which bytes are
       // lost.
@@ -96,7 +152,7 @@ fn Queue.replay(self, at: Int, deadline: Deadline) -> Int? {
           and next.sent() > state.sent()
           and next.lost() > state.lost()
           and @index.has_any(deadline.batch, state.front, next.front) {
-        next = @advanced(state, state.now + (next.now - state.now) / 2, link.rate)
+        next = @advanced(state, state.now + (next.now - state.now) / 2, step.link_rate)
       }
 
       first_lost = next.front - (next.lost() - state.lost())
@@ -115,13 +171,12 @@ fn Queue.replay(self, at: Int, deadline: Deadline) -> Int? {
   none
 }
 
-// Moves on to a time, or to the next change in what's gathered if that comes first.
+// Moves on to a time in the same step.
 fn Queue.advanced(self, state: Progress, time: Int, link_rate: Int) -> Progress {
-  inflow = @tier.inflow_at(state.now)
-  var next = Progress { ..state, now: min(time, inflow.span.end) }
-  seconds = next.now - state.now
-  next.tier.run(inflow.rate * seconds, link_rate * seconds)
-  next.above.run(@above.inflow_at(state.now).rate * seconds, link_rate * seconds)
+  var next = Progress { ..state, now: time }
+  span = Span { start: state.now, end: time }
+  next.tier.run(@tier.gathered_in(span), link_rate * span.seconds())
+  next.above.run(@above.gathered_in(span), link_rate * span.seconds())
   next.front += next.sent() - state.sent() + next.lost() - state.lost()
   next
 }

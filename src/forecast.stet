@@ -61,6 +61,7 @@ fn Effect.stored_after(self, stored: Int) -> Int {
 pub type Forecast {
   capacity: Int,
   inflow: List<Flow>,
+  totals: List<Int>,                  // what's gathered before each of those flows
   pub readonly bytes_per_visit: Int,  // what's gathered from one visit to the next, on average
   effects: List<Effect> = [],
   is_served: List<Bool>,  // whether the visit has had a download by the end of each leg
@@ -73,11 +74,17 @@ pub type Forecast {
 pub fn Forecast.new(satellite: Satellite, lowest: Int, period: Span, legs: [Leg]) -> Forecast {
   batches = only_priorities(satellite.batches, lowest, priority_count - 1)
   inflow = tape.stretches_of(batches, period).map(stretch => stretch.flow)
-  gathered = inflow.sum(flow => flow.bytes())
+  var totals = List<Int>(), gathered = 0
+  for flow in inflow {
+    totals.push(gathered)
+    gathered += flow.bytes()
+  }
+
   var forecast = Forecast {
     // Room that can never fill changes nothing, but an Effect would fill it and could overflow.
     capacity: min(satellite.capacity, gathered),
     inflow,
+    totals,
     bytes_per_visit: gathered.ceil_div(legs.count(leg => not leg.resumes_visit)),
     is_served: List.filled(legs.size, false),
     costs: List.filled(legs.size, Cost {}),
@@ -100,6 +107,15 @@ pub fn Forecast.total(self) -> Cost {
 
 pub fn Forecast.inflow_at(self, second: Int) -> Flow {
   @inflow[@inflow.partition_point(flow => flow.span.end <= second)]
+}
+
+pub fn Forecast.gathered_in(self, span: Span) -> Int {
+  @gathered_by(span.end) - @gathered_by(span.start)
+}
+
+fn Forecast.gathered_by(self, time: Int) -> Int {
+  at = @inflow.partition_point(flow => flow.span.start <= time) - 1
+  @totals[at] + @inflow[at].rate * (time - @inflow[at].span.start)
 }
 
 // Returns a recorder that holds what's stored at the start of a leg.

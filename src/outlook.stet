@@ -3,7 +3,7 @@
 // Lower priorities never get in the way of higher ones. So a tier, which is one priority with all
 // those above it, fares as if it had the recorder to itself, and a plain forecast covers it. What
 // happens to one priority is the difference between two tiers.
-import ./deadline { Deadline, Queue, Verdict }
+import ./deadline { Deadline, Passage, Queue, Verdict }
 import ./forecast { Cost, Forecast }
 import ./leg { Leg, leg_at, legs_of }
 import ./mission {
@@ -16,14 +16,17 @@ import ./timetable { Timetable }
 // The index only has the bytes of the tier's lowest priority.
 data Tier { priority: Priority, forecast: Forecast, index: Index }
 
-data Watch { tier: Int, deadline: Deadline, verdict: Verdict }
+data Watch { deadline: Deadline, verdict: Verdict }
+
+// The lots of one priority that are due, and what their queue does in each leg.
+data Watchlist { watches: List<Watch>, passages: List<Passage> }
 
 pub type Outlook {
   lowest: Priority,
   legs: List<Leg>,
-  no_data: Forecast,       // what's above the first tier
-  tiers: List<Tier> = [],  // from the highest priority down
-  watches: List<Watch> = [],
+  no_data: Forecast,                 // what's above the first tier
+  tiers: List<Tier> = [],            // from the highest priority down
+  watchlists: List<Watchlist> = [],  // one for each tier
   pub counts_distance: Bool = true,
 }
 
@@ -35,10 +38,12 @@ pub fn Outlook.new(lab: Mission, draft: Timetable, id: SatelliteId, lowest: Prio
 // Stops counting the lots that no draft could get down on time, so that they don't draw antenna
 // time away from those that have a chance.
 pub fn Outlook.drop_hopeless(edit self, lab: Mission, id: SatelliteId) {
-  if @watches.is_empty() { return }
+  if @watchlists.all(list => list.watches.is_empty()) { return }
   best = Outlook.over(lab, lab.satellites[id], @legs.map(leg => leg.at_best(lab)), @lowest)
-  for at, watch in reverse best.watches {
-    if watch.verdict.is_late() { _ = @watches.swap_remove(at) }
+  for tier, list in best.watchlists {
+    for at, watch in reverse list.watches {
+      if watch.verdict.is_late() { _ = @watchlists[tier].watches.swap_remove(at) }
+    }
   }
 }
 
@@ -54,17 +59,21 @@ fn Outlook.over(lab: Mission, satellite: Satellite, legs: [Leg], lowest: Priorit
       index: Index(stretches_of(batches, lab.period)),
     })
 
-    for deadline in outlook.queue(tier).deadlines(batches, lab.period) {
-      outlook.watches.push(Watch { tier, deadline, verdict: outlook.queue(tier).judge(deadline) })
-    }
+    queue = queue_of(legs, outlook.no_data, outlook.tiers, tier)
+    var passages = queue.passages()
+    watches = queue.deadlines(batches, lab.period)
+      .map(deadline => Watch { deadline, verdict: queue.judge(deadline, 0, edit passages) })
+
+    outlook.watchlists.push(Watchlist { watches, passages })
   }
 
   outlook
 }
 
-fn Outlook.queue(self, at: Int) -> Queue {
-  above = if at == 0 { @no_data } else { @tiers[at - 1].forecast }
-  Queue { legs: @legs, index: @tiers[at].index, tier: @tiers[at].forecast, above }
+fn queue_of(legs: [Leg], no_data: Forecast, tiers: [Tier], at: Int) -> Queue {
+  tier = tiers[at]
+  above = if at == 0 { no_data } else { tiers[at - 1].forecast }
+  Queue { legs, index: tier.index, tier: tier.forecast, above }
 }
 
 pub fn Outlook.bytes_per_visit(self) -> Int { @tiers.last()?.forecast.bytes_per_visit else 0 }
@@ -77,16 +86,20 @@ pub fn Outlook.add_to(self, edit total: Score) {
     above = cost
   }
 
-  for watch in @watches { @add_watch(edit total, watch, times: 1) }
+  for tier, list in @watchlists {
+    (priority, has_distance) = (@tiers[tier].priority, @has_distance(tier))
+    for watch in list.watches { watch.add_to(edit total, priority, has_distance, times: 1) }
+  }
 }
 
-fn Outlook.add_watch(self, edit total: Score, watch: Watch, times: Int) {
-  if not watch.verdict.is_late() { return }
-  priority = @tiers[watch.tier].priority
+fn Outlook.has_distance(self, tier: Int) -> Bool {
+  @counts_distance and @tiers[tier].priority == @lowest
+}
+
+fn Watch.add_to(self, edit total: Score, priority: Priority, has_distance: Bool, times: Int) {
+  if not @verdict.is_late() { return }
   total.add(:late, priority, times)
-  if priority == @lowest and @counts_distance {
-    total.distance += times * watch.deadline.distance(watch.verdict)
-  }
+  if has_distance { total.distance += times * @deadline.distance(@verdict) }
 }
 
 // Takes in a change to the contacts on one of this satellite's passes, and adds to `rise`.
@@ -102,12 +115,23 @@ pub fn Outlook.update(edit self, lab: Mission, draft: Timetable, pass: PassId, e
     reached = max(reached, tier.forecast.reached)
   }
 
-  for at in 0..@watches.size {
-    watch = @watches[at]
-    if watch.verdict.last_leg < changed or watch.deadline.first_leg > reached { continue }
-    @add_watch(edit rise, watch, times: -1)
-    @watches[at].verdict = @queue(watch.tier).judge(watch.deadline)
-    @add_watch(edit rise, @watches[at], times: 1)
+  for tier in 0..@tiers.size { @judge_again(tier, changed, reached, edit rise) }
+}
+
+// Takes in a change to the legs from `first` through `last`.
+fn Outlook.judge_again(edit self, tier: Int, first: Int, last: Int, edit rise: Score) {
+  (priority, has_distance) = (@tiers[tier].priority, @has_distance(tier))
+  queue = queue_of(@legs, @no_data, @tiers, tier)
+  edit list = @watchlists[tier]
+  if list.watches.is_empty() { return }
+  for at in first..=last { queue.update_passage(at, edit list.passages[at]) }
+  for edit watch in list.watches {
+    if watch.verdict.last_leg < first or watch.deadline.first_leg > last { continue }
+    verdict = queue.judge(watch.deadline, first, edit list.passages)
+    if verdict == watch.verdict { continue }
+    watch.add_to(edit rise, priority, has_distance, times: -1)
+    watch.verdict = verdict
+    watch.add_to(edit rise, priority, has_distance, times: 1)
   }
 }
 

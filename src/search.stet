@@ -57,6 +57,7 @@ fn Search.anneal(edit self, lab: Mission, stage: Stage) {
   for id: SatelliteId, _ in lab.satellites {
     @outlooks.push(Outlook(lab, @draft, id, stage.lowest_priority()))
     @outlooks[id].drop_hopeless(lab, id)
+    @outlooks[id].counts_distance = stage.aim.harm is :late
   }
 
   stakes = SideTable<PassId, F64>.filled_by(
