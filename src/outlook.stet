@@ -19,7 +19,11 @@ data Tier { priority: Priority, forecast: Forecast, index: Index }
 data Watch { deadline: Deadline, verdict: Verdict }
 
 // The lots of one priority that are due, and what their queue does in each leg.
-data Watchlist { watches: List<Watch>, passages: List<Passage> }
+data Watchlist {
+  watches: List<Watch>,
+  passages: List<Passage>,
+  overturned: List<(Int, Verdict)> = [],  // since the last commit or undo, by position in `watches`
+}
 
 pub type Outlook {
   lowest: Priority,
@@ -104,8 +108,35 @@ fn Watch.add_to(self, edit total: Score, priority: Priority, has_distance: Bool,
 
 // Takes in a change to the contacts on one of this satellite's passes, and adds to `rise`.
 pub fn Outlook.update(edit self, lab: Mission, draft: Timetable, pass: PassId, edit rise: Score) {
+  (first, last) = @update_legs(lab, draft, pass, edit rise) else return
+  for tier in 0..@tiers.size { @judge_again(tier, first, last, edit rise) }
+}
+
+pub fn Outlook.commit(edit self) {
+  for edit list in @watchlists { list.overturned.clear() }
+}
+
+// Goes back to the last commit, without judging the lots again. Undo the draft first, and then call
+// this for each pass that was updated.
+pub fn Outlook.undo(edit self, lab: Mission, draft: Timetable, pass: PassId) {
+  var rise = Score {}
+  _ = @update_legs(lab, draft, pass, edit rise)
+  for edit list in @watchlists {
+    while list.overturned.pop() is some((at, verdict)) { list.watches[at].verdict = verdict }
+  }
+}
+
+// Returns the first and the last leg that the change has an effect on, or none if there's no
+// change.
+fn Outlook.update_legs(
+  edit self,
+  lab: Mission,
+  draft: Timetable,
+  pass: PassId,
+  edit rise: Score,
+) -> (Int, Int)? {
   changed = leg_at(@legs, pass.span.start)
-  if not @legs[changed].update(lab, draft) { return }
+  if not @legs[changed].update(lab, draft) { return none }
 
   var above = Cost {}, reached = changed
   for edit tier in @tiers {
@@ -115,7 +146,13 @@ pub fn Outlook.update(edit self, lab: Mission, draft: Timetable, pass: PassId, e
     reached = max(reached, tier.forecast.reached)
   }
 
-  for tier in 0..@tiers.size { @judge_again(tier, changed, reached, edit rise) }
+  for tier, edit list in @watchlists {
+    if list.watches.is_empty() { continue }
+    queue = queue_of(@legs, @no_data, @tiers, tier)
+    for at in changed..=reached { queue.update_passage(at, edit list.passages[at]) }
+  }
+
+  (changed, reached)
 }
 
 // Takes in a change to the legs from `first` through `last`.
@@ -123,14 +160,12 @@ fn Outlook.judge_again(edit self, tier: Int, first: Int, last: Int, edit rise: S
   (priority, has_distance) = (@tiers[tier].priority, @has_distance(tier))
   queue = queue_of(@legs, @no_data, @tiers, tier)
   edit list = @watchlists[tier]
-  if list.watches.is_empty() { return }
-  for at in first..=last { queue.update_passage(at, edit list.passages[at]) }
-  for edit watch in list.watches {
+  for at, edit watch in list.watches {
     if watch.verdict.last_leg < first or watch.deadline.first_leg > last { continue }
     verdict = queue.judge(watch.deadline, first, edit list.passages)
     if verdict == watch.verdict { continue }
     watch.add_to(edit rise, priority, has_distance, times: -1)
-    watch.verdict = verdict
+    list.overturned.push((at, replace(edit watch.verdict, verdict)))
     watch.add_to(edit rise, priority, has_distance, times: 1)
   }
 }

@@ -4,7 +4,7 @@ import ./sample_files { as_read }
 import ./samples { Shape, download, random_mission }
 import ./schedule
 
-test "after each change, agrees with a recorder that moves one byte at a time" (seed: u64) {
+test "after each change or undo, agrees with a recorder that moves one byte at a time" (seed: u64) {
   lab = random_mission(seed, Shape {
     satellites: 1,
     has_priorities: each(false, true),
@@ -21,8 +21,20 @@ test "after each change, agrees with a recorder that moves one byte at a time" (
     for other in draft.clashes(contact.pass, contact.span) { draft.remove(other) }
     if rng.chance(0.8) { draft.add(contact) }
 
-    for change in draft.changes { outlook.update(lab, draft, change.contact.pass, edit total) }
-    draft.commit()
+    changed = draft.changes.map(change => change.contact.pass)
+    var updated = total
+    for id in changed { outlook.update(lab, draft, id, edit updated) }
+    expect updated.counts[..] == model.aims(lab, draft.contacts())
+
+    if rng.chance(0.7) {
+      draft.commit()
+      outlook.commit()
+      total = updated
+    } else {
+      draft.undo()
+      for id in changed { outlook.undo(lab, draft, id) }
+    }
+
     expect total.counts[..] == model.aims(lab, draft.contacts())
 
     var fresh = Score {}

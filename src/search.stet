@@ -303,11 +303,12 @@ fn Search.conclude(edit self, lab: Mission, yielding: PassId?, temperature: F64)
   changed = @changed_passes()
   if @accepts(@update_outlooks(lab, changed), temperature) {
     @draft.commit()
+    for pass in changed { @outlooks[pass.satellite].commit() }
     return true
   }
 
   @draft.undo()
-  _ = @update_outlooks(lab, changed)
+  for pass in changed { @outlooks[pass.satellite].undo(lab, @draft, pass) }
   false
 }
 
