@@ -151,12 +151,12 @@ fn Queue.follow(self, at: Int, deadline: Deadline, steps: [Step]) -> Int? {
       while next.now > state.now + 1
           and next.sent() > state.sent()
           and next.lost() > state.lost()
-          and @index.has_any(deadline.batch, state.front, next.front) {
+          and @has_any(deadline, state.front, next.front) {
         next = @advanced(state, state.now + (next.now - state.now) / 2, step.link_rate)
       }
 
       first_lost = next.front - (next.lost() - state.lost())
-      if @index.has_any(deadline.batch, first_lost, next.front) {
+      if @has_any(deadline, first_lost, next.front) {
         lost_later = @tier.costs[at].lost - next.tier.lost
         return next.front - max(first_lost, deadline.first_byte) + lost_later
       }
@@ -169,6 +169,12 @@ fn Queue.follow(self, at: Int, deadline: Deadline, steps: [Step]) -> Int? {
   }
 
   none
+}
+
+// One long wait may overwrite very many lots, so this only looks at where the lot's own bytes are.
+fn Queue.has_any(self, deadline: Deadline, from: Int, until: Int) -> Bool {
+  (first, end) = (max(from, deadline.first_byte), min(until, deadline.last_byte + 1))
+  first < end and @index.has_any(deadline.batch, first, end)
 }
 
 // Moves on to a time in the same step.
