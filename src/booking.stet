@@ -13,7 +13,10 @@ const short_search_divisor = 50
 
 // Only if that doesn't settle it does it get a long one. All of those together may use the budget
 // this many times, so that each further command that doesn't fit adds little time.
-const long_searches = 6
+const long_searches = 16
+
+// One long search may only have this fraction of what's left of that, so they shorten by degrees.
+const reserve_divisor = 10
 
 // Booking everything again by soonest end takes a while, so it's only tried for this many commands.
 const max_restarts = 10
@@ -89,7 +92,7 @@ fn book_all(lab: Mission, budget: Int) -> Bookings {
 }
 
 // An undecided command may still get room when later ones are booked, so it can pay to go on.
-table Attempt | has_long_searches: Bool | max_missed: Int {
+table Attempt | has_long_searches: Bool | max_undecided: Int {
   quick       | false                   | 0
   plain       | true                    | 0
   thorough    | true                    | 5
@@ -109,10 +112,11 @@ fn by_soonest_end(
   if not attempt.has_long_searches { booker.reserve = 0 }
   while booker.waiting.pop() is some(command) {
     booker.book(sorted, command)
-    if booker.missed_with_a_pass() > attempt.max_missed { return none }
+    if booker.missed.any(miss => miss.reason is :crowded_out(_)) { return none }
+    if booker.undecided() > attempt.max_undecided { return none }
   }
 
-  if booker.missed_with_a_pass() > 0 { return none }
+  if booker.undecided() > 0 { return none }
   booker.draft.contacts()
     .map(contact => Contact { ..contact, purpose: :command(order[Int(contact.command())]) })
 }
@@ -189,7 +193,7 @@ fn all_commands(lab: Mission) -> List<CommandId> {
   List.filled_by(lab.commands.size, at => CommandId(at))
 }
 
-fn Booker.missed_with_a_pass(self) -> Int { @missed.count(miss => miss.reason is not :no_pass) }
+fn Booker.undecided(self) -> Int { @missed.count(miss => miss.reason is :undecided) }
 
 // Replaces the draft with contacts that send all of its commands, and perhaps more.
 fn Booker.adopt(edit self, lab: Mission, contacts: [Contact]) {
@@ -233,8 +237,8 @@ fn Booker.make_room(edit self, lab: Mission, command: CommandId) -> Reason? {
   @draft.commit()
   var spent = 0
   var reason = try search(lab, edit @draft, command, @budget / short_search_divisor, edit spent)
-  if reason is :undecided and @reserve > 0 {
-    outcome = search(lab, edit @draft, command, @budget, edit spent)
+  if reason is :undecided and @long_budget() is some(budget) {
+    outcome = search(lab, edit @draft, command, budget, edit spent)
     @reserve -= spent
     reason = try outcome
   }
@@ -243,13 +247,19 @@ fn Booker.make_room(edit self, lab: Mission, command: CommandId) -> Reason? {
   reason
 }
 
+// Returns none once a long search would be no longer than a short one.
+fn Booker.long_budget(self) -> Int? {
+  budget = min(@budget, @reserve / reserve_divisor)
+  if budget > @budget / short_search_divisor { budget } else { none }
+}
+
 // Gives a command the time of those that are listed after it. They wait again, as does any that
 // they had crowded out. While there's time for long searches all of them do, so that none is in the
 // way when an earlier one is searched for.
 fn Booker.displace_later(edit self, contact: Contact) {
   claim every miss in @missed { (old @missed).has(miss) }
 
-  in_the_way = if @reserve > 0 {
+  in_the_way = if @long_budget() is not none {
     @draft.contacts().filter(other => other.command() > contact.command())
   } else {
     @draft.clashes(contact.pass, contact.span)
