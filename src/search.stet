@@ -74,6 +74,8 @@ fn Search.anneal(edit self, lab: Mission, stage: Stage) {
     heat = heat_at(progress)
     for pass: PassId, _ in lab.passes {
       for _ in 0..tries_per_round { @try_download(lab, pass, heat * stakes[pass]) }
+
+      // Exploring would soon undo a handover, and a very short search has no rounds after that.
       if heat == 0.0 or round == 0 { @try_handover(lab, pass) }
     }
 
@@ -211,7 +213,7 @@ fn Search.try_places(edit self, lab: Mission, places: [Place], temperature: F64)
     return false
   }
 
-  if vacated.any(contact => @has_room_for_undecided(contact)) {
+  if vacated.chunks_by(contact => contact.pass).any(run => @has_room_for_undecided(run)) {
     @draft.undo()
   } else if @conclude(lab, none, temperature) {
     for place in places { @bookings[place.opening.command].place = place }
@@ -258,10 +260,13 @@ fn Search.push_in(edit self, lab: Mission, wanted: Place) -> List<Place>? {
   places.filter(place => place != @bookings[place.opening.command].place)
 }
 
-// Only an opening that the vacated contact was in the way of can have gained room.
-fn Search.has_room_for_undecided(self, vacated: Contact) -> Bool {
-  @draft.rivals[vacated.pass].any(rival => {
-    freed = vacated.span.widened(rival.gap)
+// Only an opening that the vacated contacts were in the way of can have gained room. They're all on
+// one pass.
+fn Search.has_room_for_undecided(self, vacated: [Contact]) -> Bool {
+  var span = vacated[0].span
+  for contact in vacated { span = span.hull(contact.span) }
+  @draft.rivals[vacated[0].pass].any(rival => {
+    freed = span.widened(rival.gap)
     @undecided_openings[rival.pass].any(
       opening => opening.span.overlaps(freed) and @draft.has_room_in(opening)
     )
