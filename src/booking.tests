@@ -1,4 +1,5 @@
 import random
+import ./booker { long_searches }
 import ./model
 import ./samples {
   Shape, command_for, flow, mission_of, pass_of, random_mission, satellite, uplink,
@@ -106,12 +107,12 @@ test "once the long searches are used up, a short one still settles an easy comm
   var lab = samples.undecidable_mission()
   lab.passes.push(pass_of(0, 0, [flow(5000, 5100, 1)]))
   for edit command in lab.commands { command.window.end = 4000 }
-  lab.commands.grow_by(long_searches, command_for(0, 92, end: 4000))
+  lab.commands.grow_by(2 * long_searches, command_for(0, 92, end: 4000))
   lab.commands.extend([5100, 5050, 5100].map(end => command_for(0, 50, start: 5000, end: end)))
 
   first = lab.commands.size - 3
   expect book(lab, 20_000).missed.map(miss => miss.reason)
-    == List.filled(long_searches + 1, Reason.undecided)
+    == List.filled(2 * long_searches + 1, Reason.undecided)
       + [Reason.crowded_out([CommandId(first), CommandId(first + 1)])]
 }
 
