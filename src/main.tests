@@ -1,8 +1,10 @@
 // These tests run the real main on a simulated machine.
 import json
 import server/scenarios { CommandResult, run_command, start_command }
+import ./outages { Outages }
 import ./sample_files { as_filed, file_of }
 import ./samples { Shape, burst, command_for, flow, pass_of, random_mission, satellite }
+import ./span { Span }
 import ./mission
 
 const morning: Str = embed "../examples/morning.json"
@@ -771,5 +773,30 @@ test "commands swap places to put both lots on time, however they're listed" wit
       "00:01:40 to 00:03:00 80000 bytes",
       "00:03:00 to 00:07:00 command0",
     ]
+  })
+}
+
+fn locked_roof(
+  outage: Span,
+  link: [mission.Flow],
+  stored: Int,
+  commands: [mission.Command],
+) -> Text {
+  satellites = [satellite(1_000_000, [burst(-1, stored)])]
+  var lab = samples.mission_of([60], satellites, [pass_of(0, 0, link)], commands)
+  lab.period.end = 3600
+  lab.antennas[0].outages = Outages.of([outage])
+  file_of(lab)
+}
+
+test "after an outage a pass takes a whole turn to pick up, but a first contact takes none"
+    with scenarios {
+  slowing = [flow(0, 300, 2000), flow(300, 600, 1000)]
+  commands = [command_for(0, 60, end: 360)]
+  with_tool(() => {
+    expect outline(locked_roof(Span { start: 200, end: 360 }, slowing, 900_000, []))
+      == ["00:00:00 to 00:03:20 400000 bytes", "00:07:00 to 00:10:00 180000 bytes"]
+    expect outline(locked_roof(Span { start: -1000, end: 300 }, [flow(0, 600, 1000)], 0, commands))
+      == ["00:05:00 to 00:06:00 command"]
   })
 }
