@@ -55,7 +55,8 @@ pub fn Queue.deadlines(self, batches: [Batch], period: Span) -> List<Deadline> {
 
 // What a queue does in one leg. Its front is the position of the oldest byte that's left in it.
 pub type Passage {
-  idle_until: Int = 0,  // nothing is sent before this time
+  is_known: Bool = false,  // the rest is only worked out when a lot needs it
+  idle_until: Int = 0,     // nothing is sent before this time
   end: Int = 0,
   first_front: Int = 0,
   last_front: Int = 0,
@@ -63,14 +64,12 @@ pub type Passage {
   steps: List<Step> = [],  // empty until a lot needs the leg replayed
 }
 
-pub fn Queue.passages(self) -> List<Passage> {
-  var passages = List.filled(@legs.size, Passage {})
-  for at, edit passage in passages { @update_passage(at, edit passage) }
-  passages
-}
+pub fn Passage.new() -> Passage { Passage {} }
 
-// Takes in a change to a leg, or to what's stored at its start.
-pub fn Queue.update_passage(self, at: Int, edit passage: Passage) {
+// Call this when the leg changes, or what's stored at its start does.
+pub fn Passage.forget(edit self) { @is_known = false }
+
+fn Queue.work_out(self, at: Int, edit passage: Passage) {
   leg = @legs[at]
   passage.idle_until = if leg.links[0].rate == 0 { leg.links[0].span.end } else { leg.span.start }
   passage.end = leg.span.end
@@ -78,6 +77,7 @@ pub fn Queue.update_passage(self, at: Int, edit passage: Passage) {
   passage.last_front = @index.gathered_by(leg.span.end) - @stored_before(at + 1)
   passage.has_loss = @tier.costs[at].lost > @above.costs[at].lost
   passage.steps.clear()
+  passage.is_known = true
 }
 
 fn Queue.stored_before(self, leg: Int) -> Int { @tier.stored[leg] - @above.stored[leg] }
@@ -95,6 +95,7 @@ pub fn Queue.judge(self, deadline: Deadline, first_leg: Int, edit passages: [Pas
 
 // Returns none if the lot is still waiting when the leg ends, with time left and nothing lost.
 inline fn Queue.shortfall_in(self, at: Int, deadline: Deadline, edit passage: Passage) -> Int? {
+  if not passage.is_known { @work_out(at, edit passage) }
   may_be_hit = passage.has_loss and passage.last_front > deadline.first_byte
   if not may_be_hit and deadline.time > passage.end {
     return if passage.last_front > deadline.last_byte { 0 } else { none }

@@ -20,6 +20,7 @@ data Watch { deadline: Deadline, verdict: Verdict }
 
 // The lots of one priority that are due, and what their queue does in each leg.
 data Watchlist {
+  tier: Int,
   watches: List<Watch>,
   passages: List<Passage>,
   overturned: List<(Int, Verdict)> = [],  // since the last commit or undo, by position in `watches`
@@ -30,7 +31,7 @@ pub type Outlook {
   legs: List<Leg>,
   no_data: Forecast,                 // what's above the first tier
   tiers: List<Tier> = [],            // from the highest priority down
-  watchlists: List<Watchlist> = [],  // one for each tier
+  watchlists: List<Watchlist> = [],  // for each tier that has due times
   pub counts_distance: Bool = true,
 }
 
@@ -42,11 +43,11 @@ pub fn Outlook.new(lab: Mission, draft: Timetable, id: SatelliteId, lowest: Prio
 // Stops counting the lots that no draft could get down on time, so that they don't draw antenna
 // time away from those that have a chance.
 pub fn Outlook.drop_hopeless(edit self, lab: Mission, id: SatelliteId) {
-  if @watchlists.all(list => list.watches.is_empty()) { return }
+  if @watchlists.is_empty() { return }
   best = Outlook.over(lab, lab.satellites[id], @legs.map(leg => leg.at_best(lab)), @lowest)
-  for tier, list in best.watchlists {
+  for listed, list in best.watchlists {
     for at, watch in reverse list.watches {
-      if watch.verdict.is_late() { _ = @watchlists[tier].watches.swap_remove(at) }
+      if watch.verdict.is_late() { _ = @watchlists[listed].watches.swap_remove(at) }
     }
   }
 }
@@ -64,11 +65,13 @@ fn Outlook.over(lab: Mission, satellite: Satellite, legs: [Leg], lowest: Priorit
     })
 
     queue = queue_of(legs, outlook.no_data, outlook.tiers, tier)
-    var passages = queue.passages()
+    var passages = List.filled(legs.size, Passage())
     watches = queue.deadlines(batches, lab.period)
       .map(deadline => Watch { deadline, verdict: queue.judge(deadline, 0, edit passages) })
 
-    outlook.watchlists.push(Watchlist { watches, passages })
+    if not watches.is_empty() {
+      outlook.watchlists.push(Watchlist { tier, watches, passages })
+    }
   }
 
   outlook
@@ -90,8 +93,8 @@ pub fn Outlook.add_to(self, edit total: Score) {
     above = cost
   }
 
-  for tier, list in @watchlists {
-    (priority, has_distance) = (@tiers[tier].priority, @has_distance(tier))
+  for list in @watchlists {
+    (priority, has_distance) = (@tiers[list.tier].priority, @has_distance(list.tier))
     for watch in list.watches { watch.add_to(edit total, priority, has_distance, times: 1) }
   }
 }
@@ -109,7 +112,7 @@ fn Watch.add_to(self, edit total: Score, priority: Priority, has_distance: Bool,
 // Takes in a change to the contacts on one of this satellite's passes, and adds to `rise`.
 pub fn Outlook.update(edit self, lab: Mission, draft: Timetable, pass: PassId, edit rise: Score) {
   (first, last) = @update_legs(lab, draft, pass, edit rise) else return
-  for tier in 0..@tiers.size { @judge_again(tier, first, last, edit rise) }
+  for listed in 0..@watchlists.size { @judge_again(listed, first, last, edit rise) }
 }
 
 pub fn Outlook.commit(edit self) {
@@ -146,20 +149,19 @@ fn Outlook.update_legs(
     reached = max(reached, tier.forecast.reached)
   }
 
-  for tier, edit list in @watchlists {
-    if list.watches.is_empty() { continue }
-    queue = queue_of(@legs, @no_data, @tiers, tier)
-    for at in changed..=reached { queue.update_passage(at, edit list.passages[at]) }
+  for edit list in @watchlists {
+    for edit passage in list.passages[changed..reached + 1] { passage.forget() }
   }
 
   (changed, reached)
 }
 
 // Takes in a change to the legs from `first` through `last`.
-fn Outlook.judge_again(edit self, tier: Int, first: Int, last: Int, edit rise: Score) {
+fn Outlook.judge_again(edit self, listed: Int, first: Int, last: Int, edit rise: Score) {
+  tier = @watchlists[listed].tier
   (priority, has_distance) = (@tiers[tier].priority, @has_distance(tier))
   queue = queue_of(@legs, @no_data, @tiers, tier)
-  edit list = @watchlists[tier]
+  edit list = @watchlists[listed]
   for at, edit watch in list.watches {
     if watch.verdict.last_leg < first or watch.deadline.first_leg > last { continue }
     verdict = queue.judge(watch.deadline, first, edit list.passages)
