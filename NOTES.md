@@ -1,7 +1,7 @@
 # Notes
 
 ## Open questions
-None.
+1. What does "listed by soonest `end`" mean for commands with the same `end`? The planner puts the latest `start` first, and then the longest. If that order misses one, it books them as listed. So when such commands fill their passes almost exactly, one listing may by luck send them all where another leaves one `undecided`.
 
 ## Rules that must always hold
 1. An antenna serves one satellite at a time, and a satellite has one contact at a time. It can't download while it takes commands, or talk to two antennas at once.
@@ -21,6 +21,7 @@ None.
 
 ## Other rules
 - If the required commands can't all fit, the plan is still printed, names each command that's left out and why, and the exit code is 1.
+- An undecided command gets any room that opens while later ones are booked, even if that leaves some of them out.
 - Each antenna has one turning time, wherever it points. It needs that between any two different passes, so give the worst case, with the time to lock on.
 - Early delivery counts every byte the same, whatever its priority. A lot that's wanted soon gets a `due`.
 - A lot that's late counts as one late lot however late it is, and its bytes then count like any others of their priority.

@@ -72,7 +72,13 @@ has a link for long enough, on an antenna that can command (`no_pass`), or if it
 with the booked ones that are listed before it (`crowded_out`). When commands nearly fill their
 passes, even as few as twenty, the search may stop before it knows, and the plan then says so
 (`undecided`). Such a command might fit if those before it were moved, but never has room as they
-stand. A higher `--effort` may settle it, and then takes more memory too: about 1.3 GB at 10,000.
+stand. A higher `--effort` may settle it, and then takes more memory too: about 1 GB at 10,000.
+
+The commands are first tried by soonest `end`. If that sends all that have a pass, the order of the
+list makes no difference to the plan, and adding one at the end that can't fit costs none of them.
+Otherwise they're booked as listed. After about three undecided commands the searches get shorter,
+down to a fiftieth after about twenty. So far down an overbooked list, more commands are undecided,
+and a later one may be sent where a longer search would have fitted an earlier one.
 
 Downloads go around the commands, which may move but are never dropped. They move beside an
 undecided command too, apart from any move that would leave room for it. The planner aims for these,
@@ -95,12 +101,32 @@ its rival for the antenna is a lot that a command keeps late.
 On 100 with outages, half of which use both fields, it finds the best possible for those two aims in
 97, and the tests hold it to at least 90.
 
-A week of 30 satellites and 2 antennas (2,200 passes) takes under 2 seconds. Two weeks of 100
-satellites and 5 antennas (36,000 passes) take about 80 seconds and 50 MB. Each undecided command
-adds about a fifth of a second. With three priorities and 200 due times the week takes about 8
-seconds, and with ten priorities about 28. The two weeks, with three priorities and 1,300 due times,
-take 135 seconds at `--effort 20`. With neither field but 3,000 outages, they take about a fifth
-longer than with none.
+Commands can push one another aside and change their order in a flyover. In 50 drawn flyovers whose
+lots and commands fit with ten seconds to spare, every lot is on time in all 50 with two satellites,
+but only in 37 with three. A higher `--effort` mends most of the rest. Two commands never trade
+places between flyovers or antennas if neither has room to move first.
+
+With several antennas, a satellite changes to another while that one is faster, and back again. On
+100 drawn flyovers of one satellite over two or three antennas, that brings down all that's possible.
+Nothing measures several satellites on several antennas against the best possible. There it can miss
+a plan that needs two of them to change antennas together, and so can still leave an antenna idle.
+
+These times are from a slow shared server, and a faster machine may halve them. An undecided command
+adds up to a second or so at first, and about a fiftieth of a second once the searches are short.
+
+| Mission | Seconds |
+|-|-:|
+| A week of 30 satellites and 2 antennas (2,200 passes) | 4 |
+| The same with three priorities and 200 due times | 20 |
+| The same with ten priorities | 70 |
+| Two weeks of 100 satellites and 5 antennas (36,000 passes), in 80 MB | 190 |
+| The two weeks with 3,000 outages | 220 |
+| The two weeks with three priorities and 1,300 due times, at `--effort 20` | 300 |
+| A week of 3 satellites and 1 antenna (126 passes), with 500 commands that fit | under 1 |
+| That week with 650 commands, of which 595 are sent | 8 |
+| That week with 1,000 commands, of which 629 are sent | 16 |
+| That week with 6,048 lots that are all due | 6 |
+| That week with 30,240 such lots | 30 |
 
 ## What's proved, checked and tested
 
@@ -130,9 +156,11 @@ a plan that failed one would stop the program:
 
 Only tested:
 - That the search decides each command of a small mission, and gives `no_pass` for one that can't fit even alone, against a search of every second. With outages, that search gets the uncut passes.
+- That commands which are all sent when listed by soonest `end` are sent in other orders too, and with one more at the end, and that their order then doesn't change the plan.
 - That commands which only just fit are all sent: in at least 95 of 100 drawn missions of about 24 commands, at a tenth of the default effort.
 - Which data the bytes belong to, when they arrive or are overwritten, how they're split into rows, and whether that makes each lot on time, against a recorder that moves one byte at a time. So is that a download runs from its first byte to its last.
 - How good the downloads are, and that a command which can't fit costs no data, against the plan of the same drawn mission without it.
+- That weeks with too many commands, or with a due time on every lot, are planned quickly and well enough, by test/small_week.py.
 - Reading the file: drawn missions read back from their files, and examples cover what's refused.
 - Printing the plan, and the exit code. On drawn missions, each field of the JSON plan is compared with that search or that recorder, and each cell of the text plan with the JSON plan. Each `command_index` has to appear just once, even if all the names are the same. test/week.py audits four printed weeks against their input, one with rates of 0, one with outages and one with priorities and due times.
 
@@ -140,9 +168,9 @@ Only tested:
 
 src/plan.stet is the place to start, and has most of the claims above. Those on cutting a pass,
 priorities and being on time are in `mission`, `queues` and `ledger`. `Plan.of` calls
-`booking` with `opening`, `packing`, `coverage`, `refill` and `room` for commands, `search` with
-`stage` and `moves` for downloads, `schedule` for the rules, and `ledger` with `recorder`, `queues`
-and `tape` for the bytes. The search compares drafts by their `score`, which `outlook` keeps up to
-date with `leg`, `forecast` and `deadline`.
+`booking` with `booker`, `opening`, `packing`, `coverage`, `refill` and `room` for commands, `search`
+with `stage`, `moves` and `lineup` for downloads, `schedule` for the rules, and `ledger` with
+`recorder`, `queues` and `tape` for the bytes. The search compares drafts by their `score`, which
+`outlook` keeps up to date with `leg`, `forecast` and `deadline`.
 `input` cuts each pass around its antenna's `outages`, so the rest sees each part as a pass.
 `recording` is the recorder that the claims compare with, and src/proofs/ has the longer proofs.
