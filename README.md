@@ -78,7 +78,8 @@ The commands are first tried by soonest `end`. If that sends all that have a pas
 list makes no difference to the plan, and adding one at the end that can't fit costs none of them.
 Otherwise they're booked as listed. After about three undecided commands the searches get shorter,
 down to a fiftieth after about twenty. So far down an overbooked list, more commands are undecided,
-and a later one may be sent where a longer search would have fitted an earlier one.
+and a later one may be sent where a longer search would have fitted an earlier one. An overbooked
+week usually fills about 95% of the antenna's time, but a shuffled list can fill as little as 85%.
 
 Downloads go around the commands, which may move but are never dropped. They move beside an
 undecided command too, apart from any move that would leave room for it. The planner aims for these,
@@ -123,8 +124,8 @@ adds up to a second or so at first, and about a fiftieth of a second once the se
 | The two weeks with 3,000 outages | 220 |
 | The two weeks with three priorities and 1,300 due times, at `--effort 20` | 300 |
 | A week of 3 satellites and 1 antenna (126 passes), with 500 commands that fit | under 1 |
-| That week with 650 commands, of which 595 are sent | 8 |
-| That week with 1,000 commands, of which 629 are sent | 16 |
+| That week with 650 commands, of which 595 are sent | 7 |
+| That week with 1,000 commands, of which 629 are sent | 20 |
 | That week with 6,048 lots that are all due | 6 |
 | That week with 30,240 such lots | 30 |
 

@@ -37,9 +37,9 @@ pub type Booker {
   reserve: Int,  // what's left for long searches
 }
 
-pub fn Booker.new(lab: Mission, budget: Int, has_long_searches: Bool = true) -> Booker {
+pub fn Booker.new(lab: Mission, budget: Int, reserve_percent: Int = 100) -> Booker {
   waiting = all_commands(lab).reversed()
-  reserve = if has_long_searches { budget * long_searches } else { 0 }
+  reserve = budget * long_searches * reserve_percent / 100
   Booker { draft: Timetable(lab), waiting, budget, reserve }
 }
 

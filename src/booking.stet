@@ -79,10 +79,10 @@ fn book_all(lab: Mission, budget: Int) -> Bookings {
 }
 
 // An undecided command may still get room when later ones are booked, so it can pay to go on.
-table Attempt | has_long_searches: Bool | max_undecided: Int {
-  quick       | false                   | 0
-  plain       | true                    | 0
-  thorough    | true                    | 5
+table Attempt | reserve_percent: Int | max_undecided: Int {
+  quick       | 3                    | 0
+  plain       | 100                  | 0
+  thorough    | 100                  | 5
 }
 
 // Returns a contact for each of the commands that has a pass, or none if it misses one. Their order
@@ -95,7 +95,7 @@ fn by_soonest_end(
 ) -> List<Contact>? {
   order = in_order_of_ends(lab, commands)
   sorted = Mission { ..lab, commands: order.map(id => lab.commands[id]) }
-  var booker = Booker(sorted, budget, attempt.has_long_searches)
+  var booker = Booker(sorted, budget, attempt.reserve_percent)
   while booker.waiting.pop() is some(command) {
     booker.book(sorted, command)
     if booker.missed.any(miss => miss.reason is :crowded_out(_)) { return none }
