@@ -76,7 +76,11 @@ stand. A higher `--effort` may settle it, and then takes more memory too: about 
 
 The commands are first tried by soonest `end`. If that sends all that have a pass, the order of the
 list makes no difference to the plan, and adding one at the end that can't fit costs none of them.
-Otherwise they're booked as listed. After about three undecided commands the searches get shorter,
+Among commands with one `end`, the latest `start` is tried first, and then the longest. If that order
+misses one, they're booked as listed. So when such commands fill their passes almost exactly, one
+listing may by luck send them all where another leaves one undecided.
+
+After about three undecided commands the searches get shorter,
 down to a fiftieth after about twenty. So far down an overbooked list, more commands are undecided,
 and a later one may be sent where a longer search would have fitted an earlier one. An overbooked
 week usually fills about 95% of the antenna's time, but a shuffled list can fill as little as 85%.
