@@ -1,43 +1,17 @@
 // Books the required commands. This comes before any download is planned, and isn't shown the data
 // or how fast a link is, so download time has no say in which commands are sent.
-import ./booker { Booker, all_commands, commands_in }
+import ./miss { Miss }
 import ./mission { CommandId, Mission }
 import ./room { find_room, has_no_room }
-import ./schedule { Contact, can_all_be_sent, same_sky_same_choices }
+import ./roster { Roster }
+import ./schedule { Contact, commands_in, same_sky_same_choices }
 
 // Booking everything again by soonest end takes a while, so it's only tried for this many commands.
 const max_restarts = 10
 
-pub type Reason =
-  | no_pass  // no pass in its window has a link for long enough, on an antenna that can send
-  | crowded_out(List<CommandId>)  // it can't fit together with these, which are listed before it
-  | undecided  // the searches neither found room nor ruled it out
-
-pub data Miss { command: CommandId, reason: Reason }
 pub data Bookings { contacts: List<Contact>, missed: List<Miss> }
 
-// No schedule at all could send the command, or send it together with the ones that it names.
-pub spec fn Miss.has_true_reason(self, lab: Mission) -> Bool {
-  match @reason {
-    :no_pass => not can_all_be_sent(lab, [@command])
-    :crowded_out(others) => not can_all_be_sent(lab, [@command] + others)
-    :undecided => true
-  }
-}
-
-pub spec fn Miss.is_justified(self, lab: Mission) -> Bool {
-  Int(@command) < lab.commands.size and @has_true_reason(lab)
-}
-
-// It only gives way to commands that are listed before it, and that aren't missed themselves.
-pub spec fn Miss.is_outranked(self, missed: [Miss]) -> Bool {
-  :crowded_out(others) = @reason else return true
-  every other in others {
-    Int(other) < Int(@command) and every miss in missed { miss.command != other }
-  }
-}
-
-pub fn book(lab: Mission, budget: Int) -> Bookings {
+pub fn book_commands(lab: Mission, budget: Int) -> Bookings {
   claim every miss in result.missed {
     miss.has_true_reason(lab) and miss.is_outranked(result.missed)
   }
@@ -52,7 +26,8 @@ pub fn book(lab: Mission, budget: Int) -> Bookings {
 
 pub proof fn booking_ignores_data(lab: Mission, other: Mission, budget: Int) {
   require lab.has_same_sky(other)
-  claim if book(lab, budget) returns first and book(other, budget) returns second {
+  claim if book_commands(lab, budget) returns first
+      and book_commands(other, budget) returns second {
     first == second
   }
 }
@@ -64,7 +39,7 @@ fn book_all(lab: Mission, budget: Int) -> Bookings {
   claim every miss in result.missed { has_no_room(lab, miss.command, result.contacts) }
 
   // The second try is so that one more command at the end of the list can't cost any of the others.
-  all = all_commands(lab)
+  all = lab.command_ids()
   settled = by_soonest_end(lab, all, budget, :thorough)
     else by_soonest_end(lab, all[..all.size - 1], budget, :thorough)
     else []
@@ -75,7 +50,7 @@ fn book_all(lab: Mission, budget: Int) -> Bookings {
   winners = commands_in(bookings.contacts)
   contacts = by_soonest_end(lab, winners, budget, :plain) else return bookings
   tidied = Bookings { contacts, missed: bookings.missed }
-  if tidied.leave_room(lab) { bookings } else { tidied }
+  if tidied.has_room_for_a_miss(lab) { bookings } else { tidied }
 }
 
 // An undecided command may still get room when later ones are booked, so it can pay to go on.
@@ -95,15 +70,15 @@ fn by_soonest_end(
 ) -> List<Contact>? {
   order = in_order_of_ends(lab, commands)
   sorted = Mission { ..lab, commands: order.map(id => lab.commands[id]) }
-  var booker = Booker(sorted, budget, attempt.reserve_percent)
-  while booker.waiting.pop() is some(command) {
-    booker.book(sorted, command)
-    if booker.missed.any(miss => miss.reason is :crowded_out(_)) { return none }
-    if booker.undecided() > attempt.max_undecided { return none }
+  var roster = Roster(sorted, budget, attempt.reserve_percent)
+  while roster.waiting.pop() is some(command) {
+    roster.book(sorted, command)
+    if roster.missed.any(miss => miss.reason is :crowded_out(_)) { return none }
+    if roster.undecided() > attempt.max_undecided { return none }
   }
 
-  if booker.undecided() > 0 { return none }
-  booker.draft.contacts()
+  if roster.undecided() > 0 { return none }
+  roster.draft.contacts()
     .map(contact => Contact { ..contact, purpose: :command(order[Int(contact.command())]) })
 }
 
@@ -118,24 +93,24 @@ fn book_in_order(lab: Mission, settled: [Contact], budget: Int) -> Bookings {
   claim every miss in result.missed { miss.is_outranked(result.missed) }
   claim every miss in result.missed { has_no_room(lab, miss.command, result.contacts) }
 
-  var booker = Booker(lab, budget), restarts = 0
-  booker.adopt(lab, settled)
-  while booker.waiting.pop() is some(command) {
-    booker.book(lab, command)
-    if restarts == max_restarts or not booker.missed.has(Miss { command, reason: :undecided }) {
+  var roster = Roster(lab, budget), restarts = 0
+  roster.adopt(lab, settled)
+  while roster.waiting.pop() is some(command) {
+    roster.book(lab, command)
+    if restarts == max_restarts or not roster.missed.has(Miss { command, reason: :undecided }) {
       continue
     }
 
     // Commands that could wait may hold its time, in a chain that's too long for the searches.
-    sent = commands_in(booker.draft.contacts())
+    sent = commands_in(roster.draft.contacts())
     if sent.all(other => other.window.end <= command.window.end) { continue }
     restarts += 1
-    if with_most_of(lab, sent, [command] + booker.waiting.reversed(), budget) is some(contacts) {
-      booker.adopt(lab, contacts)
+    if with_most_of(lab, sent, [command] + roster.waiting.reversed(), budget) is some(contacts) {
+      roster.adopt(lab, contacts)
     }
   }
 
-  checked(lab, booker.draft.contacts(), booker.missed)
+  checked(lab, roster.draft.contacts(), roster.missed)
 }
 
 // Books the `sent` commands again by soonest end, along with as many from the start of `more` as it
@@ -161,23 +136,23 @@ fn checked(lab: Mission, contacts: [Contact], misses: [Miss]) -> Bookings {
   claim every miss in result.missed { has_no_room(lab, miss.command, result.contacts) }
 
   missed = misses.sorted_by(miss => miss.command)
-  if not missed.all(miss => miss.names_only_winners(missed)) {
+  if not missed.all(miss => names_only_winners(miss, missed)) {
     panic("a command only gives way to those that are listed before it, and sent")
   }
 
   bookings = Bookings { contacts, missed }
-  if bookings.leave_room(lab) { panic("a missed command gets any room that opens for it") }
+  if bookings.has_room_for_a_miss(lab) { panic("a missed command gets any room that opens for it") }
   bookings
 }
 
-fn Miss.names_only_winners(self, missed: [Miss]) -> Bool {
-  claim if result { @is_outranked(missed) }
+fn names_only_winners(miss: Miss, missed: [Miss]) -> Bool {
+  claim if result { miss.is_outranked(missed) }
 
-  :crowded_out(others) = @reason else return true
-  others.all(other => other < @command and not missed.any(miss => miss.command == other))
+  :crowded_out(others) = miss.reason else return true
+  others.all(other => other < miss.command and not missed.any(each => each.command == other))
 }
 
-fn Bookings.leave_room(self, lab: Mission) -> Bool {
+fn Bookings.has_room_for_a_miss(self, lab: Mission) -> Bool {
   claim result or every miss in @missed { has_no_room(lab, miss.command, @contacts) }
 
   @missed.any(miss => find_room(lab, miss.command, @contacts) is not none)

@@ -1,8 +1,8 @@
 // Writes a plan for other programs to read, such as an antenna's controller.
 import json { Json }
 import time { Timestamp }
-import ./booking { Miss }
 import ./ledger { Entry, Ledger }
+import ./miss { Miss }
 import ./mission { Mission, Satellite }
 import ./plan { Plan }
 import ./schedule { Contact }

@@ -16,6 +16,10 @@ pub data Mission {
   commands: List<Command>,  // the most important first
 }
 
+pub fn Mission.command_ids(self) -> List<CommandId> {
+  List.filled_by(@commands.size, at => CommandId(at))
+}
+
 // Returns the mission with no recorders or data, and with a rate of 1 wherever there's a link.
 pub fn Mission.without_data(self) -> Mission {
   claim result.has_same_sky(self) and result.has_no_data()

@@ -28,7 +28,7 @@ pub fn pack(lab: Mission, commands: [CommandId], edit budget: Int) -> Outcome {
     a_schedule_is_a_packing(lab, commands, openings, schedule)
   }
 
-  search(lab, openings, commands.size, edit dead_ends, edit budget)
+  pack_from_start(lab, openings, commands.size, edit dead_ends, edit budget)
 }
 
 fn all_openings(lab: Mission, commands: [CommandId]) -> List<Opening> {
@@ -47,7 +47,7 @@ fn all_openings(lab: Mission, commands: [CommandId]) -> List<Opening> {
 
 // Builds the contacts in order of time, since any packing still works if its first contact is moved
 // as early as it can go. Each command's openings are next to each other in the list.
-fn search(
+fn pack_from_start(
   lab: Mission,
   openings: [Opening],
   count: Int,
@@ -89,7 +89,7 @@ fn search(
       rest_has_a_packing(lab, first, openings, rest, packing)
     }
 
-    match search(lab, rest, count - 1, edit dead_ends, edit budget) {
+    match pack_from_start(lab, rest, count - 1, edit dead_ends, edit budget) {
       :packed(contacts) => return :packed(contacts + [first.earliest()])
       :undecided => return :undecided
       :impossible => {}

@@ -1,19 +1,15 @@
 import ./model
 import ./samples { Shape, command_for, flow, mission_of, pass_of, random_mission, satellite }
 
-fn all_commands(lab: Mission) -> List<CommandId> {
-  List.filled_by(lab.commands.size, at => CommandId(at))
-}
-
-fn pack_all(lab: Mission, take budget: Int) -> Outcome { pack(lab, all_commands(lab), edit budget) }
+fn pack_all(lab: Mission, take budget: Int) -> Outcome { pack(lab, lab.command_ids(), edit budget) }
 
 test "finds a packing whenever trying every second does" (seed: u64, has_dropouts: Bool) {
   lab = random_mission(seed, Shape { seconds: 18, commands: 5, has_dropouts })
   outcome = pack_all(lab, 1_000_000)
-  if model.can_all_fit(lab, all_commands(lab)) {
+  if model.can_all_fit(lab, lab.command_ids()) {
     expect outcome is :packed(contacts)
       and schedule.is_valid(lab, contacts.sorted_by(contact => contact.span.start))
-      and all_commands(lab)
+      and lab.command_ids()
         .all(id => contacts.count(contact => contact.purpose == :command(id)) == 1)
   } else {
     expect outcome == :impossible

@@ -1,6 +1,7 @@
 // Makes a whole plan: commands first, then downloads around them, and then the checks.
-import ./booking { Miss }
+import ./booking
 import ./ledger { Ledger }
+import ./miss { Miss }
 import ./mission { CommandId, Mission, SatelliteId }
 import ./moves
 import ./recording { Course, carried_by, receives_only_by_contacts, total_gathered }
@@ -98,8 +99,8 @@ pub fn Plan.of(lab: Mission, effort: Effort = default_effort) -> Plan {
   }
 
   // Every command that's booked when there are no downloads is still in the plan.
-  claim has_all_purposes(result.contacts, book(lab, effort).contacts)
-  claim result.missed == book(lab, effort).missed
+  claim has_all_purposes(result.contacts, bookings_at(lab, effort).contacts)
+  claim result.missed == bookings_at(lab, effort).missed
 
   // Each command is either sent or reported as missed, and only once.
   claim every at in 0..lab.commands.size {
@@ -152,7 +153,7 @@ pub fn Plan.of(lab: Mission, effort: Effort = default_effort) -> Plan {
     )
   }
 
-  bookings = book(lab, effort)
+  bookings = bookings_at(lab, effort)
 
   // No move can leave room for a command that's missed for another reason.
   undecided = bookings.missed.filter(miss => miss.reason is :undecided).map(miss => miss.command)
@@ -189,8 +190,8 @@ pub proof fn commands_ignore_data(lab: Mission, other: Mission, effort: Effort) 
   booking.booking_ignores_data(lab, other, Int(effort) * booking_budget_per_effort)
 }
 
-fn book(lab: Mission, effort: Effort) -> booking.Bookings {
-  booking.book(lab, Int(effort) * booking_budget_per_effort)
+fn bookings_at(lab: Mission, effort: Effort) -> booking.Bookings {
+  booking.book_commands(lab, Int(effort) * booking_budget_per_effort)
 }
 
 fn keeps_commands(booked: [Contact], contacts: [Contact]) -> Bool {

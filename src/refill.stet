@@ -31,29 +31,29 @@ pub fn with_command(
   command: CommandId,
   edit budget: Int,
 ) -> Timetable? {
-  var search = Refill { draft, rng: random.new(1) }, left_out: List<CommandId> = [command]
-  search.openings[command] = openings_for(lab, command)
+  var state = Refill { draft, rng: random.new(1) }, left_out: List<CommandId> = [command]
+  state.openings[command] = openings_for(lab, command)
   while not left_out.is_empty() {
     if budget < 0 { return none }
 
     // Clearing looks at all of a command's openings and squeezing at one, so this shares out time.
-    next = if search.rng.below(search.openings[command].size + 1) == 0 {
-      search.book_again(search.clear_openings(lab, left_out))
+    next = if state.rng.below(state.openings[command].size + 1) == 0 {
+      state.book_again(state.clear_openings(lab, left_out))
     } else {
-      search.squeeze_in(lab, left_out)
+      state.squeeze_in(lab, left_out)
     }
 
-    budget -= replace(edit search.looks, 0)
-    allowed = F64(seconds_of(lab, left_out)) * (1.0 + tolerance * search.rng.float())
+    budget -= replace(edit state.looks, 0)
+    allowed = F64(seconds_of(lab, left_out)) * (1.0 + tolerance * state.rng.float())
     if F64(seconds_of(lab, next)) <= allowed {
-      search.draft.commit()
+      state.draft.commit()
       left_out = next
     } else {
-      search.draft.undo()
+      state.draft.undo()
     }
   }
 
-  take search.draft
+  take state.draft
 }
 
 fn seconds_of(lab: Mission, commands: [CommandId]) -> Int {

@@ -1,8 +1,8 @@
 // Writes a plan for people to read.
 import time
 import unicode { Align }
-import ./booking { Reason }
 import ./ledger { Entry, Fate, Ledger }
+import ./miss { Reason }
 import ./mission { AntennaId, Mission, SatelliteId, Window }
 import ./plan { Plan }
 import ./schedule { Contact }

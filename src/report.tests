@@ -2,6 +2,7 @@
 // example in main.tests covers how the columns line up.
 import json { Node }
 import ./json_report
+import ./miss { Miss }
 import ./samples { Shape, random_mission }
 
 // Returns the lines that aren't blank, with a bar between the cells of a row.
@@ -43,7 +44,7 @@ fn satellite_named(lab: Mission, name: Node) -> SatelliteId {
   SatelliteId(lab.satellites.find_where(each => each.name == wanted) else panic("it's listed"))
 }
 
-fn expected_miss(lab: Mission, miss: booking.Miss, printed: Node) -> List<Text> {
+fn expected_miss(lab: Mission, miss: Miss, printed: Node) -> List<Text> {
   why: Text = match (printed.at("reason").text()[..], miss.reason) {
     ("no_pass", _) =>
       "no pass in its window has a link for long enough, on an antenna that can command"

@@ -14,6 +14,10 @@ pub fn Contact.command(self) -> CommandId {
   id
 }
 
+pub fn commands_in(contacts: [Contact]) -> List<CommandId> {
+  contacts.map(contact => contact.command())
+}
+
 // The contact names a pass and an antenna that exist.
 pub spec fn is_known(lab: Mission, contact: Contact) -> Bool {
   Int(contact.pass) < lab.passes.size and Int(lab.passes[contact.pass].antenna) < lab.antennas.size
