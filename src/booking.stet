@@ -1,5 +1,6 @@
 // Books the required commands. This comes before any download is planned, and isn't shown the data
 // or how fast a link is, so download time has no say in which commands are sent.
+import ./budget { Budget }
 import ./miss { Miss }
 import ./mission { CommandId, Mission }
 import ./room { find_room, has_no_room }
@@ -9,9 +10,13 @@ import ./schedule { Contact, commands_in, same_sky_same_choices }
 // Booking everything again by soonest end takes a while, so it's only tried for this many commands.
 const max_restarts = 10
 
+// An undecided command may still get room when later ones are booked, so a try at booking them all
+// goes on until more than this many are undecided.
+const max_undecided_so_far = 5
+
 pub data Bookings { contacts: List<Contact>, missed: List<Miss> }
 
-pub fn book_commands(lab: Mission, budget: Int) -> Bookings {
+pub fn book_commands(lab: Mission, budget: Budget) -> Bookings {
   claim every miss in result.missed {
     miss.has_true_reason(lab) and miss.is_outranked(result.missed)
   }
@@ -24,7 +29,7 @@ pub fn book_commands(lab: Mission, budget: Int) -> Bookings {
   book_all(bare, budget)
 }
 
-pub proof fn booking_ignores_data(lab: Mission, other: Mission, budget: Int) {
+pub proof fn booking_ignores_data(lab: Mission, other: Mission, budget: Budget) {
   require lab.has_same_sky(other)
   claim if book_commands(lab, budget) returns first
       and book_commands(other, budget) returns second {
@@ -33,31 +38,24 @@ pub proof fn booking_ignores_data(lab: Mission, other: Mission, budget: Int) {
 }
 
 // The order of the list only matters if the commands can't all be sent.
-fn book_all(lab: Mission, budget: Int) -> Bookings {
+fn book_all(lab: Mission, budget: Budget) -> Bookings {
   claim every miss in result.missed { miss.is_justified(lab) }
   claim every miss in result.missed { miss.is_outranked(result.missed) }
   claim every miss in result.missed { has_no_room(lab, miss.command, result.contacts) }
 
   // The second try is so that one more command at the end of the list can't cost any of the others.
   all = lab.command_ids()
-  settled = by_soonest_end(lab, all, budget, :thorough)
-    else by_soonest_end(lab, all[..all.size - 1], budget, :thorough)
+  settled = by_soonest_end(lab, all, budget, max_undecided_so_far)
+    else by_soonest_end(lab, all[..all.size - 1], budget, max_undecided_so_far)
     else []
   bookings = book_in_order(lab, settled, budget)
   if bookings.contacts == settled { return bookings }
 
   // The winners get the times that they'd have had alone, if that leaves no room for a loser.
   winners = commands_in(bookings.contacts)
-  contacts = by_soonest_end(lab, winners, budget, :plain) else return bookings
+  contacts = by_soonest_end(lab, winners, budget) else return bookings
   tidied = Bookings { contacts, missed: bookings.missed }
   if tidied.has_room_for_a_miss(lab) { bookings } else { tidied }
-}
-
-// An undecided command may still get room when later ones are booked, so it can pay to go on.
-table Attempt | reserve_percent: Int | max_undecided: Int {
-  quick       | 3                    | 0
-  plain       | 100                  | 0
-  thorough    | 100                  | 5
 }
 
 // Returns a contact for each of the commands that has a pass, or none if it misses one. Their order
@@ -65,16 +63,16 @@ table Attempt | reserve_percent: Int | max_undecided: Int {
 fn by_soonest_end(
   lab: Mission,
   commands: [CommandId],
-  budget: Int,
-  attempt: Attempt,
+  budget: Budget,
+  max_undecided: Int = 0,
 ) -> List<Contact>? {
   order = in_order_of_ends(lab, commands)
   sorted = Mission { ..lab, commands: order.map(id => lab.commands[id]) }
-  var roster = Roster(sorted, budget, attempt.reserve_percent)
+  var roster = Roster(sorted, budget)
   while roster.waiting.pop() is some(command) {
     roster.book(sorted, command)
     if roster.missed.any(miss => miss.reason is :crowded_out(_)) { return none }
-    if roster.undecided() > attempt.max_undecided { return none }
+    if roster.undecided() > max_undecided { return none }
   }
 
   if roster.undecided() > 0 { return none }
@@ -88,7 +86,7 @@ fn in_order_of_ends(lab: Mission, commands: [CommandId]) -> List<CommandId> {
 }
 
 // Books the commands that aren't settled, in the order that they're listed.
-fn book_in_order(lab: Mission, settled: [Contact], budget: Int) -> Bookings {
+fn book_in_order(lab: Mission, settled: [Contact], budget: Budget) -> Bookings {
   claim every miss in result.missed { miss.is_justified(lab) }
   claim every miss in result.missed { miss.is_outranked(result.missed) }
   claim every miss in result.missed { has_no_room(lab, miss.command, result.contacts) }
@@ -105,7 +103,8 @@ fn book_in_order(lab: Mission, settled: [Contact], budget: Int) -> Bookings {
     sent = commands_in(roster.draft.contacts())
     if sent.all(other => other.window.end <= command.window.end) { continue }
     restarts += 1
-    if with_most_of(lab, sent, [command] + roster.waiting.reversed(), budget) is some(contacts) {
+    if with_most_of(lab, sent, [command] + roster.waiting.reversed(), budget.for_restart())
+        is some(contacts) {
       roster.adopt(lab, contacts)
     }
   }
@@ -115,12 +114,17 @@ fn book_in_order(lab: Mission, settled: [Contact], budget: Int) -> Bookings {
 
 // Books the `sent` commands again by soonest end, along with as many from the start of `more` as it
 // finds room for. Returns none if it finds room for none of those.
-fn with_most_of(lab: Mission, sent: [CommandId], more: [CommandId], budget: Int) -> List<Contact>? {
-  var best = try by_soonest_end(lab, sent + more[..1], budget, :quick)
+fn with_most_of(
+  lab: Mission,
+  sent: [CommandId],
+  more: [CommandId],
+  budget: Budget,
+) -> List<Contact>? {
+  var best = try by_soonest_end(lab, sent + more[..1], budget)
   var fitting = 1, too_many = more.size + 1
   while too_many - fitting > 1 {
     count = (fitting + too_many) / 2
-    if by_soonest_end(lab, sent + more[..count], budget, :quick) is some(contacts) {
+    if by_soonest_end(lab, sent + more[..count], budget) is some(contacts) {
       best = contacts
       fitting = count
     } else {

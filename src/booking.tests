@@ -1,7 +1,7 @@
 import random
+import ./budget { long_searches }
 import ./miss { Reason }
 import ./model
-import ./roster { long_searches }
 import ./samples {
   Shape, command_for, flow, mission_of, pass_of, random_mission, satellite, uplink,
 }
@@ -18,13 +18,13 @@ fn shared_pass(commands: [mission.Command]) -> Mission {
 
 test "an earlier command moves over for one with a tighter window" {
   lab = shared_pass([command_for(0, 50), command_for(1, 40, end: 40)])
-  expect book_commands(lab, 1000)
+  expect book_commands(lab, Budget(1000))
     == Bookings { contacts: [uplink(1, 0, 40, 1), uplink(0, 50, 100, 0)], missed: [] }
 }
 
 test "the command that's listed first wins, and the others say why they're missed" {
   lab = shared_pass([command_for(0, 50), command_for(1, 41), command_for(1, 101)])
-  expect book_commands(lab, 1000) == Bookings {
+  expect book_commands(lab, Budget(1000)) == Bookings {
     contacts: [uplink(0, 0, 50, 0)],
     missed: [
       Miss { command: CommandId(1), reason: :crowded_out([CommandId(0)]) },
@@ -40,13 +40,13 @@ test "an earlier command moves past a break in the link, with no turn" {
     [pass_of(0, 0, [flow(0, 50, 1), flow(50, 51, 0), flow(51, 91, 1)])],
     [command_for(0, 40), command_for(0, 50)],
   )
-  expect book_commands(lab, 1000)
+  expect book_commands(lab, Budget(1000))
     == Bookings { contacts: [uplink(0, 0, 50, 1), uplink(0, 51, 91, 0)], missed: [] }
 }
 
 test "a search that's cut short says so, and keeps the earlier commands" {
   lab = shared_pass([command_for(0, 50), command_for(1, 41)])
-  expect book_commands(lab, 1) == Bookings {
+  expect book_commands(lab, Budget(1)) == Bookings {
     contacts: [uplink(0, 0, 50, 0)],
     missed: [Miss { command: CommandId(1), reason: :undecided }],
   }
@@ -57,7 +57,7 @@ test "a command is missed only if it can't fit with those booked before it" (
   has_dropouts: Bool,
 ) {
   lab = random_mission(seed, Shape { seconds: 18, commands: 6, has_dropouts })
-  bookings = book_commands(lab, 1_000_000)
+  bookings = book_commands(lab, Budget(1_000_000))
   expect schedule.is_valid(lab, bookings.contacts)
 
   var booked = List<CommandId>()
@@ -79,8 +79,8 @@ test "however soon the search stops, no missed command fits around those listed 
   seed: u64,
 ) {
   lab = samples.tight_mission(seed)
-  for budget in 50..1000 by 50 {
-    bookings = book_commands(lab, budget)
+  for looks in 50..1000 by 50 {
+    bookings = book_commands(lab, Budget(looks))
     expect schedule.is_valid(lab, bookings.contacts)
     expect bookings.contacts.size + bookings.missed.size == lab.commands.size
     for miss in bookings.missed {
@@ -95,7 +95,7 @@ test "nearly always sends every command of a mission whose commands only just fi
   var all_sent = 0
   for seed in 0..100 {
     lab = samples.solvable_mission(u64(seed))
-    bookings = book_commands(lab, 200_000)
+    bookings = book_commands(lab, Budget(200_000))
     expect schedule.is_valid(lab, bookings.contacts)
     expect bookings.missed.all(miss => miss.reason is :undecided)
     all_sent += Int(bookings.contacts.size == lab.commands.size)
@@ -112,13 +112,13 @@ test "once the long searches are used up, a short one still settles an easy comm
   lab.commands.extend([5100, 5050, 5100].map(end => command_for(0, 50, start: 5000, end: end)))
 
   first = lab.commands.size - 3
-  expect book_commands(lab, 20_000).missed.map(miss => miss.reason)
+  expect book_commands(lab, Budget(20_000)).missed.map(miss => miss.reason)
     == List.filled(2 * long_searches + 1, Reason.undecided)
       + [Reason.crowded_out([CommandId(first), CommandId(first + 1)])]
 }
 
 fn names_missed(lab: Mission) -> List<Text> {
-  missed = book_commands(lab, 20_000).missed.filter(miss => miss.reason is not :no_pass)
+  missed = book_commands(lab, Budget(20_000)).missed.filter(miss => miss.reason is not :no_pass)
   missed.map(miss => miss.command.name)
 }
 
@@ -145,5 +145,5 @@ test "commands that can't fit cost none of the others, at the top of the list or
   fitting = List.filled_by(60, at => command_for(0, 10, end: 500 * (at / 5) + 10 * (at % 5 + 1)))
   commands = List.filled(2, command_for(0, 50, start: 6000)) + fitting.reversed() + fitting[57..]
   lab = mission_of([0], [satellite(0, [])], passes, commands)
-  expect book_commands(lab, 20_000).missed.map(miss => Int(miss.command)) == [1, 62, 63, 64]
+  expect book_commands(lab, Budget(20_000)).missed.map(miss => Int(miss.command)) == [1, 62, 63, 64]
 }

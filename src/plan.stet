@@ -1,5 +1,6 @@
 // Makes a whole plan: commands first, then downloads around them, and then the checks.
-import ./booking
+import ./booking { book_commands, booking_ignores_data }
+import ./budget { Budget }
 import ./ledger { Ledger }
 import ./miss { Miss }
 import ./mission { CommandId, Mission, SatelliteId }
@@ -15,7 +16,6 @@ pub type Effort = u32 where it >= 1
 
 pub const default_effort: Effort = 100
 
-const booking_budget_per_effort = 20_000
 const tightening_rounds = 3
 
 pub type Plan {
@@ -99,8 +99,8 @@ pub fn Plan.of(lab: Mission, effort: Effort = default_effort) -> Plan {
   }
 
   // Every command that's booked when there are no downloads is still in the plan.
-  claim has_all_purposes(result.contacts, bookings_at(lab, effort).contacts)
-  claim result.missed == bookings_at(lab, effort).missed
+  claim has_all_purposes(result.contacts, book_commands(lab, Budget.for_effort(effort)).contacts)
+  claim result.missed == book_commands(lab, Budget.for_effort(effort)).missed
 
   // Each command is either sent or reported as missed, and only once.
   claim every at in 0..lab.commands.size {
@@ -153,7 +153,7 @@ pub fn Plan.of(lab: Mission, effort: Effort = default_effort) -> Plan {
     )
   }
 
-  bookings = bookings_at(lab, effort)
+  bookings = book_commands(lab, Budget.for_effort(effort))
 
   // No move can leave room for a command that's missed for another reason.
   undecided = bookings.missed.filter(miss => miss.reason is :undecided).map(miss => miss.command)
@@ -187,11 +187,7 @@ pub proof fn commands_ignore_data(lab: Mission, other: Mission, effort: Effort) 
     }
   }
 
-  booking.booking_ignores_data(lab, other, Int(effort) * booking_budget_per_effort)
-}
-
-fn bookings_at(lab: Mission, effort: Effort) -> booking.Bookings {
-  booking.book_commands(lab, Int(effort) * booking_budget_per_effort)
+  booking_ignores_data(lab, other, Budget.for_effort(effort))
 }
 
 fn keeps_commands(booked: [Contact], contacts: [Contact]) -> Bool {

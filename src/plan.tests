@@ -253,7 +253,7 @@ test "commands move, but don't leave an undecided one the room that moving freel
   lab.period = Span { start: 0, end: 130_000 }
   for edit command in lab.commands { command.window.end = lab.period.end }
 
-  booked = bookings_at(lab, 1).contacts
+  booked = book_commands(lab, Budget.for_effort(1)).contacts
   in_the_way = uplink(0, 0, 50_000, 0)
   moved_freely = search.add_downloads(lab, booked, search.Settings { rounds: 1 })
   expect booked.has(in_the_way) and not moved_freely.has(in_the_way)

@@ -8,24 +8,24 @@ import ./schedule { Contact }
 import ./timetable { Timetable }
 
 // Adds the command to the draft, or returns why it can't. The exact search goes first, and then
-// `refill`. Each gets the whole budget, and adds what it uses to `spent`.
+// `refill`. Each gets all of the `looks`, and adds what it uses to `spent`.
 pub fn fit_in(
   lab: Mission,
   edit draft: Timetable,
   command: CommandId,
-  budget: Int,
+  looks: Int,
   edit spent: Int,
 ) -> Reason? {
   claim if result is some(reason) { Miss { command, reason }.has_true_reason(lab) }
 
-  var left = budget
+  var left = looks
   reason = repack(lab, edit draft, command, edit left)
-  spent += budget - left
+  spent += looks - left
   if reason is not some(:undecided) { return reason }
 
-  left = budget
+  left = looks
   refilled = refill.with_command(lab, copy draft, command, edit left)
-  spent += budget - left
+  spent += looks - left
   draft = take refilled else return reason
   none
 }

@@ -1,5 +1,6 @@
 // Keeps track of which commands are booked, missed or still waiting, as they're booked one at a
 // time in the order that they're listed. Earlier ones may move to make room, but are never dropped.
+import ./budget { Budget }
 import ./miss { Miss, Reason }
 import ./mission { CommandId, Mission }
 import ./opening { openings_for }
@@ -8,30 +9,17 @@ import ./room { find_room }
 import ./schedule { Contact, commands_in }
 import ./timetable { Timetable }
 
-// A command first gets a short search, with this fraction of the budget.
-const short_search_divisor = 50
-
-// Only if that doesn't settle it does it get a long one. All of those together may use the budget
-// this many times, so that each further command that doesn't fit adds little time.
-pub const long_searches = 16
-
-// One long search may only have this fraction of what's left of that, so they shorten by degrees.
-const reserve_divisor = 10
-
 // Each command is in the draft, missed or waiting.
 pub type Roster {
   pub readonly draft: Timetable,
   pub readonly missed: List<Miss> = [],
   pub waiting: List<CommandId>,      // from the last listed to the first, which goes next
   given_up: Set<CommandId> = Set(),  // the searches have failed for these, and aren't run again
-  budget: Int,
-  reserve: Int,  // what's left for long searches
+  budget: Budget,
 }
 
-pub fn Roster.new(lab: Mission, budget: Int, reserve_percent: Int = 100) -> Roster {
-  waiting = lab.command_ids().reversed()
-  reserve = budget * long_searches * reserve_percent / 100
-  Roster { draft: Timetable(lab), waiting, budget, reserve }
+pub fn Roster.new(lab: Mission, budget: Budget) -> Roster {
+  Roster { draft: Timetable(lab), waiting: lab.command_ids().reversed(), budget }
 }
 
 pub fn Roster.undecided(self) -> Int { @missed.count(miss => miss.reason is :undecided) }
@@ -77,21 +65,15 @@ fn Roster.make_room(edit self, lab: Mission, command: CommandId) -> Reason? {
   if @given_up.has(command) { return :undecided }
   @draft.commit()
   var spent = 0
-  var reason = try fit_in(lab, edit @draft, command, @budget / short_search_divisor, edit spent)
-  if reason is :undecided and @long_budget() is some(budget) {
-    outcome = fit_in(lab, edit @draft, command, budget, edit spent)
-    @reserve -= spent
+  var reason = try fit_in(lab, edit @draft, command, @budget.short_search(), edit spent)
+  if reason is :undecided and @budget.long_search() is some(looks) {
+    outcome = fit_in(lab, edit @draft, command, looks, edit spent)
+    @budget.spend(spent)
     reason = try outcome
   }
 
   if reason is :undecided { @given_up.add(command) }
   reason
-}
-
-// Returns none once a long search would be no longer than a short one.
-fn Roster.long_budget(self) -> Int? {
-  budget = min(@budget, @reserve / reserve_divisor)
-  if budget > @budget / short_search_divisor { budget } else { none }
 }
 
 // Gives a command the time of those that are listed after it. They wait again, as does any that
@@ -100,7 +82,7 @@ fn Roster.long_budget(self) -> Int? {
 fn Roster.displace_later(edit self, contact: Contact) {
   claim every miss in @missed { (old @missed).has(miss) }
 
-  in_the_way = if @long_budget() is not none {
+  in_the_way = if @budget.long_search() is not none {
     @draft.contacts().filter(other => other.command() > contact.command())
   } else {
     @draft.clashes(contact.pass, contact.span)

@@ -1,5 +1,6 @@
 import random
 import ./booking
+import ./budget { Budget }
 import ./model
 import ./optimum
 import ./sample_files { as_read }
@@ -169,7 +170,7 @@ test "what's left on board goes by priority, but only once nothing more can be s
 // With so small a budget, booking often gives up on a command that a move or two would let in.
 test "however soon booking stops, no move leaves room for a command that it missed" (seed: u64) {
   lab = samples.tight_mission(seed)
-  bookings = booking.book_commands(lab, each(0, 20, 200))
+  bookings = booking.book_commands(lab, Budget(each(0, 20, 200)))
   undecided = bookings.missed.map(miss => miss.command)
   contacts = add_downloads(lab, bookings.contacts, Settings { rounds: 5, undecided })
   expect schedule.is_valid(lab, contacts)
@@ -299,7 +300,7 @@ test "nearly always puts every lot on time, if they only just fit between the co
   var all_on_time = 0
   for seed in 0..50 {
     lab = solvable_flyover(seed, satellites, spare)
-    contacts = searched(lab, booking.book_commands(lab, 100_000).contacts)
+    contacts = searched(lab, booking.book_commands(lab, Budget(100_000)).contacts)
     expect schedule.is_valid(lab, contacts)
     expect contacts.count(contact => not contact.is_download()) == lab.commands.size
 
