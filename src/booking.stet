@@ -1,6 +1,7 @@
 // Books the required commands. This comes before any download is planned, and isn't shown the data
 // or how fast a link is, so download time has no say in which commands are sent.
 import ./budget { Budget }
+import ./by_end
 import ./miss { Miss }
 import ./mission { CommandId, Mission }
 import ./room { find_room, has_no_room }
@@ -10,8 +11,7 @@ import ./schedule { Contact, commands_in, same_sky_same_choices }
 // Booking everything again by soonest end takes a while, so it's only tried for this many commands.
 const max_restarts = 10
 
-// An undecided command may still get room when later ones are booked, so a try at booking them all
-// goes on until more than this many are undecided.
+// The first tries by soonest end go on past this many undecided commands, which may yet get room.
 const max_undecided_so_far = 5
 
 pub data Bookings { contacts: List<Contact>, missed: List<Miss> }
@@ -26,7 +26,7 @@ pub fn book_commands(lab: Mission, budget: Budget) -> Bookings {
 
   bare = lab.without_data()
   proof same_sky_same_choices(bare, lab)
-  book_all(bare, budget)
+  choose_bookings(bare, budget)
 }
 
 pub proof fn booking_ignores_data(lab: Mission, other: Mission, budget: Budget) {
@@ -38,55 +38,27 @@ pub proof fn booking_ignores_data(lab: Mission, other: Mission, budget: Budget) 
 }
 
 // The order of the list only matters if the commands can't all be sent.
-fn book_all(lab: Mission, budget: Budget) -> Bookings {
+fn choose_bookings(lab: Mission, budget: Budget) -> Bookings {
   claim every miss in result.missed { miss.is_justified(lab) }
   claim every miss in result.missed { miss.is_outranked(result.missed) }
   claim every miss in result.missed { has_no_room(lab, miss.command, result.contacts) }
 
-  // The second try is so that one more command at the end of the list can't cost any of the others.
+  settled = settled_by_end(lab, budget)
+  bookings = book_as_listed(lab, settled, budget)
+  if bookings.contacts == settled { bookings } else { with_winners_rebooked(lab, bookings, budget) }
+}
+
+// Returns contacts for all of the commands, or else for all but the last, or else for none. The
+// second try is so that one more command at the end of the list can't cost any of the others.
+fn settled_by_end(lab: Mission, budget: Budget) -> List<Contact> {
   all = lab.command_ids()
-  settled = by_soonest_end(lab, all, budget, max_undecided_so_far)
-    else by_soonest_end(lab, all[..all.size - 1], budget, max_undecided_so_far)
+  by_end.fit_all(lab, all, budget, max_undecided_so_far)
+    else by_end.fit_all(lab, all[..all.size - 1], budget, max_undecided_so_far)
     else []
-  bookings = book_in_order(lab, settled, budget)
-  if bookings.contacts == settled { return bookings }
-
-  // The winners get the times that they'd have had alone, if that leaves no room for a loser.
-  winners = commands_in(bookings.contacts)
-  contacts = by_soonest_end(lab, winners, budget) else return bookings
-  tidied = Bookings { contacts, missed: bookings.missed }
-  if tidied.has_room_for_a_miss(lab) { bookings } else { tidied }
-}
-
-// Returns a contact for each of the commands that has a pass, or none if it misses one. Their order
-// makes no difference, except that two which differ only in name may swap places.
-fn by_soonest_end(
-  lab: Mission,
-  commands: [CommandId],
-  budget: Budget,
-  max_undecided: Int = 0,
-) -> List<Contact>? {
-  order = in_order_of_ends(lab, commands)
-  sorted = Mission { ..lab, commands: order.map(id => lab.commands[id]) }
-  var roster = Roster(sorted, budget)
-  while roster.waiting.pop() is some(command) {
-    roster.book(sorted, command)
-    if roster.missed.any(miss => miss.reason is :crowded_out(_)) { return none }
-    if roster.undecided() > max_undecided { return none }
-  }
-
-  if roster.undecided() > 0 { return none }
-  roster.draft.contacts()
-    .map(contact => Contact { ..contact, purpose: :command(order[Int(contact.command())]) })
-}
-
-// Among those with one end, the hardest to fit go first.
-fn in_order_of_ends(lab: Mission, commands: [CommandId]) -> List<CommandId> {
-  commands.sorted_by(id => (id.window.end, -id.window.start, -id.seconds, id.satellite, id))
 }
 
 // Books the commands that aren't settled, in the order that they're listed.
-fn book_in_order(lab: Mission, settled: [Contact], budget: Budget) -> Bookings {
+fn book_as_listed(lab: Mission, settled: [Contact], budget: Budget) -> Bookings {
   claim every miss in result.missed { miss.is_justified(lab) }
   claim every miss in result.missed { miss.is_outranked(result.missed) }
   claim every miss in result.missed { has_no_room(lab, miss.command, result.contacts) }
@@ -95,16 +67,12 @@ fn book_in_order(lab: Mission, settled: [Contact], budget: Budget) -> Bookings {
   roster.adopt(lab, settled)
   while roster.waiting.pop() is some(command) {
     roster.book(lab, command)
-    if restarts == max_restarts or not roster.missed.has(Miss { command, reason: :undecided }) {
-      continue
-    }
+    if restarts == max_restarts or not may_gain_by_restart(lab, roster, command) { continue }
 
-    // Commands that could wait may hold its time, in a chain that's too long for the searches.
-    sent = commands_in(roster.draft.contacts())
-    if sent.all(other => other.window.end <= command.window.end) { continue }
     restarts += 1
-    if with_most_of(lab, sent, [command] + roster.waiting.reversed(), budget.for_restart())
-        is some(contacts) {
+    sent = commands_in(roster.draft.contacts())
+    unsent = [command] + roster.waiting.reversed()
+    if by_end.fit_more(lab, sent, unsent, budget.for_restart()) is some(contacts) {
       roster.adopt(lab, contacts)
     }
   }
@@ -112,27 +80,22 @@ fn book_in_order(lab: Mission, settled: [Contact], budget: Budget) -> Bookings {
   checked(lab, roster.draft.contacts(), roster.missed)
 }
 
-// Books the `sent` commands again by soonest end, along with as many from the start of `more` as it
-// finds room for. Returns none if it finds room for none of those.
-fn with_most_of(
-  lab: Mission,
-  sent: [CommandId],
-  more: [CommandId],
-  budget: Budget,
-) -> List<Contact>? {
-  var best = try by_soonest_end(lab, sent + more[..1], budget)
-  var fitting = 1, too_many = more.size + 1
-  while too_many - fitting > 1 {
-    count = (fitting + too_many) / 2
-    if by_soonest_end(lab, sent + more[..count], budget) is some(contacts) {
-      best = contacts
-      fitting = count
-    } else {
-      too_many = count
-    }
-  }
+// Commands that could wait may hold an undecided one's time, in a chain that's too long for the
+// searches. Booking them all again by soonest end undoes such a chain.
+fn may_gain_by_restart(lab: Mission, roster: Roster, command: CommandId) -> Bool {
+  roster.missed.has(Miss { command, reason: :undecided })
+    and commands_in(roster.draft.contacts()).any(other => other.window.end > command.window.end)
+}
 
-  best
+// Gives the winners the times that they'd have had alone, unless that leaves room for a loser.
+fn with_winners_rebooked(lab: Mission, bookings: Bookings, budget: Budget) -> Bookings {
+  claim result.missed == bookings.missed
+  claim result.contacts == bookings.contacts
+    or every miss in result.missed { has_no_room(lab, miss.command, result.contacts) }
+
+  contacts = by_end.fit_all(lab, commands_in(bookings.contacts), budget) else return bookings
+  rebooked = Bookings { contacts, missed: bookings.missed }
+  if rebooked.has_room_for_a_miss(lab) { bookings } else { rebooked }
 }
 
 fn checked(lab: Mission, contacts: [Contact], misses: [Miss]) -> Bookings {
