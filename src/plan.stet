@@ -1,10 +1,10 @@
 // Makes a whole plan: commands first, then downloads around them, and then the checks.
 import ./booking { book_commands, booking_ignores_data }
 import ./budget { Budget }
+import ./edits
 import ./ledger { Ledger }
 import ./miss { Miss }
 import ./mission { CommandId, Mission, SatelliteId }
-import ./moves
 import ./recording { Course, carried_by, receives_only_by_contacts, total_gathered }
 import ./room { find_room, has_no_room }
 import ./schedule { Contact, Schedule, is_in_order, is_known, keeps_the_rules, turns_avoid_outages }
@@ -222,7 +222,7 @@ fn ledgers_for(lab: Mission, contacts: [Contact]) -> SideTable<SatelliteId, Ledg
 fn tightened(lab: Mission, proposed: [Contact]) -> List<Contact> {
   var contacts = without_idle_time(lab, proposed)
   for _ in 0..tightening_rounds {
-    contacts = without_idle_time(lab, moves.stretched(lab, contacts))
+    contacts = without_idle_time(lab, edits.stretched(lab, contacts))
   }
 
   contacts

@@ -2,14 +2,15 @@
 // those that help. Early on it also keeps some that hurt a little, to get out of dead ends.
 // It does that once for each stage.
 import random
+import ./download_moves
+import ./edits
 import ./lineup { Place }
 import ./mission { CommandId, Mission, PassId, SatelliteId }
-import ./moves
 import ./opening { Opening, opening_of, openings_for }
 import ./outlook { Outlook }
+import ./pick
 import ./schedule { Contact }
 import ./score { Score }
-import ./span { Span }
 import ./stage { Stage, stages_for }
 import ./timetable { Timetable }
 
@@ -115,7 +116,7 @@ fn Booking.new(lab: Mission, contact: Contact) -> Booking {
 fn Search.new(lab: Mission, commands: [Contact], undecided: [CommandId], stage: Stage) -> Search {
   var draft = Timetable(lab)
   for contact in commands { draft.add(contact) }
-  for pass: PassId, _ in lab.passes { moves.fill(lab, edit draft, pass, may_split: true) }
+  for pass: PassId, _ in lab.passes { edits.fill(lab, edit draft, pass, may_split: true) }
   draft.commit()
 
   var undecided_openings = SideTable<PassId, List<Opening>>.filled(lab.passes, [])
@@ -128,52 +129,14 @@ fn Search.new(lab: Mission, commands: [Contact], undecided: [CommandId], stage: 
 }
 
 fn Search.try_download(edit self, lab: Mission, pass: PassId, temperature: F64) {
-  current = @rng.choice(@draft.on_pass[pass])
-  if current is some(contact) and contact.is_download() and @rng.chance(0.6) {
-    if pass.span != pass.whole and @rng.chance(0.2) {
-      @hop(lab, contact)
-    } else {
-      @adjust(lab, contact)
-    }
-  } else {
-    (a, b) = (@pick_time(lab, pass), @pick_time(lab, pass))
-    moves.seize(edit @draft, pass, Span.between(min(a, b), max(a, b)) else pass.span)
-  }
-
+  download_moves.make_any(lab, edit @draft, edit @rng, pass)
   _ = @conclude(lab, pass, temperature)
 }
 
-// Moves the satellite to this pass for just as long as it's the faster one, as when another antenna
-// is blocked. Times that are picked at random would seldom hit both ends of that.
 fn Search.try_handover(edit self, lab: Mission, pass: PassId) {
-  span = @rng.choice(moves.faster_spans(lab, @draft, pass)) else return
-  moves.seize(edit @draft, pass, span)
-  _ = @conclude(lab, pass, temperature: 0.0)
-}
-
-// A download can't slide past an outage, so this moves it to any part of its visit in one step.
-fn Search.hop(edit self, lab: Mission, contact: Contact) {
-  visit =
-    @draft.rivals[contact.pass].filter(rival => rival.pass.satellite == contact.pass.satellite)
-  target = @rng.choice(visit) else panic("each pass is its own rival")
-  @draft.remove(contact)
-  moves.seize(edit @draft, target.pass, target.pass.span)
-}
-
-type Adjustment = move_start | move_end | slide | give_up
-
-fn Search.adjust(edit self, lab: Mission, contact: Contact) {
-  pass = contact.pass
-  Span { start, end } = contact.span
-  wanted = match Adjustment.all[@rng.below(Adjustment.all.size)] {
-    :move_start => Span.between(@pick_time_near(lab, pass, start), end)
-    :move_end => Span.between(start, @pick_time_near(lab, pass, end))
-    :slide => some(Span.lasting(start + @pick_shift(pass.span), end - start))
-    :give_up => none
+  if download_moves.hand_over(lab, edit @draft, edit @rng, pass) {
+    _ = @conclude(lab, pass, temperature: 0.0)
   }
-
-  @draft.remove(contact)
-  if wanted?.intersection(pass.span) is some(span) { moves.seize(edit @draft, pass, span) }
 }
 
 fn Search.try_command(edit self, lab: Mission, command: CommandId, temperature: F64) {
@@ -186,7 +149,7 @@ fn Search.try_command(edit self, lab: Mission, command: CommandId, temperature: 
   }
 
   wanted = if stays and @rng.chance(0.4) {
-    current.start + @pick_shift(opening.span)
+    current.start + pick.shift(edit @rng, opening.span)
   } else if stays and @rng.chance(0.3) {
     // This trades places with a download, and takes no time from any other pass.
     other = @rng.choice(@draft.on_pass[opening.pass]) else panic("the command is on its pass")
@@ -196,7 +159,7 @@ fn Search.try_command(edit self, lab: Mission, command: CommandId, temperature: 
       other.span.end - opening.seconds
     }
   } else {
-    @pick_time(lab, opening.pass) - @rng.below(2) * opening.seconds
+    pick.time_in(edit @rng, lab, opening.pass) - @rng.below(2) * opening.seconds
   }
 
   start = wanted.clamp(opening.span.start, opening.span.end - opening.seconds)
@@ -209,7 +172,7 @@ fn Search.try_command(edit self, lab: Mission, command: CommandId, temperature: 
 // Returns false if other commands are in the way.
 fn Search.try_places(edit self, lab: Mission, places: [Place], temperature: F64) -> Bool {
   vacated = places.map(place => @bookings[place.opening.command].place.contact())
-  if not moves.move_commands(edit @draft, vacated, places.map(place => place.contact())) {
+  if not edits.move_commands(edit @draft, vacated, places.map(place => place.contact())) {
     return false
   }
 
@@ -273,27 +236,6 @@ fn Search.has_room_for_undecided(self, vacated: [Contact]) -> Bool {
   })
 }
 
-// Picks a time in a pass, and favors its ends and the moments when its rate changes.
-fn Search.pick_time(edit self, lab: Mission, pass: PassId) -> Int {
-  match @rng.below(4) {
-    0 => pass.span.start
-    1 => pass.span.end
-    2 => pass.link[@rng.below(pass.link.size)].span.start
-    else => @rng.between(pass.span.start, pass.span.end)
-  }
-}
-
-fn Search.pick_time_near(edit self, lab: Mission, pass: PassId, time: Int) -> Int {
-  if @rng.chance(0.7) { time + @pick_shift(pass.span) } else { @pick_time(lab, pass) }
-}
-
-// Picks a distance either way, with each order of magnitude up to the span's length as likely.
-fn Search.pick_shift(edit self, span: Span) -> Int {
-  distance =
-    F64(span.seconds()).pow(@rng.float()).to_int() else panic("it's at most the span's length")
-  if @rng.chance(0.5) { distance } else { -distance }
-}
-
 // Hands out the time that a change freed, and then keeps or undoes it all. Returns true if it's
 // kept.
 fn Search.conclude(edit self, lab: Mission, yielding: PassId?, temperature: F64) -> Bool {
@@ -303,7 +245,7 @@ fn Search.conclude(edit self, lab: Mission, yielding: PassId?, temperature: F64)
   // A download that has given up time goes last, or it would just take it back.
   neighbors.sort_by(pass => pass == yielding)
   may_split = @rng.chance(0.3)
-  for pass in neighbors { moves.fill(lab, edit @draft, pass, may_split) }
+  for pass in neighbors { edits.fill(lab, edit @draft, pass, may_split) }
 
   changed = @changed_passes()
   if @accepts(@update_outlooks(lab, changed), temperature) {

@@ -8,6 +8,7 @@ import ./samples {
   Shape, burst, command_for, download, flow, mission_of, pass_of, random_mission, satellite, uplink,
   with_due, with_priorities,
 }
+import ./span { Span }
 
 fn searched(lab: Mission, commands: [Contact] = []) -> List<Contact> {
   add_downloads(lab, commands, Settings { rounds: 100 })

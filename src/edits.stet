@@ -1,4 +1,4 @@
-// The changes that the search makes to a draft. Each keeps it legal, and none drops a command.
+// The edits that the search's moves are made of. Each keeps a draft legal, and drops no command.
 import ./mission { Mission, PassId }
 import ./schedule { Contact }
 import ./span { Span }
