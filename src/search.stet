@@ -2,17 +2,17 @@
 // those that help. Early on it also keeps some that hurt a little, to get out of dead ends.
 // It does that once for each stage.
 import random
+import ./command_moves { Placements }
 import ./download_moves
 import ./edits
 import ./lineup { Place }
 import ./mission { CommandId, Mission, PassId, SatelliteId }
-import ./opening { Opening, opening_of, openings_for }
 import ./outlook { Outlook }
-import ./pick
 import ./schedule { Contact }
 import ./score { Score }
 import ./stage { Stage, stages_for }
 import ./timetable { Timetable }
+import ./undecided { Undecided }
 
 // The share of the rounds that explore. The rest only keep what lowers the cost, or leaves it.
 const exploring_share = 0.7
@@ -27,19 +27,14 @@ const last_heat = 0.002
 // A round tries this many changes for each pass, and for each command.
 const tries_per_round = 4
 
-// In each pass, about this many commands get to push others aside in a round.
-const pushing_commands = 4
-
 pub data Settings { rounds: Int, undecided: List<CommandId> = [] }
-
-data Booking { place: Place, openings: List<Opening> }
 
 type Search {
   draft: Timetable,
-  bookings: Map<CommandId, Booking>,
+  placements: Placements,
+  undecided: Undecided,
   stage: Stage,
   outlooks: SideTable<SatelliteId, Outlook> = SideTable(),
-  undecided_openings: SideTable<PassId, List<Opening>>,  // the draft has room in none of these
   rng: random.Rng,
 }
 
@@ -80,9 +75,9 @@ fn Search.anneal(edit self, lab: Mission, stage: Stage) {
       if heat == 0.0 or round == 0 { @try_handover(lab, pass) }
     }
 
-    for command in @bookings.keys() {
+    for command in @placements.commands() {
       for _ in 0..tries_per_round {
-        @try_command(lab, command, heat * stakes[@bookings[command].place.opening.pass])
+        @try_command(lab, command, heat * stakes[@placements.place_of(command).opening.pass])
       }
     }
   }
@@ -106,12 +101,6 @@ fn heat_at(progress: F64) -> F64 {
   first_heat * (last_heat / first_heat).pow(progress / exploring_share)
 }
 
-fn Booking.new(lab: Mission, contact: Contact) -> Booking {
-  openings = openings_for(lab, contact.command())
-  place = Place { opening: opening_of(openings, contact), start: contact.span.start }
-  Booking { place, openings }
-}
-
 // Starts from first come, first served. The seed is fixed, so that a mission always gets one plan.
 fn Search.new(lab: Mission, commands: [Contact], undecided: [CommandId], stage: Stage) -> Search {
   var draft = Timetable(lab)
@@ -119,13 +108,13 @@ fn Search.new(lab: Mission, commands: [Contact], undecided: [CommandId], stage: 
   for pass: PassId, _ in lab.passes { edits.fill(lab, edit draft, pass, may_split: true) }
   draft.commit()
 
-  var undecided_openings = SideTable<PassId, List<Opening>>.filled(lab.passes, [])
-  for command in undecided {
-    for opening in openings_for(lab, command) { undecided_openings[opening.pass].push(opening) }
+  Search {
+    draft,
+    placements: Placements(lab, commands),
+    undecided: Undecided(lab, undecided),
+    stage,
+    rng: random.new(1),
   }
-
-  bookings = Map.of(commands, contact => (contact.command(), Booking(lab, contact)))
-  Search { draft, bookings, stage, undecided_openings, rng: random.new(1) }
 }
 
 fn Search.try_download(edit self, lab: Mission, pass: PassId, temperature: F64) {
@@ -139,101 +128,29 @@ fn Search.try_handover(edit self, lab: Mission, pass: PassId) {
   }
 }
 
+// A command only pushes others aside if they're in the way of the place that's picked for it.
 fn Search.try_command(edit self, lab: Mission, command: CommandId, temperature: F64) {
-  current = @bookings[command].place
-  stays = @rng.chance(0.4)
-  opening = if stays {
-    current.opening
-  } else {
-    @rng.choice(@bookings[command].openings) else panic("a booked command has an opening")
-  }
-
-  wanted = if stays and @rng.chance(0.4) {
-    current.start + pick.shift(edit @rng, opening.span)
-  } else if stays and @rng.chance(0.3) {
-    // This trades places with a download, and takes no time from any other pass.
-    other = @rng.choice(@draft.on_pass[opening.pass]) else panic("the command is on its pass")
-    if other.span.start < current.start {
-      other.span.start
-    } else {
-      other.span.end - opening.seconds
-    }
-  } else {
-    pick.time_in(edit @rng, lab, opening.pass) - @rng.below(2) * opening.seconds
-  }
-
-  start = wanted.clamp(opening.span.start, opening.span.end - opening.seconds)
-  if @try_places(lab, [Place { opening, start }], temperature) { return }
-  if @push_in(lab, Place { opening, start }) is some(places) {
+  wanted = @placements.pick_place(lab, @draft, edit @rng, command)
+  if @try_places(lab, [wanted], temperature) { return }
+  if @placements.push_in(lab, @draft, edit @rng, wanted) is some(places) {
     _ = @try_places(lab, places, temperature)
   }
 }
 
 // Returns false if other commands are in the way.
 fn Search.try_places(edit self, lab: Mission, places: [Place], temperature: F64) -> Bool {
-  vacated = places.map(place => @bookings[place.opening.command].place.contact())
+  vacated = places.map(place => @placements.place_of(place.opening.command).contact())
   if not edits.move_commands(edit @draft, vacated, places.map(place => place.contact())) {
     return false
   }
 
-  if vacated.chunks_by(contact => contact.pass).any(run => @has_room_for_undecided(run)) {
+  if @undecided.has_gained_room(@draft, vacated) {
     @draft.undo()
   } else if @conclude(lab, none, temperature) {
-    for place in places { @bookings[place.opening.command].place = place }
+    @placements.update(places)
   }
 
   true
-}
-
-// Returns the new places of a command and of those that it pushes aside. It may bring along the
-// others in its pass, since there may only be time to serve each satellite once.
-fn Search.push_in(edit self, lab: Mission, wanted: Place) -> List<Place>? {
-  pass = wanted.opening.pass
-  var nearby = @draft.clashes(pass, pass.span)
-  nearby.retain(contact => not contact.is_download() and contact.pass.antenna == pass.antenna)
-
-  // A crowded pass gets no more of these tries than others do, since each takes longer.
-  if nearby.is_empty() or @rng.below(nearby.size) >= pushing_commands { return none }
-
-  var others = nearby.map(contact => @bookings[contact.command()].place)
-  var movers: List<Place> = [wanted]
-  others.retain(place => place.opening.command != wanted.opening.command)
-  if @rng.chance(0.5) {
-    for place in others {
-      if place.opening.pass == pass { movers.push(Place { ..place, start: wanted.start }) }
-    }
-
-    others.retain(place => place.opening.pass != pass)
-  }
-
-  others.sort_by(place => place.start)
-  span = wanted.contact().span
-  at = @rng.between(
-    others.count(place => place.contact().span.end <= span.start),
-    others.count(place => place.start < span.end),
-  )
-
-  // Pushing them as far as they go leaves time for downloads in between.
-  if @rng.chance(0.5) {
-    for edit place in others[..at] { place.start = place.opening.span.start }
-    for edit place in others[at..] { place.start = place.opening.span.end }
-  }
-
-  places = try lineup.spaced_out(lab, others[..at] + movers + others[at..], favored: at)
-  places.filter(place => place != @bookings[place.opening.command].place)
-}
-
-// Only an opening that the vacated contacts were in the way of can have gained room. They're all on
-// one pass.
-fn Search.has_room_for_undecided(self, vacated: [Contact]) -> Bool {
-  var span = vacated[0].span
-  for contact in vacated { span = span.hull(contact.span) }
-  @draft.rivals[vacated[0].pass].any(rival => {
-    freed = span.widened(rival.gap)
-    @undecided_openings[rival.pass].any(
-      opening => opening.span.overlaps(freed) and @draft.has_room_in(opening)
-    )
-  })
 }
 
 // Hands out the time that a change freed, and then keeps or undoes it all. Returns true if it's
