@@ -8,24 +8,18 @@ import ./edits
 import ./lineup { Place }
 import ./mission { CommandId, Mission, PassId, SatelliteId }
 import ./outlook { Outlook }
+import ./round { Credit, Round }
 import ./schedule { Contact }
 import ./score { Score }
 import ./stage { Stage, stages_for }
 import ./timetable { Timetable }
 import ./undecided { Undecided }
 
-// The share of the rounds that explore. The rest only keep what lowers the cost, or leaves it.
-const exploring_share = 0.7
-
-// The share of the rounds in which late lots yield to one another.
-const yielding_share = 0.2
-
-// The temperature falls between these, as shares of the harm that's at stake in a pass.
-const first_heat = 1.0
-const last_heat = 0.002
-
 // A round tries this many changes for each pass, and for each command.
 const tries_per_round = 4
+
+// How often the time that a change frees may go to a satellite's second download in one visit.
+const split_odds = 0.3
 
 pub data Settings { rounds: Int, undecided: List<CommandId> = [] }
 
@@ -48,39 +42,30 @@ pub fn add_downloads(lab: Mission, commands: [Contact], settings: Settings) -> L
 }
 
 fn Search.anneal(edit self, lab: Mission, stage: Stage) {
+  @begin(lab, stage)
+  stakes = @stakes(lab)
+  for number in 0..stage.rounds {
+    if stage.may_stop(@score()) { return }
+    @run_round(lab, Round.of(stage, number), stakes)
+  }
+}
+
+fn Search.begin(edit self, lab: Mission, stage: Stage) {
   @stage = stage
   @outlooks = SideTable()
   for id: SatelliteId, _ in lab.satellites {
     @outlooks.push(Outlook(lab, @draft, id, stage.lowest_priority()))
     @outlooks[id].drop_hopeless(lab, id)
-    @outlooks[id].counts_distance = stage.aim.harm is :late
+    @outlooks[id].counts_distance = stage.counts_distance()
   }
+}
 
-  stakes = SideTable<PassId, F64>.filled_by(
-    lab.passes,
-    pass => stage.stake(
-      min(pass.link.sum(flow => flow.bytes()), @outlooks[pass.satellite].bytes_per_visit())
-    ),
-  )
-
-  for round in 0..stage.rounds {
-    if stage.may_stop(@score()) { return }
-    progress = F64(round) / F64(stage.rounds)
-    if stage.aim.harm is :late and round % 2 == 0 { @choose_distances(progress) }
-    heat = heat_at(progress)
-    for pass: PassId, _ in lab.passes {
-      for _ in 0..tries_per_round { @try_download(lab, pass, heat * stakes[pass]) }
-
-      // Exploring would soon undo a handover, and a very short search has no rounds after that.
-      if heat == 0.0 or round == 0 { @try_handover(lab, pass) }
-    }
-
-    for command in @placements.commands() {
-      for _ in 0..tries_per_round {
-        @try_command(lab, command, heat * stakes[@placements.place_of(command).opening.pass])
-      }
-    }
-  }
+// Returns the harm that's at stake in each pass, which the temperature there is a share of.
+fn Search.stakes(self, lab: Mission) -> SideTable<PassId, F64> {
+  SideTable<PassId, F64>.filled_by(lab.passes, pass => {
+    carried = pass.link.sum(flow => flow.bytes())
+    @stage.stake(min(carried, @outlooks[pass.satellite].bytes_per_visit()))
+  })
 }
 
 fn Search.score(self) -> Score {
@@ -89,16 +74,26 @@ fn Search.score(self) -> Score {
   total
 }
 
-// A lot that a command or a higher priority keeps late may hold time that would rescue another. So
-// for a while after exploring, half of the satellites at a time get nothing for coming close.
-fn Search.choose_distances(edit self, progress: F64) {
-  is_yielding = exploring_share <= progress < exploring_share + yielding_share
-  for edit each in @outlooks.items { each.counts_distance = not is_yielding or @rng.chance(0.5) }
+fn Search.run_round(edit self, lab: Mission, round: Round, stakes: SideTable<PassId, F64>) {
+  @give_credit(round.credit)
+  for pass: PassId, _ in lab.passes {
+    for _ in 0..tries_per_round { @try_download(lab, pass, round.heat * stakes[pass]) }
+    if round.tries_handovers { @try_handover(lab, pass) }
+  }
+
+  for command in @placements.commands() {
+    for _ in 0..tries_per_round {
+      @try_command(lab, command, round.heat * stakes[@placements.place_of(command).opening.pass])
+    }
+  }
 }
 
-fn heat_at(progress: F64) -> F64 {
-  if progress >= exploring_share { return 0.0 }
-  first_heat * (last_heat / first_heat).pow(progress / exploring_share)
+fn Search.give_credit(edit self, credit: Credit) {
+  match credit {
+    :as_before => {}
+    :everyone => for edit each in @outlooks.items { each.counts_distance = true }
+    :random_half => for edit each in @outlooks.items { each.counts_distance = @rng.chance(0.5) }
+  }
 }
 
 // Starts from first come, first served. The seed is fixed, so that a mission always gets one plan.
@@ -155,13 +150,13 @@ fn Search.try_places(edit self, lab: Mission, places: [Place], temperature: F64)
 
 // Hands out the time that a change freed, and then keeps or undoes it all. Returns true if it's
 // kept.
-fn Search.conclude(edit self, lab: Mission, yielding: PassId?, temperature: F64) -> Bool {
+fn Search.conclude(edit self, lab: Mission, moved: PassId?, temperature: F64) -> Bool {
   var neighbors = @passes_near_freed_time(lab)
   @rng.shuffle(edit neighbors)
 
   // A download that has given up time goes last, or it would just take it back.
-  neighbors.sort_by(pass => pass == yielding)
-  may_split = @rng.chance(0.3)
+  neighbors.sort_by(pass => pass == moved)
+  may_split = @rng.chance(split_odds)
   for pass in neighbors { edits.fill(lab, edit @draft, pass, may_split) }
 
   changed = @changed_passes()

@@ -42,6 +42,9 @@ pub fn Stage.lowest_priority(self) -> Priority {
   if @aim.harm is :left { 0 } else { @aim.priority }
 }
 
+// Only a stage for late lots cares how close they come to being on time.
+pub fn Stage.counts_distance(self) -> Bool { @aim.harm is :late }
+
 // The last stage always runs in full, since it also has to deliver early.
 pub fn Stage.may_stop(self, current: Score) -> Bool { not @is_last and current.count(@aim) == 0 }
 
