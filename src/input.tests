@@ -1,6 +1,6 @@
 import ./model
-import ./sample_files { as_filed, file_of }
-import ./samples { Shape, random_mission }
+import ./sample_files { as_filed, as_read, stamp }
+import ./samples { Shape, flow, random_mission }
 
 // The times are in 1970, so that they're small numbers of seconds.
 const sample: [u8] = embed "../test/data/small.json"
@@ -15,8 +15,6 @@ fn refusal(before: Str, after: Str) -> Text {
   _ = read_with(before, after) catch e { return e.message }
   "accepted"
 }
-
-fn flow(start: Int, end: Int, rate: ByteCount) -> Flow { Flow { span: Span { start, end }, rate } }
 
 test "reads every part of the format" {
   lab = read_mission(sample)
@@ -57,7 +55,7 @@ test "a mission reads back from its file" (
   has_dues: Bool,
 ) {
   lab = random_mission(seed, Shape { commands: 4, has_dropouts, has_priorities, has_dues })
-  expect read_mission(file_of(lab)) == as_filed(lab)
+  expect as_read(lab) == as_filed(lab)
 }
 
 type Second = Int where 0 <= it < 60
@@ -76,7 +74,7 @@ test "a pass keeps its rates in each second of the period, and has no others" (
   var whole = random_mission(seed, Shape { has_dropouts: true })
   for edit satellite in whole.satellites { satellite.batches = [] }
   period = Span { start: min(a, b), end: max(a, b) + 1 }
-  cut = read_mission(file_of(Mission { ..whole, period }))
+  cut = as_read(Mission { ..whole, period })
   expect cut.passes.map(pass => pass.span.start).is_sorted()
   expect cut.passes.all(pass => period.start <= pass.span.start and pass.span.end <= period.end)
   for second in period.start..period.end { expect links_at(cut, second) == links_at(whole, second) }
@@ -84,7 +82,7 @@ test "a pass keeps its rates in each second of the period, and has no others" (
 
 test "outages take just their own seconds from a pass, and don't change what's whole" (seed: u64) {
   written = samples.with_outages(random_mission(seed, Shape { has_dropouts: true }), seed)
-  lab = read_mission(file_of(written))
+  lab = as_read(written)
   expect lab.antennas == written.antennas
   expect lab.passes.map(pass => pass.span.start).is_sorted()
   for second in 0..60 {
@@ -166,9 +164,11 @@ test "steady data whose only time is outside the period is refused for that" {
 // Leaves a time out, or puts it on or beside an end of the sample's period, from 60 to 3600.
 const edge_times: List<Int?> = [none, 59, 60, 61, 3599, 3600, 3601]
 
+fn time_field(key: Str, seconds: Int) -> Text { "\"{key}\": \"{stamp(seconds)}\"" }
+
 fn time_fields(start: Int?, end: Int?) -> Text {
   [("start", start), ("end", end)]
-    .filter_map(((key, time)) => time.map(given => ", {sample_files.time_field(key, given)}"))
+    .filter_map(((key, time)) => time.map(given => ", {time_field(key, given)}"))
     .join("")
 }
 
@@ -207,11 +207,11 @@ test "a priority is a whole number from 0 to 9" {
 
 test "a lot may be due as soon as its last second of gathering ends, and no sooner" {
   (at, name, end) = each((0, `"name": "health"`, 3600), (1, `"name": "photo"`, 301))
-  expect refusal(name, "{name}, {sample_files.time_field("due", end - 1)}")
+  expect refusal(name, "{name}, {time_field("due", end - 1)}")
     == "\"satellites[0].data[{at}]\": is due before it's all gathered"
 
   due = each(end, 1_000_000)
-  lab = read_with(name, "{name}, {sample_files.time_field("due", due)}")
+  lab = read_with(name, "{name}, {time_field("due", due)}")
   expect lab.satellites[0].batches[at + 1].due == due
   expect refusal(name, name + `, "due": "soon"`)
     .starts_with("\"satellites[0].data[{at}].due\": must be a time")
@@ -245,7 +245,7 @@ test "a file's overlapping passes are found in any order" {
   passes =
     [flow(0, 10, 1), flow(20, 30, 1), flow(9, 12, 1)].map(link => samples.pass_of(0, 0, [link]))
   lab = samples.mission_of([0], [samples.satellite(0, [])], passes)
-  expect read_mission(file_of(lab)) fails InvalidInput {
+  expect as_read(lab) fails InvalidInput {
     message: `"passes[2]": overlaps passes[0], of the same satellite and antenna`,
   }
 }

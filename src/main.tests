@@ -74,15 +74,15 @@ test "prints a drawn mission's plan, and exits with 1 only if it misses a comman
   }
 
   with_tool(() => {
-    expect run_command("--effort 2", input: file_of(lab))
+    expect run_command("--effort 2", input: file_of(lab).as_json())
       == CommandResult { ..ending, stdout: report.as_text(lab, chosen) }
-    expect run_command("--effort 2 --json", input: file_of(lab))
+    expect run_command("--effort 2 --json", input: file_of(lab).as_json())
       == CommandResult { ..ending, stdout: json_report.as_json(lab, chosen) }
   })
 }
 
 test "an undecided command is missed too, and a higher effort decides it" with scenarios {
-  mission = file_of(samples.undecidable_mission())
+  mission = file_of(samples.undecidable_mission()).as_json()
   with_tool(() => {
     expect outline(mission, exit_code: 1, effort: 1).last() == "command15: undecided"
     expect outline(mission, exit_code: 1, effort: 300).last() == "command15: crowded_out"
@@ -103,7 +103,7 @@ fn one_patch_too_many() -> Text {
   satellites = [idle, idle, satellite(6000, [burst(-1, 6000), burst(4200, 6000)])]
   patches = List.filled_by(21, at => command_for(0, 30, end: 2400 + at))
   commands = [command_for(1, 60)] + patches + [command_for(2, 60)]
-  file_of(samples.with_own_names(samples.mission_of([30], satellites, passes, commands)))
+  file_of(samples.with_own_names(samples.mission_of([30], satellites, passes, commands))).as_json()
 }
 
 test "a command leaves the fast pass for data, though another is undecided" with scenarios {
@@ -348,7 +348,7 @@ test "a command's index is its position in the file, and not in the plan" with s
   var lab = samples.with_own_names(samples.mission_of([30], satellites, passes, commands))
   for edit command in lab.commands { command.name = "set clock" }
   with_tool(() => {
-    output = json.parse(run_command("--json", input: file_of(lab)).stdout)
+    output = json.parse(run_command("--json", input: file_of(lab).as_json()).stdout)
     expect output.at("contacts").items().map(contact => contact.at("command_index").opt_int())
       == [2, 1, none, 0]
   })
@@ -705,7 +705,7 @@ test "commands that fill their passes are all sent, with the latest end listed f
     expected.push("{hour.zero_pad(2)}:{minute}:00 to {hour.zero_pad(2)}:{minute + 1}:00 c{at + 1}")
   }
 
-  with_tool(() => { expect outline(file_of(lab)) == expected })
+  with_tool(() => { expect outline(file_of(lab).as_json()) == expected })
 }
 
 // A satellite passes over a roof and a faster dish, which is blocked for two minutes.
@@ -726,12 +726,12 @@ const urgent_scan = samples.with_due(
 
 test "the roof takes over while the dish is blocked, to save data or a due time" with scenarios {
   with_tool(() => {
-    expect outline(file_of(blocked_dish(900, two_scans))) == [
+    expect outline(file_of(blocked_dish(900, two_scans)).as_json()) == [
       "00:10:00 to 00:15:00 11520000 bytes",
       "00:15:00 to 00:17:00 1152000 bytes",
       "00:17:00 to 00:20:00 6912000 bytes",
     ]
-    expect outline(file_of(blocked_dish(700, urgent_scan))) == [
+    expect outline(file_of(blocked_dish(700, urgent_scan)).as_json()) == [
       "00:10:00 to 00:11:40 3840000 bytes",
       "00:11:40 to 00:13:40 1152000 bytes",
       "00:13:40 to 00:20:00 14592000 bytes",
@@ -759,7 +759,7 @@ fn patch_and_clock(end: Int, dues: (Int, Int), is_reversed: Bool) -> Text {
   var lab = samples.with_own_names(samples.mission_of([60], satellites, passes, commands))
   lab.period.end = 3600
   if is_reversed { lab.commands.reverse() }
-  file_of(lab)
+  file_of(lab).as_json()
 }
 
 test "commands swap places to put both lots on time, however they're listed" with scenarios {
@@ -786,7 +786,7 @@ fn locked_roof(
   var lab = samples.mission_of([60], satellites, [pass_of(0, 0, link)], commands)
   lab.period.end = 3600
   lab.antennas[0].outages = Outages.of([outage])
-  file_of(lab)
+  file_of(lab).as_json()
 }
 
 test "after an outage a pass takes a whole turn to pick up, but a first contact takes none"
