@@ -1,6 +1,7 @@
 // These tests run the real main on a simulated machine.
 import json
 import server/scenarios { CommandResult, run_command, start_command }
+import ./lab_file { LabFile }
 import ./outages { Outages }
 import ./sample_files { as_filed, file_of }
 import ./samples { Shape, burst, command_for, flow, pass_of, random_mission, satellite }
@@ -13,6 +14,39 @@ const small: Str = embed "../test/data/small.json"
 
 fn with_tool(scene: fn()) {
   scenarios.run(main, autostart: false, files: [("morning.json", morning)], scene)
+}
+
+// Runs the tool once, on a machine of its own.
+pub fn run(lab: LabFile, options: Str = "") -> CommandResult {
+  var outcome = CommandResult {}
+  with_tool(() => { outcome = run_command(options, input: lab.as_json()) })
+  outcome
+}
+
+pub fn text_plan(lab: LabFile, exit_code: Int = 0) -> Text {
+  outcome = run(lab)
+  expect outcome.exit_code == exit_code
+  outcome.stdout
+}
+
+// Returns a line for each contact of the JSON plan, and then for each missed command.
+pub fn outline(lab: LabFile, exit_code: Int = 0, effort: Effort? = none) -> List<Text> {
+  option = effort.map(chosen => " --effort {chosen}") else ""
+  outcome = run(lab, "--json{option}")
+  expect outcome.exit_code == exit_code
+
+  output = json.parse(outcome.stdout)
+  var lines = List<Text>()
+  for contact in output.at("contacts").items() {
+    what = contact.at("command").opt_text() else "{contact.at("bytes").int()} bytes"
+    lines.push("{contact.at("start").text()[11..19]} to {contact.at("end").text()[11..19]} {what}")
+  }
+
+  for miss in output.at("missed_commands").items() {
+    lines.push("{miss.at("name").text()}: {miss.at("reason").text()}")
+  }
+
+  lines
 }
 
 test "plans the example, from a file or from standard input" with scenarios {
@@ -84,8 +118,8 @@ test "prints a drawn mission's plan, and exits with 1 only if it misses a comman
 test "an undecided command is missed too, and a higher effort decides it" with scenarios {
   mission = file_of(samples.undecidable_mission()).as_json()
   with_tool(() => {
-    expect outline(mission, exit_code: 1, effort: 1).last() == "command15: undecided"
-    expect outline(mission, exit_code: 1, effort: 300).last() == "command15: crowded_out"
+    expect outline_of_text(mission, exit_code: 1, effort: 1).last() == "command15: undecided"
+    expect outline_of_text(mission, exit_code: 1, effort: 300).last() == "command15: crowded_out"
   })
 }
 
@@ -108,7 +142,7 @@ fn one_patch_too_many() -> Text {
 
 test "a command leaves the fast pass for data, though another is undecided" with scenarios {
   with_tool(() => {
-    expect outline(one_patch_too_many(), exit_code: 1)[20..] == [
+    expect outline_of_text(one_patch_too_many(), exit_code: 1)[20..] == [
       "00:30:00 to 00:31:00 command0",
       "01:00:00 to 01:01:00 6000 bytes",
       "01:30:00 to 01:31:00 command22",
@@ -178,7 +212,7 @@ fn pass(start: Str, end: Str, rates: [(Int, Int)]) -> Text {
 }
 
 // Runs the tool, and returns a line for each contact and then for each missed command.
-fn outline(mission: Str, exit_code: Int = 0, effort: Effort? = none) -> List<Text> {
+fn outline_of_text(mission: Str, exit_code: Int = 0, effort: Effort? = none) -> List<Text> {
   option = effort.map(chosen => " --effort {chosen}") else ""
   outcome = run_command("--json{option}", input: mission)
   expect outcome.exit_code == exit_code
@@ -195,67 +229,6 @@ fn outline(mission: Str, exit_code: Int = 0, effort: Effort? = none) -> List<Tex
   }
 
   lines
-}
-
-test "a command gets the only minute with a link, and the download gets none" with scenarios {
-  rising = pass("08T00:10:00", "08T00:12:00", [(0, 0), (60, 100)])
-  with_tool(() => {
-    expect outline(aurora(10_000, [rising], set_clock)) == ["00:11:00 to 00:12:00 set clock"]
-  })
-}
-
-test "one second with no link is enough to miss a command" with scenarios {
-  broken = pass("08T00:10:00", "08T00:11:21", [(0, 100), (40, 0), (41, 100)])
-  mission = aurora(1000, [broken], set_clock.replace("60", "41"))
-  with_tool(() => {
-    expect outline(mission, exit_code: 1)
-      == ["00:10:00 to 00:10:10 1000 bytes", "set clock: no_pass"]
-    expect run_command("", input: mission).stdout.contains(
-      "  no pass in its window has a link for long enough, on an antenna that can command\n"
-    )
-  })
-}
-
-test "any rate above 0 carries a command, even if it changes" with scenarios {
-  uneven = pass("08T00:10:00", "08T00:12:00", [(0, 0), (30, 1), (60, 500), (90, 0)])
-  with_tool(() => {
-    expect outline(aurora(10_000, [uneven], set_clock)) == ["00:10:30 to 00:11:30 set clock"]
-  })
-}
-
-test "commands compete for the time that has a link" with scenarios {
-  brief = pass("08T00:10:00", "08T00:13:00", [(0, 0), (60, 100), (120, 0)])
-  aim_camera = `{"name": "aim camera", "satellite": "aurora", "seconds": 30}`
-  with_tool(() => {
-    expect outline(aurora(0, [brief], "{set_clock}, {aim_camera}"), exit_code: 1)
-      == ["00:11:00 to 00:12:00 set clock", "aim camera: crowded_out"]
-  })
-}
-
-test "a command isn't moved to a pass with no link, even to save data" with scenarios {
-  dead = pass("08T00:10:00", "08T00:15:00", [(0, 0)])
-  live = pass("08T00:30:00", "08T00:31:00", [(0, 100)])
-  photo = `{"name": "photo", "at": "2027-01-08T00:40:00Z", "bytes": 6000}`
-  with_tool(() => {
-    expect outline(aurora(10_000, [dead, live], set_clock, gathers: photo))
-      == ["00:30:00 to 00:31:00 set clock"]
-  })
-}
-
-test "a command finds the link in a pass that's cut by the period and by its window"
-    with scenarios {
-  early = pass("07T23:59:30", "08T00:02:30", [(0, 0), (50, 100), (90, 0), (120, 100)])
-  command = set_clock.replace("60", `40, "end": "2027-01-08T00:02:09Z"`)
-  with_tool(() => {
-    expect outline(aurora(0, [early], command)) == ["00:00:20 to 00:01:00 set clock"]
-  })
-}
-
-test "a download runs across a stretch with no link" with scenarios {
-  broken = pass("08T00:10:00", "08T00:11:30", [(0, 100), (40, 0), (50, 100)])
-  with_tool(() => {
-    expect outline(aurora(10_000, [broken], "")) == ["00:10:00 to 00:11:30 8000 bytes"]
-  })
 }
 
 // Each time is a day in January 2027 and a time of day.
@@ -305,7 +278,7 @@ test "a command for later isn't sent in a pass that runs past the period" with s
     command_entry("arm survey", 60, end: "07T23:50:00"),
   ]
   with_tool(() => {
-    expect outline(aurora(0, [late], commands.join(", ")), exit_code: 1)
+    expect outline_of_text(aurora(0, [late], commands.join(", ")), exit_code: 1)
       == ["00:59:00 to 01:00:00 set clock", "aim camera: no_pass", "arm survey: no_pass"]
   })
 }
@@ -539,7 +512,7 @@ test "a few bytes of a higher priority outweigh another satellite's many" with s
   ]
   mission = ten_minutes(satellites, [ten_seconds("aurora", 1, 10), ten_seconds("borealis", 1, 500)])
   with_tool(() => {
-    expect outline(mission) == ["00:01:00 to 00:01:10 100 bytes"]
+    expect outline_of_text(mission) == ["00:01:00 to 00:01:10 100 bytes"]
   })
 }
 
@@ -557,7 +530,7 @@ fn photo_or_survey(priority: Int?) -> Text {
 
 test "a lot that's on time outweighs lost bytes of its own priority" with scenarios {
   with_tool(() => {
-    expect outline(photo_or_survey(none)) == ["00:01:00 to 00:01:10 1000 bytes"]
+    expect outline_of_text(photo_or_survey(none)) == ["00:01:00 to 00:01:10 1000 bytes"]
     expect run_command("", input: photo_or_survey(none)).stdout
       .contains("Bytes that will be overwritten: 2,000\nData on time: 1 of 1\n\nAntenna roof\n")
   })
@@ -602,7 +575,7 @@ test "the rest of a pass keeps its rates, and is a partial pass" with scenarios 
   photo = lot("photo", "01:40", 4000, priority: 5, due: "11:40")
   mission = with_roof_down(backlog([uneven], gathers: photo), [("08T00:05:00", "08T00:12:00")])
   with_tool(() => {
-    expect outline(mission) == ["00:12:00 to 00:15:00 54000 bytes"]
+    expect outline_of_text(mission) == ["00:12:00 to 00:15:00 54000 bytes"]
 
     text = run_command("", input: mission).stdout
     expect text.contains("00:12:00 to 00:15:00  aurora     download, partial pass  54,000")
@@ -619,7 +592,7 @@ test "a download stops for outages that touch or overlap, and another follows" w
     ("08T00:12:00", "08T00:12:40"),
   ])
   with_tool(() => {
-    expect outline(mission.replace(`"turn_seconds": 30`, `"turn_seconds": 0`))
+    expect outline_of_text(mission.replace(`"turn_seconds": 30`, `"turn_seconds": 0`))
       == ["00:10:00 to 00:11:40 10000 bytes", "00:13:00 to 00:15:00 12000 bytes"]
   })
 }
@@ -631,7 +604,7 @@ test "another antenna carries on while one is down for days" with scenarios {
     .replace("30}]", "30}, {dish}]")
   mission = with_roof_down(both, [("07T00:00:00", "10T00:00:00")])
   with_tool(() => {
-    expect outline(mission, exit_code: 1)
+    expect outline_of_text(mission, exit_code: 1)
       == ["00:10:20 to 00:14:40 26000 bytes", "set clock: no_pass"]
 
     text = run_command("", input: mission).stdout
@@ -646,8 +619,8 @@ test "a command fits between two outages to the second, or is missed as no_pass"
     ("08T00:14:20", "08T00:16:40"),
   ])
   with_tool(() => {
-    expect outline(mission) == ["00:13:20 to 00:14:20 set clock"]
-    expect outline(mission.replace(`"seconds": 60`, `"seconds": 61`), exit_code: 1)
+    expect outline_of_text(mission) == ["00:13:20 to 00:14:20 set clock"]
+    expect outline_of_text(mission.replace(`"seconds": 60`, `"seconds": 61`), exit_code: 1)
       == ["00:13:20 to 00:14:20 6000 bytes", "set clock: no_pass"]
   })
 }
@@ -673,9 +646,9 @@ test "an antenna can't turn while it's locked, but may turn on both sides of tha
 
   // The turn takes 45 seconds, and has 20 before the outage.
   with_tool(() => {
-    expect outline(with_roof_down(mission, [("08T00:02:20", "08T00:07:35")]))
+    expect outline_of_text(with_roof_down(mission, [("08T00:02:20", "08T00:07:35")]))
       == ["00:01:00 to 00:02:00 set clock", "00:08:00 to 00:09:00 reboot"]
-    expect outline(with_roof_down(mission, [("08T00:02:20", "08T00:07:36")]), exit_code: 1)
+    expect outline_of_text(with_roof_down(mission, [("08T00:02:20", "08T00:07:36")]), exit_code: 1)
       == ["00:01:00 to 00:02:00 set clock", "reboot: crowded_out"]
   })
 }
@@ -685,9 +658,9 @@ test "the turn to pick up a pass again comes from the slower side of an outage" 
   setting = pass("08T00:10:00", "08T00:15:00", [(0, 200), (150, 100)])
   outages = [("08T00:12:00", "08T00:13:00")]
   with_tool(() => {
-    expect outline(with_roof_down(backlog([rising]), outages))
+    expect outline_of_text(with_roof_down(backlog([rising]), outages))
       == ["00:10:00 to 00:11:30 9000 bytes", "00:13:00 to 00:15:00 24000 bytes"]
-    expect outline(with_roof_down(backlog([setting]), outages))
+    expect outline_of_text(with_roof_down(backlog([setting]), outages))
       == ["00:10:00 to 00:12:00 24000 bytes", "00:13:30 to 00:15:00 9000 bytes"]
   })
 }
@@ -705,7 +678,7 @@ test "commands that fill their passes are all sent, with the latest end listed f
     expected.push("{hour.zero_pad(2)}:{minute}:00 to {hour.zero_pad(2)}:{minute + 1}:00 c{at + 1}")
   }
 
-  with_tool(() => { expect outline(file_of(lab).as_json()) == expected })
+  with_tool(() => { expect outline_of_text(file_of(lab).as_json()) == expected })
 }
 
 // A satellite passes over a roof and a faster dish, which is blocked for two minutes.
@@ -726,12 +699,12 @@ const urgent_scan = samples.with_due(
 
 test "the roof takes over while the dish is blocked, to save data or a due time" with scenarios {
   with_tool(() => {
-    expect outline(file_of(blocked_dish(900, two_scans)).as_json()) == [
+    expect outline_of_text(file_of(blocked_dish(900, two_scans)).as_json()) == [
       "00:10:00 to 00:15:00 11520000 bytes",
       "00:15:00 to 00:17:00 1152000 bytes",
       "00:17:00 to 00:20:00 6912000 bytes",
     ]
-    expect outline(file_of(blocked_dish(700, urgent_scan)).as_json()) == [
+    expect outline_of_text(file_of(blocked_dish(700, urgent_scan)).as_json()) == [
       "00:10:00 to 00:11:40 3840000 bytes",
       "00:11:40 to 00:13:40 1152000 bytes",
       "00:13:40 to 00:20:00 14592000 bytes",
@@ -767,7 +740,7 @@ test "commands swap places to put both lots on time, however they're listed" wit
   with_tool(() => {
     expect run_command("", input: patch_and_clock(430, (3000, 3000), is_reversed)).stdout
       .contains("booked: 2 of 2\nBytes that will be overwritten: 0\nData on time: 2 of 2\n")
-    expect outline(patch_and_clock(420, (180, 10), is_reversed)) == [
+    expect outline_of_text(patch_and_clock(420, (180, 10), is_reversed)) == [
       "00:00:00 to 00:00:10 10000 bytes",
       "00:00:10 to 00:00:40 command1",
       "00:01:40 to 00:03:00 80000 bytes",
@@ -794,9 +767,10 @@ test "after an outage a pass takes a whole turn to pick up, but a first contact 
   slowing = [flow(0, 300, 2000), flow(300, 600, 1000)]
   commands = [command_for(0, 60, end: 360)]
   with_tool(() => {
-    expect outline(locked_roof(Span { start: 200, end: 360 }, slowing, 900_000, []))
+    expect outline_of_text(locked_roof(Span { start: 200, end: 360 }, slowing, 900_000, []))
       == ["00:00:00 to 00:03:20 400000 bytes", "00:07:00 to 00:10:00 180000 bytes"]
-    expect outline(locked_roof(Span { start: -1000, end: 300 }, [flow(0, 600, 1000)], 0, commands))
-      == ["00:05:00 to 00:06:00 command"]
+    expect outline_of_text(
+      locked_roof(Span { start: -1000, end: 300 }, [flow(0, 600, 1000)], 0, commands)
+    ) == ["00:05:00 to 00:06:00 command"]
   })
 }
