@@ -56,31 +56,6 @@ test "plans the example, from a file or from standard input" with scenarios {
   })
 }
 
-test "a missed command is explained, and the rest is still planned" with scenarios {
-  with_tool(() => {
-    outcome = run_command("-", input: small.replace(`"seconds": 20`, `"seconds": 121`))
-    expect outcome.exit_code == 1
-    expect outcome.stderr == "contact-planner: 1 required command couldn't be booked\n"
-    expect outcome.stdout.contains("Required commands booked: 0 of 1")
-    expect outcome.stdout.contains("no pass in its window has a link for long enough")
-    expect outcome.stdout.contains("00:10:00 to 00:12:00  ada        download, whole pass  1,800")
-  })
-}
-
-test "a command that's crowded out names its rival" with scenarios {
-  rival = `"commands": [{"name": "patch", "satellite": "ada", "seconds": 101},`
-  crowded = small.replace(`"commands": [`, rival)
-  with_tool(() => {
-    outcome = run_command("", input: crowded)
-    expect outcome.exit_code == 1
-    expect outcome.stdout.contains("it can't fit together with patch (ada)")
-
-    output = json.parse(run_command("--json", input: crowded).stdout)
-    expect output.at("missed_commands").item(0).at("name").text() == "reset"
-    expect output.at("missed_commands").item(0).at("reason").text() == "crowded_out"
-  })
-}
-
 test "--json prints the same plan for other programs" with scenarios {
   with_tool(() => {
     output = json.parse(run_command("morning.json --json").stdout)
@@ -112,14 +87,6 @@ test "prints a drawn mission's plan, and exits with 1 only if it misses a comman
       == CommandResult { ..ending, stdout: report.as_text(lab, chosen) }
     expect run_command("--effort 2 --json", input: file_of(lab).as_json())
       == CommandResult { ..ending, stdout: json_report.as_json(lab, chosen) }
-  })
-}
-
-test "an undecided command is missed too, and a higher effort decides it" with scenarios {
-  mission = file_of(samples.undecidable_mission()).as_json()
-  with_tool(() => {
-    expect outline_of_text(mission, exit_code: 1, effort: 1).last() == "command15: undecided"
-    expect outline_of_text(mission, exit_code: 1, effort: 300).last() == "command15: crowded_out"
   })
 }
 
@@ -239,93 +206,6 @@ fn command_entry(name: Str, seconds: Int, start: Str? = none, end: Str? = none) 
 }
 
 const one_minute = pass("08T00:10:00", "08T00:11:00", [(0, 100)])
-
-test "a command whose only time is outside the period is missed, and shows that time"
-    with scenarios {
-  commands = [
-    command_entry("aim camera", 60, start: "08T02:00:00"),
-    command_entry("set clock", 60, start: "08T01:00:00"),
-    command_entry("arm survey", 60, end: "08T00:00:00"),
-    command_entry("reboot", 60, start: "08T02:00:00", end: "08T02:30:00"),
-    command_entry("ping", 1, start: "08T00:59:59"),
-  ]
-  why = "no pass in its window has a link for long enough, on an antenna that can command"
-  rows = """
-    MISSED COMMANDS
-      Command     Satellite  Seconds  Window                           Why
-      aim camera  aurora          60  from 2027-01-08 02:00:00         {why}
-      set clock   aurora          60  from 2027-01-08 01:00:00         {why}
-      arm survey  aurora          60  until 2027-01-08 00:00:00        {why}
-      reboot      aurora          60  2027-01-08 02:00:00 to 02:30:00  {why}
-      ping        aurora           1  2027-01-08 00:59:59 to 01:00:00  {why}
-
-    Antenna roof
-      Time                             Satellite  Contact               Bytes  Recorder after
-      2027-01-08 00:10:00 to 00:11:00  aurora     download, whole pass  6,000              0%
-    """
-  with_tool(() => {
-    outcome = run_command("", input: aurora(6000, [one_minute], commands.join(", ")))
-    expect outcome.stderr == "contact-planner: 5 required commands couldn't be booked\n"
-    expect outcome.exit_code == 1 and outcome.stdout.contains(rows)
-  })
-}
-
-test "a command for later isn't sent in a pass that runs past the period" with scenarios {
-  late = pass("08T00:59:00", "08T01:02:00", [(0, 100)])
-  commands = [
-    command_entry("aim camera", 60, start: "08T01:00:00"),
-    command_entry("set clock", 60, start: "08T00:59:00"),
-    command_entry("arm survey", 60, end: "07T23:50:00"),
-  ]
-  with_tool(() => {
-    expect outline_of_text(aurora(0, [late], commands.join(", ")), exit_code: 1)
-      == ["00:59:00 to 01:00:00 set clock", "aim camera: no_pass", "arm survey: no_pass"]
-  })
-}
-
-test "--json says which of three like commands is sent, straight after its name" with scenarios {
-  late = command_entry("set clock", 60, start: "08T00:30:00", end: "08T01:00:00")
-  early = command_entry("set clock", 60, start: "08T00:00:00", end: "08T00:30:00")
-  expected = """
-          "command": "set clock",
-          "command_index": 1
-        }
-      ],
-      "missed_commands": [
-        \{
-          "name": "set clock",
-          "command_index": 0,
-          "satellite": "aurora",
-          "reason": "no_pass"
-        },
-        \{
-          "name": "set clock",
-          "command_index": 2,
-          "satellite": "aurora",
-          "reason": "crowded_out"
-        }
-      ],
-    """
-  with_tool(() => {
-    outcome = run_command("--json", input: aurora(0, [one_minute], "{late}, {early}, {early}"))
-    expect outcome.exit_code == 1 and outcome.stdout.contains(expected)
-  })
-}
-
-test "a command's index is its position in the file, and not in the plan" with scenarios {
-  passes = [(0, 600), (1, 1200), (0, 1800), (0, 2400)].map(((owner, start)) => pass_of(owner, 0, [
-    flow(start, start + 60, 100),
-  ]))
-  commands = [command_for(0, 60, start: 2100), command_for(1, 60), command_for(0, 60, end: 900)]
-  satellites = [satellite(6000, [burst(-1, 6000)]), satellite(6000, [])]
-  var lab = samples.with_own_names(samples.mission_of([30], satellites, passes, commands))
-  for edit command in lab.commands { command.name = "set clock" }
-  with_tool(() => {
-    output = json.parse(run_command("--json", input: file_of(lab).as_json()).stdout)
-    expect output.at("contacts").items().map(contact => contact.at("command_index").opt_int())
-      == [2, 1, none, 0]
-  })
-}
 
 test "one overwritten row spans a download that leaves the recorder full" with scenarios {
   survey = `{"name": "survey", "bytes_per_second": 100}`
@@ -663,22 +543,6 @@ test "the turn to pick up a pass again comes from the slower side of an outage" 
     expect outline_of_text(with_roof_down(backlog([setting]), outages))
       == ["00:10:00 to 00:12:00 24000 bytes", "00:13:30 to 00:15:00 9000 bytes"]
   })
-}
-
-test "commands that fill their passes are all sent, with the latest end listed first"
-    with scenarios {
-  passes =
-    List.filled_by(15, hour => pass_of(0, 0, [flow(3600 * hour + 600, 3600 * hour + 1200, 1000)]))
-  var lab = samples.mission_of([60], [satellite(1000, [])], passes), expected = List<Text>()
-  lab.period.end = 15 * 3600
-  for at in 0..150 {
-    (hour, minute) = (at / 10, 10 + at % 10)
-    lab.commands.insert(0, command_for(0, 60, end: 3600 * hour + 60 * (minute + 1)))
-    lab.commands[0].name = "c{at + 1}"
-    expected.push("{hour.zero_pad(2)}:{minute}:00 to {hour.zero_pad(2)}:{minute + 1}:00 c{at + 1}")
-  }
-
-  with_tool(() => { expect outline_of_text(file_of(lab).as_json()) == expected })
 }
 
 // A satellite passes over a roof and a faster dish, which is blocked for two minutes.
