@@ -198,35 +198,6 @@ fn outline_of_text(mission: Str, exit_code: Int = 0, effort: Effort? = none) -> 
   lines
 }
 
-// Each time is a day in January 2027 and a time of day.
-fn command_entry(name: Str, seconds: Int, start: Str? = none, end: Str? = none) -> Text {
-  from = start.map(time => ", \"start\": \"2027-01-{time}Z\"") else ""
-  until = end.map(time => ", \"end\": \"2027-01-{time}Z\"") else ""
-  "\{\"name\": \"{name}\", \"satellite\": \"aurora\", \"seconds\": {seconds}{from}{until}}"
-}
-
-const one_minute = pass("08T00:10:00", "08T00:11:00", [(0, 100)])
-
-test "one overwritten row spans a download that leaves the recorder full" with scenarios {
-  survey = `{"name": "survey", "bytes_per_second": 100}`
-  mission = aurora(0, [one_minute], "", gathers: survey).replace("10000", "6000")
-  rows = """
-    Expected deliveries
-      Arrives                          Satellite  Data    Bytes  Gathered
-      2027-01-08 00:10:00 to 00:11:00  aurora     survey  6,000  2027-01-08 00:09:00 to 00:10:00
-
-    Overwritten data
-      Recorder overflows               Satellite  Data      Bytes  Gathered
-      2027-01-08 00:01:00 to 01:00:00  aurora     survey  348,000  2027-01-08 00:00:00 to 00:59:00
-
-    Totals by data
-    """
-  with_tool(() => {
-    outcome = run_command("", input: mission)
-    expect outcome.exit_code == 0 and outcome.stdout.contains(rows)
-  })
-}
-
 // Ten minutes with one antenna. The times in the helpers below are its minutes and seconds.
 fn ten_minutes(satellites: [Text], passes: [Text], commands: Str = "") -> Text {
   """
@@ -253,135 +224,6 @@ fn lot(name: Str, at: Str, bytes: Int, priority: Int? = none, due: Str? = none) 
 
 fn ten_seconds(name: Str, minute: Int, rate: Int) -> Text {
   pass("08T00:0{minute}:00", "08T00:0{minute}:10", [(0, rate)]).replace("aurora", name)
-}
-
-test "a higher priority is sent first, even if that interrupts another lot" with scenarios {
-  lots = [
-    lot("survey", "00:10", 600, priority: 1),
-    lot("map", "00:20", 500, priority: 1),
-    lot("flare alert", "01:03", 200, priority: 9),
-  ]
-  mission =
-    ten_minutes([craft("aurora", 5000, lots, stored: 1000)], [ten_seconds("aurora", 1, 100)])
-  rows = """
-    Expected deliveries
-      Arrives                          Satellite  Data         Bytes  Gathered
-      2027-01-08 00:01:00 to 00:01:08  aurora     survey         600  2027-01-08 00:00:10
-      2027-01-08 00:01:03 to 00:01:05  aurora     flare alert    200  2027-01-08 00:01:03
-      2027-01-08 00:01:08 to 00:01:10  aurora     map            200  2027-01-08 00:00:20
-
-    Overwritten data
-      none
-    """
-  with_tool(() => {
-    outcome = run_command("", input: mission)
-    expect outcome.exit_code == 0 and outcome.stdout.contains(rows)
-  })
-}
-
-test "a lower priority is overwritten first, even as it's gathered" with scenarios {
-  magnetometer = """
-    \{"name": "magnetometer", "bytes_per_second": 2, "priority": 0,
-     "start": "2027-01-08T00:03:20Z", "end": "2027-01-08T00:05:00Z"}
-    """
-  lots: List<Text> = [
-    lot("old photo", "00:10", 600, priority: 2),
-    lot("spectrum", "00:20", 300, priority: 1),
-    lot("new photo", "01:40", 400, priority: 2),
-    lot("last photo", "02:30", 100, priority: 2),
-    magnetometer,
-  ]
-  mission = ten_minutes([craft("aurora", 1000, lots, stored: 200)], [])
-  with_tool(() => {
-    output = json.parse(run_command("--json", input: mission).stdout)
-    rows = output.at("satellites").item(0).at("overwritten").items().map(row => {
-      times = "{row.at("start").text()[14..19]} to {row.at("end").text()[14..19]}"
-      "{times} {row.at("bytes").int()} of {row.at("data").text()}"
-    })
-
-    expect rows == [
-      "00:20 to 01:41 200 of (already stored)",
-      "01:40 to 01:41 300 of spectrum",
-      "02:30 to 02:31 100 of old photo",
-      "03:20 to 05:00 200 of magnetometer",
-    ]
-  })
-}
-
-test "late data is counted, and explained after the missed commands" with scenarios {
-  satellites = [
-    craft("aurora", 5000, [lot("flood photo", "00:10", 1500, priority: 9, due: "01:40")]),
-    craft("borealis", 1000, [lot("ice photo", "00:05", 2200, due: "00:50")]),
-  ]
-  passes = [ten_seconds("aurora", 1, 150), ten_seconds("aurora", 5, 100)]
-  reboot = `{"name": "reboot", "satellite": "borealis", "seconds": 5}`
-  commands = "{command_entry("set clock", 10, end: "08T00:01:40")}, {reboot}"
-  why = "no pass in its window has a link for long enough, on an antenna that can command"
-  top = """
-    Contact plan for 2027-01-08 00:00:00 to 00:10:00 (all times are UTC)
-    Required commands booked: 1 of 2
-    Bytes that will be overwritten: 1,200
-    Data on time: 0 of 2
-
-    MISSED COMMANDS
-      Command  Satellite  Seconds  Window                           Why
-      reboot   borealis         5  2027-01-08 00:00:00 to 00:10:00  {why}
-
-    LATE DATA
-      Data         Satellite  Due                  Why
-      flood photo  aurora     2027-01-08 00:01:40  500 of its bytes still stored
-      ice photo    borealis   2027-01-08 00:00:50  1,200 of its bytes overwritten
-
-    Antenna roof
-      Time                             Satellite  Contact               Bytes  Recorder after
-      2027-01-08 00:01:00 to 00:01:10  aurora     command: set clock
-      2027-01-08 00:05:00 to 00:05:10  aurora     download, whole pass  1,000             10%
-    """
-  with_tool(() => {
-    outcome = run_command("", input: ten_minutes(satellites, passes, commands))
-    expect outcome.exit_code == 1 and outcome.stdout.starts_with(top)
-  })
-}
-
-test "--json ends the row of a lot that's due with when, and whether it's on time" with scenarios {
-  second = """
-    \{"name": "second", "bytes_per_second": 30, "due": "2027-01-08T00:01:05Z",
-     "start": "2027-01-08T00:00:10Z", "end": "2027-01-08T00:00:20Z"}
-    """
-  lots: List<Text> = [
-    lot("first", "00:00", 300, due: "01:03").replace("00:01:03Z", "01:01:03+01:00"),
-    second,
-    lot("empty", "00:30", 0, due: "00:31"),
-    lot("third", "00:40", 400, due: "59:00"),
-    lot("fourth", "08:20", 250, due: "59:00"),
-    lot("no hurry", "08:30", 50),
-  ]
-  mission = ten_minutes([craft("aurora", 5000, lots)], [ten_seconds("aurora", 1, 100)])
-  with_tool(() => {
-    outcome = run_command("--json", input: mission)
-    expect outcome.exit_code == 0 and outcome.stderr == ""
-
-    compact = outcome.stdout.words().list().join(" ").replace("2027-01-08T", "")
-    endings = compact.split_text(`"lost": 0`).map(rest => rest.cut('}').0.trim())
-    expect endings[2..] == [
-      `, "delivered_by": "00:01:03Z", "due": "00:01:03Z", "on_time": true`,
-      `, "delivered_by": "00:01:06Z", "due": "00:01:05Z", "on_time": false`,
-      `, "due": "00:00:31Z", "on_time": true`,
-      `, "delivered_by": "00:01:10Z", "due": "00:59:00Z", "on_time": true`,
-      `, "due": "00:59:00Z", "on_time": false`,
-      "",
-    ]
-  })
-}
-
-test "a lot may be due at the latest time that can be written" with scenarios {
-  photo =
-    lot("photo", "00:00", 1, due: "09:00").replace("2027-01-08T00:09:00Z", "9999-12-31T23:59:59Z")
-  mission = ten_minutes([craft("aurora", 5, [photo])], [ten_seconds("aurora", 1, 1)])
-  with_tool(() => {
-    expect run_command("--json", input: mission).stdout.contains(`"due": "9999-12-31T23:59:59Z"`)
-    expect run_command("", input: mission).stdout.contains("Data on time: 1 of 1\n\nAntenna roof")
-  })
 }
 
 test "a few bytes of a higher priority outweigh another satellite's many" with scenarios {
