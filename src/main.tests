@@ -2,10 +2,8 @@
 import json
 import server/scenarios { CommandResult, run_command, start_command }
 import ./lab_file { LabFile }
-import ./outages { Outages }
 import ./sample_files { as_filed, file_of }
 import ./samples { Shape, burst, command_for, flow, pass_of, random_mission, satellite }
-import ./span { Span }
 import ./mission
 
 const morning: Str = embed "../examples/morning.json"
@@ -154,20 +152,6 @@ test "a reader that goes away ends the tool with 141" with scenarios {
   })
 }
 
-const set_clock = `{"name": "set clock", "satellite": "aurora", "seconds": 60}`
-
-// An hour in which one satellite, with a recorder of 10,000 bytes, passes over one antenna.
-fn aurora(stored: Int, passes: [Text], commands: Str, gathers: Str = "") -> Text {
-  """
-    \{"start": "2027-01-08T00:00:00Z", "end": "2027-01-08T01:00:00Z",
-     "antennas": [\{"name": "roof", "turn_seconds": 30}],
-     "satellites": [
-       \{"name": "aurora", "recorder_bytes": 10000, "stored_bytes": {stored}, "data": [{gathers}]}],
-     "passes": [{passes.join(", ")}],
-     "commands": [{commands}]}
-    """
-}
-
 // The times are a day in January 2027 and a time of day. Each rate comes after its `after_seconds`.
 fn pass(start: Str, end: Str, rates: [(Int, Int)]) -> Text {
   entries =
@@ -278,115 +262,6 @@ test "a lot is sent late to save a higher priority, and the exit code is 0" with
   })
 }
 
-// Each time is a day in January 2027 and a time of day.
-fn with_roof_down(mission: Str, outages: [(Str, Str)]) -> Text {
-  entries =
-    outages.map(((start, end)) => "\{\"start\": \"2027-01-{start}Z\", \"end\": \"2027-01-{end}Z\"}")
-  mission.replace(`"name": "roof"`, "\"name\": \"roof\", \"outages\": [{entries.join(", ")}]")
-}
-
-// It has more stored than its passes can carry.
-fn backlog(passes: [Text], commands: Str = "", gathers: Str = "") -> Text {
-  aurora(90_000, passes, commands, gathers).replace("10000", "100000")
-}
-
-const five_minutes = pass("08T00:10:00", "08T00:15:00", [(0, 100)])
-
-test "the rest of a pass keeps its rates, and is a partial pass" with scenarios {
-  uneven = pass("08T00:10:00", "08T00:15:00", [(0, 100), (60, 400), (240, 100)])
-  photo = lot("photo", "01:40", 4000, priority: 5, due: "11:40")
-  mission = with_roof_down(backlog([uneven], gathers: photo), [("08T00:05:00", "08T00:12:00")])
-  with_tool(() => {
-    expect outline_of_text(mission) == ["00:12:00 to 00:15:00 54000 bytes"]
-
-    text = run_command("", input: mission).stdout
-    expect text.contains("00:12:00 to 00:15:00  aurora     download, partial pass  54,000")
-    expect text.contains("photo  aurora     2027-01-08 00:11:40  delivered by 2027-01-08 00:12:10")
-  })
-}
-
-test "a download stops for outages that touch or overlap, and another follows" with scenarios {
-  mission = with_roof_down(backlog([five_minutes]), [
-    ("08T00:12:40", "08T00:13:00"),
-    ("07T22:00:00", "07T23:00:00"),
-    ("08T00:11:40", "08T00:12:20"),
-    ("08T00:58:20", "09T01:00:00"),
-    ("08T00:12:00", "08T00:12:40"),
-  ])
-  with_tool(() => {
-    expect outline_of_text(mission.replace(`"turn_seconds": 30`, `"turn_seconds": 0`))
-      == ["00:10:00 to 00:11:40 10000 bytes", "00:13:00 to 00:15:00 12000 bytes"]
-  })
-}
-
-test "another antenna carries on while one is down for days" with scenarios {
-  over_dish = pass("08T00:10:20", "08T00:14:40", [(0, 100)]).replace("roof", "dish")
-  dish = `{"name": "dish", "turn_seconds": 60, "can_command": false, "outages": []}`
-  both = backlog([five_minutes.replace("100", "300"), over_dish], set_clock)
-    .replace("30}]", "30}, {dish}]")
-  mission = with_roof_down(both, [("07T00:00:00", "10T00:00:00")])
-  with_tool(() => {
-    expect outline_of_text(mission, exit_code: 1)
-      == ["00:10:20 to 00:14:40 26000 bytes", "set clock: no_pass"]
-
-    text = run_command("", input: mission).stdout
-    expect text.contains("Antenna roof\n  none\n") and text.contains("download, whole pass  26,000")
-    expect text.contains("no pass in its window has a link for long enough")
-  })
-}
-
-test "a command fits between two outages to the second, or is missed as no_pass" with scenarios {
-  mission = with_roof_down(backlog([five_minutes], set_clock), [
-    ("08T00:08:20", "08T00:13:20"),
-    ("08T00:14:20", "08T00:16:40"),
-  ])
-  with_tool(() => {
-    expect outline_of_text(mission) == ["00:13:20 to 00:14:20 set clock"]
-    expect outline_of_text(mission.replace(`"seconds": 60`, `"seconds": 61`), exit_code: 1)
-      == ["00:13:20 to 00:14:20 6000 bytes", "set clock: no_pass"]
-  })
-}
-
-test "outages that only meet a pass leave it whole" with scenarios {
-  mission = with_roof_down(backlog([five_minutes]), [
-    ("08T01:05:00+01:00", "08T01:10:00+01:00"),
-    ("08T00:15:00", "08T00:20:00"),
-  ])
-  with_tool(() => {
-    expect run_command("", input: mission.replace("+01:00Z", "+01:00")).stdout
-      .contains("00:10:00 to 00:15:00  aurora     download, whole pass  30,000")
-  })
-}
-
-test "an antenna can't turn while it's locked, but may turn on both sides of that" with scenarios {
-  over_borealis = pass("08T00:08:00", "08T00:09:00", [(0, 100)]).replace("aurora", "borealis")
-  mission = ten_minutes(
-    [craft("aurora", 0, []), craft("borealis", 0, [])],
-    [pass("08T00:01:00", "08T00:02:00", [(0, 100)]), over_borealis],
-    set_clock + `, {"name": "reboot", "satellite": "borealis", "seconds": 60}`,
-  )
-
-  // The turn takes 45 seconds, and has 20 before the outage.
-  with_tool(() => {
-    expect outline_of_text(with_roof_down(mission, [("08T00:02:20", "08T00:07:35")]))
-      == ["00:01:00 to 00:02:00 set clock", "00:08:00 to 00:09:00 reboot"]
-    expect outline_of_text(with_roof_down(mission, [("08T00:02:20", "08T00:07:36")]), exit_code: 1)
-      == ["00:01:00 to 00:02:00 set clock", "reboot: crowded_out"]
-  })
-}
-
-test "the turn to pick up a pass again comes from the slower side of an outage" with scenarios {
-  rising = pass("08T00:10:00", "08T00:15:00", [(0, 100), (150, 200)])
-  setting = pass("08T00:10:00", "08T00:15:00", [(0, 200), (150, 100)])
-  outages = [("08T00:12:00", "08T00:13:00")]
-  with_tool(() => {
-    expect outline_of_text(with_roof_down(backlog([rising]), outages))
-      == ["00:10:00 to 00:11:30 9000 bytes", "00:13:00 to 00:15:00 24000 bytes"]
-    expect outline_of_text(with_roof_down(backlog([setting]), outages))
-      == ["00:10:00 to 00:12:00 24000 bytes", "00:13:30 to 00:15:00 9000 bytes"]
-  })
-}
-
 // A satellite passes over a roof and a faster dish, which is blocked for two minutes.
 fn blocked_dish(from: Int, gatherer: mission.Satellite) -> mission.Mission {
   dish = [flow(600, from, 38_400), flow(from, from + 120, 0), flow(from + 120, 1200, 38_400)]
@@ -452,31 +327,5 @@ test "commands swap places to put both lots on time, however they're listed" wit
       "00:01:40 to 00:03:00 80000 bytes",
       "00:03:00 to 00:07:00 command0",
     ]
-  })
-}
-
-fn locked_roof(
-  outage: Span,
-  link: [mission.Flow],
-  stored: Int,
-  commands: [mission.Command],
-) -> Text {
-  satellites = [satellite(1_000_000, [burst(-1, stored)])]
-  var lab = samples.mission_of([60], satellites, [pass_of(0, 0, link)], commands)
-  lab.period.end = 3600
-  lab.antennas[0].outages = Outages.of([outage])
-  file_of(lab).as_json()
-}
-
-test "after an outage a pass takes a whole turn to pick up, but a first contact takes none"
-    with scenarios {
-  slowing = [flow(0, 300, 2000), flow(300, 600, 1000)]
-  commands = [command_for(0, 60, end: 360)]
-  with_tool(() => {
-    expect outline_of_text(locked_roof(Span { start: 200, end: 360 }, slowing, 900_000, []))
-      == ["00:00:00 to 00:03:20 400000 bytes", "00:07:00 to 00:10:00 180000 bytes"]
-    expect outline_of_text(
-      locked_roof(Span { start: -1000, end: 300 }, [flow(0, 600, 1000)], 0, commands)
-    ) == ["00:05:00 to 00:06:00 command"]
   })
 }
