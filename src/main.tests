@@ -1,13 +1,13 @@
-// These tests run the real main on a simulated machine.
+// These tests run the real main on a simulated machine, and cover its options, files and exit
+// codes. Those in end_to_end/ use the helpers here, and have a file for each kind of rule.
 import json
 import server/scenarios { CommandResult, run_command, start_command }
-import ./lab_file { LabFile }
+import ./lab_file { Antenna, Command, LabFile, Lot, Satellite, pass }
 import ./sample_files { as_filed, file_of }
 import ./samples { Shape, random_mission }
 
 const morning: Str = embed "../examples/morning.json"
 const morning_plan: Str = embed "../examples/morning.txt"
-const small: Str = embed "../test/data/small.json"
 
 fn with_tool(scene: fn()) {
   scenarios.run(main, autostart: false, files: [("morning.json", morning)], scene)
@@ -79,37 +79,57 @@ test "prints a drawn mission's plan, and exits with 1 only if it misses a comman
     CommandResult { exit_code: 1, stderr: "contact-planner: {count} couldn't be booked\n" }
   }
 
-  with_tool(() => {
-    expect run_command("--effort 2", input: file_of(lab).as_json())
-      == CommandResult { ..ending, stdout: report.as_text(lab, chosen) }
-    expect run_command("--effort 2 --json", input: file_of(lab).as_json())
-      == CommandResult { ..ending, stdout: json_report.as_json(lab, chosen) }
-  })
+  expect run(file_of(lab), "--effort 2")
+    == CommandResult { ..ending, stdout: report.as_text(lab, chosen) }
+  expect run(file_of(lab), "--effort 2 --json")
+    == CommandResult { ..ending, stdout: json_report.as_json(lab, chosen) }
 }
 
 test "the most extreme dates, sizes and turning times are planned exactly" with scenarios {
-  extreme = small
-    .replace("1970-01-01T00:01:00Z", "0000-01-01T00:00:00Z")
-    .replace("1970-01-01T01:00:00Z", "9999-12-31T23:59:59Z")
-    .replace(`"turn_seconds": 30`, `"turn_seconds": 1000000000000`)
-    .replace("2500", "9223372036854775807")
-    .replace(`"bytes": 2000`, `"bytes": 999000000000000000`)
-  with_tool(() => {
-    expect run_command("", input: extreme).stdout.contains("999,000,315,569,520,399")
-    expect run_command("--json", input: extreme).stdout.contains(`"gathered": 999000315569520399`)
-  })
+  data = [
+    Lot { name: "health", bytes_per_second: 1 },
+    Lot { name: "photo", at: "00:05:00", bytes: 999_000_000_000_000_000 },
+  ]
+  lab = LabFile {
+    start: "0000-01-01T00:00:00Z",
+    end: "9999-12-31T23:59:59Z",
+    antennas: [
+      Antenna { name: "roof", turn_seconds: 1_000_000_000_000 },
+      Antenna { name: "dish", turn_seconds: 45, can_command: false },
+    ],
+    satellites: [
+      Satellite { name: "ada", recorder_bytes: Int.max_value(), stored_bytes: 400, data },
+      Satellite { name: "bee", recorder_bytes: 100, stored_bytes: 70 },
+    ],
+    passes: [
+      pass("ada", "roof", "00:10:00", "00:12:00", [(0, 10), (60, 20)]),
+      pass("bee", "dish", "00:00:00", "00:02:00", [(0, 7)]),
+    ],
+    commands: [Command { name: "reset", satellite: "ada", seconds: 20, end: "00:30:00" }],
+  }
+
+  expect text_plan(lab).contains("999,000,315,569,520,399")
+  expect run(lab, "--json").stdout.contains(`"gathered": 999000315569520399`)
+}
+
+// A valid mission, for a test to make one mistake in.
+const one_pass = LabFile {
+  antennas: [Antenna { name: "roof", turn_seconds: 30 }],
+  satellites: [Satellite { name: "aurora", recorder_bytes: 1000 }],
+  passes: [pass("aurora", "roof", "00:10:00", "00:11:00", [(0, 100)])],
+}
+
+fn refusal(message: Str) -> CommandResult {
+  CommandResult { exit_code: 2, stderr: "contact-planner: {message}\n" }
 }
 
 test "bad input and bad options exit with 2, and print no plan" with scenarios {
-  with_tool(() => {
-    expect run_command("x")
-      == CommandResult { exit_code: 2, stderr: "contact-planner: \"x\": no such file or folder\n" }
-    expect run_command("", input: small.replace(`"antenna": "dish"`, `"antenna": "yard"`))
-      == CommandResult {
-        exit_code: 2,
-        stderr: "contact-planner: \"passes[1].antenna\": \"yard\" isn't one of the antennas\n",
-      }
+  var lab = one_pass
+  lab.passes.push(pass("aurora", "yard", "00:00:00", "00:02:00", [(0, 7)]))
+  expect run(lab) == refusal(`"passes[1].antenna": "yard" isn't one of the antennas`)
 
+  with_tool(() => {
+    expect run_command("x") == refusal(`"x": no such file or folder`)
     expect run_command("", input: "").exit_code == 2
     expect run_command("morning.json --effort 0").exit_code == 2
   })
