@@ -112,6 +112,29 @@ test "the most extreme dates, sizes and turning times are planned exactly" with 
   expect run(lab, "--json").stdout.contains(`"gathered": 999000315569520399`)
 }
 
+test "a mission with nothing in it gets an empty plan" with scenarios {
+  lab = LabFile { end: "00:10:00", antennas: [], satellites: [], passes: [] }
+  expected = """
+    Contact plan for 2027-01-08 00:00:00 to 00:10:00 (all times are UTC)
+    Required commands booked: 0 of 0
+    Bytes that will be overwritten: 0
+
+    Recorders
+      none
+
+    Expected deliveries
+      none
+
+    Overwritten data
+      none
+
+    Totals by data
+      none
+
+    """
+  expect text_plan(lab) == expected
+}
+
 // A valid mission, for a test to make one mistake in.
 const one_pass = LabFile {
   antennas: [Antenna { name: "roof", turn_seconds: 30 }],
@@ -133,6 +156,23 @@ test "bad input and bad options exit with 2, and print no plan" with scenarios {
     expect run_command("", input: "").exit_code == 2
     expect run_command("morning.json --effort 0").exit_code == 2
   })
+}
+
+test "passes that overlap by one second are refused" with scenarios {
+  var lab = one_pass
+  lab.passes.push(pass("aurora", "roof", "00:10:59", "00:12:00", [(0, 100)]))
+  expect run(lab) == refusal(`"passes[1]": overlaps passes[0], of the same satellite and antenna`)
+}
+
+test "a recorder can't begin with one byte more than it holds" with scenarios {
+  var lab = one_pass
+  lab.satellites[0].stored_bytes = 1001
+  expect run(lab) == refusal(`"satellites[0].stored_bytes": is more than the recorder holds`)
+}
+
+test "an effort of 0 is refused by name" with scenarios {
+  outcome = run(one_pass, "--effort 0")
+  expect outcome.exit_code == 2 and outcome.stdout == "" and outcome.stderr.contains("effort")
 }
 
 test "a reader that goes away ends the tool with 141" with scenarios {

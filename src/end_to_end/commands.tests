@@ -1,6 +1,6 @@
 // Which commands are sent, and what the plan says about those that are missed.
 import json
-import server/scenarios
+import server/scenarios { CommandResult }
 import ../lab_file { Antenna, Command, LabFile, Lot, Satellite, pass }
 import ../main { outline, run }
 import ../sample_files { file_of }
@@ -55,6 +55,61 @@ test "a command that's crowded out names its rival" with scenarios {
   output = json.parse(run(lab, "--json").stdout)
   expect output.at("missed_commands").item(0).at("name").text() == "reset"
   expect output.at("missed_commands").item(0).at("reason").text() == "crowded_out"
+}
+
+test "a command that's crowded out of two passes names both rivals" with scenarios {
+  // Each of its passes is one second too close to another satellite's.
+  lab = LabFile {
+    antennas: [roof],
+    satellites: ["aurora", "borealis", "cirrus"].map(name => Satellite {
+      name,
+      recorder_bytes: 1000,
+    }),
+    passes: [
+      pass("aurora", "roof", "00:10:00", "00:11:00", [(0, 100)]),
+      pass("cirrus", "roof", "00:11:29", "00:12:29", [(0, 100)]),
+      pass("cirrus", "roof", "00:30:00", "00:31:00", [(0, 100)]),
+      pass("borealis", "roof", "00:31:29", "00:32:29", [(0, 100)]),
+    ],
+    commands: [
+      Command { name: "set clock", satellite: "aurora", seconds: 60 },
+      Command { name: "arm survey", satellite: "borealis", seconds: 60 },
+      Command { name: "aim camera", satellite: "cirrus", seconds: 60 },
+    ],
+  }
+
+  expected = """
+    Contact plan for 2027-01-08 00:00:00 to 01:00:00 (all times are UTC)
+    Required commands booked: 2 of 3
+    Bytes that will be overwritten: 0
+
+    MISSED COMMANDS
+      Command     Satellite  Seconds  Window                           Why
+      aim camera  cirrus          60  2027-01-08 00:00:00 to 01:00:00  it can't fit together with set clock (aurora), arm survey (borealis)
+
+    Antenna roof
+      Time                             Satellite  Contact              Bytes  Recorder after
+      2027-01-08 00:10:00 to 00:11:00  aurora     command: set clock
+      2027-01-08 00:31:29 to 00:32:29  borealis   command: arm survey
+
+    Recorders
+      Satellite   Size  Peak  Gathered  Received  Still stored  Lost
+      aurora     1,000    0%         0         0             0     0
+      borealis   1,000    0%         0         0             0     0
+      cirrus     1,000    0%         0         0             0     0
+
+    Expected deliveries
+      none
+
+    Overwritten data
+      none
+
+    Totals by data
+      none
+
+    """
+  stderr = "contact-planner: 1 required command couldn't be booked\n"
+  expect run(lab, "-") == CommandResult { exit_code: 1, stdout: expected, stderr }
 }
 
 test "an undecided command is missed too, and a higher effort decides it" with scenarios {

@@ -1,8 +1,8 @@
 // Which downloads are chosen, and how commands move for them.
-import server/scenarios
+import server/scenarios { CommandResult }
 import ../input { read_mission }
 import ../lab_file { Antenna, Command, LabFile, Lot, Satellite, pass }
-import ../main { outline, text_plan }
+import ../main { outline, run, text_plan }
 import ../plan { Plan }
 
 test "a few bytes of a higher priority outweigh another satellite's many" with scenarios {
@@ -196,4 +196,49 @@ test "commands swap places to put both lots on time, however they're listed" wit
     "00:01:40 to 00:03:00 80000 bytes",
     "00:03:00 to 00:07:00 patch",
   ]
+}
+
+test "passes that run past the period are cut to it, and are still whole" with scenarios {
+  lab = LabFile {
+    start: "2027-01-07T23:50:00Z",
+    end: "00:10:00",
+    antennas: [Antenna { name: "roof", turn_seconds: 30 }],
+    satellites: [Satellite { name: "aurora", recorder_bytes: 100_000, stored_bytes: 90_000 }],
+    passes: [
+      pass("aurora", "roof", "2027-01-07T23:48:20Z", "2027-01-07T23:52:00Z", [(0, 500), (60, 100)]),
+      pass("aurora", "roof", "2027-01-07T23:59:00Z", "00:01:00", [(0, 200)]),
+      pass("aurora", "roof", "00:09:00", "00:11:40", [(0, 50), (100, 900)]),
+    ],
+  }
+
+  expected = """
+    Contact plan for 2027-01-07 23:50:00 to 2027-01-08 00:10:00 (all times are UTC)
+    Required commands booked: 0 of 0
+    Bytes that will be overwritten: 0
+
+    Antenna roof
+      Time                                        Satellite  Contact                Bytes  Recorder after
+      2027-01-07 23:50:00 to 23:52:00             aurora     download, whole pass  12,000             78%
+      2027-01-07 23:59:00 to 2027-01-08 00:01:00  aurora     download, whole pass  24,000             54%
+      2027-01-08 00:09:00 to 00:10:00             aurora     download, whole pass   3,000             51%
+
+    Recorders
+      Satellite     Size  Peak  Gathered  Received  Still stored  Lost
+      aurora     100,000   90%    90,000    39,000        51,000     0
+
+    Expected deliveries
+      Arrives                                     Satellite  Data               Bytes  Gathered
+      2027-01-07 23:50:00 to 23:52:00             aurora     (already stored)  12,000  before the plan
+      2027-01-07 23:59:00 to 2027-01-08 00:01:00  aurora     (already stored)  24,000  before the plan
+      2027-01-08 00:09:00 to 00:10:00             aurora     (already stored)   3,000  before the plan
+
+    Overwritten data
+      none
+
+    Totals by data
+      Satellite  Data              Gathered  Received  Still stored  Lost  All delivered by
+      aurora     (already stored)    90,000    39,000        51,000     0  -
+
+    """
+  expect run(lab, "--effort 500") == CommandResult { stdout: expected }
 }

@@ -4,6 +4,53 @@ import server/scenarios
 import ../lab_file { Antenna, LabFile, Lot, Satellite, pass }
 import ../main { run, text_plan }
 
+test "the oldest bytes are overwritten, and then the first listed of those gathered together"
+    with scenarios {
+  data = [
+    Lot { name: "mosaic", at: "00:00:10", bytes: 1500 },
+    Lot { name: "left", at: "00:03:20", bytes: 300 },
+    Lot { name: "right", at: "00:03:20", bytes: 900 },
+  ]
+  lab = LabFile {
+    end: "00:10:00",
+    antennas: [Antenna { name: "roof", turn_seconds: 30 }],
+    satellites: [Satellite { name: "aurora", recorder_bytes: 1000, data }],
+    passes: [pass("aurora", "roof", "00:01:00", "00:01:04", [(0, 100)])],
+  }
+
+  expected = """
+    Contact plan for 2027-01-08 00:00:00 to 00:10:00 (all times are UTC)
+    Required commands booked: 0 of 0
+    Bytes that will be overwritten: 1,300
+
+    Antenna roof
+      Time                             Satellite  Contact               Bytes  Recorder after
+      2027-01-08 00:01:00 to 00:01:04  aurora     download, whole pass    400             60%
+
+    Recorders
+      Satellite   Size  Peak  Gathered  Received  Still stored   Lost
+      aurora     1,000  100%     2,700       400         1,000  1,300
+
+    Expected deliveries
+      Arrives                          Satellite  Data    Bytes  Gathered
+      2027-01-08 00:01:00 to 00:01:04  aurora     mosaic    400  2027-01-08 00:00:10
+
+    Overwritten data
+      Recorder overflows               Satellite  Data    Bytes  Gathered
+      2027-01-08 00:00:10 to 00:00:11  aurora     mosaic    500  2027-01-08 00:00:10
+      2027-01-08 00:03:20 to 00:03:21  aurora     mosaic    600  2027-01-08 00:00:10
+      2027-01-08 00:03:20 to 00:03:21  aurora     left      200  2027-01-08 00:03:20
+
+    Totals by data
+      Satellite  Data    Gathered  Received  Still stored   Lost  All delivered by
+      aurora     mosaic     1,500       400             0  1,100  -
+      aurora     left         300         0           100    200  -
+      aurora     right        900         0           900      0  -
+
+    """
+  expect text_plan(lab) == expected
+}
+
 test "one overwritten row spans a download that leaves the recorder full" with scenarios {
   survey = Lot { name: "survey", bytes_per_second: 100 }
   lab = LabFile {
