@@ -1,10 +1,9 @@
 import random
 import ./budget { long_searches }
+import ./drawn_missions { Shape, deadline_mission, random_mission, solvable_mission, tight_mission }
 import ./miss { Reason }
 import ./model
-import ./samples {
-  Shape, command_for, flow, mission_of, pass_of, random_mission, satellite, uplink,
-}
+import ./samples { command_for, flow, mission_of, pass_of, satellite, uplink }
 
 fn shared_pass(commands: [mission.Command]) -> Mission {
   link = [flow(0, 100, 1)]
@@ -78,7 +77,7 @@ test "a command is missed only if it can't fit with those booked before it" (
 test "however soon the search stops, no missed command fits around those listed before it" (
   seed: u64,
 ) {
-  lab = samples.tight_mission(seed)
+  lab = tight_mission(seed)
   for looks in 50..1000 by 50 {
     bookings = book_commands(lab, Budget(looks))
     expect schedule.is_valid(lab, bookings.contacts)
@@ -94,7 +93,7 @@ test "nearly always sends every command of a mission whose commands only just fi
   set_time_limit(120s)
   var all_sent = 0
   for seed in 0..100 {
-    lab = samples.solvable_mission(u64(seed))
+    lab = solvable_mission(u64(seed))
     bookings = book_commands(lab, Budget(200_000))
     expect schedule.is_valid(lab, bookings.contacts)
     expect bookings.missed.all(miss => miss.reason is :undecided)
@@ -126,7 +125,7 @@ test "commands that are all sent by soonest end are in any order, whatever is ad
   set_time_limit(120s)
   var all_sent = 0
   for seed in 0..60 {
-    var lab = samples.deadline_mission(u64(seed)), rng = random.new(seed)
+    var lab = deadline_mission(u64(seed)), rng = random.new(seed)
     if not names_missed(lab).is_empty() { continue }
     all_sent += 1
     if seed % 2 == 0 { lab.commands.reverse() } else { rng.shuffle(edit lab.commands) }

@@ -1,14 +1,15 @@
 import random
+import ./drawn_missions { Shape, random_mission, with_outages }
 import ./leg { leg_at, legs_of }
 import ./mission { SatelliteId }
 import ./model
 import ./sample_files { as_read }
-import ./samples { Shape, download, random_mission }
+import ./samples { download }
 import ./timetable { Timetable }
 
 test "after each change, agrees with a recorder that moves one byte at a time" (seed: u64) {
   drawn = random_mission(seed, Shape { satellites: 1 })
-  lab = each(drawn, as_read(samples.with_outages(drawn, seed)))
+  lab = each(drawn, as_read(with_outages(drawn, seed)))
   var draft = Timetable(lab), rng = random.new(seed)
   var legs = legs_of(lab, draft, SatelliteId(0))
   var forecast = Forecast(lab.satellites[0], 0, lab.period, legs)

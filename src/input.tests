@@ -1,6 +1,7 @@
+import ./drawn_missions { Shape, random_mission, with_outages }
 import ./model
 import ./sample_files { as_filed, as_read, stamp }
-import ./samples { Shape, flow, random_mission }
+import ./samples { flow }
 
 // The times are in 1970, so that they're small numbers of seconds.
 const sample: [u8] = embed "../test/data/small.json"
@@ -81,7 +82,7 @@ test "a pass keeps its rates in each second of the period, and has no others" (
 }
 
 test "outages take just their own seconds from a pass, and don't change what's whole" (seed: u64) {
-  written = samples.with_outages(random_mission(seed, Shape { has_dropouts: true }), seed)
+  written = with_outages(random_mission(seed, Shape { has_dropouts: true }), seed)
   lab = as_read(written)
   expect lab.antennas == written.antennas
   expect lab.passes.map(pass => pass.span.start).is_sorted()

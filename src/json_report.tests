@@ -1,14 +1,9 @@
 // These read each field by the name that another program would use.
 import json { Node }
+import ./drawn_missions { Shape, random_mission }
 import ./model { Byte, History, Row }
-import ./samples { Shape, random_mission }
-import ./span { Span }
-
-fn seconds(time: Node) -> Int { Timestamp.parse(time.text()).to_parts().0 }
-
-fn span_of(record: Node, prefix: Str = "") -> Span {
-  Span { start: seconds(record.at("{prefix}start")), end: seconds(record.at("{prefix}end")) }
-}
+import ./plan_times { seconds, span_of }
+import ./samples
 
 test "each contact is printed with what it does to its recorder" (seed: u64, has_dropouts: Bool) {
   lab = random_mission(seed, Shape { commands: 4, has_dropouts })

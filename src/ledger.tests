@@ -1,6 +1,7 @@
 import random
+import ./drawn_missions { Shape, random_mission }
 import ./model { Byte, Row }
-import ./samples { Shape, burst, download, flow, mission_of, pass_of, random_mission }
+import ./samples { burst, download, flow, mission_of, pass_of }
 
 fn entry(batch: Int, bytes: Int, gathered: (Int, Int), during: (Int, Int)) -> Entry {
   parcel = Parcel { batch, bytes, gathered: Span { start: gathered.0, end: gathered.1 } }

@@ -2,9 +2,9 @@
 // codes. Those in end_to_end/ use the helpers here, and have a file for each kind of rule.
 import json
 import server/scenarios { CommandResult, run_command, start_command }
+import ./drawn_missions { Shape, random_mission }
 import ./lab_file { Antenna, Command, LabFile, Lot, Satellite, pass }
 import ./sample_files { as_filed, file_of }
-import ./samples { Shape, random_mission }
 
 const morning: Str = embed "../examples/morning.json"
 const morning_plan: Str = embed "../examples/morning.txt"

@@ -1,7 +1,8 @@
 import random
+import ./drawn_missions { Shape, random_mission, with_outages }
 import ./model
 import ./sample_files { as_read }
-import ./samples { Shape, download, random_mission }
+import ./samples { download }
 import ./schedule
 
 test "after each change or undo, agrees with a recorder that moves one byte at a time" (seed: u64) {
@@ -45,7 +46,7 @@ test "after each change or undo, agrees with a recorder that moves one byte at a
 
 test "a lot is hopeless just if it's late with the fastest pass in every second" (seed: u64) {
   drawn = random_mission(seed, Shape { satellites: 1, has_priorities: true, has_dues: true })
-  lab = each(drawn, as_read(samples.with_outages(drawn, seed)))
+  lab = each(drawn, as_read(with_outages(drawn, seed)))
   var fastest = List<schedule.Contact>()
   for second in lab.period.start..lab.period.end {
     choices = model.choices_in(lab, second).filter_map(choice => choice)

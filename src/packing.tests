@@ -1,5 +1,6 @@
+import ./drawn_missions { Shape, random_mission }
 import ./model
-import ./samples { Shape, command_for, flow, mission_of, pass_of, random_mission, satellite }
+import ./samples { command_for, flow, mission_of, pass_of, satellite }
 
 fn pack_all(lab: Mission, take budget: Int) -> Outcome { pack(lab, lab.command_ids(), edit budget) }
 

@@ -1,10 +1,9 @@
+import ./drawn_missions { Shape, random_mission, with_outages }
 import ./mission { PassId }
 import ./model
 import ./outages { Outages }
 import ./sample_files { as_read }
-import ./samples {
-  Shape, burst, command_for, download, flow, mission_of, pass_of, random_mission, satellite, uplink,
-}
+import ./samples { burst, command_for, download, flow, mission_of, pass_of, satellite, uplink }
 import ./span { Span }
 
 test "a command is kept even though it costs a full recorder" {
@@ -112,7 +111,7 @@ test "a plan keeps the rules, as the model sees them" (seed: u64, has_dropouts: 
 test "a plan keeps out of outages, turns outside them, and sends each command that fits" (
   seed: u64,
 ) {
-  written = samples.with_outages(random_mission(seed, Shape { seconds: 25, commands: 5 }), seed)
+  written = with_outages(random_mission(seed, Shape { seconds: 25, commands: 5 }), seed)
   lab = as_read(written)
   plan = Plan.of(lab, 5)
   contacts = plan.contacts.map(contact => Contact {

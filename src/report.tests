@@ -1,9 +1,11 @@
 // Writes the text plan a second time, from the JSON plan, and compares the two cell by cell. The
 // example in main.tests covers how the columns line up.
 import json { Node }
+import ./drawn_missions { Shape, random_mission }
 import ./json_report
 import ./miss { Miss }
-import ./samples { Shape, random_mission }
+import ./plan_times { span_of }
+import ./samples
 
 // Returns the lines that aren't blank, with a bar between the cells of a row.
 fn cells_of(text: Str) -> List<Text> {
@@ -30,13 +32,6 @@ fn moment(stamp: Node) -> Text { stamp.text().replace("T", " ").replace("Z", "")
 // The missions here end on the day that they begin.
 fn times(record: Node, prefix: Str = "") -> Text {
   "{moment(record.at("{prefix}start"))} to {record.at("{prefix}end").text()[11..19]}"
-}
-
-fn span_of(record: Node, prefix: Str = "") -> Span {
-  seconds = ["start", "end"].map(
-    field => time.Timestamp.parse(record.at("{prefix}{field}").text()).to_parts().0
-  )
-  Span { start: seconds[0], end: seconds[1] }
 }
 
 fn satellite_named(lab: Mission, name: Node) -> SatelliteId {

@@ -1,14 +1,14 @@
 import random
 import ./booking
 import ./budget { Budget }
+import ./drawn_missions { Shape, random_mission, solvable_flyover, tight_mission, with_outages }
 import ./model
 import ./optimum
 import ./sample_files { as_read }
 import ./samples {
-  Shape, burst, command_for, download, flow, mission_of, pass_of, random_mission, satellite, uplink,
-  with_due, with_priorities,
+  burst, command_for, download, flow, mission_of, pass_of, satellite, uplink, with_due,
+  with_priorities,
 }
-import ./span { Span }
 
 fn searched(lab: Mission, commands: [Contact] = []) -> List<Contact> {
   add_downloads(lab, commands, Settings { rounds: 100 })
@@ -170,7 +170,7 @@ test "what's left on board goes by priority, but only once nothing more can be s
 
 // With so small a budget, booking often gives up on a command that a move or two would let in.
 test "however soon booking stops, no move leaves room for a command that it missed" (seed: u64) {
-  lab = samples.tight_mission(seed)
+  lab = tight_mission(seed)
   bookings = booking.book_commands(lab, Budget(each(0, 20, 200)))
   undecided = bookings.missed.map(miss => miss.command)
   contacts = add_downloads(lab, bookings.contacts, Settings { rounds: 5, undecided })
@@ -222,7 +222,7 @@ test "nearly always finds the best schedule of a small mission with outages" {
   for seed in 0..100 {
     is_ranked = seed % 2 == 0
     shape = Shape { seconds: 30, antennas: 1, has_priorities: is_ranked, has_dues: is_ranked }
-    written = samples.with_outages(random_mission(u64(seed), shape), u64(seed))
+    written = with_outages(random_mission(u64(seed), shape), u64(seed))
     lab = as_read(written)
     best = optimum.best_aims(written)
     found = model.aims(lab, searched(lab))
@@ -264,35 +264,6 @@ test "a satellite that needs it gets the fastest of several antennas in every se
     contacts = searched(lab)
     expect List.filled_by(900, second => model.link_rate(lab, 0, contacts, second)).sum() == most
   }
-}
-
-// The commands and lots are read off a schedule of one flyover, which has `spare` seconds left
-// over.
-fn solvable_flyover(seed: Int, satellites: Int, spare: Int) -> Mission {
-  var rng = random.new(seed), lab = mission_of([60], [], []), shares = List<Span>(), now = 0
-  for owner in 0..satellites {
-    (start, seconds) = (now, rng.between(10, 100))
-    now += seconds
-    craft = with_priorities(satellite(999_000, [burst(0, 1000 * seconds)]), [1 + 4 * rng.below(3)])
-    lab.satellites.push(with_due(craft, if rng.chance(0.5) { now + spare } else { 3000 }))
-    for _ in 0..rng.between(1, 3) {
-      command = command_for(owner, rng.between(20, 120))
-      lab.commands.push(command)
-      now += command.seconds
-    }
-
-    shares.push(Span { start, end: now + spare })
-    now += 60
-  }
-
-  for owner, share in shares {
-    end = if rng.chance(0.7) { now - 60 + spare } else { share.end }
-    lab.passes.push(pass_of(owner, 0, [flow(rng.between(0, min(share.start, 60)), end, 1000)]))
-  }
-
-  lab.passes.sort_by(pass => pass.span.start)
-  rng.shuffle(edit lab.commands)
-  lab
 }
 
 test "nearly always puts every lot on time, if they only just fit between the commands" {

@@ -1,10 +1,11 @@
 import random
+import ./drawn_missions { Shape, random_mission, with_outages }
 import ./sample_files { as_read }
-import ./samples { Shape, download, random_mission }
+import ./samples { download }
 
 test "time is free exactly when the rules would allow a contact in it" (seed: u64) {
   drawn = random_mission(seed, Shape {})
-  lab = each(drawn, as_read(samples.with_outages(drawn, seed)))
+  lab = each(drawn, as_read(with_outages(drawn, seed)))
   var draft = Timetable(lab), rng = random.new(seed)
   for _ in 0..60 {
     at = rng.below(lab.passes.size)
