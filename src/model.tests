@@ -205,33 +205,6 @@ pub fn late_aim(batch: Batch) -> Int { 2 * (9 - batch.priority) }
 pub fn lost_aim(batch: Batch) -> Int { late_aim(batch) + 1 }
 pub fn left_aim(batch: Batch) -> Int { 29 - batch.priority }
 
-// What's on each recorder, and the antenna's latest second of work if it's still turning from it.
-data State { stored: List<Int>, latest: Contact? }
-
-// The best score of any schedule for one antenna and no commands, found by trying each pass, and
-// none, in every second.
-pub fn best_score(lab: Mission) -> (Int, Int) {
-  require lab.antennas.size == 1, lab.commands.is_empty()
-
-  var least_lost = Map.of_pairs([(State { stored: lab.satellites.map(_ => 0), latest: none }, 0)])
-  for second in lab.period.start - 1..lab.period.end {
-    choices = choices_in(lab, second)
-    var next = Map<State, Int>()
-    for state, lost_before in least_lost {
-      for choice in choices {
-        if choice is some(a) and state.latest is some(b) and clash(lab, a, b) { continue }
-        (after, lost) = one_second(lab, state, choice, second)
-        edit least = next.get_or_insert(after, lost_before + lost)
-        least = min(least, lost_before + lost)
-      }
-    }
-
-    least_lost = next
-  }
-
-  least_lost.map((state, lost) => (lost, state.stored.sum())).min() else panic("idling is allowed")
-}
-
 // The antenna may idle, or download from any pass that's under way unless it's down.
 pub fn choices_in(lab: Mission, second: Int) -> List<Contact?> {
   var choices: List<Contact?> = [none]
@@ -247,28 +220,4 @@ pub fn choices_in(lab: Mission, second: Int) -> List<Contact?> {
   }
 
   choices
-}
-
-fn one_second(lab: Mission, take state: State, choice: Contact?, second: Int) -> (State, Int) {
-  var lost = 0
-  for at, satellite in lab.satellites {
-    inflow = satellite.batches.sum(
-      batch => if batch.flow.span.start <= second < batch.flow.span.end {
-        batch.flow.rate
-      } else {
-        0
-      }
-    )
-    rate = if choice is some(contact) { link_rate(lab, at, [contact], second) } else { 0 }
-    left = max(state.stored[at] + inflow - rate, 0)
-    state.stored[at] = min(left, satellite.capacity)
-    lost += left - state.stored[at]
-  }
-
-  state.latest = choice else state.latest
-  if state.latest is some(latest) and can_turn(lab.antennas[0], latest.span.end, second + 1) {
-    state.latest = none
-  }
-
-  (state, lost)
 }

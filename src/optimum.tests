@@ -1,5 +1,5 @@
-// The best that any schedule can do for a small mission with priorities and due times. Like the
-// model, it calls none of the planner's code.
+// The best that any schedule can do for a small mission. Like the model, it calls none of the
+// planner's code.
 import ./mission { Batch, Mission, Satellite }
 import ./model { can_turn, clash, late_aim, left_aim, link_rate, lost_aim }
 import ./schedule { Contact }
@@ -33,6 +33,16 @@ pub fn best_aims(lab: Mission) -> List<Int> {
   }
 
   best.map((state, aims) => at_the_end(lab, state, aims)).min() else panic("idling is allowed")
+}
+
+// The least `model.score`, for a mission whose only aims are the two that it counts.
+pub fn best_score(lab: Mission) -> (Int, Int) {
+  lots = lab.satellites.flat_map(satellite => satellite.batches)
+  if not lots.all(lot => lot.priority == 0 and lot.due is none) { panic("it has other aims") }
+
+  // The lots all have one priority, so any of them gives the positions of those aims.
+  aims = best_aims(lab)
+  (aims[lost_aim(lots[0])], aims[left_aim(lots[0])])
 }
 
 fn one_second(

@@ -184,7 +184,7 @@ test "nearly always finds the best schedule of a small mission" {
   var best_found = 0, extra_lost = 0, lost = 0
   for seed in 0..100 {
     lab = random_mission(u64(seed), Shape { seconds: 30, antennas: 1 })
-    best = model.best_score(lab)
+    best = optimum.best_score(lab)
     found = model.score(lab, searched(lab))
     expect found >= best
     best_found += Int(found == best)
