@@ -165,9 +165,9 @@ Only tested:
 - That commands which only just fit are all sent: in at least 95 of 100 drawn missions of about 24 commands, at a tenth of the default effort.
 - Which data the bytes belong to, when they arrive or are overwritten, how they're split into rows, and whether that makes each lot on time, against a recorder that moves one byte at a time. So is that a download runs from its first byte to its last.
 - How good the downloads are, and that a command which can't fit costs no data, against the plan of the same drawn mission without it.
-- That weeks with too many commands, or with a due time on every lot, are planned quickly and well enough, by test/small_week.py.
+- That weeks with too many commands, or with a due time on every lot, are planned quickly and well enough, by test/time_busy_weeks.py.
 - Reading the file: drawn missions read back from their files, and examples cover what's refused.
-- Printing the plan, and the exit code. On drawn missions, each field of the JSON plan is compared with that search or that recorder, and each cell of the text plan with the JSON plan. Each `command_index` has to appear just once, even if all the names are the same. test/week.py audits four printed weeks against their input, one with rates of 0, one with outages and one with priorities and due times.
+- Printing the plan, and the exit code. On drawn missions, each field of the JSON plan is compared with that search or that recorder, and each cell of the text plan with the JSON plan. Each `command_index` has to appear just once, even if all the names are the same. test/audit_weeks.py audits four printed weeks against their input, one with rates of 0, one with outages and one with priorities and due times.
 
 ## The code
 

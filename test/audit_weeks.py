@@ -1,14 +1,13 @@
 #!/usr/bin/env python3
 """Plans whole weeks with the built program, and audits what it prints against the input alone."""
 import json
-import os
-import subprocess
 import sys
 from collections import Counter, deque
 from datetime import datetime
 
 sys.dont_write_bytecode = True
 import constellation
+from program import plan_of
 
 
 def seconds(text):
@@ -124,9 +123,8 @@ def audit_lots(lab, satellite, link, printed):
 
 
 def audited_plan(mission):
-    source = json.dumps(mission)
-    output = subprocess.check_output([os.environ["PROGRAM"], "--json"], input=source.encode())
-    lab, plan = (json.loads(text, object_hook=with_times) for text in (source, output))
+    lab = json.loads(json.dumps(mission), object_hook=with_times)
+    plan = plan_of(mission, object_hook=with_times)
     contacts = plan["contacts"]
     find_passes(lab, contacts)
     for antenna in lab["antennas"]:

@@ -1,16 +1,15 @@
 #!/usr/bin/env python3
-"""Plans weeks of three satellites and one antenna that have very many commands or lots."""
-import json
-import os
+"""Checks that weeks with very many commands or lots are planned quickly, and well enough."""
 import random
 import resource
-import subprocess
 import sys
 
 sys.dont_write_bytecode = True
 from constellation import DAY, stamp
+from program import plan_of
 
 WEEK = 7 * DAY
+CPU_SECONDS = 30  # for each plan
 
 
 def empty_week():
@@ -38,18 +37,9 @@ def photo_week(step):
     return lab
 
 
-def plan_of(lab, effort=100, limit=30):
-    """The program is killed if it takes `limit` seconds of the processor's time."""
-    run = subprocess.run(
-        [os.environ["PROGRAM"], "--json", "--effort", str(effort)], input=json.dumps(lab).encode(),
-        capture_output=True,
-        preexec_fn=lambda: resource.setrlimit(resource.RLIMIT_CPU, (limit, limit)))
-    assert run.returncode in (0, 1), run.stderr or "it took too long"
-    return json.loads(run.stdout)
-
-
-def sent_of(commands, **options):
-    plan = plan_of(empty_week() | {"commands": commands}, **options)
+def sent_of(commands, effort=100, cpu_seconds=CPU_SECONDS):
+    lab = empty_week() | {"commands": commands}
+    plan = plan_of(lab, effort, exit_codes=(0, 1), cpu_seconds=cpu_seconds)
     return [commands[contact["command_index"]] for contact in plan["contacts"]]
 
 
@@ -75,7 +65,7 @@ def test_any_overbooked_week_is_quick():
             for earlier, command in zip(commands, commands[rng.randint(50, 200):]):
                 command["start"] = earlier["end"]
         order = [commands, commands[::-1], rng.sample(commands, len(commands))][seed % 3]
-        sent = sent_of(order, effort=10, limit=10)
+        sent = sent_of(order, effort=10, cpu_seconds=10)
 
         # Each of the 42 flyovers has 880 seconds between its turns. A shuffled list packs worst.
         share = 0.85 if seed % 3 == 2 else 0.9
@@ -83,7 +73,7 @@ def test_any_overbooked_week_is_quick():
 
 
 def test_every_lot_is_due():
-    plan = plan_of(photo_week(300))
+    plan = plan_of(photo_week(300), cpu_seconds=CPU_SECONDS)
     rows = [row for satellite in plan["satellites"] for row in satellite["data"]]
     assert len(rows) == 6048 and sum(not row["on_time"] for row in rows) <= 1500
 
@@ -112,7 +102,7 @@ def with_passes_that_last_all_week(lab):
 
 def seconds_to_plan(lab):
     before = resource.getrusage(resource.RUSAGE_CHILDREN).ru_utime
-    plan_of(lab, effort=3)
+    plan_of(lab, effort=3, cpu_seconds=CPU_SECONDS)
     return resource.getrusage(resource.RUSAGE_CHILDREN).ru_utime - before
 
 
