@@ -3,14 +3,14 @@
 // All the lots that are in doubt share that replay.
 import ./forecast { Forecast }
 import ./leg { Leg, leg_at }
-import ./mission { Batch, Flow }
+import ./mission { Flow, Lot }
 import ./recorder { Recorder }
 import ./score { distance_per_lot }
 import ./span { Span }
 import ./tape { Index }
 
 pub data Deadline {
-  batch: Int,
+  lot: Int,
   first_byte: Int,  // a position in the queue, where other lots' bytes may lie before the last one
   last_byte: Int,
   first_leg: Int,
@@ -35,14 +35,14 @@ pub fn Deadline.distance(self, verdict: Verdict) -> Int {
 pub data Queue { legs: [Leg], index: read Index, tier: read Forecast, above: read Forecast }
 
 // A lot of no bytes is always on time, so it has no deadline.
-pub fn Queue.deadlines(self, batches: [Batch], period: Span) -> List<Deadline> {
+pub fn Queue.deadlines(self, lots: [Lot], period: Span) -> List<Deadline> {
   var deadlines = List<Deadline>()
-  for at, batch in batches {
-    due = batch.due else continue
-    Flow { span, rate } = batch.flow
+  for at, lot in lots {
+    due = lot.due else continue
+    Flow { span, rate } = lot.flow
     if rate == 0 { continue }
     deadlines.push(Deadline {
-      batch: at,
+      lot: at,
       first_byte: @index.position_of(at, span.start),
       last_byte: @index.position_of(at, span.end - 1) + rate - 1,
       first_leg: leg_at(@legs, span.start),
@@ -175,7 +175,7 @@ fn Queue.follow(self, at: Int, deadline: Deadline, steps: [Step]) -> Int? {
 // One long wait may overwrite very many lots, so this only looks at where the lot's own bytes are.
 fn Queue.has_any(self, deadline: Deadline, from: Int, until: Int) -> Bool {
   (first, end) = (max(from, deadline.first_byte), min(until, deadline.last_byte + 1))
-  first < end and @index.has_any(deadline.batch, first, end)
+  first < end and @index.has_any(deadline.lot, first, end)
 }
 
 // Moves on to a time in the same step.

@@ -1,6 +1,6 @@
 // Missions that are drawn from a seed.
 import random
-import ./mission { Antenna, Batch, Command, Flow, Mission, Pass, Satellite }
+import ./mission { Antenna, Command, Flow, Lot, Mission, Pass, Satellite }
 import ./outages { Outages }
 import ./samples {
   burst, command_for, flow, mission_of, pass_of, satellite, with_due, with_own_names,
@@ -100,7 +100,7 @@ fn with_dropouts(edit rng: random.Rng, link: [Flow]) -> List<Flow> {
 fn draw_priorities(edit rng: random.Rng, edit satellites: List<Satellite>) {
   choices = [0, rng.between(1, 8), rng.between(1, 9)]
   for edit craft in satellites {
-    for edit batch in craft.batches[1..] { batch.priority = choices[rng.below(3)] }
+    for edit lot in craft.lots[1..] { lot.priority = choices[rng.below(3)] }
   }
 }
 
@@ -111,7 +111,7 @@ fn add_small_lots(edit rng: random.Rng, edit satellites: List<Satellite>, second
     start = rng.below(seconds * 2 / 3)
     brief = flow(start, start + rng.between(2, 4), rng.between(1, 2))
     for gathering in [burst(rng.below(seconds * 2 / 3), rng.between(1, 8)), brief] {
-      craft.batches.push(Batch { name: "batch{craft.batches.size}", flow: gathering })
+      craft.lots.push(Lot { name: "lot{craft.lots.size}", flow: gathering })
     }
   }
 }
@@ -119,8 +119,8 @@ fn add_small_lots(edit rng: random.Rng, edit satellites: List<Satellite>, second
 // A due time may be past the period's end.
 fn draw_dues(edit rng: random.Rng, edit satellites: List<Satellite>) {
   for edit craft in satellites {
-    for edit batch in craft.batches[1..] {
-      if rng.chance(0.6) { batch.due = batch.flow.span.end + rng.below(20) }
+    for edit lot in craft.lots[1..] {
+      if rng.chance(0.6) { lot.due = lot.flow.span.end + rng.below(20) }
     }
   }
 }

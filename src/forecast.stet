@@ -72,8 +72,8 @@ pub type Forecast {
 
 // It covers the data of the `lowest` priority and above.
 pub fn Forecast.new(satellite: Satellite, lowest: Int, period: Span, legs: [Leg]) -> Forecast {
-  batches = only_priorities(satellite.batches, lowest, priority_count - 1)
-  inflow = tape.stretches_of(batches, period).map(stretch => stretch.flow)
+  lots = only_priorities(satellite.lots, lowest, priority_count - 1)
+  inflow = tape.stretches_of(lots, period).map(stretch => stretch.flow)
   var totals = List<Int>(), gathered = 0
   for flow in inflow {
     totals.push(gathered)

@@ -2,7 +2,7 @@
 import json { Json }
 import time
 import ./mission {
-  Antenna, AntennaId, Batch, Command, CommandSeconds, Flow, Mission, Pass, Priority, Satellite,
+  Antenna, AntennaId, Command, CommandSeconds, Flow, Lot, Mission, Pass, Priority, Satellite,
   SatelliteId, TurnSeconds, Window,
 }
 import ./outages { Outages }
@@ -75,7 +75,7 @@ pub fn read_mission(source: [u8]) -> Mission {
     satellites.push(read_satellite(entry, period, "satellites[{at}]"))
   }
 
-  check_total(satellites.flat_map(each => each.batches.map(batch => batch.flow)), "satellites")
+  check_total(satellites.flat_map(each => each.lots.map(lot => lot.flow)), "satellites")
 
   var passes = List<Pass>()
   for at, entry in file.passes {
@@ -174,25 +174,25 @@ fn read_satellite(entry: SatelliteEntry, period: Span, path: Str) -> Satellite {
     fail invalid("{path}.stored_bytes", "is more than the recorder holds")
   }
 
-  var batches = List<Batch>()
+  var lots = List<Lot>()
   if entry.stored_bytes > 0 {
     flow = Flow { span: Span.lasting(period.start - 1, 1), rate: entry.stored_bytes }
-    batches.push(Batch { name: "(already stored)", flow })
+    lots.push(Lot { name: "(already stored)", flow })
   }
 
-  for at, item in entry.data { batches.push(read_batch(item, period, "{path}.data[{at}]")) }
+  for at, item in entry.data { lots.push(read_lot(item, period, "{path}.data[{at}]")) }
 
-  Satellite { name: entry.name, capacity: entry.recorder_bytes, batches }
+  Satellite { name: entry.name, capacity: entry.recorder_bytes, lots }
 }
 
-fn read_batch(entry: DataEntry, period: Span, path: Str) -> Batch {
+fn read_lot(entry: DataEntry, period: Span, path: Str) -> Lot {
   flow = read_gathering(entry, period, path)
   due = entry.due.map(text => read_time(text, "{path}.due"))
   if due is some(time) and time < flow.span.end {
     fail invalid(path, "is due before it's all gathered")
   }
 
-  Batch { name: entry.name, flow, priority: entry.priority, due }
+  Lot { name: entry.name, flow, priority: entry.priority, due }
 }
 
 fn read_gathering(entry: DataEntry, period: Span, path: Str) -> Flow {

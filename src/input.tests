@@ -24,7 +24,7 @@ test "reads every part of the format" {
     Antenna { name: "roof", turn_seconds: 30, can_command: true },
     Antenna { name: "dish", turn_seconds: 45, can_command: false },
   ]
-  expect lab.satellites[0].batches.map(batch => batch.flow)
+  expect lab.satellites[0].lots.map(lot => lot.flow)
     == [flow(59, 60, 400), flow(60, 3600, 1), flow(300, 301, 2000)]
   expect lab.passes[1] == Pass {
     antenna: AntennaId(0),
@@ -73,7 +73,7 @@ test "a pass keeps its rates in each second of the period, and has no others" (
   b: Second,
 ) {
   var whole = random_mission(seed, Shape { has_dropouts: true })
-  for edit satellite in whole.satellites { satellite.batches = [] }
+  for edit satellite in whole.satellites { satellite.lots = [] }
   period = Span { start: min(a, b), end: max(a, b) + 1 }
   cut = as_read(Mission { ..whole, period })
   expect cut.passes.map(pass => pass.span.start).is_sorted()
@@ -199,7 +199,7 @@ test "a priority is a whole number from 0 to 9" {
   photo = `"name": "photo"`
   priority = each(0, 9)
   lab = read_with(photo, "{photo}, \"priority\": {priority}")
-  expect lab.satellites[0].batches.map(batch => batch.priority) == [0, 0, priority]
+  expect lab.satellites[0].lots.map(lot => lot.priority) == [0, 0, priority]
 
   wrong = each("-1", "10", "1.5", `"1"`, "true", "null")
   expect refusal(photo, "{photo}, \"priority\": {wrong}")
@@ -213,7 +213,7 @@ test "a lot may be due as soon as its last second of gathering ends, and no soon
 
   due = each(end, 1_000_000)
   lab = read_with(name, "{name}, {time_field("due", due)}")
-  expect lab.satellites[0].batches[at + 1].due == due
+  expect lab.satellites[0].lots[at + 1].due == due
   expect refusal(name, name + `, "due": "soon"`)
     .starts_with("\"satellites[0].data[{at}].due\": must be a time")
 }

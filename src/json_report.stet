@@ -34,12 +34,12 @@ data SatelliteJson {
   received: Int,
   stored: Int,
   lost: Int,
-  data: List<BatchJson>,
+  data: List<LotJson>,
   deliveries: List<EntryJson>,
   overwritten: List<EntryJson>,
 }
 
-data BatchJson {
+data LotJson {
   name: Text,
   gathered: Int,
   received: Int,
@@ -111,7 +111,7 @@ fn miss_json(lab: Mission, miss: Miss) -> MissJson {
 }
 
 fn satellite_json(lab: Mission, satellite: Satellite, ledger: Ledger) -> SatelliteJson {
-  fates = ledger.fates(satellite.batches.size)
+  fates = ledger.fates(satellite.lots.size)
   SatelliteJson {
     name: satellite.name,
     peak: ledger.peak,
@@ -119,15 +119,15 @@ fn satellite_json(lab: Mission, satellite: Satellite, ledger: Ledger) -> Satelli
     received: ledger.totals.received,
     stored: ledger.totals.stored,
     lost: ledger.totals.lost,
-    data: List.filled_by(fates.size, at => BatchJson {
-      name: satellite.batches[at].name,
-      gathered: satellite.batches[at].flow.bytes(),
+    data: List.filled_by(fates.size, at => LotJson {
+      name: satellite.lots[at].name,
+      gathered: satellite.lots[at].flow.bytes(),
       received: fates[at].received,
       stored: fates[at].stored,
       lost: fates[at].lost,
       delivered_by: fates[at].delivered_at.map(timestamp),
-      due: satellite.batches[at].due.map(timestamp),
-      on_time: satellite.batches[at].due.map(due => fates[at].is_on_time(due)),
+      due: satellite.lots[at].due.map(timestamp),
+      on_time: satellite.lots[at].due.map(due => fates[at].is_on_time(due)),
     }),
     deliveries: ledger.deliveries.map(entry => entry_json(lab, satellite, entry)),
     overwritten: ledger.losses.map(entry => entry_json(lab, satellite, entry)),
@@ -137,7 +137,7 @@ fn satellite_json(lab: Mission, satellite: Satellite, ledger: Ledger) -> Satelli
 fn entry_json(lab: Mission, satellite: Satellite, entry: Entry) -> EntryJson {
   gathered = entry.parcel.gathered.intersection(lab.period)
   EntryJson {
-    data: satellite.batches[entry.parcel.batch].name,
+    data: satellite.lots[entry.parcel.lot].name,
     bytes: entry.parcel.bytes,
     start: timestamp(entry.during.start),
     end: timestamp(entry.during.end),

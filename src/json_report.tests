@@ -40,17 +40,17 @@ fn expect_totals(printed: Node, bytes: [Byte]) {
 
 fn row_of(satellite: Satellite, printed: Node) -> Row {
   name = printed.at("data").text()
-  batch = satellite.batches.find_where(each => each.name == name) else panic("it names a batch")
+  lot = satellite.lots.find_where(each => each.name == name) else panic("it names a lot")
 
   // What was already stored has no times of gathering. The model gathers it just before the start.
-  flow = satellite.batches[batch].flow
+  flow = satellite.lots[lot].flow
   was_stored = flow.span.start < 0
   for field in ["gathered_start", "gathered_end"] {
     expect printed.at(field).has_value() != was_stored
   }
 
   gathered = if was_stored { flow.span } else { span_of(printed, "gathered_") }
-  Row { batch, bytes: printed.at("bytes").int(), gathered, during: span_of(printed) }
+  Row { lot, bytes: printed.at("bytes").int(), gathered, during: span_of(printed) }
 }
 
 fn expect_satellite(printed: Node, satellite: Satellite, history: History, downloads: [Contact]) {
@@ -58,11 +58,11 @@ fn expect_satellite(printed: Node, satellite: Satellite, history: History, downl
   expect printed.at("peak").int() == history.peak()
   expect_totals(printed, history.bytes)
 
-  expect printed.at("data").items().count() == satellite.batches.size
-  for at, batch in satellite.batches {
+  expect printed.at("data").items().count() == satellite.lots.size
+  for at, lot in satellite.lots {
     fate = printed.at("data").item(at)
-    bytes = history.bytes.filter(byte => byte.batch == at)
-    expect fate.at("name").text() == batch.name
+    bytes = history.bytes.filter(byte => byte.lot == at)
+    expect fate.at("name").text() == lot.name
     expect_totals(fate, bytes)
     if bytes.last() is some(last) and bytes.all(byte => byte.place == :received) {
       expect seconds(fate.at("delivered_by")) == last.left_in + 1
@@ -70,7 +70,7 @@ fn expect_satellite(printed: Node, satellite: Satellite, history: History, downl
       expect not fate.at("delivered_by").has_value()
     }
 
-    if batch.due is some(due) {
+    if lot.due is some(due) {
       expect seconds(fate.at("due")) == due
       expect fate.at("on_time").bool() == history.is_on_time(at, due)
     } else {

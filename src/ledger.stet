@@ -1,7 +1,7 @@
 // Plays a satellite's downloads against what it gathers, and says where every byte ends up.
 part proofs/ledger
 
-import ./mission { Batch, Flow, Mission, Pass, SatelliteId, flows_are_in_order, priority_count }
+import ./mission { Flow, Lot, Mission, Pass, SatelliteId, flows_are_in_order, priority_count }
 import ./queues { ByPriority, Queues }
 import ./recorder { ByteCount, Recorder }
 import ./recording {
@@ -11,7 +11,7 @@ import ./schedule { Contact }
 import ./span { Span }
 import ./tape { Parcel, Stretch, are_stretches_of, stretches_of }
 
-// The bytes of one batch that leave the recorder in one download, or in one overflow. `during` runs
+// The bytes of one lot that leave the recorder in one download, or in one overflow. `during` runs
 // from the second in which the first leaves through the one in which the last does.
 pub data Entry { parcel: Parcel, during: Span }
 
@@ -64,16 +64,16 @@ pub fn Ledger.of(lab: Mission, id: SatelliteId, contacts: [Contact]) -> Ledger {
 
   // The three lists add up to the data that the lab said would be gathered.
   claim result.totals.gathered == total_gathered(lab.satellites[id])
-  claim result.lists_each_of(lab.satellites[id].batches)
+  claim result.lists_each_of(lab.satellites[id].lots)
 
   satellite = lab.satellites[id]
   spec course = Course { lab, id: Int(id), satellite, contacts }
-  stretches = stretches_of(satellite.batches, lab.period)
+  stretches = stretches_of(satellite.lots, lab.period)
   var replay = Replay {
     course: proof_only(course),
-    batches: satellite.batches,
+    lots: satellite.lots,
     stretches,
-    queues: Queues(satellite.batches, lab.period),
+    queues: Queues(satellite.lots, lab.period),
     now: lab.period.start - 1,
     totals: Recorder(satellite.capacity),
   }
@@ -93,7 +93,7 @@ pub fn Ledger.of(lab: Mission, id: SatelliteId, contacts: [Contact]) -> Ledger {
   replay.wait_until(lab.period.end)
   proof gathers_everything(course)
   ledger = replay.finish(receipts)
-  if not ledger.accounts_for(satellite.batches) { panic("each batch's bytes have to add up") }
+  if not ledger.accounts_for(satellite.lots) { panic("each lot's bytes have to add up") }
   ledger
 }
 
@@ -117,7 +117,7 @@ pub fn Ledger.receipt(self, download: Contact) -> Receipt {
   @receipts.get(download) else panic("the ledger was made from this download")
 }
 
-// A list of entries in which each batch appears once for each episode.
+// A list of entries in which each lot appears once for each episode.
 type Journal { entries: List<Entry> = [], episode: Map<Int, Int> = Map() }
 
 fn Journal.add(edit self, added: [Entry]) {
@@ -126,14 +126,14 @@ fn Journal.add(edit self, added: [Entry]) {
 
   for entry in added {
     Entry { parcel, during } = entry
-    if @episode.get(parcel.batch) is some(at) {
+    if @episode.get(parcel.lot) is some(at) {
       earlier = @entries[at]
       @entries[at] = Entry {
         parcel: earlier.parcel.joined(parcel),
         during: earlier.during.hull(during),
       }
     } else {
-      @episode[parcel.batch] = @entries.size
+      @episode[parcel.lot] = @entries.size
       @entries.push(entry)
     }
   }
@@ -143,7 +143,7 @@ fn Journal.end_episode(edit self) { @episode.clear() }
 
 type Replay {
   course: ProofOnly<Course>,
-  batches: [Batch],
+  lots: [Lot],
   stretches: [Stretch],
   current: Int = 0,  // the stretch that `now` is in
   now: Int,
@@ -159,7 +159,7 @@ type Replay {
   // So far, the replay agrees with a recorder that goes a second at a time.
   claim @totals.capacity == @course.satellite.capacity and @now >= @course.lab.period.start - 1
   claim shows(@totals, @peak, @course.reading_at(@now))
-  claim are_stretches_of(@stretches, @course.satellite.batches)
+  claim are_stretches_of(@stretches, @course.satellite.lots)
   claim if 0 <= @current < @stretches.size {
     @stretches[@current].flow.span.start <= @now < @stretches[@current].flow.span.end
   }
@@ -222,7 +222,7 @@ fn Replay.step(edit self, time: Int, link_rate: ByteCount) {
   before = @totals
   proof steady_seconds(@course, @now, until, inflow.rate, link_rate)
   @totals.run(inflow.rate * span.seconds(), link_rate * span.seconds())
-  rates = rates_by_priority(@stretches[@current], @batches)
+  rates = rates_by_priority(@stretches[@current], @lots)
   @queues.gather(rates, span.seconds())
   sent = @queues.send(@totals.received - before.received)
   @deliveries.add(sent.map(piece => Entry { parcel: piece.parcel, during: span }))
@@ -231,8 +231,8 @@ fn Replay.step(edit self, time: Int, link_rate: ByteCount) {
   // overwrites one, until the step ends. When its queue runs out, its bytes go as they're gathered.
   lost = @totals.lost - before.lost
   @losses.add(@queues.overwrite(lost).map(piece => {
-    Parcel { batch, gathered, .. } = piece.parcel
-    rate = rates[@batches[batch].priority..].sum()
+    Parcel { lot, gathered, .. } = piece.parcel
+    rate = rates[@lots[lot].priority..].sum()
     start = max(until - (lost - piece.first).ceil_div(rate), gathered.start)
     end = max(until - (lost - piece.last).ceil_div(rate) + 1, gathered.end)
     Entry { parcel: piece.parcel, during: Span { start, end } }
@@ -244,9 +244,9 @@ fn Replay.step(edit self, time: Int, link_rate: ByteCount) {
   if until == inflow.span.end { @current += 1 }
 }
 
-fn rates_by_priority(stretch: Stretch, batches: [Batch]) -> ByPriority {
+fn rates_by_priority(stretch: Stretch, lots: [Lot]) -> ByPriority {
   var rates: ByPriority = [0; priority_count]
-  for source in stretch.sources { rates[batches[source.batch].priority] += source.rate }
+  for source in stretch.sources { rates[lots[source.lot].priority] += source.rate }
   rates
 }
 
@@ -265,68 +265,66 @@ fn Replay.finish(take self, take receipts: Map<Contact, Receipt>) -> Ledger {
   }
 }
 
-// What becomes of one batch. `delivered_at` is none unless all of it reaches the ground.
+// What becomes of one lot. `delivered_at` is none unless all of it reaches the ground.
 pub data Fate { received: Int = 0, stored: Int = 0, lost: Int = 0, delivered_at: Int? = none }
 
-// A batch of no bytes is on time, though it's never delivered.
+// A lot of no bytes is on time, though it's never delivered.
 pub fn Fate.is_on_time(self, due: Int) -> Bool {
   if @delivered_at is some(time) { time <= due } else { @stored == 0 and @lost == 0 }
 }
 
-spec fn share_of(parcel: Parcel, batch: Int) -> Int {
-  if parcel.batch == batch { parcel.bytes } else { 0 }
+spec fn share_of(parcel: Parcel, lot: Int) -> Int {
+  if parcel.lot == lot { parcel.bytes } else { 0 }
 }
 
-spec fn bytes_of(entries: [Entry], batch: Int) -> Int {
-  entries.sum(entry => share_of(entry.parcel, batch))
+spec fn bytes_of(entries: [Entry], lot: Int) -> Int {
+  entries.sum(entry => share_of(entry.parcel, lot))
 }
 
-// The bytes of one batch that the plan lists as delivered, still stored or overwritten.
-spec fn Ledger.listed_bytes(self, batch: Int) -> Int {
-  bytes_of(@deliveries, batch)
-    + @kept.sum(parcel => share_of(parcel, batch))
-    + bytes_of(@losses, batch)
+// The bytes of one lot that the plan lists as delivered, still stored or overwritten.
+spec fn Ledger.listed_bytes(self, lot: Int) -> Int {
+  bytes_of(@deliveries, lot) + @kept.sum(parcel => share_of(parcel, lot)) + bytes_of(@losses, lot)
 }
 
-pub spec fn Ledger.lists_each_of(self, batches: [Batch]) -> Bool {
-  every at, batch in batches {
-    @listed_bytes(at) == batch.flow.rate * (batch.flow.span.end - batch.flow.span.start)
+pub spec fn Ledger.lists_each_of(self, lots: [Lot]) -> Bool {
+  every at, lot in lots {
+    @listed_bytes(at) == lot.flow.rate * (lot.flow.span.end - lot.flow.span.start)
   }
 }
 
-fn Ledger.accounts_for(self, batches: [Batch]) -> Bool {
-  claim result == @lists_each_of(batches)
+fn Ledger.accounts_for(self, lots: [Lot]) -> Bool {
+  claim result == @lists_each_of(lots)
 
-  for at, fate in @fates(batches.size) {
-    if fate.received + fate.stored + fate.lost != batches[at].flow.bytes() { return false }
+  for at, fate in @fates(lots.size) {
+    if fate.received + fate.stored + fate.lost != lots[at].flow.bytes() { return false }
   }
 
   true
 }
 
-pub fn Ledger.fates(self, batch_count: Size) -> List<Fate> {
-  claim result.size == batch_count
-  claim every batch, fate in result {
-    fate.received == bytes_of(@deliveries, batch)
-      and fate.lost == bytes_of(@losses, batch)
-      and fate.stored == @kept.sum(parcel => share_of(parcel, batch))
+pub fn Ledger.fates(self, lot_count: Size) -> List<Fate> {
+  claim result.size == lot_count
+  claim every lot, fate in result {
+    fate.received == bytes_of(@deliveries, lot)
+      and fate.lost == bytes_of(@losses, lot)
+      and fate.stored == @kept.sum(parcel => share_of(parcel, lot))
   }
 
-  // A batch is on time just if none of it is left or lost, and none of its deliveries ends late.
-  claim every batch, fate in result {
+  // A lot is on time just if none of it is left or lost, and none of its deliveries ends late.
+  claim every lot, fate in result {
     every due: Int {
       fate.is_on_time(due)
         == (fate.stored == 0
           and fate.lost == 0
-          and every entry in @deliveries { entry.parcel.batch != batch or entry.during.end <= due })
+          and every entry in @deliveries { entry.parcel.lot != lot or entry.during.end <= due })
     }
   }
 
-  var fates = List.filled(batch_count, Fate {})
-  for parcel in @kept { fates[parcel.batch].stored += parcel.bytes }
-  for entry in @losses { fates[entry.parcel.batch].lost += entry.parcel.bytes }
+  var fates = List.filled(lot_count, Fate {})
+  for parcel in @kept { fates[parcel.lot].stored += parcel.bytes }
+  for entry in @losses { fates[entry.parcel.lot].lost += entry.parcel.bytes }
   for entry in @deliveries {
-    edit fate = fates[entry.parcel.batch]
+    edit fate = fates[entry.parcel.lot]
     fate.received += entry.parcel.bytes
     if fate.stored == 0 and fate.lost == 0 {
       fate.delivered_at = max(entry.during.end, fate.delivered_at else entry.during.end)

@@ -3,8 +3,8 @@ import ./drawn_missions { Shape, random_mission }
 import ./model { Byte, Row }
 import ./samples { burst, download, flow, mission_of, pass_of }
 
-fn entry(batch: Int, bytes: Int, gathered: (Int, Int), during: (Int, Int)) -> Entry {
-  parcel = Parcel { batch, bytes, gathered: Span { start: gathered.0, end: gathered.1 } }
+fn entry(lot: Int, bytes: Int, gathered: (Int, Int), during: (Int, Int)) -> Entry {
+  parcel = Parcel { lot, bytes, gathered: Span { start: gathered.0, end: gathered.1 } }
   Entry { parcel, during: Span { start: during.0, end: during.1 } }
 }
 
@@ -47,11 +47,11 @@ test "a stream is squeezed out by a higher one, and then lost as it's gathered" 
 }
 
 fn Entry.row(self) -> Row {
-  Row { batch: @parcel.batch, bytes: @parcel.bytes, gathered: @parcel.gathered, during: @during }
+  Row { lot: @parcel.lot, bytes: @parcel.bytes, gathered: @parcel.gathered, during: @during }
 }
 
 fn describes(entry: Entry, byte: Byte) -> Bool {
-  byte.batch == entry.parcel.batch
+  byte.lot == entry.parcel.lot
     and entry.during.start <= byte.left_in < entry.during.end
     and entry.parcel.gathered.start <= byte.gathered_in < entry.parcel.gathered.end
 }
@@ -74,8 +74,8 @@ test "agrees with a recorder that moves one byte at a time" (seed: u64) {
   expected = model.history(lab, 0, downloads)
   expect ledger.peak == expected.peak()
 
-  for batch, fate in ledger.fates(lab.satellites[0].batches.size) {
-    bytes = expected.bytes.filter(byte => byte.batch == batch)
+  for lot, fate in ledger.fates(lab.satellites[0].lots.size) {
+    bytes = expected.bytes.filter(byte => byte.lot == lot)
     is_whole = bytes.all(byte => byte.place == :received)
     expect fate == Fate {
       received: bytes.count(byte => byte.place == :received),

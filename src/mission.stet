@@ -24,13 +24,13 @@ pub fn Mission.command_ids(self) -> List<CommandId> {
 pub fn Mission.without_data(self) -> Mission {
   claim result.has_same_sky(self) and result.has_no_data()
 
-  satellites = List.filled(@satellites.size, Satellite { name: "", capacity: 0, batches: [] })
+  satellites = List.filled(@satellites.size, Satellite { name: "", capacity: 0, lots: [] })
   Mission { ..self, satellites, passes: @passes.map(pass => pass.without_rates()) }
 }
 
 pub spec fn Mission.has_no_data(self) -> Bool {
   (every satellite in @satellites {
-    satellite.name == "" and satellite.capacity == 0 and satellite.batches.size == 0
+    satellite.name == "" and satellite.capacity == 0 and satellite.lots.size == 0
   })
     and every pass in @passes {
       every flow in pass.link { flow.rate <= 1 }
@@ -75,7 +75,7 @@ pub fn Antenna.turned_by(self, start: Int) -> Int {
   @outages.after_working(start, @turn_seconds)
 }
 
-pub data Satellite { name: Text, capacity: ByteCount, batches: List<Batch> }
+pub data Satellite { name: Text, capacity: ByteCount, lots: List<Lot> }
 
 // Bytes that move at a steady rate for a while.
 pub data Flow { span: Span, rate: ByteCount }
@@ -91,24 +91,24 @@ pub const priority_count = 10
 // A higher one matters more.
 pub type Priority = Int where 0 <= it < priority_count, "must be a whole number from 0 to 9"
 
-// A named lot of data. One that's gathered at once, such as a picture, is a flow of one second.
-// What's on the recorder at the start is one too, in the second before the period.
-pub data Batch { name: Text, flow: Flow, priority: Priority = 0, due: Int? = none }
+// One entry of a satellite's data. One that's gathered at once, such as a picture, is a flow of one
+// second. What's on the recorder at the start is one too, in the second before the period.
+pub data Lot { name: Text, flow: Flow, priority: Priority = 0, due: Int? = none }
 
 // Returns each priority that has any bytes, from the highest down, or just 0 if none has.
-pub fn priorities_of(batches: [Batch]) -> List<Priority> {
-  var priorities = batches.filter(batch => batch.flow.rate > 0).map(batch => batch.priority)
+pub fn priorities_of(lots: [Lot]) -> List<Priority> {
+  var priorities = lots.filter(lot => lot.flow.rate > 0).map(lot => lot.priority)
   if priorities.is_empty() { return [0] }
   priorities.sort_by(priority => -priority)
   priorities.dedup()
   priorities
 }
 
-// Empties the batches of other priorities, so that the rest keep their positions.
-pub fn only_priorities(batches: [Batch], lowest: Int, highest: Int) -> List<Batch> {
-  batches.map(batch => {
-    rate = if lowest <= batch.priority <= highest { batch.flow.rate } else { 0 }
-    Batch { ..batch, flow: Flow { ..batch.flow, rate } }
+// Empties the lots of other priorities, so that the rest keep their positions.
+pub fn only_priorities(lots: [Lot], lowest: Int, highest: Int) -> List<Lot> {
+  lots.map(lot => {
+    rate = if lowest <= lot.priority <= highest { lot.flow.rate } else { 0 }
+    Lot { ..lot, flow: Flow { ..lot.flow, rate } }
   })
 }
 

@@ -1,10 +1,10 @@
 // Slow and obvious versions of the rules, which call none of the planner's code.
-import ./mission { Antenna, Batch, CommandId, Mission, Pass, PassId }
+import ./mission { Antenna, CommandId, Lot, Mission, Pass, PassId }
 import ./schedule { Contact }
 import ./span { Span }
 
 pub type Place = stored | received | lost
-pub data Byte { batch: Int, gathered_in: Int, place: Place = :stored, left_in: Int = 0 }
+pub data Byte { lot: Int, gathered_in: Int, place: Place = :stored, left_in: Int = 0 }
 
 // `stored_by` has what's on the recorder each time that a second ends.
 pub data History { bytes: List<Byte>, capacity: Int, stored_by: Map<Int, Int> }
@@ -19,14 +19,14 @@ pub fn History.sent_in(self, span: Span) -> List<Byte> {
   sent.sorted_by(byte => byte.left_in)
 }
 
-pub fn History.is_on_time(self, batch: Int, due: Int) -> Bool {
-  @bytes.all(byte => byte.batch != batch or (byte.place == :received and byte.left_in < due))
+pub fn History.is_on_time(self, lot: Int, due: Int) -> Bool {
+  @bytes.all(byte => byte.lot != lot or (byte.place == :received and byte.left_in < due))
 }
 
-// The bytes of one batch that leave in one download, or in one overflow.
-pub data Row { batch: Int, bytes: Int, gathered: Span, during: Span }
+// The bytes of one lot that leave in one download, or in one overflow.
+pub data Row { lot: Int, bytes: Int, gathered: Span, during: Span }
 
-// Returns the rows of all the downloads, in order of time and then of their batches.
+// Returns the rows of all the downloads, in order of time and then of their lots.
 pub fn History.deliveries(self, downloads: [Contact]) -> List<Row> {
   in_order(downloads.flat_map(contact => rows_of(@sent_in(contact.span))))
 }
@@ -42,11 +42,11 @@ pub fn History.losses(self) -> List<Row> {
   in_order(overflows.flat_map(lost => rows_of(lost)))
 }
 
-pub fn in_order(rows: [Row]) -> List<Row> { rows.sorted_by(row => (row.during.start, row.batch)) }
+pub fn in_order(rows: [Row]) -> List<Row> { rows.sorted_by(row => (row.during.start, row.lot)) }
 
 fn rows_of(bytes: [Byte]) -> List<Row> {
-  bytes.group_by(byte => byte.batch).map((batch, own) => Row {
-    batch,
+  bytes.group_by(byte => byte.lot).map((lot, own) => Row {
+    lot,
     bytes: own.size,
     gathered: seconds_of(own, byte => byte.gathered_in),
     during: seconds_of(own, byte => byte.left_in),
@@ -95,11 +95,11 @@ pub fn history(lab: Mission, satellite: Int, contacts: [Contact]) -> History {
   var bytes = List<Byte>(), stored_by = Map<Int, Int>()
   var held = List.filled(10, Deque<Int>())  // positions in `bytes`, by priority and then by age
   for second in lab.period.start - 1..lab.period.end {
-    for at, batch in lab.satellites[satellite].batches {
-      if not batch.flow.span.start <= second < batch.flow.span.end { continue }
-      for _ in 0..batch.flow.rate {
-        held[batch.priority].push_back(bytes.size)
-        bytes.push(Byte { batch: at, gathered_in: second })
+    for at, lot in lab.satellites[satellite].lots {
+      if not lot.flow.span.start <= second < lot.flow.span.end { continue }
+      for _ in 0..lot.flow.rate {
+        held[lot.priority].push_back(bytes.size)
+        bytes.push(Byte { lot: at, gathered_in: second })
       }
     }
 
@@ -190,20 +190,20 @@ pub fn aims(lab: Mission, contacts: [Contact]) -> List<Int> {
   var counts = List.filled(30, 0)
   for id, satellite in lab.satellites {
     past = history(lab, id, contacts)
-    for at, batch in satellite.batches {
-      own = past.bytes.filter(byte => byte.batch == at)
-      counts[late_aim(batch)] += Int(batch.due is some(due) and not past.is_on_time(at, due))
-      counts[lost_aim(batch)] += own.count(byte => byte.place == :lost)
-      counts[left_aim(batch)] += own.count(byte => byte.place == :stored)
+    for at, lot in satellite.lots {
+      own = past.bytes.filter(byte => byte.lot == at)
+      counts[late_aim(lot)] += Int(lot.due is some(due) and not past.is_on_time(at, due))
+      counts[lost_aim(lot)] += own.count(byte => byte.place == :lost)
+      counts[left_aim(lot)] += own.count(byte => byte.place == :stored)
     }
   }
 
   counts
 }
 
-pub fn late_aim(batch: Batch) -> Int { 2 * (9 - batch.priority) }
-pub fn lost_aim(batch: Batch) -> Int { late_aim(batch) + 1 }
-pub fn left_aim(batch: Batch) -> Int { 29 - batch.priority }
+pub fn late_aim(lot: Lot) -> Int { 2 * (9 - lot.priority) }
+pub fn lost_aim(lot: Lot) -> Int { late_aim(lot) + 1 }
+pub fn left_aim(lot: Lot) -> Int { 29 - lot.priority }
 
 // The antenna may idle, or download from any pass that's under way unless it's down.
 pub fn choices_in(lab: Mission, second: Int) -> List<Contact?> {

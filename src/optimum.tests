@@ -1,11 +1,11 @@
 // The best that any schedule can do for a small mission. Like the model, it calls none of the
 // planner's code.
-import ./mission { Batch, Mission, Satellite }
+import ./mission { Lot, Mission, Satellite }
 import ./model { can_turn, clash, late_aim, left_aim, link_rate, lost_aim }
 import ./schedule { Contact }
 
-// `held` has the batch of each byte on a recorder, in the order that they'd be sent. `late` has a
-// bit for each batch that's known to be late, and so isn't counted again.
+// `held` has the lot of each byte on a recorder, in the order that they'd be sent. `late` has a
+// bit for each lot that's known to be late, and so isn't counted again.
 data Craft { held: List<u8> = [], late: u64 = 0 }
 
 // `latest` is the antenna's latest second of work, if it's still turning from it.
@@ -37,7 +37,7 @@ pub fn best_aims(lab: Mission) -> List<Int> {
 
 // The least `model.score`, for a mission whose only aims are the two that it counts.
 pub fn best_score(lab: Mission) -> (Int, Int) {
-  lots = lab.satellites.flat_map(satellite => satellite.batches)
+  lots = lab.satellites.flat_map(satellite => satellite.lots)
   if not lots.all(lot => lot.priority == 0 and lot.due is none) { panic("it has other aims") }
 
   // The lots all have one priority, so any of them gives the positions of those aims.
@@ -66,39 +66,37 @@ fn one_second(
 }
 
 fn Craft.run(edit self, satellite: Satellite, second: Int, rate: Int, edit aims: List<Int>) {
-  batches = satellite.batches
-  for at, batch in batches {
-    if batch.flow.span.start <= second < batch.flow.span.end {
-      @held.grow_by(batch.flow.rate, u8(at))
-    }
+  lots = satellite.lots
+  for at, lot in lots {
+    if lot.flow.span.start <= second < lot.flow.span.end { @held.grow_by(lot.flow.rate, u8(at)) }
   }
 
-  @held.sort_by(at => -batches[at].priority)
+  @held.sort_by(at => -lots[at].priority)
   @held.remove_range(0, min(rate, @held.size))
   while @held.size > satellite.capacity {
-    lost = @held.remove(@held.find_min_by(at => batches[at].priority) else panic("it's too full"))
-    aims[lost_aim(batches[lost])] += 1
-    @count_late(batches, lost, edit aims)
+    lost = @held.remove(@held.find_min_by(at => lots[at].priority) else panic("it's too full"))
+    aims[lost_aim(lots[lost])] += 1
+    @count_late(lots, lost, edit aims)
   }
 
-  for at, batch in batches {
-    if batch.due == second + 1 and @held.has(u8(at)) { @count_late(batches, at, edit aims) }
+  for at, lot in lots {
+    if lot.due == second + 1 and @held.has(u8(at)) { @count_late(lots, at, edit aims) }
   }
 }
 
-fn Craft.count_late(edit self, batches: [Batch], at: Int, edit aims: List<Int>) {
+fn Craft.count_late(edit self, lots: [Lot], at: Int, edit aims: List<Int>) {
   bit = u64(1) << at
-  if batches[at].due is none or (@late & bit) != 0 { return }
+  if lots[at].due is none or (@late & bit) != 0 { return }
   @late |= bit
-  aims[late_aim(batches[at])] += 1
+  aims[late_aim(lots[at])] += 1
 }
 
 fn at_the_end(lab: Mission, take state: State, take aims: List<Int>) -> List<Int> {
   for id, edit craft in state.crafts {
-    batches = lab.satellites[id].batches
+    lots = lab.satellites[id].lots
     for at in copy craft.held {
-      aims[left_aim(batches[at])] += 1
-      craft.count_late(batches, at, edit aims)
+      aims[left_aim(lots[at])] += 1
+      craft.count_late(lots, at, edit aims)
     }
   }
 

@@ -55,18 +55,18 @@ pub fn Outlook.drop_hopeless(edit self, lab: Mission, id: SatelliteId) {
 fn Outlook.over(lab: Mission, satellite: Satellite, legs: [Leg], lowest: Priority) -> Outlook {
   no_data = Forecast(satellite, priority_count, lab.period, legs)
   var outlook = Outlook { lowest, legs, no_data }
-  for tier, priority in priorities_of(satellite.batches) {
+  for tier, priority in priorities_of(satellite.lots) {
     if priority < lowest { break }
-    batches = only_priorities(satellite.batches, priority, priority)
+    lots = only_priorities(satellite.lots, priority, priority)
     outlook.tiers.push(Tier {
       priority,
       forecast: Forecast(satellite, priority, lab.period, legs),
-      index: Index(stretches_of(batches, lab.period)),
+      index: Index(stretches_of(lots, lab.period)),
     })
 
     queue = queue_of(legs, outlook.no_data, outlook.tiers, tier)
     var passages = List.filled(legs.size, Passage())
-    watches = queue.deadlines(batches, lab.period)
+    watches = queue.deadlines(lots, lab.period)
       .map(deadline => Watch { deadline, verdict: queue.judge(deadline, 0, edit passages) })
 
     if not watches.is_empty() {

@@ -59,7 +59,7 @@ test "a lot is hopeless just if it's late with the fastest pass in every second"
   outlook.drop_hopeless(lab, SatelliteId(0))
   outlook.add_to(edit total)
   (worst, best) = (model.aims(lab, []), model.aims(lab, fastest))
-  for aim in lab.satellites[0].batches.map(model.late_aim) {
+  for aim in lab.satellites[0].lots.map(model.late_aim) {
     expect total.counts[aim] == worst[aim] - best[aim]
   }
 }

@@ -130,10 +130,8 @@ pub fn Plan.of(lab: Mission, effort: Effort = default_effort) -> Plan {
         + ledger.losses.sum(entry => entry.parcel.bytes)
   }
 
-  // So do those of each batch.
-  claim every at, ledger in result.ledgers.items {
-    ledger.lists_each_of(lab.satellites[at].batches)
-  }
+  // So do those of each lot.
+  claim every at, ledger in result.ledgers.items { ledger.lists_each_of(lab.satellites[at].lots) }
 
   // Those bytes are what the satellite's own recorder does, given the plan's contacts and their
   // passes' rates.

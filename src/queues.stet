@@ -1,5 +1,5 @@
 // Which bytes are on a recorder. Each priority has its own queue, whose oldest bytes leave first.
-import ./mission { Batch, only_priorities, priority_count }
+import ./mission { Lot, only_priorities, priority_count }
 import ./recorder { ByteCount }
 import ./span { Span }
 import ./tape { Piece, Tape, stretches_of }
@@ -9,10 +9,10 @@ pub type ByPriority = [ByteCount; priority_count]
 
 pub type Queues { tapes: List<Tape>, stored: ByPriority = [0; priority_count] }
 
-pub fn Queues.new(batches: [Batch], period: Span) -> Queues {
+pub fn Queues.new(lots: [Lot], period: Span) -> Queues {
   tapes = List.filled_by(
     priority_count,
-    priority => Tape(stretches_of(only_priorities(batches, priority, priority), period)),
+    priority => Tape(stretches_of(only_priorities(lots, priority, priority), period)),
   )
   Queues { tapes }
 }

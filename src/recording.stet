@@ -1,6 +1,6 @@
 // What a recorder has to do, a second at a time. Only claims use this, and it calls none of the
 // planner's code.
-import ./mission { Batch, Flow, Mission, Satellite }
+import ./mission { Flow, Lot, Mission, Satellite }
 import ./schedule { Contact }
 
 pub spec fn rate_in(flow: Flow, second: Int) -> Int {
@@ -13,11 +13,11 @@ pub spec fn bytes_between(flow: Flow, start: Int, end: Int) -> Int {
 }
 
 pub spec fn total_gathered(satellite: Satellite) -> Int {
-  satellite.batches.sum(batch => batch.flow.rate * (batch.flow.span.end - batch.flow.span.start))
+  satellite.lots.sum(lot => lot.flow.rate * (lot.flow.span.end - lot.flow.span.start))
 }
 
-pub spec fn gathered_in(batches: [Batch], second: Int) -> Int {
-  batches.sum(batch => rate_in(batch.flow, second))
+pub spec fn gathered_in(lots: [Lot], second: Int) -> Int {
+  lots.sum(lot => rate_in(lot.flow, second))
 }
 
 pub spec fn is_download_from(lab: Mission, satellite: Int, contact: Contact) -> Bool {
@@ -69,13 +69,13 @@ pub spec fn Course.reading_at(self, time: Int) -> Reading {
 
   second = time - 1
   @reading_at(second)
-    .after(@satellite.capacity, gathered_in(@satellite.batches, second), @link_in(second))
+    .after(@satellite.capacity, gathered_in(@satellite.lots, second), @link_in(second))
 }
 
 pub proof fn gathers_everything(course: Course) {
-  require every batch in course.satellite.batches {
-    course.lab.period.start - 1 <= batch.flow.span.start
-      and batch.flow.span.end <= course.lab.period.end
+  require every lot in course.satellite.lots {
+    course.lab.period.start - 1 <= lot.flow.span.start
+      and lot.flow.span.end <= course.lab.period.end
   }
 
   claim course.reading_at(course.lab.period.end).gathered == total_gathered(course.satellite)
@@ -85,16 +85,15 @@ pub proof fn gathers_everything(course: Course) {
 
 proof fn gathered_by(course: Course, time: Int) {
   decreases time - course.lab.period.start + 1
-  claim course.reading_at(time).gathered == course.satellite.batches.sum(
-    batch => bytes_between(batch.flow, course.lab.period.start - 1, time)
-  )
+  claim course.reading_at(time).gathered
+    == course.satellite.lots.sum(lot => bytes_between(lot.flow, course.lab.period.start - 1, time))
 
   if time >= course.lab.period.start {
     gathered_by(course, time - 1)
-    prove every batch in course.satellite.batches {
-      bytes_between(batch.flow, course.lab.period.start - 1, time)
-        == bytes_between(batch.flow, course.lab.period.start - 1, time - 1)
-          + rate_in(batch.flow, time - 1)
+    prove every lot in course.satellite.lots {
+      bytes_between(lot.flow, course.lab.period.start - 1, time)
+        == bytes_between(lot.flow, course.lab.period.start - 1, time - 1)
+          + rate_in(lot.flow, time - 1)
     }
   }
 }

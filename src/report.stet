@@ -19,7 +19,7 @@ pub fn as_text(lab: Mission, plan: Plan) -> Text {
   sections.push(
     entries(lab, plan, "Overwritten data", "Recorder overflows", ledger => ledger.losses)
   )
-  sections.push(batches(lab, plan))
+  sections.push(lots(lab, plan))
   sections.join("\n")
 }
 
@@ -32,7 +32,7 @@ fn summary(lab: Mission, plan: Plan) -> Text {
 }
 
 fn on_time_line(lab: Mission, late: Int) -> Text {
-  due = lab.satellites.sum(satellite => satellite.batches.count(batch => batch.due is not none))
+  due = lab.satellites.sum(satellite => satellite.lots.count(lot => lot.due is not none))
   if due == 0 { "" } else { "Data on time: {due - late} of {due}\n" }
 }
 
@@ -77,10 +77,10 @@ fn explain(lab: Mission, reason: Reason) -> Text {
 fn late_data(lab: Mission, plan: Plan) -> Table {
   var table = Table(["Data", "Satellite", "Due", "Why"].map(left))
   for id: SatelliteId, satellite in lab.satellites {
-    for at, fate in plan.ledgers[id].fates(satellite.batches.size) {
-      batch = satellite.batches[at]
-      if batch.due is some(due) and not fate.is_on_time(due) {
-        table.rows.push([batch.name, satellite.name, time_text(due), why_late(fate)])
+    for at, fate in plan.ledgers[id].fates(satellite.lots.size) {
+      lot = satellite.lots[at]
+      if lot.due is some(due) and not fate.is_on_time(due) {
+        table.rows.push([lot.name, satellite.name, time_text(due), why_late(fate)])
       }
     }
   }
@@ -169,7 +169,7 @@ fn entries(
     table.rows.push([
       period_text(entry.during),
       satellite.name,
-      satellite.batches[parcel.batch].name,
+      satellite.lots[parcel.lot].name,
       parcel.bytes.with_commas(),
       gathered_text(lab, parcel.gathered),
     ])
@@ -178,18 +178,18 @@ fn entries(
   table.titled(title)
 }
 
-fn batches(lab: Mission, plan: Plan) -> Text {
+fn lots(lab: Mission, plan: Plan) -> Text {
   var table = Table(
     [left("Satellite"), left("Data")]
       + ["Gathered", "Received", "Still stored", "Lost"].map(right)
       + [left("All delivered by")]
   )
   for id: SatelliteId, satellite in lab.satellites {
-    for at, fate in plan.ledgers[id].fates(satellite.batches.size) {
-      batch = satellite.batches[at]
-      amounts = counts([batch.flow.bytes(), fate.received, fate.stored, fate.lost])
+    for at, fate in plan.ledgers[id].fates(satellite.lots.size) {
+      lot = satellite.lots[at]
+      amounts = counts([lot.flow.bytes(), fate.received, fate.stored, fate.lost])
       table.rows.push(
-        [satellite.name, batch.name] + amounts + [fate.delivered_at.map(time_text) else "-"]
+        [satellite.name, lot.name] + amounts + [fate.delivered_at.map(time_text) else "-"]
       )
     }
   }

@@ -96,27 +96,27 @@ fn expected_entries(satellites: [Node], field: Str) -> List<List<Text>> {
   rows.sorted_by(row => row[0][..])
 }
 
-fn expected_batches(satellite: Node) -> List<List<Text>> {
-  satellite.at("data").items().map(batch => {
-    names: List<Text> = [satellite.at("name").text(), batch.at("name").text()]
-    delivered_by = batch.at("delivered_by")
-    names + amounts(batch) + [if delivered_by.has_value() { moment(delivered_by) } else { "-" }]
+fn expected_lots(satellite: Node) -> List<List<Text>> {
+  satellite.at("data").items().map(lot => {
+    names: List<Text> = [satellite.at("name").text(), lot.at("name").text()]
+    delivered_by = lot.at("delivered_by")
+    names + amounts(lot) + [if delivered_by.has_value() { moment(delivered_by) } else { "-" }]
   })
 }
 
 fn expected_late(satellite: Node) -> List<List<Text>> {
-  late = satellite.at("data").items().filter(batch => batch.at("on_time").opt_bool() == false)
-  late.map(batch => {
-    why = if batch.at("lost").int() > 0 {
-      "{number(batch, "lost")} of its bytes overwritten"
-    } else if batch.at("stored").int() > 0 {
-      "{number(batch, "stored")} of its bytes still stored"
+  late = satellite.at("data").items().filter(lot => lot.at("on_time").opt_bool() == false)
+  late.map(lot => {
+    why = if lot.at("lost").int() > 0 {
+      "{number(lot, "lost")} of its bytes overwritten"
+    } else if lot.at("stored").int() > 0 {
+      "{number(lot, "stored")} of its bytes still stored"
     } else {
-      "delivered by {moment(batch.at("delivered_by"))}"
+      "delivered by {moment(lot.at("delivered_by"))}"
     }
 
-    names: List<Text> = [batch.at("name").text(), satellite.at("name").text()]
-    names + [moment(batch.at("due")), why]
+    names: List<Text> = [lot.at("name").text(), satellite.at("name").text()]
+    names + [moment(lot.at("due")), why]
   })
 }
 
@@ -133,7 +133,7 @@ fn expected_lines(lab: Mission, chosen: Plan) -> List<Text> {
   ]
 
   verdicts = satellites.flat_map(
-    satellite => satellite.at("data").items().filter_map(batch => batch.at("on_time").opt_bool())
+    satellite => satellite.at("data").items().filter_map(lot => lot.at("on_time").opt_bool())
   )
   if not verdicts.is_empty() {
     lines.push("Data on time: {verdicts.count(is_on_time => is_on_time)} of {verdicts.size}")
@@ -166,12 +166,12 @@ fn expected_lines(lab: Mission, chosen: Plan) -> List<Text> {
   recorder_rows = satellites.map(satellite => expected_recorder(lab, satellite))
   deliveries = expected_entries(satellites, "deliveries")
   losses = expected_entries(satellites, "overwritten")
-  batch_rows = satellites.flat_map(satellite => expected_batches(satellite))
+  lot_rows = satellites.flat_map(satellite => expected_lots(satellite))
   lines
     + section("Recorders", "Satellite | Size | Peak | {totals}", recorder_rows)
     + section("Expected deliveries", "Arrives | {entry}", deliveries)
     + section("Overwritten data", "Recorder overflows | {entry}", losses)
-    + section("Totals by data", "Satellite | Data | {totals} | All delivered by", batch_rows)
+    + section("Totals by data", "Satellite | Data | {totals} | All delivered by", lot_rows)
 }
 
 test "the text plan says what the JSON plan does" (

@@ -2,7 +2,7 @@
 import time
 import ./input
 import ./lab_file { LabFile }
-import ./mission { Antenna, Batch, Command, Mission, Pass, Satellite }
+import ./mission { Antenna, Command, Lot, Mission, Pass, Satellite }
 import ./span { Span }
 
 // The passes are listed by satellite and antenna, and not in order of time.
@@ -23,9 +23,9 @@ pub fn file_of(lab: Mission) -> LabFile {
 pub fn as_filed(take lab: Mission) -> Mission {
   start = lab.period.start
   for edit satellite in lab.satellites {
-    satellite.batches.retain(batch => batch.flow.span.start >= start or batch.flow.rate > 0)
-    for edit batch in satellite.batches {
-      if batch.flow.span.start < start { batch.name = "(already stored)" }
+    satellite.lots.retain(lot => lot.flow.span.start >= start or lot.flow.rate > 0)
+    for edit lot in satellite.lots {
+      if lot.flow.span.start < start { lot.name = "(already stored)" }
     }
   }
 
@@ -50,21 +50,21 @@ fn antenna_entry(antenna: Antenna) -> lab_file.Antenna {
 }
 
 fn satellite_entry(satellite: Satellite, period: Span) -> lab_file.Satellite {
-  stored = satellite.batches.filter(batch => batch.flow.span.start < period.start)
-  gathered = satellite.batches.filter(batch => batch.flow.span.start >= period.start)
+  stored = satellite.lots.filter(lot => lot.flow.span.start < period.start)
+  gathered = satellite.lots.filter(lot => lot.flow.span.start >= period.start)
   lab_file.Satellite {
     name: satellite.name,
     recorder_bytes: satellite.capacity,
-    stored_bytes: stored.sum(batch => batch.flow.rate),
+    stored_bytes: stored.sum(lot => lot.flow.rate),
     data: gathered.map(data_entry),
   }
 }
 
-fn data_entry(batch: Batch) -> lab_file.Lot {
-  var entry = lab_file.Lot { name: batch.name, due: batch.due.map(stamp) }
-  if batch.priority > 0 { entry.priority = batch.priority }
+fn data_entry(lot: Lot) -> lab_file.Lot {
+  var entry = lab_file.Lot { name: lot.name, due: lot.due.map(stamp) }
+  if lot.priority > 0 { entry.priority = lot.priority }
 
-  (span, rate) = (batch.flow.span, batch.flow.rate)
+  (span, rate) = (lot.flow.span, lot.flow.rate)
   if span.seconds() == 1 {
     return lab_file.Lot { ..entry, at: stamp(span.start), bytes: rate }
   }

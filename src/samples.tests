@@ -1,7 +1,7 @@
 // Short ways for tests to write missions and contacts.
 import ./mission {
-  Antenna, AntennaId, Batch, Command, CommandId, Flow, Mission, Pass, PassId, Satellite,
-  SatelliteId, Window,
+  Antenna, AntennaId, Command, CommandId, Flow, Lot, Mission, Pass, PassId, Satellite, SatelliteId,
+  Window,
 }
 import ./schedule { Contact }
 import ./span { Span }
@@ -11,18 +11,18 @@ pub fn flow(start: Int, end: Int, rate: Int) -> Flow { Flow { span: Span { start
 pub fn burst(at: Int, bytes: Int) -> Flow { flow(at, at + 1, bytes) }
 
 pub fn satellite(capacity: Int, flows: [Flow]) -> Satellite {
-  batches = List.filled_by(flows.size, at => Batch { name: "batch{at}", flow: flows[at] })
-  Satellite { name: "satellite", capacity, batches }
+  lots = List.filled_by(flows.size, at => Lot { name: "lot{at}", flow: flows[at] })
+  Satellite { name: "satellite", capacity, lots }
 }
 
 pub fn with_priorities(take craft: Satellite, priorities: [Int]) -> Satellite {
-  for at, priority in priorities { craft.batches[at].priority = priority }
+  for at, priority in priorities { craft.lots[at].priority = priority }
   craft
 }
 
-// Every batch from `first` on gets the same due time.
+// Every lot from `first` on gets the same due time.
 pub fn with_due(take craft: Satellite, due: Int, first: Int = 0) -> Satellite {
-  for edit batch in craft.batches[first..] { batch.due = due }
+  for edit lot in craft.lots[first..] { lot.due = due }
   craft
 }
 

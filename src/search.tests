@@ -209,7 +209,7 @@ test "nearly always finds the best schedule of a small mission with priorities a
 
     // The first aim that it falls short in is never a count of late lots.
     aim = List.filled_by(best.size, at => found[at] != best[at]).find(true)
-    expect lab.satellites.all(craft => craft.batches.all(batch => model.late_aim(batch) != aim))
+    expect lab.satellites.all(craft => craft.lots.all(lot => model.late_aim(lot) != aim))
   }
 
   expect best_found >= 90
@@ -277,7 +277,7 @@ test "nearly always puts every lot on time, if they only just fit between the co
     expect contacts.count(contact => not contact.is_download()) == lab.commands.size
 
     on_time = List.filled_by(satellites, at => {
-      lot = lab.satellites[at].batches[0]
+      lot = lab.satellites[at].lots[0]
       due = lot.due else panic("every lot is due")
       List.filled_by(due, second => model.link_rate(lab, at, contacts, second)).sum()
         >= lot.flow.rate

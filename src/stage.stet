@@ -12,11 +12,11 @@ const small_mission_size = 48
 pub data Stage { aim: Aim, rounds: Int, is_last: Bool = false }
 
 pub fn stages_for(lab: Mission, rounds: Int) -> List<Stage> {
-  batches = lab.satellites.flat_map(satellite => satellite.batches)
-  priorities = priorities_of(batches)
+  lots = lab.satellites.flat_map(satellite => satellite.lots)
+  priorities = priorities_of(lots)
 
   // If all bytes count the same, one stage weighs those that are lost and those that are left.
-  if priorities is [priority] and batches.all(batch => batch.due is none) {
+  if priorities is [priority] and lots.all(lot => lot.due is none) {
     return [Stage { aim: Aim { harm: :lost, priority }, rounds, is_last: true }]
   }
 
@@ -24,7 +24,7 @@ pub fn stages_for(lab: Mission, rounds: Int) -> List<Stage> {
   fewer_rounds = rounds.ceil_div(min(priorities.size, 3))
 
   // A lot that only just fits takes many tries, and a small mission has time for them.
-  size = lab.passes.size + lab.commands.size + batches.count(batch => batch.due is not none)
+  size = lab.passes.size + lab.commands.size + lots.count(lot => lot.due is not none)
   more_rounds = rounds * small_mission_size.ceil_div(max(size, 1))
   var stages = priorities.flat_map(priority => [
     Stage { aim: Aim { harm: :late, priority }, rounds: more_rounds },

@@ -1,39 +1,39 @@
 // The order in which a satellite's bytes are recorded, which is also the order in which those of
-// one priority are sent or overwritten. Within one second, batches are recorded in the order that
+// one priority are sent or overwritten. Within one second, lots are recorded in the order that
 // they're listed.
 part proofs/tape
 
-import ./mission { Batch, Flow }
+import ./mission { Flow, Lot }
 import ./recorder { ByteCount }
 import ./recording { gathered_in }
 import ./span { Span }
 
-// A time in which the same batches are being gathered. Its flow is the sum of theirs.
+// A time in which the same lots are being gathered. Its flow is the sum of theirs.
 pub data Stretch { flow: Flow, sources: List<Source> }
-pub data Source { batch: Int, rate: ByteCount }
+pub data Source { lot: Int, rate: ByteCount }
 
 // The stretches follow one another with no gap, and each has the rate of every one of its seconds.
-pub spec fn are_stretches_of(stretches: [Stretch], batches: [Batch]) -> Bool {
+pub spec fn are_stretches_of(stretches: [Stretch], lots: [Lot]) -> Bool {
   (every at in 1..stretches.size {
     stretches[at].flow.span.start == stretches[at - 1].flow.span.end
-  }) and every stretch in stretches { has_true_rate(stretch.flow, batches) }
+  }) and every stretch in stretches { has_true_rate(stretch.flow, lots) }
 }
 
-pub spec fn has_true_rate(flow: Flow, batches: [Batch]) -> Bool {
-  every second in flow.span.start..flow.span.end { flow.rate == gathered_in(batches, second) }
+pub spec fn has_true_rate(flow: Flow, lots: [Lot]) -> Bool {
+  every second in flow.span.start..flow.span.end { flow.rate == gathered_in(lots, second) }
 }
 
 // Returns stretches that are in order, and cover the period and the second before it.
-pub fn stretches_of(batches: [Batch], period: Span) -> List<Stretch> {
-  require every batch in batches {
-    period.start - 1 <= batch.flow.span.start and batch.flow.span.end <= period.end
+pub fn stretches_of(lots: [Lot], period: Span) -> List<Stretch> {
+  require every lot in lots {
+    period.start - 1 <= lot.flow.span.start and lot.flow.span.end <= period.end
   }
 
   claim result.size > 0 and result[0].flow.span.start == period.start - 1
-  claim are_stretches_of(result, batches)
+  claim are_stretches_of(result, lots)
 
-  edges = edges_of(batches, period)
-  starting = sources_by_start(batches)
+  edges = edges_of(lots, period)
+  starting = sources_by_start(lots)
   var stretches = List<Stretch>(), sources = List<Source>()
   for at in 1..edges.size {
     invariant stretches.size == at - 1
@@ -41,15 +41,15 @@ pub fn stretches_of(batches: [Batch], period: Span) -> List<Stretch> {
       stretches[i].flow.span.start == edges[i] and stretches[i].flow.span.end == edges[i + 1]
     }
 
-    invariant are_under_way(sources, batches, period.start - 1, edges[at - 1])
+    invariant are_under_way(sources, lots, period.start - 1, edges[at - 1])
 
     span = Span { start: edges[at - 1], end: edges[at] }
     spec before = sources
-    sources.retain(source => batches[source.batch].flow.span.end > span.start)
+    sources.retain(source => lots[source.lot].flow.span.end > span.start)
     if starting.get(span.start) is some(begun) { sources.extend(begun) }
-    sources.sort_by(source => source.batch)
+    sources.sort_by(source => source.lot)
     proof next_stretch(
-      batches,
+      lots,
       period.start - 1,
       span,
       before,
@@ -66,23 +66,23 @@ pub fn stretches_of(batches: [Batch], period: Span) -> List<Stretch> {
 }
 
 // Returns the times at which the rate may change, in order.
-fn edges_of(batches: [Batch], period: Span) -> List<Int> {
+fn edges_of(lots: [Lot], period: Span) -> List<Int> {
   claim every i in 0..result.size {
     every j in i + 1..result.size { result[i] < result[j] }
   }
 
   claim result.has(period.start - 1) and result.has(period.end)
-  claim every batch in batches {
-    batch.flow.rate == 0 or (result.has(batch.flow.span.start) and result.has(batch.flow.span.end))
+  claim every lot in lots {
+    lot.flow.rate == 0 or (result.has(lot.flow.span.start) and result.has(lot.flow.span.end))
   }
 
-  claim if every batch in batches { period.start - 1 <= batch.flow.span.start } {
+  claim if every lot in lots { period.start - 1 <= lot.flow.span.start } {
     every edge in result { edge >= period.start - 1 }
   }
 
   var edges: List<Int> = [period.start - 1, period.end]
-  for batch in batches {
-    if batch.flow.rate > 0 { edges.extend([batch.flow.span.start, batch.flow.span.end]) }
+  for lot in lots {
+    if lot.flow.rate > 0 { edges.extend([lot.flow.span.start, lot.flow.span.end]) }
   }
 
   edges.sort()
@@ -90,37 +90,37 @@ fn edges_of(batches: [Batch], period: Span) -> List<Int> {
   edges
 }
 
-fn sources_by_start(batches: [Batch]) -> Map<Int, List<Source>> {
-  claim every start: Int { are_begun_at(result.get(start) else [], batches, start) }
+fn sources_by_start(lots: [Lot]) -> Map<Int, List<Source>> {
+  claim every start: Int { are_begun_at(result.get(start) else [], lots, start) }
   claim every start, sources in result {
-    every source in sources { is_left(source, batches, start) }
+    every source in sources { is_left(source, lots, start) }
   }
 
   var starting = Map<Int, List<Source>>()
-  for at, batch in batches {
+  for at, lot in lots {
     invariant every start: Int {
       every time: Int {
-        rate_left(starting.get(start) else [], batches, time)
-          == rate_begun(batches[..at], start, start + 1, time)
+        rate_left(starting.get(start) else [], lots, time)
+          == rate_begun(lots[..at], start, start + 1, time)
       }
     }
 
-    Flow { span, rate } = batch.flow
+    Flow { span, rate } = lot.flow
     if rate > 0 {
-      starting.get_or_insert(span.start, []).push(Source { batch: at, rate })
+      starting.get_or_insert(span.start, []).push(Source { lot: at, rate })
     }
   }
 
   starting
 }
 
-// Some of one batch's bytes, and when they were gathered.
-pub data Parcel { batch: Int, bytes: ByteCount, gathered: Span }
+// Some of one lot's bytes, and when they were gathered.
+pub data Parcel { lot: Int, bytes: ByteCount, gathered: Span }
 
 pub fn Parcel.joined(self, other: Parcel) -> Parcel {
-  require @batch == other.batch
+  require @lot == other.lot
 
-  Parcel { batch: @batch, bytes: @bytes + other.bytes, gathered: @gathered.hull(other.gathered) }
+  Parcel { lot: @lot, bytes: @bytes + other.bytes, gathered: @gathered.hull(other.gathered) }
 }
 
 // The oldest byte that's left is `offset` bytes into the stretch at `current`.
@@ -129,7 +129,7 @@ pub type Tape { stretches: List<Stretch>, current: Int = 0, offset: Int = 0 }
 pub fn Tape.new(take stretches: List<Stretch>) -> Tape { Tape { stretches } }
 
 // A parcel that's removed from the tape, with the positions of its first byte and its last among
-// all that are removed with it. Other batches' bytes may lie between the two.
+// all that are removed with it. Other lots' bytes may lie between the two.
 pub data Piece { parcel: Parcel, first: Int, last: Int }
 
 pub fn Tape.remove_oldest(edit self, bytes: ByteCount) -> List<Piece> {
@@ -154,7 +154,7 @@ pub fn Tape.remove_oldest(edit self, bytes: ByteCount) -> List<Piece> {
   pieces
 }
 
-// Shares out the bytes between two offsets among the batches that they belong to. They come after
+// Shares out the bytes between two offsets among the lots that they belong to. They come after
 // `removed` bytes of earlier stretches.
 fn Stretch.pieces_between(self, from: Int, until: Int, removed: Int) -> List<Piece> {
   var pieces = List<Piece>(), ahead = 0
@@ -165,7 +165,7 @@ fn Stretch.pieces_between(self, from: Int, until: Int, removed: Int) -> List<Pie
       start = @flow.span.start
       gathered = Span { start: start + first / source.rate, end: start + end.ceil_div(source.rate) }
       pieces.push(Piece {
-        parcel: Parcel { batch: source.batch, bytes: end - first, gathered },
+        parcel: Parcel { lot: source.lot, bytes: end - first, gathered },
         first: removed + @offset_of(first, source, ahead) - from,
         last: removed + @offset_of(end - 1, source, ahead) - from,
       })
@@ -206,20 +206,20 @@ pub fn Index.gathered_by(self, time: Int) -> Int {
   @starts[at] + flow.rate * (time - flow.span.start)
 }
 
-// Returns the position of the first byte that a batch gathers in one of its seconds.
-pub fn Index.position_of(self, batch: Int, second: Int) -> Int {
+// Returns the position of the first byte that a lot gathers in one of its seconds.
+pub fn Index.position_of(self, lot: Int, second: Int) -> Int {
   sources = @stretches[@stretch_at(second)].sources
-  @gathered_by(second) + sources.sum(source => if source.batch < batch { source.rate } else { 0 })
+  @gathered_by(second) + sources.sum(source => if source.lot < lot { source.rate } else { 0 })
 }
 
-// Tests whether any of the bytes between two positions belong to a batch.
-pub fn Index.has_any(self, batch: Int, from: Int, until: Int) -> Bool {
+// Tests whether any of the bytes between two positions belong to a lot.
+pub fn Index.has_any(self, lot: Int, from: Int, until: Int) -> Bool {
   if from == until { return false }
   for at in @starts.partition_point(start => start <= from) - 1..@starts.size {
     start = @starts[at]
     if start >= until { break }
     stretch = @stretches[at]
-    if stretch.has_any(batch, max(from - start, 0), min(until - start, stretch.flow.bytes())) {
+    if stretch.has_any(lot, max(from - start, 0), min(until - start, stretch.flow.bytes())) {
       return true
     }
   }
@@ -231,8 +231,8 @@ fn Index.stretch_at(self, time: Int) -> Int {
   @stretches.partition_point(stretch => stretch.flow.span.start <= time) - 1
 }
 
-fn Stretch.has_any(self, batch: Int, from: Int, until: Int) -> Bool {
-  at = @sources.find_where(source => source.batch == batch) else return false
+fn Stretch.has_any(self, lot: Int, from: Int, until: Int) -> Bool {
+  at = @sources.find_where(source => source.lot == lot) else return false
   ahead = @sources[..at].sum(source => source.rate)
   @share_before(from, @sources[at], ahead) < @share_before(until, @sources[at], ahead)
 }

@@ -1,16 +1,15 @@
 import ./samples { burst, flow, satellite }
 
-fn piece(batch: Int, bytes: Int, start: Int, end: Int, first: Int) -> Piece {
+fn piece(lot: Int, bytes: Int, start: Int, end: Int, first: Int) -> Piece {
   Piece {
-    parcel: Parcel { batch, bytes, gathered: Span { start, end } },
+    parcel: Parcel { lot, bytes, gathered: Span { start, end } },
     first,
     last: first + bytes - 1,
   }
 }
 
 test "a picture waits its turn among a stream's bytes" {
-  stretches =
-    stretches_of(satellite(0, [flow(0, 10, 2), burst(4, 100)]).batches, Span.lasting(0, 20))
+  stretches = stretches_of(satellite(0, [flow(0, 10, 2), burst(4, 100)]).lots, Span.lasting(0, 20))
   expect stretches.map(stretch => stretch.flow)
     == [flow(-1, 0, 0), flow(0, 4, 2), flow(4, 5, 102), flow(5, 10, 2), flow(10, 20, 0)]
 

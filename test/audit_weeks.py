@@ -78,7 +78,7 @@ def audit_satellite(lab, satellite, contacts, printed):
 
     totals = dict(gathered=received + stored + lost, received=received, stored=stored, lost=lost)
     for name, total in totals.items():
-        assert printed[name] == sum(batch[name] for batch in printed["data"]) == total, name
+        assert printed[name] == sum(lot[name] for lot in printed["data"]) == total, name
     assert sum(contact.get("bytes", 0) for contact in contacts) == received
     assert sum(entry["bytes"] for entry in printed["deliveries"]) == received
     assert sum(entry["bytes"] for entry in printed["overwritten"]) == lost

@@ -5,7 +5,7 @@ part of ledger
 proof fn steady_seconds(course: Course, start: Int, end: Int, inflow: Int, link: Int) {
   require course.lab.period.start - 1 <= start <= end, inflow >= 0, link >= 0
   require every second in start..end {
-    gathered_in(course.satellite.batches, second) == inflow and course.link_in(second) == link
+    gathered_in(course.satellite.lots, second) == inflow and course.link_in(second) == link
   }
 
   decreases end - start
