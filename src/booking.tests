@@ -1,6 +1,8 @@
 import random
 import ./budget { long_searches }
-import ./drawn_missions { Shape, deadline_mission, random_mission, solvable_mission, tight_mission }
+import ./drawn_missions {
+  Shape, mission_listed_by_end, random_mission, solvable_mission, tight_mission,
+}
 import ./miss { Reason }
 import ./model
 import ./samples { command_for, flow, mission_of, pass_of, satellite, uplink }
@@ -125,7 +127,7 @@ test "commands that are all sent by soonest end are in any order, whatever is ad
   set_time_limit(120s)
   var all_sent = 0
   for seed in 0..60 {
-    var lab = deadline_mission(u64(seed)), rng = random.new(seed)
+    var lab = mission_listed_by_end(u64(seed)), rng = random.new(seed)
     if not names_missed(lab).is_empty() { continue }
     all_sent += 1
     if seed % 2 == 0 { lab.commands.reverse() } else { rng.shuffle(edit lab.commands) }

@@ -32,10 +32,11 @@ fn seize_any_span(lab: Mission, edit draft: Timetable, edit rng: Rng, pass: Pass
   edits.seize(edit draft, pass, Span.between(min(a, b), max(a, b)) else pass.span)
 }
 
-// A download can't slide past an outage, so this moves it to any part of its visit in one step.
+// A download can't slide past an outage, so this moves it to any part of its flyover in one step.
 fn hop(lab: Mission, edit draft: Timetable, edit rng: Rng, contact: Contact) {
-  visit = draft.rivals[contact.pass].filter(rival => rival.pass.satellite == contact.pass.satellite)
-  target = rng.choice(visit) else panic("each pass is its own rival")
+  flyover =
+    draft.rivals[contact.pass].filter(rival => rival.pass.satellite == contact.pass.satellite)
+  target = rng.choice(flyover) else panic("each pass is its own rival")
   draft.remove(contact)
   edits.seize(edit draft, target.pass, target.pass.span)
 }

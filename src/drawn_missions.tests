@@ -192,7 +192,7 @@ pub fn solvable_mission(seed: u64) -> Mission {
 
 // Two satellites share twelve flyovers. Their commands are listed by soonest end, and take from
 // about two thirds of the time to nearly all of it.
-pub fn deadline_mission(seed: u64) -> Mission {
+pub fn mission_listed_by_end(seed: u64) -> Mission {
   var rng = random.new(seed)
   passes = List.filled_by(24, at => {
     start = 800 * (at / 2) + 50 * (at % 2)

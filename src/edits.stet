@@ -54,7 +54,7 @@ pub fn move_commands(edit draft: Timetable, from: [Contact], to: [Contact]) -> B
 }
 
 // Lets a pass download in its free time. Unless `may_split` is set, a satellite that already has a
-// download in this visit can only make it longer.
+// download in this flyover can only make it longer.
 pub fn fill(lab: Mission, edit draft: Timetable, pass: PassId, may_split: Bool) {
   var spans = draft.free_spans(pass, pass.span)
   spans.sort_by(span => -span.seconds())

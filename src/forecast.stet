@@ -7,7 +7,7 @@ import ./span { Span }
 import ./tape
 
 // Less is better, and an earlier field outweighs any amount of a later one. `delay` is in
-// byte-seconds, and measures how long data waits after a visit that left it behind.
+// byte-seconds, and measures how long data waits after a flyover that left it behind.
 pub data Cost { lost: Int = 0, undelivered: Int = 0, delay: i128 = 0 }
 
 pub Cost is Ordered
@@ -28,8 +28,8 @@ pub fn Cost.minus(self, other: Cost) -> Cost {
   }
 }
 
-// A second download in one visit is a chore for the operators. If it saves no data, it has to be
-// worth as much as getting an average visit's data this many seconds sooner.
+// A second download in one flyover is a chore for the operators. If it saves no data, it has to be
+// worth as much as getting an average flyover's data this many seconds sooner.
 const split_seconds = 600
 
 // What a leg does to a recorder that starts it empty, and to one that starts it full. Any other
@@ -61,10 +61,10 @@ fn Effect.stored_after(self, stored: Int) -> Int {
 pub type Forecast {
   capacity: Int,
   inflow: List<Flow>,
-  totals: List<Int>,                  // what's gathered before each of those flows
-  pub readonly bytes_per_visit: Int,  // what's gathered from one visit to the next, on average
+  totals: List<Int>,                    // what's gathered before each of those flows
+  pub readonly bytes_per_flyover: Int,  // what's gathered from one flyover to the next, on average
   effects: List<Effect> = [],
-  is_served: List<Bool>,  // whether the visit has had a download by the end of each leg
+  is_served: List<Bool>,  // whether the flyover has had a download by the end of each leg
   pub readonly costs: List<Cost>,
   pub readonly stored: List<Int>,  // at the start of each leg, and at the end of the last
   pub readonly reached: Int = 0,   // the last leg that the latest update had any effect on
@@ -85,7 +85,7 @@ pub fn Forecast.new(satellite: Satellite, lowest: Int, period: Span, legs: [Leg]
     capacity: min(satellite.capacity, gathered),
     inflow,
     totals,
-    bytes_per_visit: gathered.ceil_div(legs.count(leg => not leg.resumes_visit)),
+    bytes_per_flyover: gathered.ceil_div(legs.count(leg => not leg.resumes_flyover)),
     is_served: List.filled(legs.size, false),
     costs: List.filled(legs.size, Cost {}),
     stored: List.filled(legs.size + 1, 0),
@@ -146,12 +146,12 @@ fn Forecast.settle(edit self, legs: [Leg], at: Int) -> Cost {
   stored = @stored[at]
   left = effect.stored_after(stored)
   wait = if at + 1 < legs.size { legs[at + 1].span.seconds() } else { 0 }
-  downloads = effect.downloads + Int(legs[at].resumes_visit and @is_served[at - 1])
+  downloads = effect.downloads + Int(legs[at].resumes_flyover and @is_served[at - 1])
   splits = max(downloads - 1, 0)
   cost = Cost {
     lost: effect.lost(stored),
     undelivered: effect.empty.gathered - effect.received(stored),
-    delay: i128(left) * wait + i128(@bytes_per_visit) * split_seconds * splits,
+    delay: i128(left) * wait + i128(@bytes_per_flyover) * split_seconds * splits,
   }
 
   @stored[at + 1] = left

@@ -4,12 +4,13 @@ import ./schedule { Contact }
 import ./span { Span }
 import ./timetable { Timetable }
 
-// A visit is a run of a satellite's passes that overlap, as it flies over several antennas. A leg
-// runs from the end of one visit to the end of the next. The last leg has no visit. A visit that
-// outages interrupt has a leg for each part, so that it counts which part the data comes down in.
+// A flyover is a run of a satellite's passes that overlap, as it flies over several antennas. A leg
+// runs from the end of one flyover to the end of the next. The last leg has no flyover. A flyover
+// that outages interrupt has a leg for each part, so that it counts which part the data comes down
+// in.
 pub type Leg {
   pub readonly span: Span,
-  pub readonly resumes_visit: Bool = false,
+  pub readonly resumes_flyover: Bool = false,
   passes: List<PassId> = [],
   pub readonly downloads: List<Contact> = [],
   pub readonly links: List<Flow> = [],  // the rate at which it can send, all through the span
@@ -17,19 +18,19 @@ pub type Leg {
 
 // The first leg begins in the second before the period, with what's already stored.
 pub fn legs_of(lab: Mission, draft: Timetable, satellite: SatelliteId) -> List<Leg> {
-  var legs = List<Leg>(), reached = lab.period.start - 1, visit_end = lab.period.start
+  var legs = List<Leg>(), reached = lab.period.start - 1, flyover_end = lab.period.start
   for id: PassId, pass in lab.passes {
     if pass.satellite != satellite { continue }
     if pass.span.start >= reached {
       span = Span { start: reached, end: pass.span.end }
-      legs.push(Leg { span, resumes_visit: pass.span.start < visit_end })
+      legs.push(Leg { span, resumes_flyover: pass.span.start < flyover_end })
     }
 
     edit leg = legs[legs.size - 1]
     leg.span = leg.span.hull(pass.span)
     leg.passes.push(id)
     reached = leg.span.end
-    visit_end = max(visit_end, pass.whole.end)
+    flyover_end = max(flyover_end, pass.whole.end)
   }
 
   if Span.between(reached, lab.period.end) is some(span) { legs.push(Leg { span }) }

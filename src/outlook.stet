@@ -3,7 +3,7 @@
 // Lower priorities never get in the way of higher ones. So a tier, which is one priority with all
 // those above it, fares as if it had the recorder to itself, and a plain forecast covers it. What
 // happens to one priority is the difference between two tiers.
-import ./deadline { Deadline, Passage, Queue, Verdict }
+import ./lateness { DueLot, Layer, LegSummary, Verdict }
 import ./forecast { Cost, Forecast }
 import ./leg { Leg, leg_at, legs_of }
 import ./mission {
@@ -16,13 +16,13 @@ import ./timetable { Timetable }
 // The index only has the bytes of the tier's lowest priority.
 data Tier { priority: Priority, forecast: Forecast, index: Index }
 
-data Watch { deadline: Deadline, verdict: Verdict }
+data Watch { lot: DueLot, verdict: Verdict }
 
-// The lots of one priority that are due, and what their queue does in each leg.
+// The lots of one priority that are due, and what their layer does in each leg.
 data Watchlist {
   tier: Int,
   watches: List<Watch>,
-  passages: List<Passage>,
+  summaries: List<LegSummary>,
   overturned: List<(Int, Verdict)> = [],  // since the last commit or undo, by position in `watches`
 }
 
@@ -64,26 +64,26 @@ fn Outlook.over(lab: Mission, satellite: Satellite, legs: [Leg], lowest: Priorit
       index: Index(stretches_of(lots, lab.period)),
     })
 
-    queue = queue_of(legs, outlook.no_data, outlook.tiers, tier)
-    var passages = List.filled(legs.size, Passage())
-    watches = queue.deadlines(lots, lab.period)
-      .map(deadline => Watch { deadline, verdict: queue.judge(deadline, 0, edit passages) })
+    layer = layer_of(legs, outlook.no_data, outlook.tiers, tier)
+    var summaries = List.filled(legs.size, LegSummary())
+    watches = layer.due_lots(lots, lab.period)
+      .map(lot => Watch { lot, verdict: layer.judge(lot, 0, edit summaries) })
 
     if not watches.is_empty() {
-      outlook.watchlists.push(Watchlist { tier, watches, passages })
+      outlook.watchlists.push(Watchlist { tier, watches, summaries })
     }
   }
 
   outlook
 }
 
-fn queue_of(legs: [Leg], no_data: Forecast, tiers: [Tier], at: Int) -> Queue {
+fn layer_of(legs: [Leg], no_data: Forecast, tiers: [Tier], at: Int) -> Layer {
   tier = tiers[at]
   above = if at == 0 { no_data } else { tiers[at - 1].forecast }
-  Queue { legs, index: tier.index, tier: tier.forecast, above }
+  Layer { legs, index: tier.index, tier: tier.forecast, above }
 }
 
-pub fn Outlook.bytes_per_visit(self) -> Int { @tiers.last()?.forecast.bytes_per_visit else 0 }
+pub fn Outlook.bytes_per_flyover(self) -> Int { @tiers.last()?.forecast.bytes_per_flyover else 0 }
 
 pub fn Outlook.add_to(self, edit total: Score) {
   var above = Cost {}
@@ -106,7 +106,7 @@ fn Outlook.has_distance(self, tier: Int) -> Bool {
 fn Watch.add_to(self, edit total: Score, priority: Priority, has_distance: Bool, times: Int) {
   if not @verdict.is_late() { return }
   total.add(:late, priority, times)
-  if has_distance { total.distance += times * @deadline.distance(@verdict) }
+  if has_distance { total.distance += times * @lot.distance(@verdict) }
 }
 
 // Takes in a change to the contacts on one of this satellite's passes, and adds to `rise`.
@@ -150,7 +150,7 @@ fn Outlook.update_legs(
   }
 
   for edit list in @watchlists {
-    for edit passage in list.passages[changed..reached + 1] { passage.forget() }
+    for edit summary in list.summaries[changed..reached + 1] { summary.forget() }
   }
 
   (changed, reached)
@@ -160,11 +160,11 @@ fn Outlook.update_legs(
 fn Outlook.judge_again(edit self, listed: Int, first: Int, last: Int, edit rise: Score) {
   tier = @watchlists[listed].tier
   (priority, has_distance) = (@tiers[tier].priority, @has_distance(tier))
-  queue = queue_of(@legs, @no_data, @tiers, tier)
+  layer = layer_of(@legs, @no_data, @tiers, tier)
   edit list = @watchlists[listed]
   for at, edit watch in list.watches {
-    if watch.verdict.last_leg < first or watch.deadline.first_leg > last { continue }
-    verdict = queue.judge(watch.deadline, first, edit list.passages)
+    if watch.verdict.last_leg < first or watch.lot.first_leg > last { continue }
+    verdict = layer.judge(watch.lot, first, edit list.summaries)
     if verdict == watch.verdict { continue }
     watch.add_to(edit rise, priority, has_distance, times: -1)
     list.overturned.push((at, replace(edit watch.verdict, verdict)))

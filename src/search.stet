@@ -18,7 +18,7 @@ import ./undecided { Undecided }
 // A round tries this many changes for each pass, and for each command.
 const tries_per_round = 4
 
-// How often the time that a change frees may go to a satellite's second download in one visit.
+// How often the time that a change frees may go to a satellite's second download in one flyover.
 const split_odds = 0.3
 
 pub data Settings { rounds: Int, undecided: List<CommandId> = [] }
@@ -64,7 +64,7 @@ fn Search.begin(edit self, lab: Mission, stage: Stage) {
 fn Search.stakes(self, lab: Mission) -> SideTable<PassId, F64> {
   SideTable<PassId, F64>.filled_by(lab.passes, pass => {
     carried = pass.link.sum(flow => flow.bytes())
-    @stage.stake(min(carried, @outlooks[pass.satellite].bytes_per_visit()))
+    @stage.stake(min(carried, @outlooks[pass.satellite].bytes_per_flyover()))
   })
 }
 

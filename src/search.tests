@@ -123,8 +123,8 @@ test "a command stays put only if its move would leave room for an undecided one
 }
 
 // The satellites pass over one antenna together, for 100 seconds in every 1,000.
-fn side_by_side(satellites: [mission.Satellite], rates: [Int], visits: Int) -> Mission {
-  passes = List.filled_by(visits * rates.size, at => {
+fn side_by_side(satellites: [mission.Satellite], rates: [Int], flyovers: Int) -> Mission {
+  passes = List.filled_by(flyovers * rates.size, at => {
     (owner, start) = (at % rates.size, at / rates.size * 1000 + 100)
     pass_of(owner, 0, [flow(start, start + 100, rates[owner])])
   })
@@ -134,20 +134,24 @@ fn side_by_side(satellites: [mission.Satellite], rates: [Int], visits: Int) -> M
 
 test "a lot gets the six slow passes that it needs, though each of them costs data" {
   slow = with_due(satellite(600, [burst(0, 600)]), 9000)
-  lab = side_by_side([satellite(9000, [flow(0, 9000, 90)]), slow], [1000, 1], visits: 6)
+  lab = side_by_side([satellite(9000, [flow(0, 9000, 90)]), slow], [1000, 1], flyovers: 6)
   expect model.history(lab, 1, searched(lab)).is_on_time(0, 9000)
 }
 
 test "lots that can't quite be on time don't keep the passes from one that can" {
   hopeless = with_due(satellite(999, [burst(0, 600)] + List.filled(5, burst(1, 1))), 9000, first: 1)
-  lab = side_by_side([hopeless, with_due(satellite(600, [burst(0, 600)]), 9000)], [1, 1], visits: 6)
+  lab = side_by_side(
+    [hopeless, with_due(satellite(600, [burst(0, 600)]), 9000)],
+    [1, 1],
+    flyovers: 6,
+  )
   expect model.history(lab, 1, searched(lab)).is_on_time(0, 9000)
 }
 
 test "nor do lots that a command keeps from being on time" {
   blocked = with_due(satellite(999, [burst(0, 400)] + List.filled(5, burst(1, 1))), 9000, first: 1)
   var lab =
-    side_by_side([blocked, with_due(satellite(400, [burst(0, 380)]), 9000)], [1, 1], visits: 4)
+    side_by_side([blocked, with_due(satellite(400, [burst(0, 380)]), 9000)], [1, 1], flyovers: 4)
   lab.passes.push(pass_of(0, 0, [flow(8000, 8010, 1)]))
   lab.commands.push(command_for(0, 10, start: 8000))
   expect model.history(lab, 1, searched(lab, [uplink(8, 8000, 8010, 0)])).is_on_time(0, 9000)
@@ -156,7 +160,7 @@ test "nor do lots that a command keeps from being on time" {
 test "a pass is shared to the second if that puts two lots on time" {
   fast = satellite(90_000, [burst(0, 3700), burst(1, 80_000)])
   slow = satellite(53, [burst(0, 53)])
-  lab = side_by_side([with_due(fast, 200), with_due(slow, 200)], [100, 1], visits: 1)
+  lab = side_by_side([with_due(fast, 200), with_due(slow, 200)], [100, 1], flyovers: 1)
   expect searched(lab).map(contact => (Int(contact.pass), contact.span.seconds())).sorted()
     == [(0, 37), (1, 53)]
 }
@@ -165,7 +169,8 @@ test "what's left on board goes by priority, but only once nothing more can be s
   urgent = with_priorities(satellite(100, [burst(0, 100)]), [9])
   (later_bytes, served) = each((0, 0), (5000, 1))
   bulk = satellite(5000, [burst(0, 5000), burst(900, later_bytes)])
-  expect searched(side_by_side([urgent, bulk], [1, 50], visits: 1)) == [download(served, 100, 200)]
+  expect searched(side_by_side([urgent, bulk], [1, 50], flyovers: 1))
+    == [download(served, 100, 200)]
 }
 
 // With so small a budget, booking often gives up on a command that a move or two would let in.

@@ -16,7 +16,7 @@ pub fn gap_between(lab: Mission, a: PassId, b: PassId) -> Int? {
 }
 
 // A pass that's close enough to another for their contacts to clash, or that only an outage parts
-// from it in one visit. Each pass is its own rival.
+// from it in one flyover. Each pass is its own rival.
 pub data Rival { pass: PassId, gap: Int }
 
 pub data Change { contact: Contact, was_added: Bool }
@@ -36,8 +36,8 @@ pub fn Timetable.new(lab: Mission) -> Timetable {
       later = PassId(at)
       if later.span.start >= max(turned_by, pass.whole.end) { break }
       gap = gap_between(lab, id, later) else continue
-      is_same_visit = later.satellite == pass.satellite and later.span.start < pass.whole.end
-      if later.span.start >= pass.span.end + gap and not is_same_visit { continue }
+      is_same_flyover = later.satellite == pass.satellite and later.span.start < pass.whole.end
+      if later.span.start >= pass.span.end + gap and not is_same_flyover { continue }
       rivals[id].push(Rival { pass: later, gap })
       rivals[later].push(Rival { pass: id, gap })
     }

@@ -148,7 +148,7 @@ def main():
     assert sum(printed["lost"] for printed in plan["satellites"]) < 9_000_000
 
     # Ten times the effort gets 175 down on time.
-    plan = audited_plan(constellation.with_deadlines(week, 200))
+    plan = audited_plan(constellation.with_due_times(week, 200))
     rows = [row for printed in plan["satellites"] for row in printed["data"]]
     assert len(matching(rows, on_time=True)) >= 173
 

@@ -10,7 +10,7 @@ def stamp(seconds):
     return datetime.fromtimestamp(START + seconds, timezone.utc).strftime("%Y-%m-%dT%H:%M:%SZ")
 
 
-def visit_times(rng, days):
+def flyover_times(rng, days):
     """Twice a day, a satellite comes by on two or three orbits in a row."""
     orbit, phase = rng.randint(5500, 6100), rng.randrange(DAY)
     times = range(rng.randrange(orbit), days * DAY, orbit)
@@ -48,7 +48,7 @@ def mission(satellites, antennas, days, seed=1):
                  for n in range(6 * days)]
         lab["satellites"].append({"name": name, "recorder_bytes": daily,
                                   "stored_bytes": rng.randrange(daily // 2), "data": data})
-        for time in visit_times(rng, days):
+        for time in flyover_times(rng, days):
             length = rng.randint(240, 720)
             for antenna in lab["antennas"]:
                 top_rate = rate * length // rng.randint(500, 700)
@@ -70,7 +70,7 @@ def with_outages(lab, days, count, seed=1):
     return lab
 
 
-def with_deadlines(lab, count, seed=1):
+def with_due_times(lab, count, seed=1):
     """Puts health first, spreads the photos over three priorities, and gives some 12 hours."""
     rng, photos = random.Random(seed), []
     for satellite in lab["satellites"]:
