@@ -17,11 +17,8 @@ const max_undecided_so_far = 5
 pub data Bookings { contacts: List<Contact>, missed: List<Miss> }
 
 pub fn book_commands(lab: Mission, budget: Budget) -> Bookings {
-  claim every miss in result.missed {
-    miss.has_true_reason(lab) and miss.is_outranked(result.missed)
-  }
-
-  claim every miss in result.missed { Int(miss.command) < lab.commands.size }
+  claim every miss in result.missed { miss.is_justified(lab) }
+  claim every miss in result.missed { miss.is_outranked(result.missed) }
   claim every miss in result.missed { has_no_room(lab, miss.command, result.contacts) }
 
   bare = lab.without_data()

@@ -6,11 +6,9 @@ import ./recorder { Recorder }
 import ./span { Span }
 import ./tape
 
-// Less is better, and an earlier field outweighs any amount of a later one. `delay` is in
+// What one forecast adds to a Score. `undelivered` includes what's lost. `delay` is in
 // byte-seconds, and measures how long data waits after a flyover that left it behind.
 pub data Cost { lost: Int = 0, undelivered: Int = 0, delay: i128 = 0 }
-
-pub Cost is Ordered
 
 pub fn Cost.plus(self, other: Cost) -> Cost {
   Cost {

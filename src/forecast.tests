@@ -35,7 +35,3 @@ test "after each change, agrees with a recorder that moves one byte at a time" (
     expect cost == Forecast(lab.satellites[0], 0, lab.period, fresh).total()
   }
 }
-
-test "one lost byte outweighs any number that are late" {
-  expect Cost { undelivered: 1_000_000, delay: 1_000_000 } < Cost { lost: 1 }
-}

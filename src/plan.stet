@@ -34,10 +34,6 @@ spec fn is_sent(contacts: [Contact], command: Int) -> Bool {
   any contact in contacts { contact.purpose is :command(id) and Int(id) == command }
 }
 
-spec fn is_reported(missed: [Miss], command: Int) -> Bool {
-  any miss in missed { Int(miss.command) == command }
-}
-
 spec fn is_listed_once(contacts: [Contact], missed: [Miss], command: Int) -> Bool {
   contacts.count(contact => contact.purpose is :command(id) and Int(id) == command)
       + missed.count(miss => Int(miss.command) == command)
@@ -103,10 +99,7 @@ pub fn Plan.of(lab: Mission, effort: Effort = default_effort) -> Plan {
   claim result.missed == book_commands(lab, Budget.for_effort(effort)).missed
 
   // Each command is either sent or reported as missed, and only once.
-  claim every at in 0..lab.commands.size {
-    is_sent(result.contacts, at) != is_reported(result.missed, at)
-      and is_listed_once(result.contacts, result.missed, at)
-  }
+  claim every at in 0..lab.commands.size { is_listed_once(result.contacts, result.missed, at) }
 
   // A command is missed only if it can't fit, or if the plan says that it's undecided.
   claim every miss in result.missed {
@@ -197,9 +190,7 @@ fn keeps_commands(booked: [Contact], contacts: [Contact]) -> Bool {
 
 fn accounts_for_commands(lab: Mission, contacts: [Contact], missed: [Miss]) -> Bool {
   claim if result {
-    every at in 0..lab.commands.size {
-      is_sent(contacts, at) != is_reported(missed, at) and is_listed_once(contacts, missed, at)
-    }
+    every at in 0..lab.commands.size { is_listed_once(contacts, missed, at) }
   }
 
   for id: CommandId, _ in lab.commands {

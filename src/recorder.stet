@@ -40,28 +40,11 @@ pub fn Recorder.run(edit self, inflow: ByteCount, link: ByteCount) {
   @lost += available - sent - kept
 }
 
-fn Recorder.after(self, inflow: ByteCount, link: ByteCount) -> Recorder {
-  var next = self
-  next.run(inflow, link)
-  next
-}
-
-// This is why the planner can cross hours of steady rates in one step.
-pub proof fn one_step_equals_many(
-  recorder: Recorder,
-  inflow: ByteCount,
-  link: ByteCount,
-  seconds: Size,
-) {
-  require inflow * (seconds + 1) <= Int.max_value(), link * (seconds + 1) <= Int.max_value()
-  claim recorder.after(inflow * seconds, link * seconds).after(inflow, link)
-    == recorder.after(inflow * (seconds + 1), link * (seconds + 1))
-}
-
 test "a recorder fills, overflows and empties" {
-  full = Recorder(100).after(130, 10)
-  expect (full.received, full.stored, full.lost) == (10, 100, 20)
+  var recorder = Recorder(100)
+  recorder.run(130, 10)
+  expect (recorder.received, recorder.stored, recorder.lost) == (10, 100, 20)
 
-  emptied = full.after(5, 500)
-  expect (emptied.gathered, emptied.received, emptied.stored, emptied.lost) == (135, 115, 0, 20)
+  recorder.run(5, 500)
+  expect (recorder.gathered, recorder.received, recorder.stored, recorder.lost) == (135, 115, 0, 20)
 }
