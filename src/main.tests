@@ -6,6 +6,8 @@ import ./drawn_missions { Shape, random_mission }
 import ./lab_file { Antenna, Command, LabFile, Lot, Satellite, pass }
 import ./sample_files { as_filed, file_of }
 
+const readme: Str = embed "../README.md"
+const readme_mission: Str = embed "../examples/one_pass.json"
 const morning: Str = embed "../examples/morning.json"
 const morning_plan: Str = embed "../examples/morning.txt"
 
@@ -50,6 +52,15 @@ test "plans the example, from a file or from standard input" with scenarios {
   with_tool(() => {
     expect run_command("morning.json") == CommandResult { stdout: morning_plan }
     expect run_command("", input: morning) == CommandResult { stdout: morning_plan }
+  })
+}
+
+test "README.md shows its example's file, and the plan that's printed for it" with scenarios {
+  with_tool(() => {
+    outcome = run_command("", input: readme_mission)
+    expect outcome.exit_code == 0
+    expect readme.contains("```json\n{readme_mission}```")
+    expect readme.contains("```text\n{outcome.stdout}```")
   })
 }
 
